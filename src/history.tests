@@ -1,0 +1,38 @@
+fn record_at(branch: Str, changes: ChangeCount) -> Record {
+  Record { branch, changes, platforms: Map() }
+}
+
+test "builds are ordered by branch, then by source changes, and only then by name" {
+  var collector = Collector.new()
+  collector.add("a", record_at("stable", 1))
+  collector.add("d", record_at("main", 10))
+  collector.add("b", record_at("main", 10))
+  collector.add("c", record_at("main", 9))
+  expect collector.finish().builds.map(build => build.name) == ["c", "b", "d", "a"]
+}
+
+test "a restored build takes the place of its old record" {
+  var collector = Collector.new()
+  collector.add_removed("a", record_at("main", 1))
+  collector.add_removed("b", record_at("main", 2))
+  collector.add("a", record_at("main", 1))
+  expect collector.finish().removed.map(build => build.name) == ["b"]
+}
+
+test "a test has the same id in every build, and a skipped one has no result" {
+  var collector = Collector.new()
+  for name, tests in Map.of_pairs([
+    ("a", `"x":"pass","y":"skip"`),
+    ("b", `"y":"pass","x":"fail"`),
+  ]) {
+    collector.add(
+      name,
+      record.parse(`{"branch":"m","changes":1,"platforms":{"p":{` + tests + "}}}"),
+    )
+  }
+
+  history = collector.finish()
+  expect history.test_names == ["x", "y"]
+  expect history.builds[0].runs == [Run { platform: "p", passed: [0], failed: [] }]
+  expect history.builds[1].runs == [Run { platform: "p", passed: [1], failed: [0] }]
+}

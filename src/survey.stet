@@ -1,0 +1,35 @@
+// Finds the builds in a folder, and reads their records.
+import io
+import ./history { Collector, History }
+import ./layout
+import ./record { Record }
+
+pub data Survey {
+  history: History,
+  other_folders: List<Text>,  // folders that have no record
+}
+
+pub data BadRecord { path: Text, problem: Text }
+
+// Returns none if there's no such file.
+fn read_record(folder: io.Folder, path: Str) -> Record? {
+  contents = folder.read(path) catch io.Error { reason: :missing, .. } { return none }
+  record.parse(contents) catch e {
+    fail BadRecord { path: folder.name_of(path), problem: "{e}" }
+  }
+}
+
+// One bad record fails the whole survey, since it could hide a change in the builds beside it.
+pub fn survey(folder: io.Folder) -> Survey {
+  var collector = Collector.new(), other_folders = List<Text>()
+  for entry in folder.list() {
+    if entry.stat.kind is not :folder or not layout.may_be_build(entry.name) { continue }
+    if read_record(folder, "{entry.name}/{record.file_name}") is some(found) {
+      collector.add(entry.name, found)
+    } else {
+      other_folders.push(entry.name)
+    }
+  }
+
+  Survey { history: collector.finish(), other_folders }
+}
