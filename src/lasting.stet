@@ -1,0 +1,103 @@
+// Tells the lasting changes in one test's results from flaky nights.
+
+// How many builds in a row have to agree for their result to have lasted.
+pub type Streak = Int where it >= 1, "has to be at least 1"
+
+// Both positions are of a result that differs from the one before it. They're the same for a clean
+// change, and apart if the test wavered on its way.
+pub data Change {
+  began: Size,       // where the old result first gave way
+  arrived: Size,     // where the new result's streak starts
+  has_lasted: Bool,  // false if it's too recent to judge
+}
+
+spec fn flips_at(results: [Bool], at: Int) -> Bool {
+  0 < at < results.size and results[at - 1] != results[at]
+}
+
+spec fn lasts_from(results: [Bool], start: Int, streak: Streak) -> Bool {
+  0 <= start
+    and start + streak <= results.size
+    and every at in start..start + streak { results[at] == results[start] }
+}
+
+spec fn lasts_differently(results: [Bool], from: Int, to: Int, streak: Streak) -> Bool {
+  lasts_from(results, from, streak)
+    and lasts_from(results, to, streak)
+    and results[from] != results[to]
+}
+
+spec fn has_change_between(found: [Change], from: Int, to: Int) -> Bool {
+  any change in found { change.has_lasted and from < change.arrived <= to }
+}
+
+// `results` says whether the test passed in each build, oldest first. The first result counts as
+// one that has lasted, since nothing says how long it had held before.
+pub fn changes(results: [Bool], streak: Streak) -> List<Change> {
+  claim every change in result {
+    flips_at(results, change.began) and flips_at(results, change.arrived)
+  }
+
+  // A result that didn't last is never taken for one that did.
+  claim every change in result {
+    if change.has_lasted { lasts_from(results, change.arrived, streak) }
+  }
+
+  // Between a lasting pass and a lasting failure, in either order, a lasting change is found.
+  claim every to in 0..results.size {
+    every from in 0..to {
+      if lasts_differently(results, from, to, streak) { has_change_between(result, from, to) }
+    }
+  }
+
+  var found = List<Change>()
+  var settled = results.first() else return found
+  var streak_start: Size = 0, began: Size? = none
+  for at, passed in results {
+    invariant streak_start <= at and streak_start < results.size
+    invariant every done in streak_start..at { results[done] == results[streak_start] }
+    invariant if began is some(first_flip) {
+      flips_at(results, first_flip)
+        and flips_at(results, streak_start)
+        and at - streak_start < streak
+    } else {
+      results[streak_start] == settled
+    }
+
+    invariant every change in found {
+      flips_at(results, change.began) and flips_at(results, change.arrived)
+    }
+
+    invariant every from in 0..at - streak + 1 {
+      if lasts_from(results, from, streak) and results[from] != settled {
+        has_change_between(found, from, streak_start)
+      }
+    }
+
+    invariant every to in 0..at - streak + 1 {
+      every from in 0..to {
+        if lasts_differently(results, from, to, streak) { has_change_between(found, from, to) }
+      }
+    }
+
+    if passed != results[streak_start] {
+      streak_start = at
+      if began is none { began = at }
+    }
+
+    if began is some(first_flip) and at - streak_start + 1 >= streak {
+      if passed != settled {
+        found.push(Change { began: first_flip, arrived: streak_start, has_lasted: true })
+      }
+
+      settled = passed
+      began = none
+    }
+  }
+
+  if began is some(first_flip) {
+    found.push(Change { began: first_flip, arrived: streak_start, has_lasted: false })
+  }
+
+  found
+}
