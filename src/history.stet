@@ -12,6 +12,10 @@ pub data Build { name: Text, branch: Text, changes: ChangeCount, runs: List<Run>
 // The order of builds in the source's history. Rebuilds of the same source go by name.
 pub fn Build.order(self) -> (Str, Int, Str) { (@branch, @changes, @name) }
 
+pub fn Build.run_on(self, platform: Str) -> read Run? {
+  @runs.first_where(run => run.platform == platform)
+}
+
 pub data History {
   builds: List<Build>,   // the builds on the disk, in `Build.order`
   removed: List<Build>,  // the builds that earlier runs removed

@@ -1,0 +1,127 @@
+// Which builds have to stay whatever the budget, and why.
+import ./history { Build, History, Run, TestId }
+import ./lasting { Streak }
+import ./timelines { Timeline }
+
+// A test on a platform.
+pub data Check { test_name: Text, platform: Text }
+
+pub type Reason =
+  | before_break(Check)
+  | after_break(Check)
+  | before_fix(Check)
+  | after_fix(Check)
+  | unsettled(Check)  // it may yet turn out to be beside a lasting change
+  | oldest(platform: Text)
+  | newest(platform: Text)
+
+// One result of one test. `night` counts the builds on the timeline, and `build` is none for one
+// that has been removed.
+data Sighting { night: Size, build: Size?, passed: Bool }
+
+// Returns the builds on either side of the flip between sightings `at - 1` and `at`. If one was
+// removed before anyone could know of the change, the nearest that's left stands in for it.
+fn builds_around(sightings: [Sighting], at: Size) -> (Size?, Size?) {
+  require 0 < at < sightings.size
+  claim if sightings[at - 1].build is not none { result.0 == sightings[at - 1].build }
+  claim if sightings[at].build is not none { result.1 == sightings[at].build }
+
+  (
+    sightings[..at].last_where(sighting => sighting.build is not none)?.build,
+    sightings[at..].first_where(sighting => sighting.build is not none)?.build,
+  )
+}
+
+fn protect_changes(
+  edit reasons: [List<Reason>],
+  sightings: [Sighting],
+  streak: Streak,
+  check: Check,
+) {
+  for change in lasting.changes(sightings.map(sighting => sighting.passed), streak) {
+    (before, after) = if not change.has_lasted {
+      (Reason.unsettled(check), Reason.unsettled(check))
+    } else if sightings[change.arrived].passed {
+      (Reason.before_fix(check), Reason.after_fix(check))
+    } else {
+      (Reason.before_break(check), Reason.after_break(check))
+    }
+
+    protect_pair(edit reasons, builds_around(sightings, change.began), before, after)
+    if change.arrived != change.began {
+      protect_pair(edit reasons, builds_around(sightings, change.arrived), before, after)
+    }
+  }
+}
+
+fn protect_pair(edit reasons: [List<Reason>], pair: (Size?, Size?), before: Reason, after: Reason) {
+  if pair.0 is some(build) { reasons[build].push(before) }
+  if pair.1 is some(build) { reasons[build].push(after) }
+}
+
+// A test that's missing from the latest few builds, as after a crash, may come back with another
+// result. Returns the build that would then be the one before the change.
+fn last_seen_lately(sightings: [Sighting], nights: Size, streak: Streak) -> Size? {
+  last = try sightings.last()
+  nights_missed = nights - 1 - last.night
+  if 0 < nights_missed < streak { last.build } else { none }
+}
+
+// One build's run on a timeline.
+data Night { source: read Build, run: read Run, build: Size? }
+
+// Removed builds are included. Without them, a change that lasted would look like a flaky night
+// once the builds that confirmed it were gone.
+fn nights_on(timeline: Timeline, history: History) -> List<Night> {
+  var nights = List<Night>()
+  for stop in timeline.stops {
+    source = history.builds[stop.build]
+    if source.run_on(timeline.platform) is some(run) {
+      nights.push(Night { source, run, build: stop.build })
+    }
+  }
+
+  for source in history.removed {
+    if source.branch == timeline.branch and source.run_on(timeline.platform) is some(run) {
+      nights.push(Night { source, run, build: none })
+    }
+  }
+
+  nights.sort_by(night => night.source.order())
+  nights
+}
+
+fn sightings_by_test(nights: [Night]) -> Map<TestId, List<Sighting>> {
+  var by_test = Map<TestId, List<Sighting>>()
+  for night, Night { run, build, .. } in nights {
+    for id in run.passed {
+      by_test.get_or_insert(id, []).push(Sighting { night, build, passed: true })
+    }
+
+    for id in run.failed {
+      by_test.get_or_insert(id, []).push(Sighting { night, build, passed: false })
+    }
+  }
+
+  by_test
+}
+
+// Returns, for each of `history.builds`, the reasons to keep it that come from the records.
+pub fn from_records(history: History, timelines: [Timeline], streak: Streak) -> List<List<Reason>> {
+  var reasons = List.filled(history.builds.size, List<Reason>())
+  for timeline in timelines {
+    nights = nights_on(timeline, history)
+    for id, sightings in sightings_by_test(nights) {
+      check = Check { test_name: history.test_names[id], platform: timeline.platform }
+      protect_changes(edit reasons, sightings, streak, check)
+      if last_seen_lately(sightings, nights.size, streak) is some(build) {
+        reasons[build].push(:unsettled(check))
+      }
+    }
+
+    reasons[timeline.stops[0].build].push(:oldest(timeline.platform))
+    reasons[timeline.stops[timeline.stops.size - 1].build].push(:newest(timeline.platform))
+  }
+
+  reasons
+}

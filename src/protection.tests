@@ -1,0 +1,87 @@
+import ./history { Collector }
+import ./record { Outcome, Record }
+
+// Each timeline is a branch, a platform and a letter for each night: P for a pass, F for a failure,
+// S for a skip, and a dash if the platform wasn't built. Lower case marks a removed build.
+fn reasons_for(rows: [(Str, Str, Str)]) -> List<List<Reason>> {
+  var collector = Collector.new()
+  for _, of_branch in rows.group_by(row => Text(row.0)) {
+    (branch, _, first_letters) = of_branch[0]
+    for night, first_letter in first_letters.bytes {
+      var record = Record { branch, changes: night, platforms: Map() }
+      for (_, platform, letters) in of_branch {
+        outcome: Outcome = match letters[night].lower_ascii() {
+          'p' => :passed
+          'f' => :failed
+          's' => :skipped
+          else => continue
+        }
+
+        record.platforms[platform] = Map.of_pairs([("t", outcome)])
+      }
+
+      if first_letter is 'a'..='z' {
+        collector.add_removed("{branch}{night}", record)
+      } else {
+        collector.add("{branch}{night}", record)
+      }
+    }
+  }
+
+  history = collector.finish()
+  from_records(history, timelines.of_builds(history.builds), 3)
+}
+
+// Returns a mark for each build on the disk: # if it's protected, and a dot if it isn't.
+fn marks(rows: [(Str, Str, Str)]) -> Text {
+  reasons_for(rows).map(reasons => if reasons.is_empty() { "." } else { "#" }).join("")
+}
+
+fn marks_for(letters: Str) -> Text { marks([("main", "x86", letters)]) }
+
+test "the ends, and both sides of a break and a fix, each have their reason" {
+  check = Check { test_name: "t", platform: "x86" }
+  expect reasons_for([("main", "x86", "PPFFFPPP")]) == [
+    [Reason.oldest("x86")],
+    [:before_break(check)],
+    [:after_break(check)],
+    [],
+    [:before_fix(check)],
+    [:after_fix(check)],
+    [],
+    [:newest("x86")],
+  ]
+}
+
+test "a flaky night protects nothing, unless it's too recent to judge" {
+  expect marks_for("PPPFFPPPP") == "#.......#"
+  expect marks_for("PPPPPPFFF") == "#....##.#"
+  expect marks_for("PPPPPFPP") == "#...####"
+}
+
+test "a change that wavers is kept where it began and where it settled" {
+  expect marks_for("PPPFPPFPFFFF") == "#.##...##..#"
+}
+
+test "a skipped test is no result, so the change is between the builds that ran it" {
+  expect marks_for("PPPSSFFFF") == "#.#..#..#"
+}
+
+test "a test's last result is kept for a while after the test goes missing" {
+  expect marks_for("PPPPSS") == "#..#.#"
+  expect marks_for("PPPPSSS") == "#.....#"
+}
+
+test "removed builds still count toward whether a change lasted" {
+  expect marks_for("PpPFfFPpPP") == "#####.#"
+  expect marks_for("PpPFpFpFpppPP") == "#.....#"
+}
+
+test "the nearest build stands in for a side that's gone" {
+  expect marks_for("PPPppSSSFFF") == "#.#...#.#"
+}
+
+test "platforms and branches are judged separately" {
+  expect marks([("main", "x86", "PPPPPPPPPP"), ("main", "arm", "-PP-F-FF--")]) == "###.#..#.#"
+  expect marks([("main", "x86", "PPPP"), ("stable", "x86", "FFFF")]) == "#..##..#"
+}
