@@ -1,0 +1,141 @@
+// How much of the disk a choice of builds takes. Builds may share files by hard links, and such a
+// file takes its space once, for as long as any of them is kept.
+
+// The files are grouped into pieces, by which builds hold them.
+pub data Space {
+  piece_bytes: List<Size>,
+  pieces_of: List<List<Size>>,  // for each build, positions in `piece_bytes`
+} where every pieces in pieces_of { are_distinct_below(pieces, piece_bytes.size) }
+
+fn are_distinct_below(pieces: [Size], limit: Int) -> Bool {
+  claim result
+    == ((every piece in pieces { piece < limit }) and every later in 0..pieces.size {
+      every earlier in 0..later { pieces[earlier] < pieces[later] }
+    })
+
+  for at, piece in pieces {
+    if piece >= limit or (at > 0 and pieces[at - 1] >= piece) { return false }
+  }
+
+  true
+}
+
+spec fn Space.is_held(self, kept: [Bool], piece: Int) -> Bool {
+  any build in 0..min(kept.size, @pieces_of.size) {
+    kept[build] and any own in @pieces_of[build] { own == piece }
+  }
+}
+
+// The bytes on the disk if just these builds are kept.
+pub spec fn Space.usage(self, kept: [Bool]) -> Int {
+  range_list(0, @piece_bytes.size)
+    .sum(piece => if @is_held(kept, piece) { @piece_bytes[piece] } else { 0 })
+}
+
+// The usage if the first `count` pieces of a build are held too.
+spec fn Space.usage_with(self, kept: [Bool], build: Size, count: Int) -> Int {
+  require build < @pieces_of.size, 0 <= count <= @pieces_of[build].size
+
+  range_list(0, @piece_bytes.size).sum(piece => @bytes_with(kept, build, count, piece))
+}
+
+spec fn Space.bytes_with(self, kept: [Bool], build: Size, count: Int, piece: Int) -> Int {
+  is_added = 0 <= build < @pieces_of.size
+    and any at in 0..min(count, @pieces_of[build].size) { @pieces_of[build][at] == piece }
+  if @is_held(kept, piece) or is_added { @piece_bytes.get(piece) else 0 } else { 0 }
+}
+
+// A growing choice of builds, with a running total of their size.
+pub type Selection {
+  pub readonly space: read Space,
+  pub readonly kept: List<Bool>,
+  pub readonly bytes: Int,
+  held: List<Bool>,  // for each piece
+}
+  claim @kept.size == @space.pieces_of.size and @held.size == @space.piece_bytes.size
+  claim every piece in 0..@held.size { @held[piece] == @space.is_held(@kept, piece) }
+  claim @bytes == @space.usage(@kept)
+
+pub fn Selection.of(space: Space, kept: [Bool]) -> Selection {
+  require kept.size == space.pieces_of.size
+  claim result.kept == kept and result.space == space
+
+  var selection = Selection {
+    space,
+    kept: List.filled(kept.size, false),
+    bytes: 0,
+    held: List.filled(space.piece_bytes.size, false),
+  }
+
+  for build, is_kept in kept {
+    if is_kept { selection.keep(build) }
+  }
+
+  selection
+}
+
+// The bytes that keeping this build would add.
+pub fn Selection.cost_of(self, build: Size) -> Int {
+  require build < @kept.size
+  claim @bytes + result == @space.usage(@kept.with_item_at(build, true))
+
+  var cost = 0
+  for at, piece in @space.pieces_of[build] {
+    invariant @bytes + cost == @space.usage_with(@kept, build, at)
+
+    proof sum_differs_at(
+      range_list(0, @held.size),
+      piece,
+      other => @space.bytes_with(@kept, build, at, other),
+      other => @space.bytes_with(@kept, build, at + 1, other),
+    )
+    if not @held[piece] { cost += @space.piece_bytes[piece] }
+  }
+
+  cost
+}
+
+pub fn Selection.keep(edit self, build: Size) {
+  require build < @kept.size
+  claim @kept == (old @kept).with_item_at(build, true) and @space == old @space
+
+  @bytes += @cost_of(build)
+  @kept[build] = true
+  for piece in @space.pieces_of[build] { @held[piece] = true }
+}
+
+// Identifies a file, whatever its names.
+pub data FileId { device: Int, inode: Int }
+
+data SharedFile { bytes: Size, builds: List<Size> }
+
+// Adds up the builds' files into a Space. It takes the builds one at a time, in order.
+pub type Meter { own_bytes: List<Size> = [], shared: Map<FileId, SharedFile> = Map() }
+
+pub fn Meter.new() -> Meter { Meter {} }
+
+pub fn Meter.begin_build(edit self) { @own_bytes.push(0) }
+
+// Counts a folder, or a file that has one name.
+pub fn Meter.add(edit self, bytes: Size) { @own_bytes[@own_bytes.size - 1] += bytes }
+
+// Counts one name of a file that has several.
+pub fn Meter.add_shared(edit self, id: FileId, bytes: Size) {
+  build: Size = @own_bytes.size - 1
+  edit file = @shared.get_or_insert(id, SharedFile { bytes, builds: [] })
+  if file.builds.last() != build { file.builds.push(build) }
+}
+
+pub fn Meter.finish(take self) -> Space {
+  var bytes_by_holders = Map<List<Size>, Size>()
+  for build, bytes in @own_bytes { bytes_by_holders[[build]] = bytes }
+  for _, file in @shared { bytes_by_holders.get_or_insert(file.builds, 0) += file.bytes }
+
+  var piece_bytes = List<Size>(), pieces_of = List.filled(@own_bytes.size, List<Size>())
+  for builds, bytes in bytes_by_holders {
+    for build in builds { pieces_of[build].push(piece_bytes.size) }
+    piece_bytes.push(bytes)
+  }
+
+  Space { piece_bytes, pieces_of }
+}
