@@ -1,0 +1,78 @@
+// Small sets of builds, for tests that compare a choice with every possible one.
+import ./timelines { Stop, Timeline }
+
+type Step = Int where 0 <= it <= 12
+type Weight = Int where 1 <= it <= 9
+
+// `step` is the number of source changes since the build before.
+pub data Nightly { step: Step, size: Weight, platforms: [Bool; 3], is_protected: Bool }
+
+pub type World = List<Nightly> where it.size <= 9
+
+pub fn timelines_of(world: [Nightly]) -> List<Timeline> {
+  var timelines = List<Timeline>()
+  for platform in 0..3 {
+    var stops = List<Stop>(), changes = 0
+    for build, nightly in world {
+      changes += nightly.step
+      if nightly.platforms[platform] { stops.push(Stop { build, changes }) }
+    }
+
+    if not stops.is_empty() {
+      timelines.push(Timeline { branch: "main", platform: "{platform}", stops })
+    }
+  }
+
+  timelines
+}
+
+// The builds that are marked as protected, and each timeline's ends.
+pub fn protected_in(world: [Nightly]) -> List<Bool> {
+  var protected = world.map(nightly => nightly.is_protected)
+  for Timeline { stops, .. } in timelines_of(world) {
+    protected[stops[0].build] = true
+    protected[stops[stops.size - 1].build] = true
+  }
+
+  protected
+}
+
+// Every way to keep the protected builds and some others.
+pub fn all_choices(protected: [Bool]) -> List<List<Bool>> {
+  var choices: List<List<Bool>> = [[]]
+  for is_protected in protected {
+    with_it = choices.map(choice => choice + [true])
+    choices = if is_protected { with_it } else { with_it + choices.map(choice => choice + [false]) }
+  }
+
+  choices
+}
+
+pub fn size_of(world: [Nightly], kept: [Bool]) -> Int {
+  var total = 0
+  for build, nightly in world {
+    if kept[build] { total += nightly.size }
+  }
+
+  total
+}
+
+// The largest gap, on any platform, that has a build in it that wasn't kept.
+pub fn largest_new_gap(world: [Nightly], kept: [Bool]) -> Int {
+  var largest = 0
+  for platform in 0..3 {
+    var gap = 0, has_skipped = false
+    for build, nightly in world {
+      gap += nightly.step
+      if not nightly.platforms[platform] { continue }
+      if kept[build] {
+        if has_skipped { largest = max(largest, gap) }
+        (gap, has_skipped) = (0, false)
+      } else {
+        has_skipped = true
+      }
+    }
+  }
+
+  largest
+}
