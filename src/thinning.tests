@@ -1,0 +1,66 @@
+import ./space { FileId, Meter }
+import ./worlds { Nightly, World }
+
+type Budget = Int where 0 <= it <= 50
+
+// Each build also holds one file of `shared_bytes`, which is the same file in them all.
+fn choose_in(world: [Nightly], budget: Size, shared_bytes: Size = 0) -> List<Bool> {
+  var meter = Meter.new()
+  for nightly in world {
+    meter.begin_build()
+    meter.add(nightly.size)
+    meter.add_shared(FileId { device: 1, inode: 1 }, shared_bytes)
+  }
+
+  choose(meter.finish(), worlds.timelines_of(world), worlds.protected_in(world), budget)
+}
+
+fn expect_best(world: [Nightly], budget: Size) {
+  protected = worlds.protected_in(world)
+  kept = choose_in(world, budget)
+  affordable =
+    worlds.all_choices(protected).filter(choice => worlds.size_of(world, choice) <= budget)
+  if affordable.is_empty() {
+    expect kept == protected
+  } else {
+    expect affordable.has(kept)
+    expect affordable.map(choice => worlds.largest_new_gap(world, choice)).min()
+      == worlds.largest_new_gap(world, kept)
+  }
+}
+
+test "no affordable choice has a smaller largest gap" (world: World, budget: Budget) {
+  expect_best(world, budget)
+}
+
+test "nor has one when only the ends are protected" (world: World, budget: Budget) {
+  expect_best(world.map(nightly => Nightly { ..nightly, is_protected: false }), budget)
+}
+
+// Builds of one size for one platform, with these numbers of changes between them.
+fn alike(steps: [Int]) -> List<Nightly> {
+  steps.map(step => Nightly { step, size: 1, platforms: [true, false, false], is_protected: false })
+}
+
+fn marks(kept: [Bool]) -> Text {
+  kept.map(is_kept => if is_kept { "#" } else { "." }).join("")
+}
+
+test "builds are spaced by source changes, and not by nights" {
+  expect marks(choose_in(alike([1; 13]), 5)) == "#..#..#..#..#"
+  expect marks(choose_in(alike([0, 1, 1, 1, 1, 1, 1, 6, 6]), 4)) == "#.....###"
+}
+
+test "a large gap that nothing can close doesn't spoil the spacing elsewhere" {
+  expect marks(choose_in(alike([0, 1, 1, 1, 1, 1, 1, 12]), 5)) == "#.#.#.##"
+}
+
+test "a file that the builds share is paid for once" {
+  expect marks(choose_in(alike([1; 13]), 105, shared_bytes: 100)) == "#..#..#..#..#"
+}
+
+test "spare room goes to the middle of the largest gap, and last to a rebuild" {
+  expect marks(choose_in(alike([0, 0, 2, 2]), 3)) == "#.##"
+  expect marks(choose_in(alike([0, 0, 2, 2]), 4)) == "####"
+  expect marks(choose_in(alike([0, 1, 1, 1, 1]), 4)) == "#.###"
+}
