@@ -1,4 +1,5 @@
 // Chooses the builds to keep within a budget.
+import ./evening
 import ./space { Selection, Space }
 import ./spacing
 import ./timelines { Timeline }
@@ -9,13 +10,18 @@ spec fn includes(kept: [Bool], protected: [Bool]) -> Bool {
   }
 }
 
+// What each build adds to the protected ones. A total of these is only an estimate if unprotected
+// builds share files, so a choice that's made with them has to be measured afterward.
+fn estimated_costs(protected: Selection) -> List<Int> {
+  List.filled_by(protected.kept.size, build => protected.cost_of(build))
+}
+
 // Searches for the lowest limit on gaps that the budget can pay for.
 fn tightest_spacing(protected: Selection, timelines: [Timeline], budget: Int) -> List<Bool> {
   require protected.bytes <= budget
   claim includes(result, protected.kept) and protected.space.usage(result) <= budget
 
-  // These overstate the total if unprotected builds share files, so each answer is measured again.
-  costs = List.filled_by(protected.kept.size, build => protected.cost_of(build))
+  costs = estimated_costs(protected)
   var best = copy protected.kept
   var low = 0, high = timelines.map(timeline => timeline.largest_gap(best)).max() else 0
   while low < high {
@@ -80,6 +86,27 @@ spec fn is_full(space: Space, kept: [Bool], budget: Int) -> Bool {
   }
 }
 
+// Adds builds until there's no room for another.
+fn filled(space: Space, kept: [Bool], timelines: [Timeline], budget: Int) -> List<Bool> {
+  require kept.size == space.pieces_of.size
+  claim includes(result, kept) and is_full(space, result, budget)
+  claim if space.usage(kept) <= budget { space.usage(result) <= budget }
+
+  var selection = Selection.of(space, kept)
+  while best_addition(selection, timelines, budget) is some(build) { selection.keep(build) }
+  selection.kept
+}
+
+fn evened(protected: Selection, kept: [Bool], timelines: [Timeline], budget: Int) -> List<Bool> {
+  claim if includes(kept, protected.kept) { includes(result, protected.kept) }
+  claim if protected.space.usage(kept) <= budget { protected.space.usage(result) <= budget }
+
+  var moved = copy kept
+  spare_bytes = budget - Selection.of(protected.space, kept).bytes
+  evening.even_out(edit moved, timelines, protected.kept, estimated_costs(protected), spare_bytes)
+  if Selection.of(protected.space, moved).bytes <= budget { moved } else { kept }
+}
+
 // Returns whether to keep each build. `protected` has to include the ends of each timeline.
 pub fn choose(space: Space, timelines: [Timeline], protected: [Bool], budget: Size) -> List<Bool> {
   require protected.size == space.pieces_of.size
@@ -103,7 +130,8 @@ pub fn choose(space: Space, timelines: [Timeline], protected: [Bool], budget: Si
   everything = List.filled(protected.size, true)
   if Selection.of(space, everything).bytes <= budget { return everything }
 
-  var selection = Selection.of(space, tightest_spacing(required, timelines, budget))
-  while best_addition(selection, timelines, budget) is some(build) { selection.keep(build) }
-  selection.kept
+  spaced = filled(space, tightest_spacing(required, timelines, budget), timelines, budget)
+
+  // Evening out may swap in smaller builds, and so make room again.
+  filled(space, evened(required, spaced, timelines, budget), timelines, budget)
 }

@@ -64,3 +64,9 @@ test "spare room goes to the middle of the largest gap, and last to a rebuild" {
   expect marks(choose_in(alike([0, 0, 2, 2]), 4)) == "####"
   expect marks(choose_in(alike([0, 1, 1, 1, 1]), 4)) == "#.###"
 }
+
+test "a short stretch is cut in the middle, though a longer one sets the largest gap" {
+  var world = alike([1; 21])
+  world[12].is_protected = true
+  expect marks(choose_in(world, 5)) == "#.....#.....#...#...#"
+}
