@@ -1,0 +1,71 @@
+// Looks through the builds' files, for their size on the disk and for what they link to or mount.
+import file_details
+import file_trees
+import io
+import system
+import unix { Metadata }
+import ./history { Build }
+import ./mounts { Mount }
+import ./space { FileId, Meter, Space }
+
+// `path` is relative to the folder that was searched.
+pub data Symlink { path: Text, target: Text }
+
+// `mount_points` are relative to the folder of builds.
+pub data Inside { links: List<Symlink> = [], mount_points: List<Text> = [] }
+
+pub data Contents { space: Space, inside: List<Inside> }
+
+// The system counts a file's blocks in this unit on every kind of disk.
+const block_bytes = 512
+
+fn count(edit meter: Meter, metadata: Metadata) {
+  bytes: Size = metadata.blocks * block_bytes
+  if metadata.kind is not :folder and metadata.links > 1 {
+    meter.add_shared(FileId { device: metadata.device, inode: metadata.inode }, bytes)
+  } else {
+    meter.add(bytes)
+  }
+}
+
+fn look_inside(top: io.Folder, name: Str, home: Mount, edit meter: Meter) -> Inside {
+  folder = top.subfolder(name)
+  if mounts.of_folder(folder) != home { return Inside { mount_points: [name] } }
+
+  var inside = Inside {}
+  count(edit meter, file_details.metadata_of(folder))
+  file_trees.walk_in(folder, entry => {
+    if entry.event is :failed(e) { fail e }
+    if entry.event is :leaving(..) { return :enter }
+
+    metadata = file_trees.metadata_of(entry) else return :skip
+    path = "{name}/{system.decode_file_name(entry.relative_path)}"
+    if metadata.kind is :folder and mounts.of_entry(entry) != home {
+      inside.mount_points.push(path)
+      return :skip
+    }
+
+    if metadata.kind is :link {
+      inside.links.push(Symlink {
+        path,
+        target: system.decode_file_name(file_trees.link_target_of(entry)),
+      })
+    }
+
+    count(edit meter, metadata)
+    :enter
+  })
+
+  inside
+}
+
+pub fn of_builds(top: io.Folder, builds: [Build]) -> Contents {
+  home = mounts.of_folder(top)
+  var meter = Meter.new(), inside = List<Inside>()
+  for build in builds {
+    meter.begin_build()
+    inside.push(look_inside(top, build.name, home, edit meter))
+  }
+
+  Contents { space: meter.finish(), inside }
+}
