@@ -11,6 +11,10 @@ import ./space { FileId, Meter, Space }
 // `path` is relative to the folder that was searched.
 pub data Symlink { path: Text, target: Text }
 
+pub fn Symlink.at(entry: file_trees.WalkEntry, path: Str) -> Symlink {
+  Symlink { path, target: system.decode_file_name(file_trees.link_target_of(entry)) }
+}
+
 // `mount_points` are relative to the folder of builds.
 pub data Inside { links: List<Symlink> = [], mount_points: List<Text> = [] }
 
@@ -19,10 +23,14 @@ pub data Contents { space: Space, inside: List<Inside> }
 // The system counts a file's blocks in this unit on every kind of disk.
 const block_bytes = 512
 
+pub fn id_of(metadata: Metadata) -> FileId {
+  FileId { device: metadata.device, inode: metadata.inode }
+}
+
 fn count(edit meter: Meter, metadata: Metadata) {
   bytes: Size = metadata.blocks * block_bytes
   if metadata.kind is not :folder and metadata.links > 1 {
-    meter.add_shared(FileId { device: metadata.device, inode: metadata.inode }, bytes)
+    meter.add_shared(id_of(metadata), bytes)
   } else {
     meter.add(bytes)
   }
@@ -45,13 +53,7 @@ fn look_inside(top: io.Folder, name: Str, home: Mount, edit meter: Meter) -> Ins
       return :skip
     }
 
-    if metadata.kind is :link {
-      inside.links.push(Symlink {
-        path,
-        target: system.decode_file_name(file_trees.link_target_of(entry)),
-      })
-    }
-
+    if metadata.kind is :link { inside.links.push(Symlink.at(entry, path)) }
     count(edit meter, metadata)
     :enter
   })

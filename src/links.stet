@@ -1,0 +1,108 @@
+// Finds the builds that symbolic links name. A link names every build that the system would pass
+// through to follow it, however the path is spelled, and even if it ends nowhere.
+import file_details
+import file_trees
+import io
+import system
+import ./contents { Inside, Symlink }
+import ./layout
+import ./space { FileId }
+
+// `link` is the link's path, to show to the user.
+pub data Pin { build: Size, link: Text }
+
+// Each build's position, by the identity of its folder.
+pub type BuildIds = Map<FileId, Size>
+
+// Linux gives up on a path after this many links.
+const max_hops = 40
+
+// `origin` is the real path of the folder that has the link. Each build goes into `reached` as it's
+// met, so those before a failure are there too.
+fn follow(origin: Str, target: Str, builds: BuildIds, edit reached: List<Size>) {
+  var here = names_in(if target.starts_with("/") { "" } else { origin })
+  var ahead = names_in(target).reversed(), hops = 1
+  while ahead.pop() is some(name) {
+    if name == ".." {
+      _ = here.pop()
+      continue
+    }
+
+    // A link may lead anywhere on its way back to a build. This only looks, and opens no file.
+    path = system.any_path("/" + (here + [name]).join("/"))
+    metadata = file_details.metadata(path, follow: false) else return
+    if metadata.kind is :link {
+      if hops == max_hops { return }
+      hops += 1
+      next = system.decode_file_name(file_details.link_target(path))
+      if next.starts_with("/") { here.clear() }
+      ahead.append(names_in(next).reversed())
+    } else {
+      if builds.get(contents.id_of(metadata)) is some(build) { reached.push_unique(build) }
+      here.push(name)
+    }
+  }
+}
+
+fn names_in(path: Str) -> List<Text> {
+  path.split('/').filter(name => name != "" and name != ".").map(name => Text(name))
+}
+
+// The real path of the folder that has the link, which is below the real path `top`.
+fn origin_of(link: Symlink, top: Str) -> Text { "{top}/{link.path}".cut_last('/').0 }
+
+// Returns the links in builds that name other builds. `top` is the real path of the builds' folder.
+pub fn between_builds(top: Str, inside: [Inside], builds: BuildIds) -> List<Pin> {
+  var pins = List<Pin>()
+  for owner, Inside { links, .. } in inside {
+    for link in links {
+      var reached = List<Size>()
+
+      // Builds often have stale links into the private folders of the machine that made them.
+      follow(origin_of(link, top), link.target, builds, edit reached) catch io.Error {
+        reason: :denied | :invalid,
+        ..,
+      } {}
+
+      for build in reached {
+        if build != owner { pins.push(Pin { build, link: link.path }) }
+      }
+    }
+  }
+
+  pins
+}
+
+// Returns the links at any depth in a folder that name builds, apart from those in the builds.
+pub fn in_folder(path: Path, builds: BuildIds) -> List<Pin> {
+  folder = io.Folder.open_to_read(path)
+  top = io.real_path(path)
+  var pins = List<Pin>()
+  for link in symlinks_below(folder, builds) {
+    var reached = List<Size>()
+    follow(origin_of(link, top), link.target, builds, edit reached)
+    for build in reached { pins.push(Pin { build, link: folder.name_of(link.path) }) }
+  }
+
+  pins
+}
+
+fn symlinks_below(folder: io.Folder, builds: BuildIds) -> List<Symlink> {
+  var found = List<Symlink>()
+  file_trees.walk_in(folder, entry => {
+    if entry.event is :leaving(..) or layout.is_reserved(system.decode_file_name(entry.name)) {
+      return :skip
+    }
+
+    if entry.event is :failed(e) { fail e }
+
+    metadata = file_trees.metadata_of(entry) else return :skip
+    if metadata.kind is :link {
+      found.push(Symlink.at(entry, system.decode_file_name(entry.relative_path)))
+    }
+
+    if builds.has(contents.id_of(metadata)) { :skip } else { :enter }
+  })
+
+  found
+}
