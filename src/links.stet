@@ -29,7 +29,7 @@ fn follow(origin: Str, target: Str, builds: BuildIds, edit reached: List<Size>) 
     }
 
     // A link may lead anywhere on its way back to a build. This only looks, and opens no file.
-    path = system.any_path("/" + (here + [name]).join("/"))
+    path = system.any_path(if here.is_empty() { "/{name}" } else { "/{here.join("/")}/{name}" })
     metadata = file_details.metadata(path, follow: false) else return
     if metadata.kind is :link {
       if hops == max_hops { return }

@@ -7,6 +7,8 @@ import ./timelines { Timeline }
 pub data Check { test_name: Text, platform: Text }
 
 pub type Reason =
+  | linked(link: Text)
+  | mounted(mount_point: Text)
   | before_break(Check)
   | after_break(Check)
   | before_fix(Check)
@@ -108,6 +110,8 @@ fn sightings_by_test(nights: [Night]) -> Map<TestId, List<Sighting>> {
 
 // Returns, for each of `history.builds`, the reasons to keep it that come from the records.
 pub fn from_records(history: History, timelines: [Timeline], streak: Streak) -> List<List<Reason>> {
+  claim result.size == history.builds.size
+
   var reasons = List.filled(history.builds.size, List<Reason>())
   for timeline in timelines {
     nights = nights_on(timeline, history)

@@ -1,0 +1,68 @@
+// Puts together what was found on the disk, and decides which builds stay.
+import ./contents { Contents, Inside }
+import ./history { Build, History }
+import ./lasting { Streak }
+import ./links { Pin }
+import ./protection { Reason }
+import ./space { Space }
+import ./thinning
+import ./timelines { Timeline }
+
+// `reasons` and `kept` have an item for each build.
+pub type Plan {
+  pub readonly builds: List<Build>,
+  pub readonly timelines: List<Timeline>,
+  pub readonly space: Space,
+  pub readonly budget: Size,
+  pub readonly reasons: List<List<Reason>>,
+  pub readonly kept: List<Bool>,
+}
+  claim @reasons.size == @builds.size and @kept.size == @builds.size
+
+  // A protected build is always kept.
+  claim every build in 0..@builds.size { @reasons[build].is_empty() or @kept[build] }
+
+  // The budget is only ever exceeded by protected builds.
+  claim @space.usage(@kept) <= @budget
+    or every build in 0..@builds.size { not (@kept[build] and @reasons[build].is_empty()) }
+
+// These go first, since they're the reasons that the user can do something about.
+fn with_reasons_on_disk(
+  take reasons: List<List<Reason>>,
+  inside: [Inside],
+  pins: [Pin],
+) -> List<List<Reason>> {
+  claim result.size == (old reasons).size
+  claim every build in 0..result.size { result[build].size >= (old reasons)[build].size }
+  claim every pin in pins { pin.build < result.size and not result[pin.build].is_empty() }
+
+  for build, Inside { mount_points, .. } in inside {
+    for path in mount_points { reasons[build].insert(0, :mounted(path)) }
+  }
+
+  for pin in pins { reasons[pin.build].insert(0, :linked(pin.link)) }
+  reasons
+}
+
+pub fn Plan.new(
+  take history: History,
+  take contents: Contents,
+  pins: [Pin],
+  budget: Size,
+  streak: Streak,
+) -> Plan {
+  require contents.space.pieces_of.size == history.builds.size
+  claim result.builds == (old history).builds
+    and result.space == (old contents).space
+    and result.budget == budget
+
+  // A build that a link names is kept.
+  claim every pin in pins { pin.build < result.kept.size and result.kept[pin.build] }
+
+  lines = timelines.of_builds(history.builds)
+  reasons =
+    with_reasons_on_disk(protection.from_records(history, lines, streak), contents.inside, pins)
+  protected = reasons.map(of_build => not of_build.is_empty())
+  kept = thinning.choose(contents.space, lines, protected, budget)
+  Plan { builds: history.builds, timelines: lines, space: contents.space, budget, reasons, kept }
+}
