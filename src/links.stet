@@ -14,6 +14,12 @@ pub data Pin { build: Size, link: Text }
 // Each build's position, by the identity of its folder.
 pub type BuildIds = Map<FileId, Size>
 
+pub fn index(folder_ids: [FileId]) -> BuildIds {
+  var builds = Map<FileId, Size>()
+  for build, id in folder_ids { builds[id] = build }
+  builds
+}
+
 // Linux gives up on a path after this many links.
 const max_hops = 40
 

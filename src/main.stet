@@ -1,31 +1,79 @@
 import cli
 import io
 import system
-import ./survey { BadRecord }
+import ./budget { Budget }
+import ./contents
+import ./lasting { Streak }
+import ./links
+import ./plan { Plan }
+import ./report
+import ./survey { BadRecord, Survey }
 
-// Thins a folder of nightly builds to a budget.
+// Thins a folder of nightly builds to a budget. It keeps both sides of each lasting change in test
+// results and each build that a link names, and spaces the rest by source changes.
 type Command =
-  | plan(folder: cli.File)  // list the builds
+  | plan(folder: cli.File, Options)  // show what would stay and go, and change nothing
+
+data Options {
+  budget: Budget,         // the disk space for builds, such as 40G
+  lasting: Streak = 3,    // a new result has lasted once N builds in a row have it
+  links: List<cli.File>,  // another folder whose links protect builds
+}
 
 Command is cli.Cli
 
+Options is cli.Cli {
+  budget as "--budget SIZE", lasting as "--lasting N", links as "--links FOLDER"
+}
+
+table Ending    | exit_code: u8 {
+  within_budget | 0
+  over_budget   | 1
+  not_started   | 2
+  unfinished    | 3
+}
+
 fn complain(message: Str) { io.print_error("nightlies: {system.unquoted_line(message)}") }
 
-fn run(path: Path) {
-  found = survey.survey(io.Folder.open_to_read(path))
-  for build in found.history.builds { Console.print("{build.name} {build.branch} {build.changes}") }
+fn make_plan(top: io.Folder, path: Path, found: Survey, options: Options) -> Plan {
+  measured = contents.of_builds(top, found.history.builds)
+  ids = links.index(found.folder_ids)
+  var pins = links.between_builds(io.real_path(path), measured.inside, ids)
+
+  // People make these links, so they're read after the slow work, to be as fresh as they can be.
+  pins.append(links.in_folder(path, ids))
+  for folder in options.links { pins.append(links.in_folder(folder.path(), ids)) }
+
+  Plan.new(found.history, measured, pins, options.budget.bytes, options.lasting)
+}
+
+fn show(plan: Plan, other_folders: [Text]) -> Ending {
+  io.write_stdout(report.text(plan, other_folders)) catch e {
+    complain("the report is incomplete: {e.unquoted()}")
+    return :unfinished
+  }
+
+  excess = plan.excess() else return :within_budget
+  complain("the protected builds exceed the budget by {report.size_text(excess)}, and all stay")
+  :over_budget
+}
+
+fn preview(path: Path, options: Options) -> Ending {
+  top = io.Folder.open_to_read(path)
+  found = survey.survey(top)
+  show(make_plan(top, path, found, options), found.other_folders)
 }
 
 fn main() -> u8 {
-  :plan(folder) = cli.read<Command>("nightlies") catch e { return cli.report(e) }
-  run(folder.path()) catch e {
+  :plan(folder, options) = cli.read<Command>("nightlies") catch e { return cli.report(e) }
+  ending = preview(folder.path(), options) catch e {
     match e {
       BadRecord(bad) => complain("{bad.path}: {bad.problem}")
       io.Error(error) => complain(error.unquoted())
     }
 
-    return 2
+    Ending.not_started
   }
 
-  0
+  ending.exit_code
 }

@@ -4,7 +4,7 @@ import ./history { Build, History }
 import ./lasting { Streak }
 import ./links { Pin }
 import ./protection { Reason }
-import ./space { Space }
+import ./space { Selection, Space }
 import ./thinning
 import ./timelines { Timeline }
 
@@ -65,4 +65,22 @@ pub fn Plan.new(
   protected = reasons.map(of_build => not of_build.is_empty())
   kept = thinning.choose(contents.space, lines, protected, budget)
   Plan { builds: history.builds, timelines: lines, space: contents.space, budget, reasons, kept }
+}
+
+pub fn Plan.kept_bytes(self) -> Int {
+  claim result == @space.usage(@kept)
+
+  Selection.of(@space, @kept).bytes
+}
+
+// How far the protected builds are over the budget, if they are.
+pub fn Plan.excess(self) -> Int? {
+  claim if result is some(bytes) {
+    bytes > 0 and @space.usage(@kept) == @budget + bytes
+  } else {
+    @space.usage(@kept) <= @budget
+  }
+
+  bytes = @kept_bytes()
+  if bytes > @budget { bytes - @budget } else { none }
 }

@@ -20,6 +20,11 @@ fn are_distinct_below(pieces: [Size], limit: Int) -> Bool {
   true
 }
 
+// A build's size by itself, including the files that it shares.
+pub fn Space.bytes_of(self, build: Size) -> Int {
+  @pieces_of[build].sum(piece => @piece_bytes[piece])
+}
+
 spec fn Space.is_held(self, kept: [Bool], piece: Int) -> Bool {
   any build in 0..min(kept.size, @pieces_of.size) {
     kept[build] and any own in @pieces_of[build] { own == piece }

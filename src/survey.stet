@@ -3,9 +3,11 @@ import io
 import ./history { Collector, History }
 import ./layout
 import ./record { Record }
+import ./space { FileId }
 
 pub data Survey {
   history: History,
+  folder_ids: List<FileId>,   // for each of the history's builds
   other_folders: List<Text>,  // folders that have no record
 }
 
@@ -21,15 +23,18 @@ fn read_record(folder: io.Folder, path: Str) -> Record? {
 
 // One bad record fails the whole survey, since it could hide a change in the builds beside it.
 pub fn survey(folder: io.Folder) -> Survey {
-  var collector = Collector.new(), other_folders = List<Text>()
+  var collector = Collector.new(), ids = Map<Text, FileId>(), other_folders = List<Text>()
   for entry in folder.list() {
     if entry.stat.kind is not :folder or not layout.may_be_build(entry.name) { continue }
     if read_record(folder, "{entry.name}/{record.file_name}") is some(found) {
       collector.add(entry.name, found)
+      ids[entry.name] = FileId { device: entry.stat.device, inode: entry.stat.inode }
     } else {
       other_folders.push(entry.name)
     }
   }
 
-  Survey { history: collector.finish(), other_folders }
+  history = collector.finish()
+  folder_ids = history.builds.map(build => ids.get(build.name) else panic("each build was listed"))
+  Survey { history, folder_ids, other_folders }
 }

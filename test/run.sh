@@ -4,4 +4,4 @@ set -eu
 
 mkdir -p n/one
 echo '{"branch":"main","changes":7,"platforms":{}}' > n/one/build.json
-test "$("$PROGRAM" plan n)" = "one main 7"
+"$PROGRAM" plan n --budget 1M | grep -q "^keep  *one"

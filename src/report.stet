@@ -1,0 +1,111 @@
+// Shows which builds stay and why, and the gaps that are left.
+import printf
+import unicode
+import ./plan { Plan }
+import ./protection { Reason }
+import ./space { Selection }
+import ./timelines { Timeline }
+
+const max_reasons_shown = 2
+const bar_columns = 24
+
+pub fn size_text(bytes: Int) -> Text { printf.format_size(bytes, :binary) }
+
+fn describe(reason: Reason) -> Text {
+  match reason {
+    :linked(link) => "linked by {link}"
+    :mounted(mount_point) => "has a mount at {mount_point}"
+    :before_break(check) => "before {check.test_name} broke on {check.platform}"
+    :after_break(check) => "after {check.test_name} broke on {check.platform}"
+    :before_fix(check) => "before {check.test_name} was fixed on {check.platform}"
+    :after_fix(check) => "after {check.test_name} was fixed on {check.platform}"
+    :unsettled(check) => "{check.test_name} is unsettled on {check.platform}"
+    :oldest(platform) => "oldest on {platform}"
+    :newest(platform) => "newest on {platform}"
+  }
+}
+
+fn describe_all(reasons: [Reason]) -> Text {
+  distinct = Set.of(reasons.map(reason => describe(reason))).keys()
+  shown = distinct.first_items(max_reasons_shown).join("; ")
+  if distinct.size > max_reasons_shown {
+    "{shown}; and {distinct.size - max_reasons_shown} more"
+  } else {
+    shown
+  }
+}
+
+fn builds_table(plan: Plan) -> Text {
+  var rows: List<List<Text>> = [["", "build", "branch", "changes", "size", "why"]]
+  for at, build in plan.builds {
+    reasons = plan.reasons[at]
+    var row: List<Text> = [
+      if plan.kept[at] { "keep" } else { "remove" },
+      build.name,
+      build.branch,
+      "{build.changes}",
+      size_text(plan.space.bytes_of(at)),
+    ]
+    if plan.kept[at] {
+      row.push(if reasons.is_empty() { "spacing" } else { describe_all(reasons) })
+    }
+
+    rows.push(row)
+  }
+
+  unicode.format_table(rows, [:left, :left, :left, :right, :right])
+}
+
+// A bar of `full_bar` changes takes all of its columns.
+fn gaps_table(plan: Plan, timeline: Timeline, full_bar: Int) -> Text {
+  title = printf.replace_control_chars("{timeline.branch} on {timeline.platform}")
+  gaps = timeline.gaps(plan.kept)
+  if gaps.is_empty() { return "{title}: one build, so no gaps\n" }
+
+  largest = timeline.largest_gap(plan.kept).with_noun("change", "changes")
+  before = timeline.largest_gap(List.filled(plan.builds.size, true))
+  rows = gaps.map(gap => {
+    var row: List<Text> = [
+      "",
+      plan.builds[gap.from].name,
+      "..",
+      plan.builds[gap.to].name,
+      "{gap.changes}",
+    ]
+    if gap.changes > 0 {
+      row.push("#".repeat(gap.changes.ceil_div(full_bar.ceil_div(bar_columns))))
+    }
+
+    row
+  })
+
+  "{title}: the largest gap is {largest} (it was {before})\n"
+    + unicode.format_table(rows, [:left, :left, :left, :left, :right])
+}
+
+fn totals(plan: Plan) -> Text {
+  all_bytes = Selection.of(plan.space, List.filled(plan.builds.size, true)).bytes
+  kept_bytes = plan.kept_bytes()
+  kept = plan.kept.count(is_kept => is_kept)
+  protected = plan.reasons.count(reasons => not reasons.is_empty())
+  "To keep: {kept.with_noun("build", "builds")} ({protected} protected), {size_text(kept_bytes)} of the {size_text(plan.budget)} budget.\n"
+    + "To remove: {(plan.builds.size - kept).with_noun("build", "builds")}, {size_text(all_bytes - kept_bytes)}.\n"
+}
+
+// `other_folders` are those that aren't builds.
+pub fn text(plan: Plan, other_folders: [Text]) -> Text {
+  var sections = List<Text>()
+  if not plan.builds.is_empty() { sections.push(builds_table(plan)) }
+
+  full_bar = plan.timelines.map(timeline => timeline.largest_gap(plan.kept)).max() else 0
+  for timeline in plan.timelines { sections.push(gaps_table(plan, timeline, full_bar)) }
+
+  var ending = totals(plan)
+  if not other_folders.is_empty() {
+    names = printf.replace_control_chars(other_folders.join(", "))
+    ending.add("Left alone, with no build.json: {names}\n")
+  }
+
+  sections.push(ending)
+  sections.join("\n")
+}
