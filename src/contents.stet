@@ -7,6 +7,7 @@ import unix { Metadata }
 import ./history { Build }
 import ./mounts { Mount }
 import ./space { FileId, Meter, Space }
+import ./trees
 
 // `path` is relative to the folder that was searched.
 pub data Symlink { path: Text, target: Text }
@@ -42,19 +43,15 @@ fn look_inside(top: io.Folder, name: Str, home: Mount, edit meter: Meter) -> Ins
 
   var inside = Inside {}
   count(edit meter, file_details.metadata_of(folder))
-  file_trees.walk_in(folder, entry => {
-    if entry.event is :failed(e) { fail e }
-    if entry.event is :leaving(..) { return :enter }
-
-    metadata = file_trees.metadata_of(entry) else return :skip
-    path = "{name}/{system.decode_file_name(entry.relative_path)}"
-    if metadata.kind is :folder and mounts.of_entry(entry) != home {
+  trees.walk(folder, found => {
+    path = "{name}/{found.path}"
+    if found.metadata.kind is :folder and mounts.of_entry(found.entry) != home {
       inside.mount_points.push(path)
       return :skip
     }
 
-    if metadata.kind is :link { inside.links.push(Symlink.at(entry, path)) }
-    count(edit meter, metadata)
+    if found.metadata.kind is :link { inside.links.push(Symlink.at(found.entry, path)) }
+    count(edit meter, found.metadata)
     :enter
   })
 

@@ -44,5 +44,5 @@ test "a mount is listed, and isn't counted" {
 
 test "a folder that can't be read is an error, since a link could be in it" {
   file_details.chmod("n/a/lib", 0)
-  expect look() fails io.Error { reason: :denied, .. }
+  expect look() fails io.Error { path: "n/a/lib", reason: :denied, .. }
 }

@@ -1,12 +1,12 @@
 // Finds the builds that symbolic links name. A link names every build that the system would pass
 // through to follow it, however the path is spelled, and even if it ends nowhere.
 import file_details
-import file_trees
 import io
 import system
 import ./contents { Inside, Symlink }
 import ./layout
 import ./space { FileId }
+import ./trees
 
 // `link` is the link's path, to show to the user.
 pub data Pin { build: Size, link: Text }
@@ -94,21 +94,11 @@ pub fn in_folder(path: Path, builds: BuildIds) -> List<Pin> {
 }
 
 fn symlinks_below(folder: io.Folder, builds: BuildIds) -> List<Symlink> {
-  var found = List<Symlink>()
-  file_trees.walk_in(folder, entry => {
-    if entry.event is :leaving(..) or layout.is_reserved(system.decode_file_name(entry.name)) {
-      return :skip
-    }
-
-    if entry.event is :failed(e) { fail e }
-
-    metadata = file_trees.metadata_of(entry) else return :skip
-    if metadata.kind is :link {
-      found.push(Symlink.at(entry, system.decode_file_name(entry.relative_path)))
-    }
-
-    if builds.has(contents.id_of(metadata)) { :skip } else { :enter }
+  var symlinks = List<Symlink>()
+  trees.walk(folder, skips: layout.is_reserved, found => {
+    if found.metadata.kind is :link { symlinks.push(Symlink.at(found.entry, found.path)) }
+    if builds.has(contents.id_of(found.metadata)) { :skip } else { :enter }
   })
 
-  found
+  symlinks
 }

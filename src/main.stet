@@ -6,6 +6,7 @@ import ./contents
 import ./lasting { Streak }
 import ./links
 import ./plan { Plan }
+import ./removal
 import ./report
 import ./survey { BadRecord, Survey }
 
@@ -13,6 +14,7 @@ import ./survey { BadRecord, Survey }
 // results and each build that a link names, and spaces the rest by source changes.
 type Command =
   | plan(folder: cli.File, Options)  // show what would stay and go, and change nothing
+  | thin(folder: cli.File, Options)  // remove the builds that don't stay
 
 data Options {
   budget: Budget,         // the disk space for builds, such as 40G
@@ -47,8 +49,8 @@ fn make_plan(top: io.Folder, path: Path, found: Survey, options: Options) -> Pla
   Plan.new(found.history, measured, pins, options.budget.bytes, options.lasting)
 }
 
-fn show(plan: Plan, other_folders: [Text]) -> Ending {
-  io.write_stdout(report.text(plan, other_folders)) catch e {
+fn show(text: Str, plan: Plan) -> Ending {
+  io.write_stdout(text) catch e {
     complain("the report is incomplete: {e.unquoted()}")
     return :unfinished
   }
@@ -59,14 +61,36 @@ fn show(plan: Plan, other_folders: [Text]) -> Ending {
 }
 
 fn preview(path: Path, options: Options) -> Ending {
+  // A plan changes nothing.
+  claim never uses files except [files.read, io.Folder.lock]
+
   top = io.Folder.open_to_read(path)
+  _lock = top.lock(shared: true)
   found = survey.survey(top)
-  show(make_plan(top, path, found, options), found.other_folders)
+  plan = make_plan(top, path, found, options)
+  show(report.text(plan, found.other_folders), plan)
+}
+
+fn thin(path: Path, options: Options) -> Ending {
+  top = io.Folder.open_to_edit(path)
+  _lock = top.lock()
+  found = survey.survey(top)
+  plan = make_plan(top, path, found, options)
+
+  // The report comes last, since it may be going to a log on the disk that's full.
+  progress = removal.carry_out(top, plan, found.folder_ids)
+  removed = progress.removed.with_noun("build", "builds")
+  ending = show("{report.text(plan, found.other_folders)}Removed {removed}.\n", plan)
+  for problem in progress.problems { complain(problem) }
+  if progress.problems.is_empty() { ending } else { :unfinished }
 }
 
 fn main() -> u8 {
-  :plan(folder, options) = cli.read<Command>("nightlies") catch e { return cli.report(e) }
-  ending = preview(folder.path(), options) catch e {
+  command = cli.read<Command>("nightlies") catch e { return cli.report(e) }
+  ending = match command {
+    :plan(folder, options) => preview(folder.path(), options)
+    :thin(folder, options) => thin(folder.path(), options)
+  } catch e {
     match e {
       BadRecord(bad) => complain("{bad.path}: {bad.problem}")
       io.Error(error) => complain(error.unquoted())

@@ -1,6 +1,8 @@
 // These tests run the real main on a simulated machine.
 import file_details
-import server/scenarios { CommandResult, main_host, run_command, start_command, write_file }
+import server/scenarios {
+  CommandResult, main_host, read_file, run_command, start_command, write_file,
+}
 
 fn with_tool(scene: fn()) { scenarios.run(main, autostart: false, scene) }
 
@@ -129,5 +131,94 @@ test "a damaged record, a missing folder or a bad option is an error" with scena
       exit_code: 2,
       stderr: "nightlies: n/b1/build.json: \"changes\": can't be negative\n",
     }
+  })
+}
+
+fn names_in(path: Path) -> Text { io.list_names(path).join(" ") }
+
+test "thinning does what the plan says, and keeps only the removed builds' records" with scenarios {
+  with_tool(() => {
+    add_builds("PPPPPPP")
+    write_file("n/docs/index.html", "docs")
+    write_file("outside/file", "outside")
+    link("n/b1/out", "../../outside")
+    var expected = all_files()
+    for name in ["b1", "b2", "b4", "b5"] {
+      _ = expected.swap_remove("n/{name}/lib/io.so")
+      expected["n/.removed/{name}.json"] = expected.swap_remove("n/{name}/build.json") else []
+    }
+
+    planned = run_command("plan n --budget 100K")
+    expect run_command("thin n --budget 100K")
+      == CommandResult { stdout: planned.stdout + "Removed 4 builds.\n" }
+    expect all_files() == expected and names_in("n") == ".removed b0 b3 b6 docs"
+
+    expect run_command("thin n --budget 100K").stdout.ends_with("Removed 0 builds.\n")
+    expect all_files() == expected
+  })
+}
+
+test "a change is still known to have lasted after the builds that showed it are gone"
+    with scenarios {
+  with_tool(() => {
+    add_builds("PPPFFFPPP")
+    for _ in 0..2 {
+      expect run_command("thin n --budget 0B").exit_code == 1
+      expect names_in("n") == ".removed b0 b2 b3 b5 b6 b8"
+    }
+  })
+}
+
+test "nothing is removed if a record is damaged" with scenarios {
+  with_tool(() => {
+    add_builds("PPPPP")
+    write_file(each("n/b3/build.json", "n/.removed/old.json"), `{"branch":"ma`)
+    before = all_files()
+    expect run_command("thin n --budget 0B").exit_code == 2
+    expect all_files() == before
+  })
+}
+
+test "a full disk and read-only folders don't stop it" with scenarios {
+  with_tool(() => {
+    add_builds("PPP")
+    file_details.chmod("n/b1/lib", 0o555)
+    file_details.chmod("n/b1", 0o555)
+    main_host().edit_disk(disk => { disk.free_bytes = 0 })
+    expect run_command("thin n --budget 64K").exit_code == 0
+    expect names_in("n") == ".removed b0 b2"
+  })
+}
+
+test "a build with a mount in it stays, and one that's half removed is left" with scenarios {
+  with_tool(() => {
+    add_builds("PPPP")
+    write_file("n/.removing-old/lib/mine", "mine")
+    main_host()
+      .edit_disk(disk => for path in ["n/b1/lib", "n/.removing-old/lib"] { disk.mount(path) })
+    result = run_command("thin n --budget 80K")
+    expect result.stdout.contains("has a mount at b1/lib") and result.exit_code == 3
+    expect result.stderr.starts_with("nightlies: couldn't remove old: n/.removing-old/lib: ")
+    expect names_in("n") == ".removed .removing-old b0 b1 b3"
+    expect read_file("n/.removing-old/lib/mine") == "mine"
+  })
+}
+
+test "a build that was restored beside its half-removed self can be removed again" with scenarios {
+  with_tool(() => {
+    add_builds("PPP")
+    write_file("n/.removing-b1/lib/io.so", "")
+    expect run_command("thin n --budget 64K").exit_code == 0
+    expect names_in("n") == ".removed b0 b2"
+  })
+}
+
+test "the builds are removed even if nobody reads the report" with scenarios {
+  with_tool(() => {
+    add_builds("PPP")
+    process = start_command("thin n --budget 64K")
+    process.close_output()
+    expect process.wait_for_exit(1m) == 3
+    expect names_in("n") == ".removed b0 b2"
   })
 }

@@ -1,4 +1,4 @@
-// Finds the builds in a folder, and reads their records.
+// Finds the builds in a folder, and reads their records and those of the builds that were removed.
 import io
 import ./history { Collector, History }
 import ./layout
@@ -21,16 +21,32 @@ fn read_record(folder: io.Folder, path: Str) -> Record? {
   }
 }
 
+fn add_archived(folder: io.Folder, edit collector: Collector) {
+  file_names = folder.list_names(layout.archive) catch io.Error { reason: :missing, .. } { return }
+  for file_name in file_names {
+    if layout.archived_build(file_name) is some(name)
+        and read_record(folder, layout.archived_path(name)) is some(found) {
+      collector.add_removed(name, found)
+    }
+  }
+}
+
 // One bad record fails the whole survey, since it could hide a change in the builds beside it.
 pub fn survey(folder: io.Folder) -> Survey {
   var collector = Collector.new(), ids = Map<Text, FileId>(), other_folders = List<Text>()
+  add_archived(folder, edit collector)
   for entry in folder.list() {
-    if entry.stat.kind is not :folder or not layout.may_be_build(entry.name) { continue }
-    if read_record(folder, "{entry.name}/{record.file_name}") is some(found) {
-      collector.add(entry.name, found)
-      ids[entry.name] = FileId { device: entry.stat.device, inode: entry.stat.inode }
-    } else {
-      other_folders.push(entry.name)
+    if entry.stat.kind is not :folder { continue }
+    record_path = "{entry.name}/{record.file_name}"
+    if layout.hidden_build(entry.name) is some(name) {
+      if read_record(folder, record_path) is some(found) { collector.add_removed(name, found) }
+    } else if layout.may_be_build(entry.name) {
+      if read_record(folder, record_path) is some(found) {
+        collector.add(entry.name, found)
+        ids[entry.name] = FileId { device: entry.stat.device, inode: entry.stat.inode }
+      } else {
+        other_folders.push(entry.name)
+      }
     }
   }
 

@@ -1,0 +1,126 @@
+// Removes builds, in steps that are safe to interrupt and that begin by needing no free space:
+// 1. The build's folder gets a hidden name, so nobody ever sees half of a build.
+// 2. Everything in it but its record is deleted.
+// 3. The record moves to the archive, and the empty folder is deleted.
+// Each run does steps 2 and 3 for every hidden build, including those that an earlier run left.
+import file_details
+import file_trees
+import io
+import ./contents
+import ./layout
+import ./mounts
+import ./plan { Plan }
+import ./record
+import ./space { FileId }
+import ./trees
+
+// `removed` counts the builds that are wholly gone, including any that an earlier run began on.
+pub data Progress { removed: Int = 0, problems: List<Text> = [] }
+
+fn Progress.note(edit self, build: Str, error: io.Error) {
+  @problems.push_unique("couldn't remove {build}: {error.unquoted()}")
+}
+
+fn hide(top: io.Folder, name: Str, id: FileId) {
+  // The plan was about the folder that was measured, and not one that has taken its name since.
+  metadata = file_details.metadata_in(top, name) else fail top.error(name, :missing)
+  if contents.id_of(metadata) != id { fail top.error(name, :changed) }
+  top.rename_new(name, layout.hidden_name(name), durable: false)
+}
+
+const owner_may_write = 0o200
+
+// Fails before it changes anything if there's a mount in the build.
+fn delete_all_but_record(top: io.Folder, name: Str) {
+  folder = top.subfolder(layout.hidden_name(name))
+  home = mounts.of_folder(top)
+  if mounts.of_folder(folder) != home { fail folder.error("", :cross_device) }
+
+  var folder_modes: List<(Text, Int)> = [("", file_details.metadata_of(folder).mode)]
+  trees.walk(folder, found => {
+    if found.metadata.kind is :folder {
+      if mounts.of_entry(found.entry) != home {
+        fail file_trees.error_at(found.entry, :cross_device)
+      }
+
+      folder_modes.push((found.path, found.metadata.mode))
+    }
+
+    :enter
+  })
+
+  // Builds are often made read-only, and nothing can be deleted from such a folder.
+  for (path, mode) in folder_modes {
+    if (mode & owner_may_write) == 0 {
+      file_details.set_metadata(folder, path, mode: mode | owner_may_write)
+    }
+  }
+
+  for child in folder.list_names() {
+    if child != record.file_name { folder.remove_tree(child, durable: false) }
+  }
+}
+
+fn archive_record(top: io.Folder, name: Str) {
+  hidden = layout.hidden_name(name)
+  record_path = "{hidden}/{record.file_name}"
+  if top.exists(record_path) {
+    top.make_folders(layout.archive)
+    top.rename(record_path, layout.archived_path(name))
+  }
+
+  top.remove(hidden)
+}
+
+fn erase_hidden(top: io.Folder, edit progress: Progress) {
+  // Otherwise a power cut could give a build its name back, but not its files.
+  top.sync()
+
+  var emptied = List<Text>()
+  for entry in top.list() {
+    name = layout.hidden_build(entry.name) else continue
+    if entry.stat.kind is not :folder { continue }
+    delete_all_but_record(top, name) catch e {
+      progress.note(name, e)
+      continue
+    }
+
+    emptied.push(name)
+  }
+
+  // The archive may need room, so this waits until all that can be has been freed.
+  for name in emptied {
+    archive_record(top, name) catch e {
+      progress.note(name, e)
+      continue
+    }
+
+    progress.removed += 1
+  }
+}
+
+// Removes the builds that the plan doesn't keep. One that can't be removed doesn't stop the rest.
+// `ids` identify the builds' folders.
+pub fn carry_out(top: io.Folder, plan: Plan, ids: [FileId]) -> Progress {
+  // Only a build that the plan doesn't keep is hidden.
+  claim before hide(_, name, _) {
+    any at in 0..plan.builds.size { plan.builds[at].name == name and not plan.kept[at] }
+  }
+
+  var progress = Progress {}
+  for at, build in plan.builds {
+    if plan.kept[at] { continue }
+    {
+      // Erasing makes room for the new name, and frees it if an earlier run left a folder there.
+      hide(top, build.name, ids[at]) catch io.Error { reason: :full | :exists, .. } {
+        erase_hidden(top, edit progress)
+        hide(top, build.name, ids[at])
+      }
+    } catch e {
+      progress.note(build.name, e)
+    }
+  }
+
+  erase_hidden(top, edit progress) catch e { progress.note("the hidden builds", e) }
+  progress
+}
