@@ -1,7 +1,9 @@
 // These tests run the real main on a simulated machine.
 import file_details
+import sim
 import server/scenarios {
-  CommandResult, main_host, read_file, run_command, start_command, write_file,
+  CommandResult, check_concurrent, main_host, read_file, read_file_bytes, run_command,
+  start_command, write_file,
 }
 
 fn with_tool(scene: fn()) { scenarios.run(main, autostart: false, scene) }
@@ -220,5 +222,53 @@ test "the builds are removed even if nobody reads the report" with scenarios {
     process.close_output()
     expect process.wait_for_exit(1m) == 3
     expect names_in("n") == ".removed b0 b2"
+  })
+}
+
+fn is_whole(name: Str) -> Bool {
+  read_file("n/{name}/build.json") is not none
+    and read_file_bytes("n/{name}/lib/io.so")?.size == 24_064
+}
+
+// b4 is all that shows that the failure lasted, so losing its record would lose b2 and b3 as well.
+test "whatever fails, no build is left in part, and the next run finishes" with scenarios {
+  with_tool(() => {
+    add_builds("PPPFFFPPP")
+    simulate(() => { _ = run_command("thin n --budget 192K") })
+    expect io.list_names("n").all(name => name.starts_with(".") or is_whole(name))
+
+    expect run_command("thin n --budget 192K").exit_code == 0
+    expect names_in("n") == ".removed b0 b2 b3 b5 b6 b8"
+    expect names_in("n/.removed") == "b1.json b4.json b7.json"
+    expect [0, 2, 3, 5, 6, 8].all(night => is_whole("b{night}"))
+  })
+}
+
+table Concurrent | arguments: Str {
+  plan           | "plan n --budget 96K"
+  thin           | "thin n --budget 96K"
+  thin_more      | "thin n --budget 64K"
+}
+
+test "two commands at once act as if one ran after the other" (
+  first: Concurrent,
+  second: Concurrent,
+) with scenarios {
+  with_tool(() => {
+    add_builds("PPPP")
+    check_concurrent(first.arguments, second.arguments)
+  })
+}
+
+test "a link that's made while the builds are being measured still protects" with scenarios {
+  with_tool(() => {
+    add_builds("PPP")
+    (result, _) = sim.pause_at_file_operation(
+      each(1..40),
+      1m,
+      () => run_command("thin n --budget 0B"),
+      _ => link("n/pin", "b1"),
+    )
+    expect result.exit_code == 1 and is_whole("b1")
   })
 }

@@ -1,0 +1,39 @@
+import system { FakeDisk }
+import ./survey
+
+fn three_builds() -> FakeDisk {
+  var disk = FakeDisk.new()
+  for name in ["a", "b", "c"] {
+    disk.write_file("n/{name}/build.json", `{"branch":"main","changes":1,"platforms":{}}`)
+  }
+
+  disk
+}
+
+with Fs, Disk, FileInfo, FileControl = three_builds()
+
+// These builds have no platforms, so none is protected.
+fn remove_all(meanwhile: fn() fails io.Error) -> Progress {
+  top = io.Folder.open_to_edit("n")
+  found = survey.survey(top)
+  plan = Plan.new(found.history, contents.of_builds(top, found.history.builds), [], 0, 3)
+  meanwhile()
+  carry_out(top, plan, found.folder_ids)
+}
+
+test "a folder that took a build's name after the plan was made is left, and the rest go" {
+  progress = remove_all(() => {
+    io.make_folders("n/new")
+    io.rename("n/b", "n/old")
+    io.rename("n/new", "n/b")
+  })
+
+  expect progress.removed == 2 and progress.problems.size == 1
+  expect progress.problems[0].starts_with("couldn't remove b: n/b: ")
+  expect io.list_names("n") == [".removed", "b", "old"]
+}
+
+test "a rename that finds no room is tried again once room has been made" {
+  progress = remove_all(() => { FileControl.rename_new_in.answer_next(:failed(:full)) })
+  expect progress == Progress { removed: 3 }
+}
