@@ -1,7 +1,74 @@
 #!/bin/sh
-# Runs the built program, $PROGRAM, on real files. It starts in an empty folder.
+# Runs the built program, $PROGRAM, on a real disk. It starts in an empty folder.
 set -eu
 
-mkdir -p n/one
-echo '{"branch":"main","changes":7,"platforms":{}}' > n/one/build.json
-"$PROGRAM" plan n --budget 1M | grep -q "^keep  *one"
+# Runs a command, saves what it prints in the files out and err, and checks its exit code.
+expect_exit() {
+  expected_code=$1
+  shift
+  code=0
+  "$@" > out 2> err || code=$?
+  [ "$code" = "$expected_code" ] || { echo "$*: exit $code, not $expected_code: $(cat err)"; exit 1; }
+}
+
+expect_names() {
+  names=$(LC_ALL=C ls -A "$1" | tr '\n' ' ')
+  [ "$names" = "$2 " ] || { echo "$1 has $names, and not $2"; exit 1; }
+}
+
+# add_build FOLDER CHANGES
+add_build() {
+  mkdir -p "$1/lib"
+  printf '{"branch":"main","changes":%s,"platforms":{"x86":{"io":"pass"}}}' "$2" > "$1/build.json"
+  head -c 100000 /dev/urandom > "$1/lib/io.so"
+}
+
+echo "Space is counted to the byte as du counts it, with hard links and a sparse file."
+for night in 1 2 3; do add_build "sizes/b$night" "$night"; done
+ln sizes/b1/lib/io.so sizes/b2/shared
+ln sizes/b1/lib/io.so sizes/b3/shared
+truncate -s 1G sizes/b2/sparse
+sync sizes/*/lib/io.so
+used=$(du -B1 -cs sizes/* | tail -1 | cut -f1)
+expect_exit 0 "$PROGRAM" thin sizes --budget "${used}B"
+expect_names sizes "b1 b2 b3"
+expect_exit 0 "$PROGRAM" thin sizes --budget "$((used - 1))B"
+expect_names sizes ".removed b1 b3"
+cmp sizes/b1/lib/io.so sizes/b3/shared
+
+echo "Links protect builds by any path, and removal follows none of them."
+for night in 1 2 3 4 5 6 7; do add_build "n/b$night" "$night"; done
+odd_name=$(printf 'n/b8\377\n.')
+add_build "$odd_name" 6
+mkdir site outside
+echo mine > outside/file
+ln -s n alias
+ln -s "$PWD/alias/b2" n/absolute
+ln -s ../alias/b3/lib/io.so site/download
+ln -s ../../b4/lib n/b7/lib/borrowed
+ln -s ../../outside n/b5/outside
+ln -s /proc/self/mounts n/b5/mtab
+ln -s /dev/stdin n/b5/stdin
+ln -s "../$(printf '%0300d' 0)" n/b5/too-long
+ln -s loop n/loop
+mkfifo n/b6/pipe
+chmod -R a-w n/b6
+expect_exit 1 "$PROGRAM" thin alias --budget 0B --links site
+expect_names n ".removed absolute b1 b2 b3 b4 b7 loop"
+expect_names outside file
+grep -q 'exceed the budget by' err
+expect_exit 1 "$PROGRAM" plan n --budget 0B
+
+echo "A run waits for whoever has locked the folder."
+expect_exit 124 flock n timeout 1 "$PROGRAM" thin n --budget 0B
+test -d n/b3
+
+echo "A record that's a pipe is an error, and not a hang."
+mkdir n/b9
+mkfifo n/b9/build.json
+expect_exit 2 timeout 20 "$PROGRAM" thin n --budget 0B
+rm -r n/b9
+
+echo "Builds are removed even if there's no room for the report."
+expect_exit 3 sh -c '"$PROGRAM" thin n --budget 0B > /dev/full'
+test ! -e n/b3
