@@ -79,8 +79,13 @@ fn thin(path: Path, options: Options) -> Ending {
 
   // The report comes last, since it may be going to a log on the disk that's full.
   progress = removal.carry_out(top, plan, found.folder_ids)
-  removed = progress.removed.with_noun("build", "builds")
-  ending = show("{report.text(plan, found.other_folders)}Removed {removed}.\n", plan)
+  archived_bytes = some(survey.archived_bytes(top)) catch e {
+    complain("couldn't measure the records: {e.unquoted()}")
+    none
+  }
+
+  outcome = report.outcome(progress.removed, archived_bytes)
+  ending = show(report.text(plan, found.other_folders) + outcome, plan)
   for problem in progress.problems { complain(problem) }
   if progress.problems.is_empty() { ending } else { :unfinished }
 }

@@ -150,12 +150,13 @@ test "thinning does what the plan says, and keeps only the removed builds' recor
       expected["n/.removed/{name}.json"] = expected.swap_remove("n/{name}/build.json") else []
     }
 
+    records = "The records in .removed take 256 B, on top of the budget.\n"
     planned = run_command("plan n --budget 100K")
     expect run_command("thin n --budget 100K")
-      == CommandResult { stdout: planned.stdout + "Removed 4 builds.\n" }
+      == CommandResult { stdout: planned.stdout + "Removed 4 builds.\n{records}" }
     expect all_files() == expected and names_in("n") == ".removed b0 b3 b6 docs"
 
-    expect run_command("thin n --budget 100K").stdout.ends_with("Removed 0 builds.\n")
+    expect run_command("thin n --budget 100K").stdout.ends_with("Removed 0 builds.\n{records}")
     expect all_files() == expected
   })
 }

@@ -1,6 +1,7 @@
 // Shows which builds stay and why, and the gaps that are left.
 import printf
 import unicode
+import ./layout
 import ./plan { Plan }
 import ./protection { Reason }
 import ./space { Selection }
@@ -108,4 +109,14 @@ pub fn text(plan: Plan, other_folders: [Text]) -> Text {
 
   sections.push(ending)
   sections.join("\n")
+}
+
+// What a run of `thin` did, to go after its plan. `archived_bytes` is none if it couldn't be read.
+pub fn outcome(removed: Int, archived_bytes: Int?) -> Text {
+  var text = "Removed {removed.with_noun("build", "builds")}.\n"
+  if archived_bytes is some(bytes) and bytes > 0 {
+    text.add("The records in {layout.archive} take {size_text(bytes)}, on top of the budget.\n")
+  }
+
+  text
 }

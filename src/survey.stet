@@ -31,6 +31,12 @@ fn add_archived(folder: io.Folder, edit collector: Collector) {
   }
 }
 
+// The total size of the removed builds' records.
+pub fn archived_bytes(folder: io.Folder) -> Int {
+  entries = folder.list(layout.archive) catch io.Error { reason: :missing, .. } { return 0 }
+  entries.sum(entry => entry.stat.size)
+}
+
 // One bad record fails the whole survey, since it could hide a change in the builds beside it.
 pub fn survey(folder: io.Folder) -> Survey {
   var collector = Collector.new(), ids = Map<Text, FileId>(), other_folders = List<Text>()
