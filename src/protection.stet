@@ -34,13 +34,37 @@ fn builds_around(sightings: [Sighting], at: Size) -> (Size?, Size?) {
   )
 }
 
+spec fn is_protected(reasons: [List<Reason>], sightings: [Sighting], at: Int) -> Bool {
+  0 <= at < sightings.size
+    and if sightings[at].build is some(build) {
+      build < reasons.size and not reasons[build].is_empty()
+    } else {
+      true
+    }
+}
+
+spec fn is_flanked(reasons: [List<Reason>], sightings: [Sighting], change: lasting.Change) -> Bool {
+  is_protected(reasons, sightings, change.began - 1)
+    and is_protected(reasons, sightings, change.began)
+    and is_protected(reasons, sightings, change.arrived - 1)
+    and is_protected(reasons, sightings, change.arrived)
+}
+
 fn protect_changes(
   edit reasons: [List<Reason>],
   sightings: [Sighting],
   streak: Streak,
   check: Check,
 ) {
-  for change in lasting.changes(sightings.map(sighting => sighting.passed), streak) {
+  // Both builds around each change are protected, if they're still on the disk.
+  claim every change in lasting.changes(sightings.map(sighting => sighting.passed), streak) {
+    is_flanked(reasons, sightings, change)
+  }
+
+  changes = lasting.changes(sightings.map(sighting => sighting.passed), streak)
+  for at, change in changes {
+    invariant every done in 0..at { is_flanked(reasons, sightings, changes[done]) }
+
     (before, after) = if not change.has_lasted {
       (Reason.unsettled(check), Reason.unsettled(check))
     } else if sightings[change.arrived].passed {
