@@ -26,3 +26,41 @@ removes less was taken.
 5. Nothing but the builds chosen for removal is ever deleted, and a plan changes nothing.
 6. Whenever a run is cut short, every build that I can still see is whole, and the next run
    finishes the job, even on a full disk.
+
+## Other rules
+**Records**
+- A record that's damaged, or a folder that can't be read, stops the run before it removes anything,
+  since it could hide a change or a link. `lost+found` is passed over.
+- A result is `pass`, `fail` or `skip`. Fields that README.md doesn't name are ignored.
+- Builds with the same count of changes are ordered by name. Dates and file times are never used.
+- A build with no platforms helps with no gap, so it stays only if it's linked or there's room.
+- A build takes the place of a removed build's record of the same name, so names shouldn't be reused.
+- A build that's deleted by hand leaves no record, so it no longer counts toward a lasting change.
+  To keep it counting, first move its build.json to `.removed/NAME.json`.
+
+**Changes in results**
+- Each test is judged separately on each platform of each branch.
+- A skipped or missing test has no result, so adding or dropping a test isn't a change.
+- A test's first result counts as one that has lasted.
+- If a test wavers on its way to a new result, both the first flip and the last are kept.
+- A test that's dropped while it's unsettled stays unsettled, and its builds stay protected.
+- When a test goes missing, its last result is protected until `--lasting` builds have gone by. If
+  it comes back changed after that build has gone, the nearest one that ran it is kept instead.
+
+**Links**
+- A link counts at any depth, even if it dangles inside the build.
+- A link in one build protects another, even in the run that removes the first. It's ignored from
+  the point where it can't be followed, whereas any other link that's denied stops the run.
+- Links outside the builds are read just before the choice is made, and one that's made after that
+  is too late. A run holds an flock on the folder, so `flock builds ln -s …` is always safe.
+
+**Space and gaps**
+- The budget covers the builds alone: not other files, mounts, or the records in `.removed`.
+- A gap is the difference between two kept builds' counts of changes. One that has no build in it
+  can't be helped, so it doesn't loosen the spacing elsewhere.
+
+**Removal**
+- A build is renamed to `.removing-NAME` first, and `thin` empties any folder with such a name.
+- Read-only folders in a build are made writable so that they can be removed.
+- A build that can't be removed is reported, and doesn't stop the rest. The gaps shown are the plan's.
+- A Btrfs subvolume counts as a mount.
