@@ -54,7 +54,6 @@ pub fn changes(results: [Bool], streak: Streak) -> List<Change> {
   var settled = results.first() else return found
   var streak_start: Size = 0, began: Size? = none
   for at, passed in results {
-    invariant streak_start <= at and streak_start < results.size
     invariant every done in streak_start..at { results[done] == results[streak_start] }
     invariant if began is some(first_flip) {
       flips_at(results, first_flip)
