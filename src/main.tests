@@ -273,3 +273,36 @@ test "a link that's made while the builds are being measured still protects" wit
     expect result.exit_code == 1 and is_whole("b1")
   })
 }
+
+// Adds the build b/nN, which has 10 N source changes and takes 8 KiB. `parser` passes in it, and
+// the letter is for `io`: P for a pass, F for a failure, S for a skip, and M if it's missing.
+fn add_night(night: Int, letter: u8) {
+  io_entry = match letter {
+    'P' => `,"io":"pass"`
+    'F' => `,"io":"fail"`
+    'S' => `,"io":"skip"`
+    else => ""
+  }
+
+  write_file(
+    "b/n{night}/build.json",
+    `{"branch":"main","changes":`
+      + "{night * 10}"
+      + `,"platforms":{"linux":{"parser":"pass"`
+      + io_entry
+      + "}}}\n",
+  )
+  write_file("b/n{night}/io.so", List.filled(3584, u8(1)))
+}
+
+test "thinning every night keeps the build before a change that came while the test was skipped"
+    with scenarios {
+  with_tool(() => {
+    for at, letter in "PPPSSSFFF".bytes {
+      add_night(at + 1, letter)
+      expect run_command("thin b --budget 0B").exit_code == 1
+    }
+
+    expect names_in("b") == ".removed n1 n3 n7 n9"
+  })
+}
