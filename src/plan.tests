@@ -2,12 +2,20 @@ import ./history { Collector }
 import ./record { Outcome, Record }
 import ./space { Meter }
 
-// Night n has n source changes, and one test on one platform. Each build takes one byte.
-fn plan_for(results: [Bool], is_present: [Bool], pins: [Pin], budget: Size) -> Plan {
+// Night n has n source changes, and one test on one platform. Its outcome is none if the record
+// leaves the test out. Each build takes one byte.
+fn plan_for(
+  outcomes: [Outcome?],
+  is_present: [Bool],
+  pins: [Pin],
+  budget: Size,
+  streak: Streak = 3,
+) -> Plan {
   var collector = Collector.new(), meter = Meter.new(), inside = List<Inside>()
-  for night, passed in results {
-    outcome: Outcome = if passed { :passed } else { :failed }
-    platforms = Map.of_pairs([(Text("x86"), Map.of_pairs([(Text("t"), outcome)]))])
+  for night, outcome in outcomes {
+    var tests = Map<Text, Outcome>()
+    if outcome is some(listed) { tests["t"] = listed }
+    platforms = Map.of_pairs([(Text("x86"), tests)])
     record = Record { branch: "main", changes: night, platforms }
     if is_present[night] {
       collector.add("{night}", record)
@@ -19,11 +27,11 @@ fn plan_for(results: [Bool], is_present: [Bool], pins: [Pin], budget: Size) -> P
     }
   }
 
-  Plan.new(collector.finish(), Contents { space: meter.finish(), inside }, pins, budget, 3)
+  Plan.new(collector.finish(), Contents { space: meter.finish(), inside }, pins, budget, streak)
 }
 
 test "a linked build is kept, and the others are spaced around it" {
-  plan = plan_for([true; 8], [true; 8], [Pin { build: 1, link: "pin" }], 4)
+  plan = plan_for([some(Outcome.passed); 8], [true; 8], [Pin { build: 1, link: "pin" }], 4)
   expect plan.kept == [true, true, false, false, true, false, false, true]
   expect plan.reasons[1] == [Reason.linked("pin")]
 }
@@ -32,12 +40,18 @@ type Budget = Int where 0 <= it <= 8
 type Length = Int where 1 <= it <= 5
 type Lengths = List<Length> where it.size <= 10
 
-// Thins after every night, and returns which nights are left at the end.
-fn thin_nightly(results: [Bool], budget: Size) -> List<Bool> {
+// Thins after every `period` nights, and returns which nights are left at the end.
+fn thin_regularly(
+  outcomes: [Outcome?],
+  budget: Size,
+  streak: Streak = 3,
+  period: Length = 1,
+) -> List<Bool> {
   var is_present = List<Bool>()
-  for night in 0..results.size {
+  for night in 0..outcomes.size {
     is_present.push(true)
-    plan = plan_for(results[..night + 1], is_present, [], budget)
+    if (night + 1) % period != 0 { continue }
+    plan = plan_for(outcomes[..night + 1], is_present, [], budget, streak)
     for at, build in plan.builds { is_present[build.changes] = plan.kept[at] }
   }
 
@@ -49,9 +63,12 @@ test "thinning every night never loses a side of a lasting change" (
   lengths: Lengths,
   budget: Budget,
 ) {
-  var results = List<Bool>()
-  for turn, length in lengths { results.grow_by(length, turn % 2 == 0) }
-  is_present = thin_nightly(results, budget)
+  var results = List<Outcome?>()
+  for turn, length in lengths {
+    results.grow_by(length, if turn % 2 == 0 { Outcome.passed } else { Outcome.failed })
+  }
+
+  is_present = thin_regularly(results, budget)
 
   var start = 0, last_lasting: (Int, Int)? = none
   for turn, length in lengths {
@@ -72,4 +89,82 @@ test "thinning every night never loses a side of a lasting change" (
   // Nor does the folder depend on how often it's thinned, for what has to stay.
   at_once = plan_for(results, List.filled(results.size, true), [], 0)
   for night, is_protected in at_once.kept { expect is_present[night] or not is_protected }
+}
+
+type Idle = Int where 0 <= it <= 9
+
+// The test is left out of some builds, skipped in some more, and then has one result for a while.
+data Spell { missing: Idle, skipped: Idle, passed: Bool, length: Length }
+type Spells = List<Spell> where it.size <= 6
+
+fn outcomes_of(spells: [Spell]) -> List<Outcome?> {
+  var outcomes = List<Outcome?>()
+  for spell in spells {
+    outcomes.grow_by(spell.missing, none)
+    outcomes.grow_by(spell.skipped, Outcome.skipped)
+    outcomes.grow_by(spell.length, if spell.passed { Outcome.passed } else { Outcome.failed })
+  }
+
+  outcomes
+}
+
+// The nights before and after each lasting change, both where it began and where it settled.
+fn sides_of_changes(outcomes: [Outcome?], streak: Streak) -> List<(Int, Int)> {
+  var streaks = List<List<Int>>()
+  for night, outcome in outcomes {
+    if outcome is not some(:passed | :failed) { continue }
+    if streaks.last() is some(nights) and outcomes[nights[0]] == outcome {
+      streaks[streaks.size - 1].push(night)
+    } else {
+      streaks.push([night])
+    }
+  }
+
+  var sides = List<(Int, Int)>(), settled = 0
+  for at in 1..streaks.size {
+    if streaks[at].size < streak { continue }
+    if outcomes[streaks[at][0]] != outcomes[streaks[settled][0]] {
+      for before in [settled, at - 1] {
+        sides.push((streaks[before][streaks[before].size - 1], streaks[before + 1][0]))
+      }
+    }
+
+    settled = at
+  }
+
+  sides
+}
+
+fn stays_listed(outcomes: [Outcome?], streak: Streak) -> Bool {
+  outcomes.split_where(outcome => outcome is not none).all(left_out => left_out.size < streak)
+}
+
+test "however often it's thinned, a test that stays listed loses no side of a lasting change" (
+  spells: Spells,
+  streak: Length,
+  period: Length,
+  budget: Budget,
+) {
+  outcomes = outcomes_of(spells)
+  is_present = thin_regularly(outcomes, budget, streak, period)
+  for (before, after) in sides_of_changes(outcomes, streak) {
+    expect is_present[after]
+    if stays_listed(outcomes[before..after], streak) { expect is_present[before] }
+  }
+}
+
+test "a test that has settled and been dropped holds no build for being its last" (
+  spells: Spells,
+  streak: Length,
+  last_spell: Spell,
+  skipped: Idle,
+) {
+  // The last result goes on for long enough to have lasted, and to be beside no change.
+  var outcomes = outcomes_of(spells + [last_spell])
+  last_result = outcomes[outcomes.size - 1]
+  outcomes.grow_by(streak, last_result)
+  last_to_run = outcomes.size - 1
+  outcomes.grow_by(skipped, Outcome.skipped)
+  outcomes.grow_by(streak, none)
+  expect not thin_regularly(outcomes, 0, streak)[last_to_run]
 }
