@@ -16,8 +16,8 @@ removes less was taken.
 5. **What is "a link"?** Here it's a symbolic link. A hard link only affects how space is counted.
 
 ## Rules that must always hold
-1. I never lose the build before or the build after a lasting change in a test's result, however
-   often I thin the folder.
+1. However often I thin, I never lose the build before or the build after a lasting change in a
+   test that stayed listed, however long it was skipped.
 2. A build that a link names is never removed.
 3. What's kept fits my budget. If the protected builds alone don't, they all stay, nothing else
    does, and I'm told by how much they're over.
@@ -26,6 +26,8 @@ removes less was taken.
 5. Nothing but the builds chosen for removal is ever deleted, and a plan changes nothing.
 6. Whenever a run is cut short, every build that I can still see is whole, and the next run
    finishes the job, even on a full disk.
+7. A test that has been dropped, with its results settled, doesn't hold a build just for being its
+   last.
 
 ## Other rules
 **Records**
@@ -44,8 +46,12 @@ removes less was taken.
 - A test's first result counts as one that has lasted.
 - If a test wavers on its way to a new result, both the first flip and the last are kept.
 - A test that's dropped while it's unsettled stays unsettled, and its builds stay protected.
-- When a test goes missing, its last result is protected until `--lasting` builds have gone by. If
-  it comes back changed after that build has gone, the nearest one that ran it is kept instead.
+- The latest builds are those of the test's own platform and branch, and removed ones count. That
+  goes for whether it's still listed, and for whether the latest build has a result for it.
+- A test that has only ever been skipped protects nothing.
+- A dropped test is listed again as soon as a build names it, even with `skip`. If it comes back
+  changed after its last build has gone, the nearest one that ran it is kept instead.
+- The last build to run an unsettled test is shown with both reasons.
 
 **Links**
 - A link counts at any depth, even if it dangles inside the build.

@@ -21,16 +21,23 @@ Write the record last, or upload under a hidden name. A folder with no record is
 | Option | Meaning |
 |-|-|
 | `--budget SIZE` | The disk space for builds, as `du` counts it. It needs a unit, and K, M, G and T are powers of 1,024 |
-| `--lasting N` | A test's new result has lasted once N builds in a row have it. The default is 3 |
+| `--lasting N` | A test's new result has lasted once N builds in a row have it, and a test is dropped once N in a row leave it out. The default is 3 |
 | `--links FOLDER` | Another folder whose links protect builds, such as a web site's. It can be repeated |
 
 These builds are protected, and stay even if they exceed the budget:
 - Those before and after a lasting change in any test, on any platform, or a change that's too
   recent to judge.
+- The last to run a test that's still listed, while the latest build has no result for it, however
+  long that goes on. If that build is already gone, the newest remaining one that ran it stays.
 - Those that a symbolic link leads to, into or through. To pin one, run
   `ln -s 2027-01-02 builds/bug-17`.
 - The oldest and the newest for each platform of each branch.
 - Those with something mounted in them.
+
+**Write `skip` for a test that will be back,** such as one that's switched off or only runs on
+Sundays. A test is still listed, on a platform of a branch, if any of the latest `--lasting` builds
+there gives it `pass`, `fail` or `skip`. Otherwise it has been dropped, and the last build that ran
+it may be removed. If it then comes back with another result, the build before that change is lost.
 
 A removed build's record moves to `builds/.removed/`. Leave it there, since later runs need it to
 tell a lasting change from a flaky night.
@@ -89,7 +96,9 @@ It prints:
 - **Spacing.** On small cases, no affordable choice has a smaller largest gap. The search is meant
   to be exact when a branch's builds have the same platforms and share no files. With many mixes of
   platforms, or with hard links, it may fall short of the best.
-- **Thinning every night** loses no side of a lasting change.
+- **Thinning every night,** or less often, loses no side of a lasting change in a test that stayed
+  listed, however long it was skipped. A test that has settled and been dropped holds no build for
+  being its last.
 - **Interruptions.** After a kill, a power cut or a disk fault, each visible build is whole and the
   next run finishes. Two runs at once take turns. These, a full disk and mounts are tested on a
   simulated disk.

@@ -4,8 +4,8 @@ import ./record { ChangeCount, Record }
 // A position in `History.test_names`.
 pub type TestId = u32
 
-// One build's tests on one platform. A skipped test has no result, so it's in neither list.
-pub data Run { platform: Text, passed: List<TestId>, failed: List<TestId> }
+// One build's tests on one platform. A skipped test has no result, but it's still listed.
+pub data Run { platform: Text, passed: List<TestId>, failed: List<TestId>, skipped: List<TestId> }
 
 pub data Build { name: Text, branch: Text, changes: ChangeCount, runs: List<Run> }
 
@@ -45,14 +45,14 @@ pub fn Collector.add_removed(edit self, name: Str, record: Record) {
 fn Collector.compact(edit self, name: Str, record: Record) -> Build {
   var runs = List<Run>()
   for platform, outcomes in record.platforms {
-    var run = Run { platform, passed: [], failed: [] }
+    var run = Run { platform, passed: [], failed: [], skipped: [] }
     for test_name, outcome in outcomes {
       next_id = TestId(@test_ids.size)
       id = @test_ids.get_or_insert(test_name, next_id)
       match outcome {
         :passed => run.passed.push(id)
         :failed => run.failed.push(id)
-        :skipped => {}
+        :skipped => run.skipped.push(id)
       }
     }
 

@@ -33,6 +33,6 @@ test "a test has the same id in every build, and a skipped one has no result" {
 
   history = collector.finish()
   expect history.test_names == ["x", "y"]
-  expect history.builds[0].runs == [Run { platform: "p", passed: [0], failed: [] }]
-  expect history.builds[1].runs == [Run { platform: "p", passed: [1], failed: [0] }]
+  expect history.builds[0].runs == [Run { platform: "p", passed: [0], failed: [], skipped: [1] }]
+  expect history.builds[1].runs == [Run { platform: "p", passed: [1], failed: [0], skipped: [] }]
 }

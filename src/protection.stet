@@ -13,13 +13,18 @@ pub type Reason =
   | after_break(Check)
   | before_fix(Check)
   | after_fix(Check)
-  | unsettled(Check)  // it may yet turn out to be beside a lasting change
+  | unsettled(Check)    // it may yet turn out to be beside a lasting change
+  | last_to_run(Check)  // the test may come back with another result
   | oldest(platform: Text)
   | newest(platform: Text)
 
 // One result of one test. `night` counts the builds on the timeline, and `build` is none for one
 // that has been removed.
 data Sighting { night: Size, build: Size?, passed: Bool }
+
+fn newest_remaining(sightings: [Sighting]) -> Size? {
+  sightings.last_where(sighting => sighting.build is not none)?.build
+}
 
 // Returns the builds on either side of the flip between sightings `at - 1` and `at`. If one was
 // removed before anyone could know of the change, the nearest that's left stands in for it.
@@ -29,7 +34,7 @@ fn builds_around(sightings: [Sighting], at: Size) -> (Size?, Size?) {
   claim if sightings[at].build is not none { result.1 == sightings[at].build }
 
   (
-    sightings[..at].last_where(sighting => sighting.build is not none)?.build,
+    newest_remaining(sightings[..at]),
     sightings[at..].first_where(sighting => sighting.build is not none)?.build,
   )
 }
@@ -85,12 +90,10 @@ fn protect_pair(edit reasons: [List<Reason>], pair: (Size?, Size?), before: Reas
   if pair.1 is some(build) { reasons[build].push(after) }
 }
 
-// A test that's missing from the latest few builds, as after a crash, may come back with another
-// result. Returns the build that would then be the one before the change.
-fn last_seen_lately(sightings: [Sighting], nights: Size, streak: Streak) -> Size? {
-  last = try sightings.last()
-  nights_missed = nights - 1 - last.night
-  if 0 < nights_missed < streak { last.build } else { none }
+// A test that has no result on the latest night may come back with another one. Returns the build
+// that would then be the one before the change.
+fn last_to_run(sightings: [Sighting], latest_night: Int) -> Size? {
+  if sightings.last()?.night == latest_night { none } else { newest_remaining(sightings) }
 }
 
 // One build's run on a timeline.
@@ -132,6 +135,18 @@ fn sightings_by_test(nights: [Night]) -> Map<TestId, List<Sighting>> {
   by_test
 }
 
+// The tests that any of the latest `streak` builds lists, even as skipped. The rest were dropped.
+fn still_listed(nights: [Night], streak: Streak) -> Set<TestId> {
+  var listed = Set<TestId>()
+  for Night { run, .. } in nights.last_items(streak) {
+    listed.extend(run.passed)
+    listed.extend(run.failed)
+    listed.extend(run.skipped)
+  }
+
+  listed
+}
+
 // Returns, for each of `history.builds`, the reasons to keep it that come from the records.
 pub fn from_records(history: History, timelines: [Timeline], streak: Streak) -> List<List<Reason>> {
   claim result.size == history.builds.size
@@ -139,11 +154,12 @@ pub fn from_records(history: History, timelines: [Timeline], streak: Streak) -> 
   var reasons = List.filled(history.builds.size, List<Reason>())
   for timeline in timelines {
     nights = nights_on(timeline, history)
+    listed = still_listed(nights, streak)
     for id, sightings in sightings_by_test(nights) {
       check = Check { test_name: history.test_names[id], platform: timeline.platform }
       protect_changes(edit reasons, sightings, streak, check)
-      if last_seen_lately(sightings, nights.size, streak) is some(build) {
-        reasons[build].push(:unsettled(check))
+      if listed.has(id) and last_to_run(sightings, nights.size - 1) is some(build) {
+        reasons[build].push(:last_to_run(check))
       }
     }
 

@@ -2,22 +2,25 @@ import ./history { Collector }
 import ./record { Outcome, Record }
 
 // Each timeline is a branch, a platform and a letter for each night: P for a pass, F for a failure,
-// S for a skip, and a dash if the platform wasn't built. Lower case marks a removed build.
-fn reasons_for(rows: [(Str, Str, Str)]) -> List<List<Reason>> {
+// S for a skip, M if the test is missing, and a dash if the platform wasn't built. Lower case marks
+// a removed build.
+fn reasons_for(rows: [(Str, Str, Str)], streak: Streak = 3) -> List<List<Reason>> {
   var collector = Collector.new()
   for _, of_branch in rows.group_by(row => Text(row.0)) {
     (branch, _, first_letters) = of_branch[0]
     for night, first_letter in first_letters.bytes {
       var record = Record { branch, changes: night, platforms: Map() }
       for (_, platform, letters) in of_branch {
-        outcome: Outcome = match letters[night].lower_ascii() {
-          'p' => :passed
-          'f' => :failed
-          's' => :skipped
+        var tests = Map<Text, Outcome>()
+        match letters[night].lower_ascii() {
+          'p' => tests["t"] = :passed
+          'f' => tests["t"] = :failed
+          's' => tests["t"] = :skipped
+          'm' => {}
           else => continue
         }
 
-        record.platforms[platform] = Map.of_pairs([("t", outcome)])
+        record.platforms[platform] = tests
       }
 
       if first_letter is 'a'..='z' {
@@ -29,7 +32,7 @@ fn reasons_for(rows: [(Str, Str, Str)]) -> List<List<Reason>> {
   }
 
   history = collector.finish()
-  from_records(history, timelines.of_builds(history.builds), 3)
+  from_records(history, timelines.of_builds(history.builds), streak)
 }
 
 // Returns a mark for each build on the disk: # if it's protected, and a dot if it isn't.
@@ -67,9 +70,25 @@ test "a skipped test is no result, so the change is between the builds that ran 
   expect marks_for("PPPSSFFFF") == "#.#..#..#"
 }
 
-test "a test's last result is kept for a while after the test goes missing" {
+test "a test's last result is kept for as long as the test is listed" {
   expect marks_for("PPPPSS") == "#..#.#"
-  expect marks_for("PPPPSSS") == "#.....#"
+  expect marks_for("PPPPSSS") == "#..#..#"
+  expect marks_for("PPPPMM") == "#..#.#"
+  expect marks_for("PPPPMMM") == "#.....#"
+  expect marks_for("PPPPSSSsMM") == "#..#....#"
+  expect marks_for("PPPPSSSmmM") == "#......#"
+}
+
+test "the last build to run an unsettled test has both reasons, until the test is dropped" {
+  check = Check { test_name: "t", platform: "x86" }
+  expect reasons_for([("main", "x86", "PPFSSS")])[2]
+    == [Reason.unsettled(check), :last_to_run(check)]
+  expect reasons_for([("main", "x86", "PPFMMM")])[2] == [Reason.unsettled(check)]
+}
+
+test "under the largest --lasting, a test is never dropped" {
+  check = Check { test_name: "t", platform: "x86" }
+  expect reasons_for([("main", "x86", "PPMMMM")], Int.max_value())[1] == [Reason.last_to_run(check)]
 }
 
 test "removed builds still count toward whether a change lasted" {
@@ -84,4 +103,6 @@ test "the nearest build stands in for a side that's gone" {
 test "platforms and branches are judged separately" {
   expect marks([("main", "x86", "PPPPPPPPPP"), ("main", "arm", "-PP-F-FF--")]) == "###.#..#.#"
   expect marks([("main", "x86", "PPPP"), ("stable", "x86", "FFFF")]) == "#..##..#"
+  expect marks([("main", "x86", "PPMMMMMM"), ("main", "arm", "PPPS---M")]) == "#.#....#"
+  expect marks([("main", "x86", "PPMMM"), ("stable", "x86", "PPSSS")]) == "#...###..#"
 }

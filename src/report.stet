@@ -21,6 +21,7 @@ fn describe(reason: Reason) -> Text {
     :before_fix(check) => "before {check.test_name} was fixed on {check.platform}"
     :after_fix(check) => "after {check.test_name} was fixed on {check.platform}"
     :unsettled(check) => "{check.test_name} is unsettled on {check.platform}"
+    :last_to_run(check) => "last to run {check.test_name} on {check.platform}"
     :oldest(platform) => "oldest on {platform}"
     :newest(platform) => "newest on {platform}"
   }

@@ -1,7 +1,7 @@
 import ./history { Run }
 
 fn build(branch: Str, changes: ChangeCount, platforms: [Str]) -> Build {
-  runs = platforms.map(platform => Run { platform, passed: [], failed: [] })
+  runs = platforms.map(platform => Run { platform, passed: [], failed: [], skipped: [] })
   Build { name: "{branch}-{changes}", branch, changes, runs }
 }
 
