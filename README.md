@@ -99,6 +99,8 @@ It prints:
 - **Thinning every night,** or less often, loses no side of a lasting change in a test that stayed
   listed, however long it was skipped. A test that has settled and been dropped holds no build for
   being its last.
+- **The last build to run a test.** Which tests are still listed, and which build stays for each,
+  are compared with a plain model.
 - **Interruptions.** After a kill, a power cut or a disk fault, each visible build is whole and the
   next run finishes. Two runs at once take turns. These, a full disk and mounts are tested on a
   simulated disk.

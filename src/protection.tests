@@ -106,3 +106,56 @@ test "platforms and branches are judged separately" {
   expect marks([("main", "x86", "PPMMMMMM"), ("main", "arm", "PPPS---M")]) == "#.#....#"
   expect marks([("main", "x86", "PPMMM"), ("stable", "x86", "PPSSS")]) == "#...###..#"
 }
+
+// What a build says of two tests on each of two platforms. None is for one that it leaves out.
+data Drawn { platforms: [[Outcome?; 2]?; 2], is_removed: Bool }
+type DrawnBuilds = List<Drawn> where it.size <= 12
+type ShortStreak = Int where 1 <= it <= 4
+
+fn history_of(drawn: [Drawn]) -> History {
+  var collector = Collector.new()
+  for night, build in drawn {
+    var record = Record { branch: "main", changes: night, platforms: Map() }
+    for platform, built in build.platforms {
+      outcomes = built else continue
+      edit tests = record.platforms.get_or_insert("{platform}", Map())
+      for at, outcome in outcomes {
+        if outcome is some(listed) { tests["{at}"] = listed }
+      }
+    }
+
+    if build.is_removed {
+      collector.add_removed("{night}", record)
+    } else {
+      collector.add("{night}", record)
+    }
+  }
+
+  collector.finish()
+}
+
+// A plain model, which returns the night that should stay as the last to run one test.
+fn night_to_hold(drawn: [Drawn], platform: Int, test_at: Int, streak: Streak) -> Int? {
+  var outcomes = List<Outcome?>(), newest_left: Int? = none
+  for night, build in drawn {
+    built = build.platforms[platform] else continue
+    outcomes.push(built[test_at])
+    if built[test_at] is some(:passed | :failed) and not build.is_removed { newest_left = night }
+  }
+
+  if outcomes.last_items(streak).all(outcome => outcome is none) { return none }
+  if outcomes[outcomes.size - 1] is some(:passed | :failed) { none } else { newest_left }
+}
+
+test "each test on each platform holds the build that a plain model says, and no other" (
+  drawn: DrawnBuilds,
+  streak: ShortStreak,
+) {
+  history = history_of(drawn)
+  reasons = from_records(history, timelines.of_builds(history.builds), streak)
+  for (platform, test_at) in [(0, 0), (0, 1), (1, 0), (1, 1)] {
+    reason = Reason.last_to_run(Check { test_name: "{test_at}", platform: "{platform}" })
+    held = night_to_hold(drawn, platform, test_at, streak)
+    for at, build in history.builds { expect reasons[at].has(reason) == (held == build.changes) }
+  }
+}
