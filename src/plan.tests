@@ -1,3 +1,4 @@
+import ./histories { Stretches, sides_of_changes, stays_listed }
 import ./history { Collector }
 import ./record { Outcome, Record }
 import ./space { Meter }
@@ -108,37 +109,6 @@ fn outcomes_of(spells: [Spell]) -> List<Outcome?> {
   outcomes
 }
 
-// The nights before and after each lasting change, both where it began and where it settled.
-fn sides_of_changes(outcomes: [Outcome?], streak: Streak) -> List<(Int, Int)> {
-  var streaks = List<List<Int>>()
-  for night, outcome in outcomes {
-    if outcome is not some(:passed | :failed) { continue }
-    if streaks.last() is some(nights) and outcomes[nights[0]] == outcome {
-      streaks[streaks.size - 1].push(night)
-    } else {
-      streaks.push([night])
-    }
-  }
-
-  var sides = List<(Int, Int)>(), settled = 0
-  for at in 1..streaks.size {
-    if streaks[at].size < streak { continue }
-    if outcomes[streaks[at][0]] != outcomes[streaks[settled][0]] {
-      for before in [settled, at - 1] {
-        sides.push((streaks[before][streaks[before].size - 1], streaks[before + 1][0]))
-      }
-    }
-
-    settled = at
-  }
-
-  sides
-}
-
-fn stays_listed(outcomes: [Outcome?], streak: Streak) -> Bool {
-  outcomes.split_where(outcome => outcome is not none).all(left_out => left_out.size < streak)
-}
-
 test "however often it's thinned, a test that stays listed loses no side of a lasting change" (
   spells: Spells,
   streak: Length,
@@ -167,4 +137,54 @@ test "a test that has settled and been dropped holds no build for being its last
   outcomes.grow_by(skipped, Outcome.skipped)
   outcomes.grow_by(streak, none)
   expect not thin_regularly(outcomes, 0, streak)[last_to_run]
+}
+
+// Plans for the nights so far, in which each build takes one byte.
+fn plan_for_records(records: [Record], is_present: [Bool], budget: Size, streak: Streak) -> Plan {
+  var collector = Collector.new(), meter = Meter.new(), inside = List<Inside>()
+
+  // A folder isn't listed in the order of its builds, so these are given newest first.
+  for night, record in reverse records {
+    if is_present[night] {
+      collector.add(histories.name_of(night), record)
+      meter.begin_build()
+      meter.add(1)
+      inside.push(Inside {})
+    } else {
+      collector.add_removed(histories.name_of(night), record)
+    }
+  }
+
+  Plan.new(collector.finish(), Contents { space: meter.finish(), inside }, [], budget, streak)
+}
+
+type Room = Int where 0 <= it <= 24
+
+test "with several tests, platforms and branches, each thinning keeps what a plain model says" (
+  stretches: Stretches,
+  streak: histories.Length,
+  period: Length,
+  budget: Room,
+) {
+  records = histories.records_of(stretches)
+  var is_present = List<Bool>()
+  for night in 0..records.size {
+    is_present.push(true)
+    if (night + 1) % period != 0 { continue }
+    so_far = records[..night + 1]
+    plan = plan_for_records(so_far, is_present, budget, streak)
+    expected = histories.reasons_to_stay(so_far, is_present, streak)
+    for at, build in plan.builds {
+      built_on = histories.night_of(build.name)
+      reasons = expected.filter(each_one => each_one.0 == built_on).map(each_one => each_one.1)
+      expect Set.of(plan.reasons[at]) == Set.of(reasons)
+      is_present[built_on] = plan.kept[at]
+    }
+
+    protected = Set.of(expected.map(each_one => each_one.0))
+    expect protected.all(each_one => is_present[each_one])
+    expect plan.kept.count(is_kept => is_kept) == max(protected.size, min(budget, plan.builds.size))
+  }
+
+  expect histories.lost_sides(records, is_present, streak) == []
 }

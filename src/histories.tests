@@ -1,0 +1,188 @@
+// Drawn histories of nightly builds, with two tests on two platforms of two branches, and a plain
+// model of what has to stay in them.
+import ./lasting { Streak }
+import ./protection { Check, Reason }
+import ./record { Outcome, Record }
+
+pub type Length = Int where 1 <= it <= 4
+type Step = Int where 0 <= it <= 3
+
+// A flip changes the result that the test has whenever it's run.
+pub type Event = run | flip | skip | leave_out
+
+// Some nights that are alike. A platform is none if it wasn't built, and `step` is the number of
+// source changes each night.
+pub data Stretch { is_stable: Bool, platforms: [[Event; 2]?; 2], length: Length, step: Step }
+
+pub type Stretches = List<Stretch> where it.size <= 16
+
+const branches: List<Text> = ["main", "stable"]
+const platforms: List<Text> = ["arm", "x86"]
+const test_names: List<Text> = ["io", "parser"]
+
+// Returns each night's record, oldest first.
+pub fn records_of(stretches: [Stretch]) -> List<Record> {
+  var records = List<Record>(), totals = [0, 0], is_failing = [[[false; 2]; 2]; 2]
+  for stretch in stretches {
+    branch = if stretch.is_stable { 1 } else { 0 }
+    var built = Map<Text, Map<Text, Outcome>>()
+    for platform, drawn in stretch.platforms {
+      events = drawn else continue
+      edit tests = built.get_or_insert(platforms[platform], Map())
+      for at, event in events {
+        edit is_broken = is_failing[branch][platform][at]
+        if event is :flip { is_broken = not is_broken }
+        match event {
+          :run | :flip => tests[test_names[at]] = if is_broken { :failed } else { :passed }
+          :skip => tests[test_names[at]] = :skipped
+          :leave_out => {}
+        }
+      }
+    }
+
+    for _ in 0..stretch.length {
+      totals[branch] += stretch.step
+      records.push(Record { branch: branches[branch], changes: totals[branch], platforms: built })
+    }
+  }
+
+  records
+}
+
+pub fn name_of(night: Int) -> Text { night.zero_pad(2) }
+
+pub fn night_of(name: Str) -> Int { name.to_int() else panic("a build is named by its night") }
+
+// One test on one platform of one branch. It has an outcome for each of the nights on which that
+// platform was built, which is none if the record leaves the test out.
+pub data Series { check: Check, nights: List<Int>, outcomes: List<Outcome?> }
+
+pub fn all_series(records: [Record]) -> List<Series> {
+  var found = List<Series>()
+  for branch in branches {
+    for platform in platforms {
+      for test_name in test_names {
+        var series = Series { check: Check { test_name, platform }, nights: [], outcomes: [] }
+        for night, record in records {
+          if record.branch == branch and record.platforms.get(platform) is some(tests) {
+            series.nights.push(night)
+            series.outcomes.push(tests.get(test_name))
+          }
+        }
+
+        found.push(series)
+      }
+    }
+  }
+
+  found
+}
+
+// The positions that have a result, in runs of the same result.
+fn streaks_in(outcomes: [Outcome?]) -> List<List<Int>> {
+  var streaks = List<List<Int>>()
+  for night, outcome in outcomes {
+    if outcome is not some(:passed | :failed) { continue }
+    if streaks.last() is some(nights) and outcomes[nights[0]] == outcome {
+      streaks[streaks.size - 1].push(night)
+    } else {
+      streaks.push([night])
+    }
+  }
+
+  streaks
+}
+
+fn flip_after(streaks: [List<Int>], at: Int) -> (Int, Int) {
+  (streaks[at][streaks[at].size - 1], streaks[at + 1][0])
+}
+
+// The positions before and after each lasting change, both where it began and where it settled.
+pub fn sides_of_changes(outcomes: [Outcome?], streak: Streak) -> List<(Int, Int)> {
+  streaks = streaks_in(outcomes)
+  var sides = List<(Int, Int)>(), settled = 0
+  for at in 1..streaks.size {
+    if streaks[at].size < streak { continue }
+    if outcomes[streaks[at][0]] != outcomes[streaks[settled][0]] {
+      sides.append([flip_after(streaks, settled), flip_after(streaks, at - 1)])
+    }
+
+    settled = at
+  }
+
+  sides
+}
+
+// The same for the first and last flips since a result last lasted.
+fn unsettled_sides(outcomes: [Outcome?], streak: Streak) -> List<(Int, Int)> {
+  streaks = streaks_in(outcomes)
+  settled = streaks.find_last_where(nights => nights.size >= streak) else 0
+  if settled + 1 >= streaks.size { return [] }
+  [flip_after(streaks, settled), flip_after(streaks, streaks.size - 2)]
+}
+
+pub fn stays_listed(outcomes: [Outcome?], streak: Streak) -> Bool {
+  outcomes.split_where(outcome => outcome is not none).all(left_out => left_out.size < streak)
+}
+
+// Each night that has to stay, with a reason. `is_present` says which nights are on the disk.
+pub fn reasons_to_stay(
+  records: [Record],
+  is_present: [Bool],
+  streak: Streak,
+) -> List<(Int, Reason)> {
+  var found = List<(Int?, Reason)>()
+  for Series { check, nights, outcomes } in all_series(records) {
+    left = nights.filter(night => is_present[night])
+    found.push((left.first(), :oldest(check.platform)))
+    found.push((left.last(), :newest(check.platform)))
+
+    var left_with_result = List<Int>()
+    for at, night in nights {
+      if is_present[night] and outcomes[at] is some(:passed | :failed) {
+        left_with_result.push(night)
+      }
+    }
+
+    var flips = List<((Int, Int), Reason, Reason)>()
+    for sides in sides_of_changes(outcomes, streak) {
+      flips.push(
+        if outcomes[sides.1] == Outcome.passed {
+          (sides, Reason.before_fix(check), Reason.after_fix(check))
+        } else {
+          (sides, Reason.before_break(check), Reason.after_break(check))
+        }
+      )
+    }
+
+    for sides in unsettled_sides(outcomes, streak) {
+      flips.push((sides, :unsettled(check), :unsettled(check)))
+    }
+
+    for ((before, after), of_before, of_after) in flips {
+      found.push((left_with_result.last_where(night => night <= nights[before]), of_before))
+      found.push((left_with_result.first_where(night => night >= nights[after]), of_after))
+    }
+
+    if outcomes.last_items(streak).any(outcome => outcome is not none)
+        and outcomes[outcomes.size - 1] is not some(:passed | :failed) {
+      found.push((left_with_result.last(), :last_to_run(check)))
+    }
+  }
+
+  found.filter_map(((night, reason)) => some((try night, reason)))
+}
+
+// Returns the nights that are gone, though they're beside a lasting change in a test that stayed
+// listed. This is the harm itself, and doesn't depend on `reasons_to_stay`.
+pub fn lost_sides(records: [Record], is_present: [Bool], streak: Streak) -> List<Int> {
+  var sides = List<Int>()
+  for Series { nights, outcomes, .. } in all_series(records) {
+    for (before, after) in sides_of_changes(outcomes, streak) {
+      sides.push(nights[after])
+      if stays_listed(outcomes[before..after], streak) { sides.push(nights[before]) }
+    }
+  }
+
+  sides.filter(night => not is_present[night])
+}
