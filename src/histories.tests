@@ -186,3 +186,14 @@ pub fn lost_sides(records: [Record], is_present: [Bool], streak: Streak) -> List
 
   sides.filter(night => not is_present[night])
 }
+
+// Each of these nights but the last, with the one after it and the source changes between them.
+pub fn gaps_between(records: [Record], nights: [Int]) -> List<(Int, Int, Int)> {
+  var gaps = List<(Int, Int, Int)>()
+  for at in 1..nights.size {
+    (from, to) = (nights[at - 1], nights[at])
+    gaps.push((from, to, records[to].changes - records[from].changes))
+  }
+
+  gaps
+}

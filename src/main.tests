@@ -1,10 +1,13 @@
 // These tests run the real main on a simulated machine.
 import file_details
+import json
 import sim
 import server/scenarios {
   CommandResult, check_concurrent, main_host, read_file, read_file_bytes, run_command,
   start_command, write_file,
 }
+import ./histories { Length, Series, Stretch }
+import ./record { Record }
 
 fn with_tool(scene: fn()) { scenarios.run(main, autostart: false, scene) }
 
@@ -505,5 +508,87 @@ test "if the last build to run a test is gone, the newest remaining one that ran
 
       """
     expect run_command("plan b --budget 24K") == CommandResult { stdout: report }
+  })
+}
+
+// What the report should show of the gaps, a line for each and without the bars.
+fn plain_gaps(records: [Record], was_present: [Bool], is_present: [Bool]) -> List<Text> {
+  var lines = List<Text>()
+  for Series { check, nights, .. } in histories.all_series(records) {
+    if check.test_name != "io" or nights.is_empty() { continue }
+    title = "{records[nights[0]].branch} on {check.platform}:"
+    gaps = histories.gaps_between(records, nights.filter(night => is_present[night]))
+    earlier = histories.gaps_between(records, nights.filter(night => was_present[night]))
+    if gaps.map(gap => gap.2).max() is some(largest) {
+      before = earlier.map(gap => gap.2).max() else panic("no build is added by thinning")
+      lines.push(
+        "{title} the largest gap is {largest.with_noun("change", "changes")} (it was {before})"
+      )
+    } else {
+      lines.push("{title} one build, so no gaps")
+    }
+
+    for (from, to, changes) in gaps {
+      lines.push("{histories.name_of(from)} .. {histories.name_of(to)} {changes}")
+    }
+  }
+
+  lines
+}
+
+fn gaps_in(result: CommandResult) -> List<Text> {
+  result.stdout.lines()
+    .filter(line => line.contains(" .. ") or line.starts_with("main") or line.starts_with("stable"))
+    .map(line => line.words().filter(word => not word.starts_with("#")).join(" "))
+}
+
+type FewStretches = List<Stretch> where it.size <= 8
+type Room = Int where 0 <= it <= 12
+
+// Each build takes 8 KiB, and the folder is thinned after every `period` nights.
+test "on any history, the gaps shown are those left on the disk, and no record or side is lost" (
+  stretches: FewStretches,
+  streak: Length,
+  period: Length,
+  room: Room,
+) with scenarios {
+  with_tool(() => {
+    records = histories.records_of(stretches)
+    var is_present = List<Bool>()
+    for night, built in records {
+      write_file("n/{histories.name_of(night)}/build.json", json.encode(built))
+      write_file("n/{histories.name_of(night)}/io.so", List.filled(3584, u8(1)))
+      is_present.push(true)
+      if (night + 1) % period != 0 { continue }
+
+      so_far = records[..night + 1]
+      was_present = copy is_present
+      result = run_command("thin n --budget {room * 8}K --lasting {streak}")
+      for earlier, expected in so_far {
+        name = histories.name_of(earlier)
+        is_present[earlier] = io.exists("n/{name}")
+        path = if is_present[earlier] { "n/{name}/build.json" } else { "n/.removed/{name}.json" }
+        expect read_file(path) == json.encode(expected)
+      }
+
+      protected = Set.of(histories.reasons_to_stay(so_far, was_present, streak).map(why => why.0))
+      expect protected.all(each_one => is_present[each_one])
+      expect is_present.count(is_there => is_there)
+        == max(protected.size, min(room, was_present.count(is_there => is_there)))
+      expect result.exit_code == if protected.size > room { 1 } else { 0 }
+      expect gaps_in(result) == plain_gaps(so_far, was_present, is_present)
+    }
+
+    expect histories.lost_sides(records, is_present, streak) == []
+  })
+}
+
+test "a build with many reasons shows the first two, and counts the rest" with scenarios {
+  with_tool(() => {
+    add_builds("PF")
+    link("n/latest", "b1")
+    link("n/pin", "b1")
+    expect run_command("plan n --budget 1G").stdout
+      .contains("32.0 KiB  linked by n/pin; linked by n/latest; and 2 more\n")
   })
 }
