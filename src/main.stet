@@ -35,6 +35,14 @@ table Ending    | exit_code: u8 {
   unfinished    | 3
 }
 
+// Nothing but `carry_out`, which has rules of its own, changes a file.
+claim never uses files except [
+  files.read,
+  io.Folder.open_to_edit,
+  io.Folder.lock,
+  removal.carry_out,
+]
+
 fn complain(message: Str) { io.print_error("nightlies: {system.unquoted_line(message)}") }
 
 fn make_plan(top: io.Folder, path: Path, found: Survey, options: Options) -> Plan {

@@ -99,12 +99,77 @@ fn erase_hidden(top: io.Folder, edit progress: Progress) {
   }
 }
 
+// Whether `folder` was opened by a hidden build's name. No path leads out of a Folder.
+spec fn is_hidden_in(top: io.Folder, folder: io.Folder) -> Bool {
+  any io.Folder.subfolder(parent, name) returned opened {
+    identical(parent, top) and name.starts_with(".removing-") and identical(opened, folder)
+  }
+}
+
+spec fn has_synced(top: io.Folder) -> Bool {
+  any io.Folder.sync(folder, path) returned _ { identical(folder, top) and path == "" }
+}
+
+// Whether each hidden name would outlast a power cut, even one that an earlier run gave.
+spec fn hiding_is_durable(top: io.Folder) -> Bool {
+  has_synced(top) and after io.Folder.rename_new(_, _, _, _, _) returned _ { has_synced(top) }
+}
+
 // Removes the builds that the plan doesn't keep. One that can't be removed doesn't stop the rest.
 // `ids` identify the builds' folders.
 pub fn carry_out(top: io.Folder, plan: Plan, ids: [FileId]) -> Progress {
+  // These are all its ways to change the disk. The rules below spell out the names, so that they
+  // don't share a slip with layout.
+  claim never uses files except [
+    files.read,
+    io.Folder.sync,
+    io.Folder.rename_new,
+    io.Folder.remove_tree,
+    file_details.set_metadata,
+    io.Folder.make_folders,
+    io.Folder.rename,
+    io.Folder.remove,
+  ]
+
   // Only a build that the plan doesn't keep is hidden.
   claim before hide(_, name, _) {
     any at in 0..plan.builds.size { plan.builds[at].name == name and not plan.kept[at] }
+  }
+
+  claim before io.Folder.rename_new(folder, from, to, _, into) {
+    identical(folder, top)
+      and into is none
+      and to == ".removing-{from}"
+      and any at in 0..plan.builds.size { plan.builds[at].name == from and not plan.kept[at] }
+  }
+
+  // Files are only deleted from a build that's hidden for good, and its record never is.
+  claim before io.Folder.remove_tree(folder, child, _) {
+    is_hidden_in(top, folder) and hiding_is_durable(top) and child != "build.json"
+  }
+
+  claim before file_details.set_metadata<io.Folder>(folder, _, _, _, _, _, _) {
+    is_hidden_in(top, folder)
+  }
+
+  // All that's moved out of a hidden build is its record, to the archive and under its own name.
+  claim before io.Folder.make_folders(folder, path, _, _) {
+    identical(folder, top) and path == ".removed"
+  }
+
+  claim before io.Folder.rename(folder, from, to, durable, into) {
+    identical(folder, top)
+      and into is none
+      and durable
+      and hiding_is_durable(top)
+      and from.strip_prefix(".removing-") is some(rest)
+      and rest.strip_suffix("/build.json") is some(name)
+      and to == ".removed/{name}.json"
+  }
+
+  // This call can't delete a folder that has anything left in it.
+  claim before io.Folder.remove(folder, path, _) {
+    identical(folder, top) and path.starts_with(".removing-")
   }
 
   var progress = Progress {}

@@ -37,3 +37,33 @@ test "a rename that finds no room is tried again once room has been made" {
   progress = remove_all(() => { FileControl.rename_new_in.answer_next(:failed(:full)) })
   expect progress == Progress { removed: 3 }
 }
+
+test "a build that has gone since the plan was made is reported, and the rest go" {
+  progress = remove_all(() => io.remove_tree("n/b"))
+  expect progress
+    == Progress { removed: 2, problems: ["couldn't remove b: n/b: no such file or folder"] }
+}
+
+test "a file or a link with a hidden build's name is left, and so is what the link leads to" {
+  progress = remove_all(() => {
+    io.make_folders("outside")
+    io.save("outside/file", "mine")
+    io.save("n/.removing-file", "mine")
+    file_details.make_symlink("../outside", "n/.removing-link")
+  })
+
+  expect progress == Progress { removed: 3 }
+  expect io.list_names("n") == [".removed", ".removing-file", ".removing-link"]
+  expect io.read_text("outside/file") == "mine"
+}
+
+test "a disk that's mounted on a hidden build isn't emptied" {
+  progress = remove_all(() => {
+    io.make_folders("n/.removing-old")
+    Fs.mount("n/.removing-old")
+    io.save("n/.removing-old/file", "mine")
+  })
+
+  expect progress.removed == 3 and progress.problems.size == 1
+  expect io.read_text("n/.removing-old/file") == "mine"
+}
