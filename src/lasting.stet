@@ -31,6 +31,45 @@ spec fn has_change_between(found: [Change], from: Int, to: Int) -> Bool {
   any change in found { change.has_lasted and from < change.arrived <= to }
 }
 
+// Whether the result at `at` had lasted by then: it ends a streak, or there has been no other.
+pub spec fn has_held(results: [Bool], at: Int, streak: Streak) -> Bool {
+  0 <= at < results.size
+    and every earlier in max(at - streak + 1, 0)..at { results[earlier] == results[at] }
+}
+
+// Whether the results at `from` and `to` had lasted, and none between them had.
+pub spec fn hold_in_turn(results: [Bool], from: Int, to: Int, streak: Streak) -> Bool {
+  from < to
+    and has_held(results, from, streak)
+    and has_held(results, to, streak)
+    and every at in from + 1..to { not has_held(results, at, streak) }
+}
+
+// A result that had lasted gives way here, and isn't the next one to last.
+spec fn may_begin_at(results: [Bool], at: Int, streak: Streak) -> Bool {
+  flips_at(results, at) and has_held(results, at - 1, streak) and every to in at..results.size {
+    if hold_in_turn(results, at - 1, to, streak) { results[to] != results[at - 1] }
+  }
+}
+
+// A result starts here that has lasted and wasn't the last one to, or that's too recent to judge.
+spec fn may_arrive_at(results: [Bool], at: Int, streak: Streak) -> Bool {
+  flips_at(results, at)
+    and (every later in at..min(at + streak, results.size) { results[later] == results[at] })
+    and every from in 0..at {
+      if hold_in_turn(results, from, at + streak - 1, streak) { results[from] != results[at] }
+    }
+}
+
+// Whether a lasting change begins or settles between `at - 1` and `at`, or may yet turn out to.
+pub spec fn is_turning_point(results: [Bool], at: Int, streak: Streak) -> Bool {
+  may_begin_at(results, at, streak) or may_arrive_at(results, at, streak)
+}
+
+spec fn is_marked(found: [Change], at: Int) -> Bool {
+  any change in found { change.began == at or change.arrived == at }
+}
+
 // `results` says whether the test passed in each build, oldest first. The first result counts as
 // one that has lasted, since nothing says how long it had held before.
 pub fn changes(results: [Bool], streak: Streak) -> List<Change> {
@@ -48,6 +87,11 @@ pub fn changes(results: [Bool], streak: Streak) -> List<Change> {
     every from in 0..to {
       if lasts_differently(results, from, to, streak) { has_change_between(result, from, to) }
     }
+  }
+
+  // No turning point is missed.
+  claim every at in 0..results.size {
+    if is_turning_point(results, at, streak) { is_marked(result, at) }
   }
 
   var found = List<Change>()
@@ -79,12 +123,34 @@ pub fn changes(results: [Bool], streak: Streak) -> List<Change> {
       }
     }
 
+    invariant streak_start == 0 or flips_at(results, streak_start)
+    invariant if began is some(first_flip) {
+      first_flip <= streak_start < at
+        and has_held(results, first_flip - 1, streak)
+        and results[first_flip - 1] == settled
+        and every done in first_flip..at { not has_held(results, done, streak) }
+    } else {
+      streak_start == 0 or at - streak_start >= streak
+    }
+
+    invariant every done in 0..at {
+      if may_begin_at(results, done, streak) { began == done or is_marked(found, done) }
+    }
+
+    invariant every done in 0..at {
+      if may_arrive_at(results, done, streak) {
+        (began is not none and streak_start == done) or is_marked(found, done)
+      }
+    }
+
+    prove if began is none and at > 0 { has_held(results, at - 1, streak) }
     if passed != results[streak_start] {
       streak_start = at
       if began is none { began = at }
     }
 
     if began is some(first_flip) and at - streak_start + 1 >= streak {
+      prove hold_in_turn(results, first_flip - 1, at, streak)
       if passed != settled {
         found.push(Change { began: first_flip, arrived: streak_start, has_lasted: true })
       }
