@@ -1,5 +1,6 @@
 import system { FakeDisk }
 import ./space { Selection }
+import ./histories
 
 fn two_builds() -> FakeDisk {
   var disk = FakeDisk.new()
@@ -11,7 +12,7 @@ fn two_builds() -> FakeDisk {
 with Fs, Disk, FileInfo, FileControl = two_builds()
 
 fn look() -> Contents {
-  builds = ["a", "b"].map(name => Build { name, branch: "main", changes: 0, runs: [] })
+  builds = ["a", "b"].map(name => histories.bare_build(name))
   of_builds(io.Folder.open_to_read("n"), builds)
 }
 

@@ -1,8 +1,9 @@
 // Drawn histories of nightly builds, with two tests on two platforms of two branches, and a plain
 // model of what has to stay in them.
+import ./history { Build, Collector }
 import ./lasting { Streak }
 import ./protection { Check, Reason }
-import ./record { Outcome, Record }
+import ./record { ChangeCount, Outcome, Record }
 
 pub type Length = Int where 1 <= it <= 4
 type Step = Int where 0 <= it <= 3
@@ -47,6 +48,19 @@ pub fn records_of(stretches: [Stretch]) -> List<Record> {
   }
 
   records
+}
+
+// A build that has no tests.
+pub fn bare_build(
+  name: Str,
+  branch: Str = "main",
+  changes: ChangeCount = 0,
+  built_for: [Str] = [],
+) -> Build {
+  var collector = Collector.new()
+  no_tests = Map.of(built_for, platform => (Text(platform), Map<Text, Outcome>()))
+  collector.add(name, Record { branch, changes, platforms: no_tests })
+  collector.finish().builds[0]
 }
 
 pub fn name_of(night: Int) -> Text { night.zero_pad(2) }

@@ -1,13 +1,68 @@
 // What the records say, in a compact form: years of nightly builds hold millions of test results.
-import ./record { ChangeCount, Record }
+import ./record { ChangeCount, Outcome, Record }
 
 // A position in `History.test_names`.
 pub type TestId = u32
 
 // One build's tests on one platform. A skipped test has no result, but it's still listed.
-pub data Run { platform: Text, passed: List<TestId>, failed: List<TestId>, skipped: List<TestId> }
+pub type Run {
+  pub readonly platform: Text,
+  pub readonly passed: List<TestId>,
+  pub readonly failed: List<TestId>,
+  pub readonly skipped: List<TestId>,
+}
+  // A test has at most one result.
+  claim are_distinct(@passed)
+    and are_distinct(@failed)
+    and every id in @passed { not @failed.has(id) }
 
-pub data Build { name: Text, branch: Text, changes: ChangeCount, runs: List<Run> }
+spec fn are_distinct(ids: [TestId]) -> Bool {
+  every later in 0..ids.size {
+    every earlier in 0..later { ids[earlier] != ids[later] }
+  }
+}
+
+spec fn Run.tests_that(self, outcome: Outcome) -> [TestId] {
+  match outcome {
+    :passed => @passed
+    :failed => @failed
+    :skipped => @skipped
+  }
+}
+
+// Whether the run has these outcomes, and no others.
+spec fn Run.says(self, outcomes: Map<Text, Outcome>, test_names: [Text]) -> Bool {
+  (every test_name, outcome in outcomes {
+    any id in @tests_that(outcome) { id < test_names.size and test_names[id] == test_name }
+  })
+    and every outcome: Outcome {
+      every id in @tests_that(outcome) {
+        id < test_names.size and outcomes.get(test_names[id]) == outcome
+      }
+    }
+}
+
+pub type Build {
+  pub readonly name: Text,
+  pub readonly branch: Text,
+  pub readonly changes: ChangeCount,
+  pub readonly runs: List<Run>,
+}
+  // A platform has at most one run.
+  claim every later in 0..@runs.size {
+    every earlier in 0..later { @runs[earlier].platform != @runs[later].platform }
+  }
+
+// Whether the build has all that the record says, and no more.
+spec fn Build.says(self, name: Str, record: Record, test_names: [Text]) -> Bool {
+  @name == name
+    and @branch == record.branch
+    and @changes == record.changes
+    and @runs.size == record.platforms.size
+    and every at, entry in record.platforms.entry_list() {
+      @runs[at].platform == entry.key and @runs[at].says(entry.value, test_names)
+    }
+}
 
 // The order of builds in the source's history. Rebuilds of the same source go by name.
 pub fn Build.order(self) -> (Str, Int, Str) { (@branch, @changes, @name) }
@@ -16,11 +71,18 @@ pub fn Build.run_on(self, platform: Str) -> read Run? {
   @runs.first_where(run => run.platform == platform)
 }
 
-pub data History {
-  builds: List<Build>,   // the builds on the disk, in `Build.order`
-  removed: List<Build>,  // the builds that earlier runs removed
-  test_names: List<Text>,
+pub spec fn are_in_order(builds: [Build]) -> Bool {
+  every later in 0..builds.size {
+    every earlier in 0..later { builds[earlier].order() <= builds[later].order() }
+  }
 }
+
+pub type History {
+  pub readonly builds: List<Build>,   // the builds on the disk
+  pub readonly removed: List<Build>,  // the builds that earlier runs removed
+  pub readonly test_names: List<Text>,
+}
+  claim are_in_order(@builds)
 
 // Gathers records, in any order, into a History.
 pub type Collector {
@@ -28,43 +90,114 @@ pub type Collector {
   removed: Map<Text, Build> = Map(),
   test_ids: Map<Text, TestId> = Map(),
 }
+  claim are_positions(@test_ids)
+
+spec fn are_positions(test_ids: Map<Text, TestId>) -> Bool {
+  every at, entry in test_ids.entry_list() { entry.value == at }
+}
 
 pub fn Collector.new() -> Collector { Collector {} }
 
 pub fn Collector.add(edit self, name: Str, record: Record) {
+  claim @builds.last() is some(build)
+    and @builds == old @builds + [build]
+    and build.says(name, record, @test_ids.keys())
+  claim (old @test_ids).keys().is_prefix_of(@test_ids.keys()) and identical(@removed, old @removed)
+
   build = @compact(name, record)
   @builds.push(build)
 }
 
 // Replaces any earlier record of a removed build of this name.
 pub fn Collector.add_removed(edit self, name: Str, record: Record) {
+  claim @removed.get(name) is some(build) and build.says(name, record, @test_ids.keys())
+  claim every other: Text {
+    other == name or @removed.get(other) == (old @removed).get(other)
+  }
+
+  claim (old @test_ids).keys().is_prefix_of(@test_ids.keys()) and @builds == old @builds
+
   build = @compact(name, record)
   @removed[name] = build
 }
 
 fn Collector.compact(edit self, name: Str, record: Record) -> Build {
+  claim result.says(name, record, @test_ids.keys())
+  claim (old @test_ids).keys().is_prefix_of(@test_ids.keys())
+
   var runs = List<Run>()
   for platform, outcomes in record.platforms {
-    var run = Run { platform, passed: [], failed: [], skipped: [] }
-    for test_name, outcome in outcomes {
-      next_id = TestId(@test_ids.size)
-      id = @test_ids.get_or_insert(test_name, next_id)
-      match outcome {
-        :passed => run.passed.push(id)
-        :failed => run.failed.push(id)
-        :skipped => run.skipped.push(id)
-      }
+    invariant (old @test_ids).keys().is_prefix_of(@test_ids.keys())
+    invariant runs.size + _rest.size() == record.platforms.size
+    invariant every at, run in runs {
+      run.platform == record.platforms.entry_list()[at].key
+        and run.says(record.platforms.entry_list()[at].value, @test_ids.keys())
     }
 
-    runs.push(run)
+    runs.push(@compact_run(platform, outcomes))
   }
 
   Build { name, branch: record.branch, changes: record.changes, runs }
 }
 
+fn Collector.compact_run(edit self, platform: Str, outcomes: Map<Text, Outcome>) -> Run {
+  claim result.platform == platform and result.says(outcomes, @test_ids.keys())
+  claim (old @test_ids).keys().is_prefix_of(@test_ids.keys())
+
+  var run = Run { platform, passed: [], failed: [], skipped: [] }
+  for test_name, outcome in outcomes {
+    invariant (old @test_ids).keys().is_prefix_of(@test_ids.keys())
+    invariant every listed, as_listed in outcomes {
+      _rest.has(listed) or any id in run.tests_that(as_listed) {
+        id < @test_ids.size and @test_ids.keys()[id] == listed
+      }
+    }
+
+    invariant every as_listed: Outcome {
+      every id in run.tests_that(as_listed) {
+        id < @test_ids.size
+          and outcomes.get(@test_ids.keys()[id]) == as_listed
+          and not _rest.has(@test_ids.keys()[id])
+      }
+    }
+
+    id = @id_for(test_name)
+    match outcome {
+      :passed => run.passed.push(id)
+      :failed => run.failed.push(id)
+      :skipped => run.skipped.push(id)
+    }
+  }
+
+  run
+}
+
+fn Collector.id_for(edit self, test_name: Str) -> TestId {
+  claim result < @test_ids.size and @test_ids.keys()[result] == test_name
+  claim (old @test_ids).keys().is_prefix_of(@test_ids.keys())
+
+  next_id = TestId(@test_ids.size)
+  @test_ids.get_or_insert(test_name, next_id)
+}
+
 pub fn Collector.finish(take self) -> History {
+  claim is_permutation(result.builds, (old self).builds)
+    and result.test_names == (old self).test_ids.keys()
+
+  // A removed build's record is only left out if there's a build of that name on the disk.
+  claim every name, build in (old self).removed {
+    result.removed.has(build) or result.builds.any(other => other.name == name)
+  }
+
   // A build that was restored from a backup mustn't count twice.
-  for build in @builds { _ = @removed.swap_remove(build.name) }
+  for build in @builds {
+    invariant every name, removed in (old self).removed {
+      @removed.get(name) == removed or @builds.any(other => other.name == name)
+    }
+
+    _ = @removed.swap_remove(build.name)
+  }
+
   @builds.sort_by(build => build.order())
   History { builds: @builds, removed: @removed.values(), test_names: @test_ids.keys() }
 }

@@ -1,5 +1,5 @@
 import system { FakeDisk }
-import ./history { Build }
+import ./histories
 
 const names: List<Text> = ["a", "b", "c"]
 
@@ -82,7 +82,7 @@ test "a build's links protect other builds, but not itself" {
   link("n/a/lib/borrowed", "../../c/lib/file")
   link("n/b/stale", "/here/private/file")
   file_details.chmod("private", 0)
-  builds = names.map(name => Build { name, branch: "main", changes: 0, runs: [] })
+  builds = names.map(name => histories.bare_build(name))
   inside = contents.of_builds(io.Folder.open_to_read("n"), builds).inside
   expect between_builds("/here/n", inside, build_ids())
     == [Pin { build: 2, link: "a/lib/borrowed" }]

@@ -1,8 +1,7 @@
-import ./history { Run }
+import ./histories
 
 fn build(branch: Str, changes: ChangeCount, platforms: [Str]) -> Build {
-  runs = platforms.map(platform => Run { platform, passed: [], failed: [], skipped: [] })
-  Build { name: "{branch}-{changes}", branch, changes, runs }
+  histories.bare_build("{branch}-{changes}", branch, changes, platforms)
 }
 
 test "each platform of each branch has its own gaps" {
