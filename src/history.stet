@@ -71,6 +71,10 @@ pub fn Build.run_on(self, platform: Str) -> read Run? {
   @runs.first_where(run => run.platform == platform)
 }
 
+pub spec fn Build.is_on(self, branch: Str, platform: Str) -> Bool {
+  @branch == branch and any run in @runs { run.platform == platform }
+}
+
 pub spec fn are_in_order(builds: [Build]) -> Bool {
   every later in 0..builds.size {
     every earlier in 0..later { builds[earlier].order() <= builds[later].order() }

@@ -6,7 +6,7 @@ import ./links { Pin }
 import ./protection { Reason }
 import ./space { Selection, Space }
 import ./thinning
-import ./timelines { Timeline }
+import ./timelines { Gap, Timeline }
 
 // `reasons` and `kept` have an item for each build.
 pub type Plan {
@@ -18,6 +18,9 @@ pub type Plan {
   pub readonly kept: List<Bool>,
 }
   claim @reasons.size == @builds.size and @kept.size == @builds.size
+
+  // Each platform of each branch has a timeline, with all of its builds.
+  claim history.are_in_order(@builds) and timelines.are_all_of(@timelines, @builds)
 
   // A protected build is always kept.
   claim every build in 0..@builds.size { @reasons[build].is_empty() or @kept[build] }
@@ -65,6 +68,23 @@ pub fn Plan.new(
   protected = reasons.map(of_build => not of_build.is_empty())
   kept = thinning.choose(contents.space, lines, protected, budget)
   Plan { builds: history.builds, timelines: lines, space: contents.space, budget, reasons, kept }
+}
+
+// The gaps that the plan leaves on one of its timelines.
+pub fn Plan.gaps_on(self, timeline: Timeline) -> List<Gap> {
+  proved require @timelines.has(timeline)
+  claim timeline.has_gaps(@builds, @kept, result)
+  claim every gap in result { gap.changes >= 0 }
+
+  timeline.gaps(@kept)
+}
+
+// The gaps that there are before anything is removed.
+pub fn Plan.gaps_before(self, timeline: Timeline) -> List<Gap> {
+  proved require @timelines.has(timeline)
+  claim timeline.has_gaps(@builds, @kept.map(_ => true), result)
+
+  timeline.gaps(List.filled(@builds.size, true))
 }
 
 pub fn Plan.kept_bytes(self) -> Int {

@@ -60,12 +60,14 @@ fn builds_table(plan: Plan) -> Text {
 
 // A bar of `full_bar` changes takes all of its columns.
 fn gaps_table(plan: Plan, timeline: Timeline, full_bar: Int) -> Text {
+  proved require plan.timelines.has(timeline)
+
   title = printf.replace_control_chars("{timeline.branch} on {timeline.platform}")
-  gaps = timeline.gaps(plan.kept)
+  gaps = plan.gaps_on(timeline)
   if gaps.is_empty() { return "{title}: one build, so no gaps\n" }
 
-  largest = timeline.largest_gap(plan.kept).with_noun("change", "changes")
-  before = timeline.largest_gap(List.filled(plan.builds.size, true))
+  largest = timelines.largest(gaps).with_noun("change", "changes")
+  before = timelines.largest(plan.gaps_before(timeline))
   rows = gaps.map(gap => {
     var row: List<Text> = [
       "",
