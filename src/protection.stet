@@ -1,6 +1,7 @@
 // Which builds have to stay whatever the budget, and why.
-import ./history { Build, History, Run, TestId }
+import ./history { History }
 import ./lasting { Streak }
+import ./results { Sighting }
 import ./timelines { Timeline }
 
 // A test on a platform.
@@ -17,10 +18,6 @@ pub type Reason =
   | last_to_run(Check)  // the test may come back with another result
   | oldest(platform: Text)
   | newest(platform: Text)
-
-// One result of one test. `night` counts the builds on the timeline, and `build` is none for one
-// that has been removed.
-data Sighting { night: Size, build: Size?, passed: Bool }
 
 fn newest_remaining(sightings: [Sighting]) -> Size? {
   sightings.last_where(sighting => sighting.build is not none)?.build
@@ -96,66 +93,16 @@ fn last_to_run(sightings: [Sighting], latest_night: Int) -> Size? {
   if sightings.last()?.night == latest_night { none } else { newest_remaining(sightings) }
 }
 
-// One build's run on a timeline.
-data Night { source: read Build, run: read Run, build: Size? }
-
-// Removed builds are included. Without them, a change that lasted would look like a flaky night
-// once the builds that confirmed it were gone.
-fn nights_on(timeline: Timeline, history: History) -> List<Night> {
-  var nights = List<Night>()
-  for stop in timeline.stops {
-    source = history.builds[stop.build]
-    if source.run_on(timeline.platform) is some(run) {
-      nights.push(Night { source, run, build: stop.build })
-    }
-  }
-
-  for source in history.removed {
-    if source.branch == timeline.branch and source.run_on(timeline.platform) is some(run) {
-      nights.push(Night { source, run, build: none })
-    }
-  }
-
-  nights.sort_by(night => night.source.order())
-  nights
-}
-
-fn sightings_by_test(nights: [Night]) -> Map<TestId, List<Sighting>> {
-  var by_test = Map<TestId, List<Sighting>>()
-  for night, Night { run, build, .. } in nights {
-    for id in run.passed {
-      by_test.get_or_insert(id, []).push(Sighting { night, build, passed: true })
-    }
-
-    for id in run.failed {
-      by_test.get_or_insert(id, []).push(Sighting { night, build, passed: false })
-    }
-  }
-
-  by_test
-}
-
-// The tests that any of the latest `streak` builds lists, even as skipped. The rest were dropped.
-fn still_listed(nights: [Night], streak: Streak) -> Set<TestId> {
-  var listed = Set<TestId>()
-  for Night { run, .. } in nights.last_items(streak) {
-    listed.extend(run.passed)
-    listed.extend(run.failed)
-    listed.extend(run.skipped)
-  }
-
-  listed
-}
-
 // Returns, for each of `history.builds`, the reasons to keep it that come from the records.
-pub fn from_records(history: History, timelines: [Timeline], streak: Streak) -> List<List<Reason>> {
+pub fn from_records(history: History, lines: [Timeline], streak: Streak) -> List<List<Reason>> {
+  proved require timelines.are_all_of(lines, history.builds)
   claim result.size == history.builds.size
 
   var reasons = List.filled(history.builds.size, List<Reason>())
-  for timeline in timelines {
-    nights = nights_on(timeline, history)
-    listed = still_listed(nights, streak)
-    for id, sightings in sightings_by_test(nights) {
+  for timeline in lines {
+    nights = results.nights_on(timeline, history)
+    listed = results.still_listed(nights, streak)
+    for id, sightings in results.sightings_by_test(nights) {
       check = Check { test_name: history.test_names[id], platform: timeline.platform }
       protect_changes(edit reasons, sightings, streak, check)
       if listed.has(id) and last_to_run(sightings, nights.size - 1) is some(build) {

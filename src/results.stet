@@ -1,0 +1,178 @@
+// Gathers each test's results on a timeline from the records.
+import ./history { Build, History, Run, TestId }
+import ./lasting { Streak }
+import ./timelines { Timeline }
+
+// One build's run on a timeline. `build` is none for one that has been removed.
+pub data Night { source: read Build, run: read Run, build: Size? }
+
+// One result of one test. `night` counts the builds on the timeline.
+pub data Sighting { night: Size, build: Size?, passed: Bool }
+
+spec fn night_of(source: Build, build: Size?, branch: Str, platform: Str) -> [Night] {
+  run = source.runs.first_where(run => run.platform == platform) else return []
+  if source.branch == branch { [Night { source, run, build }] } else { [] }
+}
+
+spec fn on_disk(builds: [Build], branch: Str, platform: Str) -> [Night] {
+  last = builds.last() else return []
+  on_disk(builds[..builds.size - 1], branch, platform)
+    + night_of(last, Size.of(builds.size - 1), branch, platform)
+}
+
+// Every record of this branch and platform, removed or not, in the order of the source's history.
+pub spec fn nights_in(history: History, branch: Str, platform: Str) -> [Night] {
+  (
+    on_disk(history.builds, branch, platform)
+      + history.removed.flat_map(source => night_of(source, none, branch, platform))
+  ).sorted_by(night => night.source.order())
+}
+
+// Removed builds are included. Without them, a change that lasted would look like a flaky night
+// once the builds that confirmed it were gone.
+pub fn nights_on(timeline: Timeline, history: History) -> List<Night> {
+  proved require timeline.is_of(history.builds)
+  claim result == nights_in(history, timeline.branch, timeline.platform)
+
+  var nights = List<Night>()
+  for at, stop in timeline.stops {
+    invariant nights == on_disk(
+      history.builds[..if at == 0 { 0 } else { timeline.stops[at - 1].build + 1 }],
+      timeline.branch,
+      timeline.platform,
+    )
+
+    proof nothing_between(
+      history.builds,
+      if at == 0 { 0 } else { timeline.stops[at - 1].build + 1 },
+      stop.build,
+      timeline.branch,
+      timeline.platform,
+    )
+    source = history.builds[stop.build]
+    if source.run_on(timeline.platform) is some(run) {
+      nights.push(Night { source, run, build: stop.build })
+    }
+  }
+
+  proof nothing_between(
+    history.builds,
+    timeline.stops[timeline.stops.size - 1].build + 1,
+    history.builds.size,
+    timeline.branch,
+    timeline.platform,
+  )
+  for at, source in history.removed {
+    invariant nights
+      == on_disk(history.builds, timeline.branch, timeline.platform)
+        + history.removed[..at].flat_map(
+          source => night_of(source, none, timeline.branch, timeline.platform)
+        )
+
+    if source.branch == timeline.branch and source.run_on(timeline.platform) is some(run) {
+      nights.push(Night { source, run, build: none })
+    }
+  }
+
+  spec unsorted = nights
+  prove unsorted
+    == on_disk(history.builds, timeline.branch, timeline.platform) + history.removed.flat_map(
+      source => night_of(source, none, timeline.branch, timeline.platform)
+    )
+  nights.sort_by(night => night.source.order())
+  proof stable_sorts_agree(
+    nights,
+    nights_in(history, timeline.branch, timeline.platform),
+    unsorted,
+    (a, b) => a.source.order() < b.source.order(),
+  )
+  nights
+}
+
+proof fn nothing_between(builds: [Build], from: Int, to: Int, branch: Str, platform: Str) {
+  require 0 <= from <= to <= builds.size
+  require every at in from..to { not builds[at].is_on(branch, platform) }
+  claim on_disk(builds[..to], branch, platform) == on_disk(builds[..from], branch, platform)
+}
+
+// A test's results, oldest first. A night that skips it or leaves it out gives none.
+pub spec fn sightings_of(nights: [Night], id: TestId) -> [Sighting] {
+  last = nights.last() else return []
+  earlier = sightings_of(nights[..nights.size - 1], id)
+  night = Size.of(nights.size - 1) else return earlier
+  passed = last.run.passed.has(id)
+  if passed or last.run.failed.has(id) {
+    earlier + [Sighting { night, build: last.build, passed }]
+  } else {
+    earlier
+  }
+}
+
+spec fn found_for(by_test: Map<TestId, List<Sighting>>, id: TestId) -> [Sighting] {
+  if by_test.get(id) is some(sightings) { sightings } else { [] }
+}
+
+pub fn sightings_by_test(nights: [Night]) -> Map<TestId, List<Sighting>> {
+  claim every id: TestId { found_for(result, id) == sightings_of(nights, id) }
+
+  var by_test = Map<TestId, List<Sighting>>()
+  for night, Night { run, build, .. } in nights {
+    invariant every id: TestId { found_for(by_test, id) == sightings_of(nights[..night], id) }
+
+    for at, id in run.passed {
+      invariant every other: TestId {
+        found_for(by_test, other) == sightings_of(
+          nights[..if run.passed[..at].has(other) { night + 1 } else { night }],
+          other,
+        )
+      }
+
+      by_test.get_or_insert(id, []).push(Sighting { night, build, passed: true })
+    }
+
+    for at, id in run.failed {
+      invariant every other: TestId {
+        found_for(by_test, other) == sightings_of(
+          nights[
+            ..if run.passed.has(other) or run.failed[..at].has(other) { night + 1 } else { night }
+          ],
+          other,
+        )
+      }
+
+      by_test.get_or_insert(id, []).push(Sighting { night, build, passed: false })
+    }
+  }
+
+  by_test
+}
+
+spec fn Night.lists(self, id: TestId) -> Bool {
+  @run.passed.has(id) or @run.failed.has(id) or @run.skipped.has(id)
+}
+
+// Whether any of the latest `streak` builds lists the test, even as skipped.
+pub spec fn is_listed(nights: [Night], id: TestId, streak: Streak) -> Bool {
+  any at in max(nights.size - streak, 0)..nights.size { nights[at].lists(id) }
+}
+
+// The tests that haven't been dropped.
+pub fn still_listed(nights: [Night], streak: Streak) -> Set<TestId> {
+  claim every id: TestId { result.has(id) == is_listed(nights, id, streak) }
+
+  var listed = Set<TestId>()
+  for at, Night { run, .. } in nights.last_items(streak) {
+    invariant every id: TestId {
+      listed.has(id)
+        == any done in max(nights.size - streak, 0)..max(nights.size - streak, 0) + at {
+          nights[done].lists(id)
+        }
+    }
+
+    listed.extend(run.passed)
+    listed.extend(run.failed)
+    listed.extend(run.skipped)
+  }
+
+  listed
+}
