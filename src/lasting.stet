@@ -66,7 +66,7 @@ pub spec fn is_turning_point(results: [Bool], at: Int, streak: Streak) -> Bool {
   may_begin_at(results, at, streak) or may_arrive_at(results, at, streak)
 }
 
-spec fn is_marked(found: [Change], at: Int) -> Bool {
+pub spec fn is_marked(found: [Change], at: Int) -> Bool {
   any change in found { change.began == at or change.arrived == at }
 }
 
@@ -89,7 +89,12 @@ pub fn changes(results: [Bool], streak: Streak) -> List<Change> {
     }
   }
 
-  // No turning point is missed.
+  // It finds the turning points, and nothing else.
+  claim every change in result {
+    is_turning_point(results, change.began, streak)
+      and is_turning_point(results, change.arrived, streak)
+  }
+
   claim every at in 0..results.size {
     if is_turning_point(results, at, streak) { is_marked(result, at) }
   }
@@ -141,6 +146,10 @@ pub fn changes(results: [Bool], streak: Streak) -> List<Change> {
       if may_arrive_at(results, done, streak) {
         (began is not none and streak_start == done) or is_marked(found, done)
       }
+    }
+
+    invariant every change in found {
+      may_begin_at(results, change.began, streak) and may_arrive_at(results, change.arrived, streak)
     }
 
     prove if began is none and at > 0 { has_held(results, at - 1, streak) }

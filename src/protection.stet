@@ -1,7 +1,8 @@
 // Which builds have to stay whatever the budget, and why.
-import ./history { History }
+import ./history { History, TestId }
 import ./lasting { Streak }
-import ./results { Sighting }
+import ./results { Night, Sighting }
+import ./rules
 import ./timelines { Timeline }
 
 // A test on a platform.
@@ -20,6 +21,10 @@ pub type Reason =
   | newest(platform: Text)
 
 fn newest_remaining(sightings: [Sighting]) -> Size? {
+  claim every build: Size {
+    (result == build) == rules.is_last_left(sightings, sightings.size, build)
+  }
+
   sightings.last_where(sighting => sighting.build is not none)?.build
 }
 
@@ -29,11 +34,18 @@ fn builds_around(sightings: [Sighting], at: Size) -> (Size?, Size?) {
   require 0 < at < sightings.size
   claim if sightings[at - 1].build is not none { result.0 == sightings[at - 1].build }
   claim if sightings[at].build is not none { result.1 == sightings[at].build }
+  claim every build: Size {
+    (result.0 == build or result.1 == build) == rules.is_beside(sightings, at, build)
+  }
 
   (
     newest_remaining(sightings[..at]),
     sightings[at..].first_where(sighting => sighting.build is not none)?.build,
   )
+}
+
+pub spec fn has_reason(reasons: [List<Reason>], build: Int) -> Bool {
+  0 <= build < reasons.size and not reasons[build].is_empty()
 }
 
 spec fn is_protected(reasons: [List<Reason>], sightings: [Sighting], at: Int) -> Bool {
@@ -63,9 +75,21 @@ fn protect_changes(
     is_flanked(reasons, sightings, change)
   }
 
+  claim every build in 0..reasons.size {
+    has_reason(reasons, build)
+      == (has_reason(old reasons, build) or rules.is_beside_change(sightings, streak, build))
+  }
+
   changes = lasting.changes(sightings.map(sighting => sighting.passed), streak)
   for at, change in changes {
     invariant every done in 0..at { is_flanked(reasons, sightings, changes[done]) }
+    invariant every build in 0..reasons.size {
+      has_reason(reasons, build)
+        == (has_reason(old reasons, build) or any done in 0..at {
+          rules.is_beside(sightings, changes[done].began, build)
+            or rules.is_beside(sightings, changes[done].arrived, build)
+        })
+    }
 
     (before, after) = if not change.has_lasted {
       (Reason.unsettled(check), Reason.unsettled(check))
@@ -83,6 +107,11 @@ fn protect_changes(
 }
 
 fn protect_pair(edit reasons: [List<Reason>], pair: (Size?, Size?), before: Reason, after: Reason) {
+  claim every build in 0..reasons.size {
+    has_reason(reasons, build)
+      == (has_reason(old reasons, build) or pair.0 == build or pair.1 == build)
+  }
+
   if pair.0 is some(build) { reasons[build].push(before) }
   if pair.1 is some(build) { reasons[build].push(after) }
 }
@@ -93,25 +122,88 @@ fn last_to_run(sightings: [Sighting], latest_night: Int) -> Size? {
   if sightings.last()?.night == latest_night { none } else { newest_remaining(sightings) }
 }
 
+fn protect_timeline(
+  edit reasons: [List<Reason>],
+  timeline: Timeline,
+  history: History,
+  streak: Streak,
+) {
+  proved require timeline.is_of(history.builds)
+  claim every build in 0..reasons.size {
+    has_reason(reasons, build)
+      == (has_reason(old reasons, build)
+        or rules.must_stay_for(history, timeline.branch, timeline.platform, streak, build))
+  }
+
+  nights = results.nights_on(timeline, history)
+  protect_tests(edit reasons, nights, history.test_names, timeline.platform, streak)
+  prove every build in 0..reasons.size {
+    rules.is_end(history.builds, timeline.branch, timeline.platform, build)
+      == (build == timeline.stops[0].build
+        or build == timeline.stops[timeline.stops.size - 1].build)
+  }
+
+  reasons[timeline.stops[0].build].push(:oldest(timeline.platform))
+  reasons[timeline.stops[timeline.stops.size - 1].build].push(:newest(timeline.platform))
+}
+
+fn protect_tests(
+  edit reasons: [List<Reason>],
+  nights: [Night],
+  test_names: [Text],
+  platform: Str,
+  streak: Streak,
+) {
+  claim every build in 0..reasons.size {
+    has_reason(reasons, build)
+      == (has_reason(old reasons, build)
+        or any id: TestId { rules.is_held_by(nights, id, streak, build) })
+  }
+
+  listed = results.still_listed(nights, streak)
+  by_test = results.sightings_by_test(nights)
+  for id, sightings in by_test {
+    invariant every build in 0..reasons.size {
+      has_reason(reasons, build)
+        == (has_reason(old reasons, build) or any done: TestId {
+          not _rest.has(done) and rules.is_held_by(nights, done, streak, build)
+        })
+    }
+
+    prove sightings == results.sightings_of(nights, id)
+    spec before = reasons
+    check = Check { test_name: test_names[id], platform }
+    protect_changes(edit reasons, sightings, streak, check)
+    if listed.has(id) and last_to_run(sightings, nights.size - 1) is some(build) {
+      reasons[build].push(:last_to_run(check))
+    }
+
+    prove every build in 0..reasons.size {
+      has_reason(reasons, build)
+        == (has_reason(before, build) or rules.is_held_by(nights, id, streak, build))
+    }
+  }
+}
+
 // Returns, for each of `history.builds`, the reasons to keep it that come from the records.
 pub fn from_records(history: History, lines: [Timeline], streak: Streak) -> List<List<Reason>> {
   proved require timelines.are_all_of(lines, history.builds)
   claim result.size == history.builds.size
 
+  // The builds that have to stay are given a reason, and no others are.
+  claim every build in 0..result.size {
+    has_reason(result, build) == rules.must_stay(history, streak, build)
+  }
+
   var reasons = List.filled(history.builds.size, List<Reason>())
-  for timeline in lines {
-    nights = results.nights_on(timeline, history)
-    listed = results.still_listed(nights, streak)
-    for id, sightings in results.sightings_by_test(nights) {
-      check = Check { test_name: history.test_names[id], platform: timeline.platform }
-      protect_changes(edit reasons, sightings, streak, check)
-      if listed.has(id) and last_to_run(sightings, nights.size - 1) is some(build) {
-        reasons[build].push(:last_to_run(check))
+  for at, timeline in lines {
+    invariant every build in 0..reasons.size {
+      has_reason(reasons, build) == any done in 0..at {
+        rules.must_stay_for(history, lines[done].branch, lines[done].platform, streak, build)
       }
     }
 
-    reasons[timeline.stops[0].build].push(:oldest(timeline.platform))
-    reasons[timeline.stops[timeline.stops.size - 1].build].push(:newest(timeline.platform))
+    protect_timeline(edit reasons, timeline, history, streak)
   }
 
   reasons

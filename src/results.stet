@@ -20,12 +20,20 @@ spec fn on_disk(builds: [Build], branch: Str, platform: Str) -> [Night] {
     + night_of(last, Size.of(builds.size - 1), branch, platform)
 }
 
+spec fn archived(removed: [Build], branch: Str, platform: Str) -> [Night] {
+  removed.flat_map(source => night_of(source, none, branch, platform))
+}
+
 // Every record of this branch and platform, removed or not, in the order of the source's history.
 pub spec fn nights_in(history: History, branch: Str, platform: Str) -> [Night] {
-  (
-    on_disk(history.builds, branch, platform)
-      + history.removed.flat_map(source => night_of(source, none, branch, platform))
-  ).sorted_by(night => night.source.order())
+  nights = on_disk(history.builds, branch, platform) + archived(history.removed, branch, platform)
+
+  // Only a list that fits in memory can be sorted, and no run gets this far with one that doesn't.
+  if nights.size > Size.max_items() {
+    nights
+  } else {
+    nights.sorted_by(night => night.source.order())
+  }
 }
 
 // Removed builds are included. Without them, a change that lasted would look like a flaky night
@@ -65,9 +73,7 @@ pub fn nights_on(timeline: Timeline, history: History) -> List<Night> {
   for at, source in history.removed {
     invariant nights
       == on_disk(history.builds, timeline.branch, timeline.platform)
-        + history.removed[..at].flat_map(
-          source => night_of(source, none, timeline.branch, timeline.platform)
-        )
+        + archived(history.removed[..at], timeline.branch, timeline.platform)
 
     if source.branch == timeline.branch and source.run_on(timeline.platform) is some(run) {
       nights.push(Night { source, run, build: none })
@@ -76,9 +82,8 @@ pub fn nights_on(timeline: Timeline, history: History) -> List<Night> {
 
   spec unsorted = nights
   prove unsorted
-    == on_disk(history.builds, timeline.branch, timeline.platform) + history.removed.flat_map(
-      source => night_of(source, none, timeline.branch, timeline.platform)
-    )
+    == on_disk(history.builds, timeline.branch, timeline.platform)
+      + archived(history.removed, timeline.branch, timeline.platform)
   nights.sort_by(night => night.source.order())
   proof stable_sorts_agree(
     nights,
@@ -97,6 +102,10 @@ proof fn nothing_between(builds: [Build], from: Int, to: Int, branch: Str, platf
 
 // A test's results, oldest first. A night that skips it or leaves it out gives none.
 pub spec fn sightings_of(nights: [Night], id: TestId) -> [Sighting] {
+  claim every sighting in result {
+    sighting.night < nights.size and sighting.build == nights[sighting.night].build
+  }
+
   last = nights.last() else return []
   earlier = sightings_of(nights[..nights.size - 1], id)
   night = Size.of(nights.size - 1) else return earlier
@@ -108,7 +117,7 @@ pub spec fn sightings_of(nights: [Night], id: TestId) -> [Sighting] {
   }
 }
 
-spec fn found_for(by_test: Map<TestId, List<Sighting>>, id: TestId) -> [Sighting] {
+pub spec fn found_for(by_test: Map<TestId, List<Sighting>>, id: TestId) -> [Sighting] {
   if by_test.get(id) is some(sightings) { sightings } else { [] }
 }
 

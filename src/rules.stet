@@ -1,0 +1,77 @@
+// Which builds the records say have to stay. This is only for claims, and shares no code with
+// protection, which finds those builds.
+import ./history { Build, History, TestId }
+import ./lasting { Streak }
+import ./results { Night, Sighting }
+
+// Whether `build` is the newest on the disk to have one of the results before `end`.
+pub spec fn is_last_left(sightings: [Sighting], end: Int, build: Int) -> Bool {
+  end <= sightings.size and any at in 0..end {
+    sightings[at].build is some(left)
+      and left == build
+      and every later in at + 1..end { sightings[later].build is none }
+  }
+}
+
+// Whether `build` is the oldest on the disk to have one of the results from `start` on.
+pub spec fn is_first_left(sightings: [Sighting], start: Int, build: Int) -> Bool {
+  start >= 0 and any at in start..sightings.size {
+    sightings[at].build is some(left)
+      and left == build
+      and every earlier in start..at { sightings[earlier].build is none }
+  }
+}
+
+pub spec fn is_beside(sightings: [Sighting], at: Int, build: Int) -> Bool {
+  is_last_left(sightings, at, build) or is_first_left(sightings, at, build)
+}
+
+pub spec fn is_beside_change(sightings: [Sighting], streak: Streak, build: Int) -> Bool {
+  any at in 0..sightings.size {
+    lasting.is_turning_point(sightings.map(sighting => sighting.passed), at, streak)
+      and is_beside(sightings, at, build)
+  }
+}
+
+// The test is still listed, the latest build has no result for it, and this is the last that has.
+pub spec fn is_last_to_run(nights: [Night], id: TestId, streak: Streak, build: Int) -> Bool {
+  sightings = results.sightings_of(nights, id)
+  results.is_listed(nights, id, streak)
+    and nights.last() is some(latest)
+    and not (latest.run.passed.has(id) or latest.run.failed.has(id))
+    and is_last_left(sightings, sightings.size, build)
+}
+
+pub spec fn is_held_by(nights: [Night], id: TestId, streak: Streak, build: Int) -> Bool {
+  is_beside_change(results.sightings_of(nights, id), streak, build)
+    or is_last_to_run(nights, id, streak, build)
+}
+
+// Whether `build` is the oldest or the newest on the disk for this branch and platform.
+pub spec fn is_end(builds: [Build], branch: Str, platform: Str, build: Int) -> Bool {
+  0 <= build < builds.size
+    and builds[build].is_on(branch, platform)
+    and ((every earlier in 0..build { not builds[earlier].is_on(branch, platform) })
+      or every later in build + 1..builds.size { not builds[later].is_on(branch, platform) })
+}
+
+pub spec fn must_stay_for(
+  history: History,
+  branch: Str,
+  platform: Str,
+  streak: Streak,
+  build: Int,
+) -> Bool {
+  is_end(history.builds, branch, platform, build) or any id: TestId {
+    is_held_by(results.nights_in(history, branch, platform), id, streak, build)
+  }
+}
+
+// Whether a build has to stay for any of the branches and platforms that are on the disk.
+pub spec fn must_stay(history: History, streak: Streak, build: Int) -> Bool {
+  any source in history.builds {
+    any run in source.runs {
+      must_stay_for(history, source.branch, run.platform, streak, build)
+    }
+  }
+}
