@@ -4,10 +4,11 @@ import system
 import ./budget { Budget }
 import ./contents
 import ./lasting { Streak }
-import ./links
+import ./links { Pin }
 import ./plan { Plan }
 import ./removal
 import ./report
+import ./rules
 import ./survey { BadRecord, Survey }
 
 // Thins a folder of nightly builds to a budget. It keeps both sides of each lasting change in test
@@ -43,16 +44,52 @@ claim never uses files except [
   removal.carry_out,
 ]
 
+claim never uses removal.carry_out except [thin]
+
 fn complain(message: Str) { io.print_error("nightlies: {system.unquoted_line(message)}") }
 
+spec fn has_links_in(pins: [Pin], path: Path) -> Bool {
+  any links.in_folder(searched, _) returned found {
+    searched == path and every pin in found { pins.has(pin) }
+  }
+}
+
+// Whether each place that may hold a link has been searched, and these include all that was found.
+spec fn has_all_links(pins: [Pin], path: Path, other_folders: [cli.File]) -> Bool {
+  (any links.between_builds(_, _, _) returned found {
+    every pin in found { pins.has(pin) }
+  })
+    and has_links_in(pins, path)
+    and every folder in other_folders { has_links_in(pins, folder.path()) }
+}
+
+// Whether the plan is for these builds and options, and keeps all that it has to.
+spec fn is_safe(plan: Plan, path: Path, found: Survey, options: Options) -> Bool {
+  plan.builds == found.history.builds
+    and plan.budget == options.budget.bytes
+    and (every build in 0..plan.kept.size {
+      if rules.must_stay(found.history, options.lasting, build) { plan.kept[build] }
+    })
+    and any pins: List<Pin> {
+      has_all_links(pins, path, options.links)
+        and every pin in pins { pin.build < plan.kept.size and plan.kept[pin.build] }
+    }
+}
+
 fn make_plan(top: io.Folder, path: Path, found: Survey, options: Options) -> Plan {
+  claim if succeeds { is_safe(result, path, found, options) }
+
   measured = contents.of_builds(top, found.history.builds)
   ids = links.index(found.folder_ids)
   var pins = links.between_builds(io.real_path(path), measured.inside, ids)
 
   // People make these links, so they're read after the slow work, to be as fresh as they can be.
   pins.append(links.in_folder(path, ids))
-  for folder in options.links { pins.append(links.in_folder(folder.path(), ids)) }
+  for at, folder in options.links {
+    invariant has_all_links(pins, path, options.links[..at])
+
+    pins.append(links.in_folder(folder.path(), ids))
+  }
 
   Plan.new(found.history, measured, pins, options.budget.bytes, options.lasting)
 }
@@ -80,6 +117,15 @@ fn preview(path: Path, options: Options) -> Ending {
 }
 
 fn thin(path: Path, options: Options) -> Ending {
+  // Nothing is removed but by a safe plan for the builds that were found in that same folder.
+  claim before removal.carry_out(folder, chosen, ids) {
+    any survey.survey(surveyed) returned builds {
+      identical(surveyed, folder)
+        and ids == builds.folder_ids
+        and is_safe(chosen, path, builds, options)
+    }
+  }
+
   top = io.Folder.open_to_edit(path)
   _lock = top.lock()
   found = survey.survey(top)

@@ -3,7 +3,8 @@ import ./contents { Contents, Inside }
 import ./history { Build, History }
 import ./lasting { Streak }
 import ./links { Pin }
-import ./protection { Reason }
+import ./protection { Reason, has_reason }
+import ./rules
 import ./space { Selection, Space }
 import ./thinning
 import ./timelines { Gap, Timeline }
@@ -29,6 +30,14 @@ pub type Plan {
   claim @space.usage(@kept) <= @budget
     or every build in 0..@builds.size { not (@kept[build] and @reasons[build].is_empty()) }
 
+  // No build goes that there was room for.
+  claim @space.usage(@kept) > @budget or thinning.is_full(@space, @kept, @budget)
+
+spec fn is_held_on_disk(inside: [Inside], pins: [Pin], build: Int) -> Bool {
+  (any pin in pins { pin.build == build })
+    or (0 <= build < inside.size and not inside[build].mount_points.is_empty())
+}
+
 // These go first, since they're the reasons that the user can do something about.
 fn with_reasons_on_disk(
   take reasons: List<List<Reason>>,
@@ -38,12 +47,36 @@ fn with_reasons_on_disk(
   claim result.size == (old reasons).size
   claim every build in 0..result.size { result[build].size >= (old reasons)[build].size }
   claim every pin in pins { pin.build < result.size and not result[pin.build].is_empty() }
-
-  for build, Inside { mount_points, .. } in inside {
-    for path in mount_points { reasons[build].insert(0, :mounted(path)) }
+  claim every build in 0..result.size {
+    has_reason(result, build)
+      == (has_reason(old reasons, build) or is_held_on_disk(inside, pins, build))
   }
 
-  for pin in pins { reasons[pin.build].insert(0, :linked(pin.link)) }
+  for build, Inside { mount_points, .. } in inside {
+    invariant every other in 0..reasons.size {
+      has_reason(reasons, other)
+        == (has_reason(old reasons, other) or is_held_on_disk(inside[..build], [], other))
+    }
+
+    spec before = reasons
+    for at, path in mount_points {
+      invariant every other in 0..reasons.size {
+        has_reason(reasons, other) == (has_reason(before, other) or (other == build and at > 0))
+      }
+
+      reasons[build].insert(0, :mounted(path))
+    }
+  }
+
+  for at, pin in pins {
+    invariant every other in 0..reasons.size {
+      has_reason(reasons, other)
+        == (has_reason(old reasons, other) or is_held_on_disk(inside, pins[..at], other))
+    }
+
+    reasons[pin.build].insert(0, :linked(pin.link))
+  }
+
   reasons
 }
 
@@ -61,6 +94,18 @@ pub fn Plan.new(
 
   // A build that a link names is kept.
   claim every pin in pins { pin.build < result.kept.size and result.kept[pin.build] }
+
+  // So is each build that the records call for: beside a change, the last to run a test, or an end.
+  claim every build in 0..result.kept.size {
+    if rules.must_stay(old history, streak, build) { result.kept[build] }
+  }
+
+  // Those, and the builds with mounts in them, are all that may exceed the budget.
+  claim every build in 0..result.kept.size {
+    has_reason(result.reasons, build)
+      == (rules.must_stay(old history, streak, build)
+        or is_held_on_disk((old contents).inside, pins, build))
+  }
 
   lines = timelines.of_builds(history.builds)
   reasons =

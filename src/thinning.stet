@@ -80,7 +80,7 @@ fn best_addition(selection: Selection, timelines: [Timeline], budget: Int) -> Si
   best
 }
 
-spec fn is_full(space: Space, kept: [Bool], budget: Int) -> Bool {
+pub spec fn is_full(space: Space, kept: [Bool], budget: Int) -> Bool {
   every build in 0..kept.size {
     kept[build] or space.usage(kept.with_item_at(build, true)) > budget
   }
