@@ -175,3 +175,27 @@ pub fn changes(results: [Bool], streak: Streak) -> List<Change> {
 
   found
 }
+
+// However the results go on after the `known` ones, a flip among those that turns out to begin or
+// settle a lasting change is already a turning point.
+pub proof fn turning_points_are_known_in_time(
+  known: [Bool],
+  later: [Bool],
+  from: Int,
+  to: Int,
+  streak: Streak,
+) {
+  spec results = known + later
+
+  require hold_in_turn(results, from, to, streak), results[from] != results[to]
+
+  claim from <= to - streak
+  claim if from + 1 < known.size { is_turning_point(known, from + 1, streak) }
+  claim if to - streak + 1 < known.size { is_turning_point(known, to - streak + 1, streak) }
+
+  prove every at in 0..known.size { has_held(known, at, streak) == has_held(results, at, streak) }
+  prove from <= to - streak
+  prove flips_at(results, from + 1)
+  prove not has_held(results, to - 1, streak) or to - 1 == from
+  prove flips_at(results, to - streak + 1)
+}

@@ -29,11 +29,8 @@ pub spec fn nights_in(history: History, branch: Str, platform: Str) -> [Night] {
   nights = on_disk(history.builds, branch, platform) + archived(history.removed, branch, platform)
 
   // Only a list that fits in memory can be sorted, and no run gets this far with one that doesn't.
-  if nights.size > Size.max_items() {
-    nights
-  } else {
-    nights.sorted_by(night => night.source.order())
-  }
+  if nights.size > Size.max_items() { return [] }
+  nights.sorted_by(night => night.source.order())
 }
 
 // Removed builds are included. Without them, a change that lasted would look like a flaky night
@@ -104,6 +101,12 @@ proof fn nothing_between(builds: [Build], from: Int, to: Int, branch: Str, platf
 pub spec fn sightings_of(nights: [Night], id: TestId) -> [Sighting] {
   claim every sighting in result {
     sighting.night < nights.size and sighting.build == nights[sighting.night].build
+  }
+
+  claim if nights.size <= Size.max_items()
+      and nights.last() is some(latest)
+      and (latest.run.passed.has(id) or latest.run.failed.has(id)) {
+    result.size > 0 and result[result.size - 1].build == latest.build
   }
 
   last = nights.last() else return []
@@ -184,4 +187,69 @@ pub fn still_listed(nights: [Night], streak: Streak) -> Set<TestId> {
   }
 
   listed
+}
+
+// Of two builds on the disk, the one with the later night is the later one in `history.builds`.
+pub proof fn nights_follow_builds(history: History, branch: Str, platform: Str) {
+  spec nights = nights_in(history, branch, platform)
+
+  require nights.size > 0
+
+  claim every night in nights {
+    if night.build is some(build) {
+      build < history.builds.size and history.builds[build].is_on(branch, platform)
+    }
+  }
+
+  claim every at, source in history.builds {
+    if source.is_on(branch, platform) {
+      any night in nights { night.build == at }
+    }
+  }
+
+  claim keep_builds_in_order(nights)
+
+  unsorted = on_disk(history.builds, branch, platform) + archived(history.removed, branch, platform)
+  on_disk_follows_builds(history.builds, branch, platform)
+  prove every night in archived(history.removed, branch, platform) { night.build is none }
+  prove keep_builds_in_order(unsorted)
+  if unsorted.size <= Size.max_items() {
+    prove every later in 0..nights.size {
+      every earlier in 0..later { are_in_turn(nights[earlier], nights[later]) }
+    }
+  }
+}
+
+spec fn are_in_turn(earlier: Night, later: Night) -> Bool {
+  if earlier.build is some(first) and later.build is some(second) { first < second } else { true }
+}
+
+pub spec fn keep_builds_in_order(nights: [Night]) -> Bool {
+  every later in 0..nights.size {
+    every earlier in 0..later { are_in_turn(nights[earlier], nights[later]) }
+  }
+}
+
+proof fn on_disk_follows_builds(builds: [Build], branch: Str, platform: Str) {
+  require builds.size <= Size.max_items()
+
+  spec nights = on_disk(builds, branch, platform)
+  claim every night in nights {
+    night.build is some(build)
+      and build < builds.size
+      and builds[build].is_on(branch, platform)
+      and night.source == builds[build]
+  }
+
+  claim every at, source in builds {
+    if source.is_on(branch, platform) {
+      any night in nights { night.build == at }
+    }
+  }
+
+  claim keep_builds_in_order(nights)
+
+  if builds.size > 0 {
+    on_disk_follows_builds(builds[..builds.size - 1], branch, platform)
+  }
 }

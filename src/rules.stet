@@ -75,3 +75,82 @@ pub spec fn must_stay(history: History, streak: Streak, build: Int) -> Bool {
     }
   }
 }
+
+// The harm that must never happen. If a test is listed, then whatever results come `later`, a build
+// that turns out to be before or after a lasting change in it has to stay today. So it doesn't
+// matter how often the folder is thinned, or how long the test is skipped.
+pub proof fn no_side_is_lost(
+  history: History,
+  branch: Str,
+  platform: Str,
+  id: TestId,
+  streak: Streak,
+  later: [Bool],
+  from: Int,
+  to: Int,
+) {
+  spec nights = results.nights_in(history, branch, platform)
+  spec sightings = results.sightings_of(nights, id)
+  spec known = sightings.map(sighting => sighting.passed)
+
+  require results.is_listed(nights, id, streak)
+
+  // One result last held at `from`, and the other one first held at `to`.
+  require lasting.hold_in_turn(known + later, from, to, streak),
+    (known + later)[from] != (known + later)[to]
+
+  claim every side in [from, from + 1, to - streak, to - streak + 1] {
+    if sightings.get(side)?.build is some(build) { must_stay(history, streak, build) }
+  }
+
+  lasting.turning_points_are_known_in_time(known, later, from, to, streak)
+  stays_beside_flip(history, branch, platform, id, streak, from + 1)
+  stays_beside_flip(history, branch, platform, id, streak, to - streak + 1)
+}
+
+proof fn stays_beside_flip(
+  history: History,
+  branch: Str,
+  platform: Str,
+  id: TestId,
+  streak: Streak,
+  at: Int,
+) {
+  spec nights = results.nights_in(history, branch, platform)
+  spec sightings = results.sightings_of(nights, id)
+
+  require results.is_listed(nights, id, streak)
+  require at >= sightings.size
+    or lasting.is_turning_point(sightings.map(sighting => sighting.passed), at, streak)
+
+  claim if sightings.get(at - 1)?.build is some(build) { must_stay(history, streak, build) }
+  claim if sightings.get(at)?.build is some(build) { must_stay(history, streak, build) }
+
+  results.nights_follow_builds(history, branch, platform)
+  if sightings.get(at - 1)?.build is some(build) {
+    prove history.builds[build].is_on(branch, platform)
+    prove is_last_left(sightings, at, build)
+    prove at == sightings.size or is_beside_change(sightings, streak, build)
+    latest = nights[nights.size - 1]
+    prove if at == sightings.size and (latest.run.passed.has(id) or latest.run.failed.has(id)) {
+      latest.build == build
+    }
+
+    prove if at == sightings.size and not (latest.run.passed.has(id) or latest.run.failed.has(id)) {
+      is_last_to_run(nights, id, streak, build)
+    }
+
+    prove if nights[nights.size - 1].build == build {
+      is_end(history.builds, branch, platform, build)
+    }
+
+    prove must_stay_for(history, branch, platform, streak, build)
+  }
+
+  if sightings.get(at)?.build is some(build) {
+    prove history.builds[build].is_on(branch, platform)
+    prove is_first_left(sightings, at, build)
+    prove is_held_by(nights, id, streak, build)
+    prove must_stay_for(history, branch, platform, streak, build)
+  }
+}
