@@ -23,6 +23,13 @@ pub type Plan {
   // Each platform of each branch has a timeline, with all of its builds.
   claim history.are_in_order(@builds) and timelines.are_all_of(@timelines, @builds)
 
+  // The oldest and the newest build on each are kept.
+  claim every timeline in @timelines {
+    every build in 0..@builds.size {
+      if rules.is_end(@builds, timeline.branch, timeline.platform, build) { @kept[build] }
+    }
+  }
+
   // A protected build is always kept.
   claim every build in 0..@builds.size { @reasons[build].is_empty() or @kept[build] }
 
@@ -121,7 +128,27 @@ pub fn Plan.gaps_on(self, timeline: Timeline) -> List<Gap> {
   claim timeline.has_gaps(@builds, @kept, result)
   claim every gap in result { gap.changes >= 0 }
 
-  timeline.gaps(@kept)
+  // No removal goes unreported: each build that goes is inside one of these gaps.
+  claim every at, build in @builds {
+    if build.is_on(timeline.branch, timeline.platform) and not @kept[at] {
+      any gap in result { gap.from < at < gap.to }
+    }
+  }
+
+  gaps = timeline.gaps(@kept)
+  spec first = timeline.stops[0].build
+  spec last = timeline.stops[timeline.stops.size - 1].build
+  prove rules.is_end(@builds, timeline.branch, timeline.platform, first)
+  prove rules.is_end(@builds, timeline.branch, timeline.platform, last)
+  prove every at, build in @builds {
+    if build.is_on(timeline.branch, timeline.platform) and not @kept[at] {
+      any gap in gaps { gap.from < at < gap.to }
+    }
+  } by {
+    timelines.is_in_a_gap(timeline, @builds, @kept, first, at, last)
+  }
+
+  gaps
 }
 
 // The gaps that there are before anything is removed.

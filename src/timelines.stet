@@ -92,7 +92,7 @@ pub spec fn Timeline.keeps(self, builds: [Build], kept: [Bool], at: Int) -> Bool
   0 <= at < min(builds.size, kept.size) and kept[at] and builds[at].is_on(@branch, @platform)
 }
 
-spec fn Timeline.has_gap(self, builds: [Build], kept: [Bool], from: Int, to: Int) -> Bool {
+pub spec fn Timeline.has_gap(self, builds: [Build], kept: [Bool], from: Int, to: Int) -> Bool {
   from < to
     and @keeps(builds, kept, from)
     and @keeps(builds, kept, to)
@@ -114,6 +114,36 @@ pub spec fn Timeline.has_gaps(self, builds: [Build], kept: [Bool], gaps: [Gap]) 
         }
       }
     }
+}
+
+// A build that goes from between two kept ones is inside a gap.
+pub proof fn is_in_a_gap(
+  timeline: Timeline,
+  builds: [Build],
+  kept: [Bool],
+  first: Int,
+  at: Int,
+  last: Int,
+) {
+  require timeline.keeps(builds, kept, first), timeline.keeps(builds, kept, last)
+  require first < at < last, not timeline.keeps(builds, kept, at)
+  claim any from in 0..at {
+    any to in at + 1..builds.size { timeline.has_gap(builds, kept, from, to) }
+  }
+
+  decreases last - first
+
+  if range_list(first + 1, last).first_where(other => timeline.keeps(builds, kept, other))
+      is some(between) {
+    if between < at {
+      is_in_a_gap(timeline, builds, kept, between, at, last)
+    } else {
+      is_in_a_gap(timeline, builds, kept, first, at, between)
+    }
+  } else {
+    prove every other in first + 1..last { range_list(first + 1, last)[other - first - 1] == other }
+    prove timeline.has_gap(builds, kept, first, last)
+  }
 }
 
 // `kept` says of each build whether it stays.
