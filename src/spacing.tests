@@ -1,3 +1,4 @@
+import random
 import ./worlds { Nightly, World }
 
 type Limit = Int where 0 <= it <= 40
@@ -31,4 +32,20 @@ test "one build for two platforms beats a smaller one for each" {
   )
   expect cheapest_within(3, worlds.timelines_of(world), [false; 5], [1, 2, 3, 2, 1])
     == [true, false, true, false, true]
+}
+
+// Only a long history has more routes than are followed. Then the choice needn't be the cheapest.
+test "a long history with many mixes of platforms is still spaced within the limit" (seed: u8) {
+  var rng = random.new(seed)
+  world = List.filled_by(200, _ => Nightly {
+    step: rng.below(3),
+    size: 1 + rng.below(9),
+    platforms: [rng.below(2) == 0, rng.below(2) == 0, rng.below(2) == 0],
+    is_protected: false,
+  })
+
+  required = worlds.protected_in(world)
+  costs = world.map(nightly => Int(nightly.size))
+  kept = cheapest_within(40, worlds.timelines_of(world), required, costs)
+  expect worlds.largest_new_gap(world, kept) <= 40
 }

@@ -70,3 +70,42 @@ test "a short stretch is cut in the middle, though a longer one sets the largest
   world[12].is_protected = true
   expect marks(choose_in(world, 5)) == "#.....#.....#...#...#"
 }
+
+type Inode = Int where 0 <= it < 3
+type Sharing = List<(Nightly, Inode?)> where it.size <= 9
+
+const shared_file_bytes = 5
+
+fn size_with_shared(builds: [(Nightly, Inode?)], kept: [Bool]) -> Int {
+  var inodes = Set<Inode>()
+  for at, (_, shared) in builds {
+    if kept[at] and shared is some(inode) { inodes.add(inode) }
+  }
+
+  worlds.size_of(builds.map(build => build.0), kept) + inodes.size * shared_file_bytes
+}
+
+// The search only estimates such builds' costs, so this is where its choice may have to be refused.
+test "builds that share files with only some others fill the budget, and don't exceed it" (
+  builds: Sharing,
+  budget: Budget,
+) {
+  var meter = Meter.new()
+  for (nightly, shared) in builds {
+    meter.begin_build()
+    meter.add(nightly.size)
+    if shared is some(inode) {
+      meter.add_shared(FileId { device: 1, inode }, shared_file_bytes)
+    }
+  }
+
+  world = builds.map(build => Nightly { ..build.0, is_protected: false })
+  protected = worlds.protected_in(world)
+  kept = choose(meter.finish(), worlds.timelines_of(world), protected, budget)
+  if size_with_shared(builds, protected) > budget {
+    expect kept == protected
+  } else {
+    affordable = worlds.all_choices(kept).filter(more => size_with_shared(builds, more) <= budget)
+    expect affordable == [kept]
+  }
+}
