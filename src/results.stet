@@ -9,24 +9,26 @@ pub data Night { source: read Build, run: read Run, build: Size? }
 // One result of one test. `night` counts the builds on the timeline.
 pub data Sighting { night: Size, build: Size?, passed: Bool }
 
-spec fn night_of(source: Build, build: Size?, branch: Str, platform: Str) -> [Night] {
-  run = source.runs.first_where(run => run.platform == platform) else return []
-  if source.branch == branch { [Night { source, run, build }] } else { [] }
-}
+// The nights of those builds that are for this branch and platform, in the order given.
+spec fn nights_among(builds: [Build], are_on_disk: Bool, branch: Str, platform: Str) -> [Night] {
+  claim are_on_disk or every night in result { night.build is none }
 
-spec fn on_disk(builds: [Build], branch: Str, platform: Str) -> [Night] {
-  last = builds.last() else return []
-  on_disk(builds[..builds.size - 1], branch, platform)
-    + night_of(last, Size.of(builds.size - 1), branch, platform)
-}
+  if builds.size == 0 { return [] }
+  last = builds.size - 1
+  earlier = nights_among(builds[..last], are_on_disk, branch, platform)
+  if builds[last].branch != branch { return earlier }
+  at = builds[last].runs.find_where(run => run.platform == platform) else return earlier
+  build = if are_on_disk { Size.of(last) } else { none }
 
-spec fn archived(removed: [Build], branch: Str, platform: Str) -> [Night] {
-  removed.flat_map(source => night_of(source, none, branch, platform))
+  // This borrows straight from `builds`. By way of a local or a helper, `stet test --coverage`
+  // evaluates the claims on a copy that has been freed.
+  earlier + [Night { source: builds[last], run: builds[last].runs[at], build }]
 }
 
 // Every record of this branch and platform, removed or not, in the order of the source's history.
 pub spec fn nights_in(history: History, branch: Str, platform: Str) -> [Night] {
-  nights = on_disk(history.builds, branch, platform) + archived(history.removed, branch, platform)
+  nights = nights_among(history.builds, true, branch, platform)
+    + nights_among(history.removed, false, branch, platform)
 
   // Only a list that fits in memory can be sorted, and no run gets this far with one that doesn't.
   if nights.size > Size.max_items() { return [] }
@@ -39,52 +41,37 @@ pub fn nights_on(timeline: Timeline, history: History) -> List<Night> {
   proved require timeline.is_of(history.builds)
   claim result == nights_in(history, timeline.branch, timeline.platform)
 
+  Timeline { branch, platform, stops } = timeline
   var nights = List<Night>()
-  for at, stop in timeline.stops {
-    invariant nights == on_disk(
-      history.builds[..if at == 0 { 0 } else { timeline.stops[at - 1].build + 1 }],
-      timeline.branch,
-      timeline.platform,
-    )
+  spec var done = 0
+  for at, stop in stops {
+    invariant done == if at == 0 { 0 } else { stops[at - 1].build + 1 }
+    invariant nights == nights_among(history.builds[..done], true, branch, platform)
 
-    proof nothing_between(
-      history.builds,
-      if at == 0 { 0 } else { timeline.stops[at - 1].build + 1 },
-      stop.build,
-      timeline.branch,
-      timeline.platform,
-    )
+    proof nothing_between(history.builds, done, stop.build, branch, platform)
+    spec done = stop.build + 1
     source = history.builds[stop.build]
-    if source.run_on(timeline.platform) is some(run) {
+    if source.run_on(platform) is some(run) {
       nights.push(Night { source, run, build: stop.build })
     }
   }
 
-  proof nothing_between(
-    history.builds,
-    timeline.stops[timeline.stops.size - 1].build + 1,
-    history.builds.size,
-    timeline.branch,
-    timeline.platform,
-  )
+  proof nothing_between(history.builds, done, history.builds.size, branch, platform)
   for at, source in history.removed {
     invariant nights
-      == on_disk(history.builds, timeline.branch, timeline.platform)
-        + archived(history.removed[..at], timeline.branch, timeline.platform)
+      == nights_among(history.builds, true, branch, platform)
+        + nights_among(history.removed[..at], false, branch, platform)
 
-    if source.branch == timeline.branch and source.run_on(timeline.platform) is some(run) {
+    if source.branch == branch and source.run_on(platform) is some(run) {
       nights.push(Night { source, run, build: none })
     }
   }
 
   spec unsorted = nights
-  prove unsorted
-    == on_disk(history.builds, timeline.branch, timeline.platform)
-      + archived(history.removed, timeline.branch, timeline.platform)
   nights.sort_by(night => night.source.order())
   proof stable_sorts_agree(
     nights,
-    nights_in(history, timeline.branch, timeline.platform),
+    nights_in(history, branch, platform),
     unsorted,
     (a, b) => a.source.order() < b.source.order(),
   )
@@ -94,7 +81,8 @@ pub fn nights_on(timeline: Timeline, history: History) -> List<Night> {
 proof fn nothing_between(builds: [Build], from: Int, to: Int, branch: Str, platform: Str) {
   require 0 <= from <= to <= builds.size
   require every at in from..to { not builds[at].is_on(branch, platform) }
-  claim on_disk(builds[..to], branch, platform) == on_disk(builds[..from], branch, platform)
+  claim nights_among(builds[..to], true, branch, platform)
+    == nights_among(builds[..from], true, branch, platform)
 }
 
 // A test's results, oldest first. A night that skips it or leaves it out gives none.
@@ -209,9 +197,9 @@ pub proof fn nights_follow_builds(history: History, branch: Str, platform: Str) 
 
   claim keep_builds_in_order(nights)
 
-  unsorted = on_disk(history.builds, branch, platform) + archived(history.removed, branch, platform)
+  unsorted = nights_among(history.builds, true, branch, platform)
+    + nights_among(history.removed, false, branch, platform)
   on_disk_follows_builds(history.builds, branch, platform)
-  prove every night in archived(history.removed, branch, platform) { night.build is none }
   prove keep_builds_in_order(unsorted)
   if unsorted.size <= Size.max_items() {
     prove every later in 0..nights.size {
@@ -233,7 +221,7 @@ pub spec fn keep_builds_in_order(nights: [Night]) -> Bool {
 proof fn on_disk_follows_builds(builds: [Build], branch: Str, platform: Str) {
   require builds.size <= Size.max_items()
 
-  spec nights = on_disk(builds, branch, platform)
+  spec nights = nights_among(builds, true, branch, platform)
   claim every night in nights {
     night.build is some(build)
       and build < builds.size
