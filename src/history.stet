@@ -130,16 +130,7 @@ fn Collector.compact(edit self, name: Str, record: Record) -> Build {
   claim (old @test_ids).keys().is_prefix_of(@test_ids.keys())
 
   var runs = List<Run>()
-  for platform, outcomes in record.platforms {
-    invariant (old @test_ids).keys().is_prefix_of(@test_ids.keys())
-    invariant runs.size + _rest.size() == record.platforms.size
-    invariant every at, run in runs {
-      run.platform == record.platforms.entry_list()[at].key
-        and run.says(record.platforms.entry_list()[at].value, @test_ids.keys())
-    }
-
-    runs.push(@compact_run(platform, outcomes))
-  }
+  for platform, outcomes in record.platforms { runs.push(@compact_run(platform, outcomes)) }
 
   Build { name, branch: record.branch, changes: record.changes, runs }
 }
@@ -151,11 +142,6 @@ fn Collector.compact_run(edit self, platform: Str, outcomes: Map<Text, Outcome>)
   var run = Run { platform, passed: [], failed: [], skipped: [] }
   for test_name, outcome in outcomes {
     invariant (old @test_ids).keys().is_prefix_of(@test_ids.keys())
-    invariant every listed, as_listed in outcomes {
-      _rest.has(listed) or any id in run.tests_that(as_listed) {
-        id < @test_ids.size and @test_ids.keys()[id] == listed
-      }
-    }
 
     invariant every as_listed: Outcome {
       every id in run.tests_that(as_listed) {

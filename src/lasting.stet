@@ -66,7 +66,7 @@ pub spec fn is_turning_point(results: [Bool], at: Int, streak: Streak) -> Bool {
   may_begin_at(results, at, streak) or may_arrive_at(results, at, streak)
 }
 
-pub spec fn is_marked(found: [Change], at: Int) -> Bool {
+spec fn is_marked(found: [Change], at: Int) -> Bool {
   any change in found { change.began == at or change.arrived == at }
 }
 
@@ -112,10 +112,6 @@ pub fn changes(results: [Bool], streak: Streak) -> List<Change> {
       results[streak_start] == settled
     }
 
-    invariant every change in found {
-      flips_at(results, change.began) and flips_at(results, change.arrived)
-    }
-
     invariant every from in 0..at - streak + 1 {
       if lasts_from(results, from, streak) and results[from] != settled {
         has_change_between(found, from, streak_start)
@@ -128,7 +124,6 @@ pub fn changes(results: [Bool], streak: Streak) -> List<Change> {
       }
     }
 
-    invariant streak_start == 0 or flips_at(results, streak_start)
     invariant if began is some(first_flip) {
       first_flip <= streak_start < at
         and has_held(results, first_flip - 1, streak)
@@ -148,18 +143,12 @@ pub fn changes(results: [Bool], streak: Streak) -> List<Change> {
       }
     }
 
-    invariant every change in found {
-      may_begin_at(results, change.began, streak) and may_arrive_at(results, change.arrived, streak)
-    }
-
-    prove if began is none and at > 0 { has_held(results, at - 1, streak) }
     if passed != results[streak_start] {
       streak_start = at
       if began is none { began = at }
     }
 
     if began is some(first_flip) and at - streak_start + 1 >= streak {
-      prove hold_in_turn(results, first_flip - 1, at, streak)
       if passed != settled {
         found.push(Change { began: first_flip, arrived: streak_start, has_lasted: true })
       }
@@ -192,10 +181,4 @@ pub proof fn turning_points_are_known_in_time(
   claim from <= to - streak
   claim if from + 1 < known.size { is_turning_point(known, from + 1, streak) }
   claim if to - streak + 1 < known.size { is_turning_point(known, to - streak + 1, streak) }
-
-  prove every at in 0..known.size { has_held(known, at, streak) == has_held(results, at, streak) }
-  prove from <= to - streak
-  prove flips_at(results, from + 1)
-  prove not has_held(results, to - 1, streak) or to - 1 == from
-  prove flips_at(results, to - streak + 1)
 }

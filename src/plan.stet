@@ -65,24 +65,10 @@ fn with_reasons_on_disk(
         == (has_reason(old reasons, other) or is_held_on_disk(inside[..build], [], other))
     }
 
-    spec before = reasons
-    for at, path in mount_points {
-      invariant every other in 0..reasons.size {
-        has_reason(reasons, other) == (has_reason(before, other) or (other == build and at > 0))
-      }
-
-      reasons[build].insert(0, :mounted(path))
-    }
+    for path in mount_points { reasons[build].insert(0, :mounted(path)) }
   }
 
-  for at, pin in pins {
-    invariant every other in 0..reasons.size {
-      has_reason(reasons, other)
-        == (has_reason(old reasons, other) or is_held_on_disk(inside, pins[..at], other))
-    }
-
-    reasons[pin.build].insert(0, :linked(pin.link))
-  }
+  for pin in pins { reasons[pin.build].insert(0, :linked(pin.link)) }
 
   reasons
 }

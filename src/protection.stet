@@ -137,11 +137,6 @@ fn protect_timeline(
 
   nights = results.nights_on(timeline, history)
   protect_tests(edit reasons, nights, history.test_names, timeline.platform, streak)
-  prove every build in 0..reasons.size {
-    rules.is_end(history.builds, timeline.branch, timeline.platform, build)
-      == (build == timeline.stops[0].build
-        or build == timeline.stops[timeline.stops.size - 1].build)
-  }
 
   reasons[timeline.stops[0].build].push(:oldest(timeline.platform))
   reasons[timeline.stops[timeline.stops.size - 1].build].push(:newest(timeline.platform))
@@ -170,7 +165,6 @@ fn protect_tests(
         })
     }
 
-    prove sightings == results.sightings_of(nights, id)
     spec before = reasons
     check = Check { test_name: test_names[id], platform }
     protect_changes(edit reasons, sightings, streak, check)

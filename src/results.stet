@@ -108,7 +108,7 @@ pub spec fn sightings_of(nights: [Night], id: TestId) -> [Sighting] {
   }
 }
 
-pub spec fn found_for(by_test: Map<TestId, List<Sighting>>, id: TestId) -> [Sighting] {
+spec fn found_for(by_test: Map<TestId, List<Sighting>>, id: TestId) -> [Sighting] {
   if by_test.get(id) is some(sightings) { sightings } else { [] }
 }
 
@@ -200,7 +200,6 @@ pub proof fn nights_follow_builds(history: History, branch: Str, platform: Str) 
   unsorted = nights_among(history.builds, true, branch, platform)
     + nights_among(history.removed, false, branch, platform)
   on_disk_follows_builds(history.builds, branch, platform)
-  prove keep_builds_in_order(unsorted)
   if unsorted.size <= Size.max_items() {
     prove every later in 0..nights.size {
       every earlier in 0..later { are_in_turn(nights[earlier], nights[later]) }

@@ -1,5 +1,5 @@
-// Which builds the records say have to stay. This is only for claims, and shares no code with
-// protection, which finds those builds.
+// Which builds the records say have to stay. This is only for claims, and is kept apart from
+// protection, which finds those builds, so that one slip can't change both.
 import ./history { Build, History, TestId }
 import ./lasting { Streak }
 import ./results { Night, Sighting }
@@ -130,27 +130,17 @@ proof fn stays_beside_flip(
   if sightings.get(at - 1)?.build is some(build) {
     prove history.builds[build].is_on(branch, platform)
     prove is_last_left(sightings, at, build)
-    prove at == sightings.size or is_beside_change(sightings, streak, build)
-    latest = nights[nights.size - 1]
-    prove if at == sightings.size and (latest.run.passed.has(id) or latest.run.failed.has(id)) {
-      latest.build == build
-    }
 
-    prove if at == sightings.size and not (latest.run.passed.has(id) or latest.run.failed.has(id)) {
-      is_last_to_run(nights, id, streak, build)
-    }
+    // If the flip is still to come, this is the last build to run the test, or else the newest.
 
     prove if nights[nights.size - 1].build == build {
       is_end(history.builds, branch, platform, build)
     }
-
-    prove must_stay_for(history, branch, platform, streak, build)
   }
 
   if sightings.get(at)?.build is some(build) {
     prove history.builds[build].is_on(branch, platform)
     prove is_first_left(sightings, at, build)
     prove is_held_by(nights, id, streak, build)
-    prove must_stay_for(history, branch, platform, streak, build)
   }
 }

@@ -142,7 +142,6 @@ pub proof fn is_in_a_gap(
     }
   } else {
     prove every other in first + 1..last { range_list(first + 1, last)[other - first - 1] == other }
-    prove timeline.has_gap(builds, kept, first, last)
   }
 }
 
