@@ -35,6 +35,8 @@ removes less was taken.
   since it could hide a change or a link. `lost+found` is passed over.
 - A result is `pass`, `fail` or `skip`. Fields that README.md doesn't name are ignored.
 - Builds with the same count of changes are ordered by name. Dates and file times are never used.
+- A build that arrives late takes its place in that order. If it shows a change beside a build
+  that's already gone, the nearest one that's left is kept instead.
 - A build with no platforms helps with no gap, so it stays only if it's linked or there's room.
 - A build takes the place of a removed build's record of the same name, so names shouldn't be reused.
 - A build that's deleted by hand leaves no record, so it no longer counts toward a lasting change.
@@ -69,4 +71,5 @@ removes less was taken.
 - A build is renamed to `.removing-NAME` first, and `thin` empties any folder with such a name.
 - Read-only folders in a build are made writable so that they can be removed.
 - A build that can't be removed is reported, and doesn't stop the rest. The gaps shown are the plan's.
-- A Btrfs subvolume counts as a mount.
+- A Btrfs subvolume counts as a mount. A single file that's mounted doesn't, so it doesn't protect
+  its build, whose removal then fails at that file.

@@ -32,7 +32,7 @@ These builds are protected, and stay even if they exceed the budget:
 - Those that a symbolic link leads to, into or through. To pin one, run
   `ln -s 2027-01-02 builds/bug-17`.
 - The oldest and the newest for each platform of each branch.
-- Those with something mounted in them.
+- Those with a folder mounted in them.
 
 **Write `skip` for a test that will be back,** such as one that's switched off or only runs on
 Sundays. A test is still listed, on a platform of a branch, if any of the latest `--lasting` builds
@@ -81,26 +81,47 @@ It prints:
     The records in .removed take 201 B, on top of the budget.
 
 ## What's proved
-- Given a test's results in order, a change is found between any lasting pass and lasting failure,
-  and the builds on both sides of it are protected. Gathering those results from the records is
-  only tested.
-- A plan keeps every protected build, and every build for which a link was found. Finding the links
-  is only tested.
-- The kept builds fit the budget, with a file that they share counted once, and no build goes that
-  there was room for. If the protected builds alone don't fit, only they stay, and the excess is
-  worked out exactly. Measuring the files is only tested.
-- `thin` only starts to remove a build that its plan doesn't keep, and `plan` changes no file. That
-  the deleting stays inside those builds is only tested.
+- **What's protected.** A plan keeps both builds around each lasting or unsettled change, the last
+  to run a test that's still listed, and the two ends, for every test, platform and branch in the
+  records. It also keeps each build in which a mount, or to which a link, was found, and it protects
+  no others. The proof starts from the parsed records. Reading them, the order that builds are put
+  in, finding the links and mounts, and which reason is shown are only tested.
+- **Changes that are still to come.** While a test is listed, a plan keeps every build that could
+  turn out to be before or after a lasting change in it, whatever results follow and however long
+  it's skipped. That's for the same `--lasting`, and for results that come after the present ones:
+  a build that's added in the middle of the history may find its neighbors gone. That the next run
+  reads back the removed builds' records is only tested.
+- **The budget.** The kept builds fit it, with a file that they share counted once, and no build
+  goes that there was room for. If the protected builds alone don't fit, only they stay, and the
+  excess is worked out exactly. Measuring the files is only tested.
+- **The gaps.** Each platform of each branch has its own. They're exactly the stretches from each
+  kept build there to the next, in source changes, and each of its builds that goes is inside one.
+  The largest, and the gaps before thinning, are right too. Printing them is only tested.
+- **Removal.** `plan` changes no file. `thin` removes by a plan for the builds that it found, with
+  your budget, your `--lasting` and the links found in each folder that it has to search. It only
+  hides a build, as `.removing-NAME`, if that plan doesn't keep it. It only deletes files or changes
+  permissions in folders with such a name, and only deletes there once the names have been synced.
+  It never deletes their records, and only moves each to `.removed/NAME.json`, which replaces any
+  older record of that name. These rules are about the calls that it makes, and take it on trust
+  that Stet's library follows no link out of a folder. That it stops at a mount, and that it does
+  remove all that it should, are only tested.
+
+## What's checked at run time
+- A folder is only hidden if it's still the one that was measured, and only emptied if no folder in
+  it is a mount.
+- The search for a spacing only estimates sizes, so each choice that it makes is measured before
+  it's taken. The proof of the budget rests on that.
+- Indexes and arithmetic that aren't proved safe are guarded, and a failed guard ends the run. The
+  proofs don't rule that out.
 
 ## What's only tested
 - **Spacing.** On small cases, no affordable choice has a smaller largest gap. The search is meant
   to be exact when a branch's builds have the same platforms and share no files. With many mixes of
   platforms, or with hard links, it may fall short of the best.
-- **Thinning every night,** or less often, loses no side of a lasting change in a test that stayed
-  listed, however long it was skipped. A test that has settled and been dropped holds no build for
-  being its last.
-- **The last build to run a test.** Which tests are still listed, and which build stays for each,
-  are compared with a plain model.
+- **Thinning every night,** or less often. Drawn histories have two tests on two platforms of two
+  branches, with skips, dropped tests and nights on which a platform wasn't built. Each plan's
+  reasons are compared with a plain model's, and so are the command's gaps and what it leaves on a
+  simulated disk.
 - **Interruptions.** After a kill, a power cut or a disk fault, each visible build is whole and the
   next run finishes. Two runs at once take turns. These, a full disk and mounts are tested on a
   simulated disk.

@@ -132,7 +132,6 @@ proof fn stays_beside_flip(
     prove is_last_left(sightings, at, build)
 
     // If the flip is still to come, this is the last build to run the test, or else the newest.
-
     prove if nights[nights.size - 1].build == build {
       is_end(history.builds, branch, platform, build)
     }
