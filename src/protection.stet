@@ -200,5 +200,10 @@ pub fn from_records(history: History, lines: [Timeline], streak: Streak) -> List
     protect_timeline(edit reasons, timeline, history, streak)
   }
 
+  // Each timeline is for a platform that some build has. Without this, the proof only just passes.
+  prove every timeline in lines {
+    history.builds[timeline.stops[0].build].is_on(timeline.branch, timeline.platform)
+  }
+
   reasons
 }
