@@ -592,3 +592,17 @@ test "a build with many reasons shows the first two, and counts the rest" with s
       .contains("32.0 KiB  linked by n/pin; linked by n/latest; and 2 more\n")
   })
 }
+
+test "a link protects even where a name is one that the builds' folder reserves" with scenarios {
+  with_tool(() => {
+    add_builds("PPPPPP")
+    for folder in ["site/.removed", "site/lost+found", "n/tags"] {
+      io.make_folders(system.any_path(folder))
+    }
+
+    link("site/.removed/old", "../../n/b1")
+    link("site/lost+found/old", "../../n/b2")
+    link("n/tags/.removing-soon", "../b3")
+    expect kept_in(run_command("thin n --budget 0B --links site")) == "b0 b1 b2 b3 b5"
+  })
+}
