@@ -606,3 +606,45 @@ test "a link protects even where a name is one that the builds' folder reserves"
     expect kept_in(run_command("thin n --budget 0B --links site")) == "b0 b1 b2 b3 b5"
   })
 }
+
+table Area | path: Str {
+  builds   | "n"
+  a_build  | "n/b0"
+  site     | "site"
+}
+
+table Name | spelling: Str {
+  plain    | "tags"
+  hidden   | ".upload"
+  archive  | ".removed"
+  removing | ".removing-old"
+  lost     | "lost+found"
+}
+
+type Nesting = List<Name> where it.size <= 3
+
+test "a link protects wherever it is, unless that's in a build that's already being removed" (
+  area: Area,
+  folders: Nesting,
+  name: Name,
+) with scenarios {
+  with_tool(() => {
+    add_builds("PPPP")
+    io.make_folders("site")
+    var folder = Text(area.path)
+    for inner in folders {
+      folder.add("/{inner.spelling}")
+      io.make_folders(system.any_path(folder))
+    }
+
+    link(system.any_path("{folder}/{name.spelling}"), "/here/n/b1")
+    result = run_command("thin n --budget 0B --links site")
+    if area is :builds and folders.is_empty() and name is :archive {
+      // The link has taken the place of the removed builds' records.
+      expect result.exit_code == 2 and is_whole("b1")
+    } else {
+      expect result.exit_code == 1 and not is_whole("b2")
+      expect is_whole("b1") == not (area is :builds and folders.first() == Name.removing)
+    }
+  })
+}
