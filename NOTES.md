@@ -32,7 +32,7 @@ removes less was taken.
 ## Other rules
 **Records**
 - A record that's damaged, or a folder that can't be read, stops the run before it removes anything,
-  since it could hide a change or a link. `lost+found` is passed over.
+  since it could hide a change or a link. A `lost+found` outside the builds is passed over if it's denied.
 - A result is `pass`, `fail` or `skip`. Fields that README.md doesn't name are ignored.
 - Builds with the same count of changes are ordered by name. Dates and file times are never used.
 - A build that arrives late takes its place in that order. If it shows a change beside a build
@@ -56,7 +56,8 @@ removes less was taken.
 - The last build to run an unsettled test is shown with both reasons.
 
 **Links**
-- A link counts at any depth, even if it dangles inside the build.
+- A link counts at any depth, even if it dangles inside the build. Only those in a build that an
+  earlier run began to remove don't.
 - A link in one build protects another, even in the run that removes the first. It's ignored from
   the point where it can't be followed, whereas any other link that's denied stops the run.
 - Links outside the builds are read just before the choice is made, and one that's made after that

@@ -8,13 +8,11 @@ const archived_suffix = ".json"
 // A build's folder has this before its name while it's being removed.
 const hidden_prefix = ".removing-"
 
-// Hidden folders are never builds, so an upload can take its time under a hidden name.
-pub fn may_be_build(name: Str) -> Bool { not name.starts_with(".") and not is_reserved(name) }
+// The folder at the top of a disk that only root may open.
+pub const lost_and_found = "lost+found"
 
-// This program's own folders, and the one at the top of a disk that only root may open.
-pub fn is_reserved(name: Str) -> Bool {
-  name == archive or hidden_build(name) is not none or name == "lost+found"
-}
+// Hidden folders are never builds, so an upload can take its time under a hidden name.
+pub fn may_be_build(name: Str) -> Bool { not name.starts_with(".") and name != lost_and_found }
 
 pub fn hidden_name(build: Str) -> Text { "{hidden_prefix}{build}" }
 

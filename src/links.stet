@@ -2,7 +2,7 @@
 // through to follow it, however the path is spelled, and even if it ends nowhere.
 import file_details
 import io
-import system
+import system { FsError }
 import ./contents { Inside, Symlink }
 import ./layout
 import ./space { FileId }
@@ -79,12 +79,13 @@ pub fn between_builds(top: Str, inside: [Inside], builds: BuildIds) -> List<Pin>
   pins
 }
 
-// Returns the links at any depth in a folder that name builds, apart from those in the builds.
-pub fn in_folder(path: Path, builds: BuildIds) -> List<Pin> {
+// Returns the links at any depth in a folder that name builds, apart from those in the builds and
+// in the `hidden` ones, which are being removed.
+pub fn in_folder(path: Path, builds: BuildIds, hidden: [FileId]) -> List<Pin> {
   folder = io.Folder.open_to_read(path)
   top = io.real_path(path)
   var pins = List<Pin>()
-  for link in symlinks_below(folder, builds) {
+  for link in symlinks_below(folder, builds, hidden) {
     var reached = List<Size>()
     follow(origin_of(link, top), link.target, builds, edit reached)
     for build in reached { pins.push(Pin { build, link: folder.name_of(link.path) }) }
@@ -93,11 +94,16 @@ pub fn in_folder(path: Path, builds: BuildIds) -> List<Pin> {
   pins
 }
 
-fn symlinks_below(folder: io.Folder, builds: BuildIds) -> List<Symlink> {
+fn is_closed_lost_and_found(name: Str, reason: FsError) -> Bool {
+  name == layout.lost_and_found and reason is :denied
+}
+
+fn symlinks_below(folder: io.Folder, builds: BuildIds, hidden: [FileId]) -> List<Symlink> {
   var symlinks = List<Symlink>()
-  trees.walk(folder, skips: layout.is_reserved, found => {
+  trees.walk(folder, excuses: is_closed_lost_and_found, found => {
     if found.metadata.kind is :link { symlinks.push(Symlink.at(found.entry, found.path)) }
-    if builds.has(contents.id_of(found.metadata)) { :skip } else { :enter }
+    id = contents.id_of(found.metadata)
+    if builds.has(id) or hidden.has(id) { :skip } else { :enter }
   })
 
   symlinks

@@ -49,7 +49,7 @@ claim never uses removal.carry_out except [thin]
 fn complain(message: Str) { io.print_error("nightlies: {system.unquoted_line(message)}") }
 
 spec fn has_links_in(pins: [Pin], path: Path) -> Bool {
-  any links.in_folder(searched, _) returned found {
+  any links.in_folder(searched, _, _) returned found {
     searched == path and every pin in found { pins.has(pin) }
   }
 }
@@ -84,11 +84,11 @@ fn make_plan(top: io.Folder, path: Path, found: Survey, options: Options) -> Pla
   var pins = links.between_builds(io.real_path(path), measured.inside, ids)
 
   // People make these links, so they're read after the slow work, to be as fresh as they can be.
-  pins.append(links.in_folder(path, ids))
+  pins.append(links.in_folder(path, ids, found.hidden_ids))
   for at, folder in options.links {
     invariant has_all_links(pins, path, options.links[..at])
 
-    pins.append(links.in_folder(folder.path(), ids))
+    pins.append(links.in_folder(folder.path(), ids, found.hidden_ids))
   }
 
   Plan.new(found.history, measured, pins, options.budget.bytes, options.lasting)

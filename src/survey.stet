@@ -8,6 +8,7 @@ import ./space { FileId }
 pub data Survey {
   history: History,
   folder_ids: List<FileId>,   // for each of the history's builds
+  hidden_ids: List<FileId>,   // the folders of builds that an earlier run began to remove
   other_folders: List<Text>,  // folders that have no record
 }
 
@@ -40,16 +41,19 @@ pub fn archived_bytes(folder: io.Folder) -> Int {
 // One bad record fails the whole survey, since it could hide a change in the builds beside it.
 pub fn survey(folder: io.Folder) -> Survey {
   var collector = Collector.new(), ids = Map<Text, FileId>(), other_folders = List<Text>()
+  var hidden_ids = List<FileId>()
   add_archived(folder, edit collector)
   for entry in folder.list() {
     if entry.stat.kind is not :folder { continue }
     record_path = "{entry.name}/{record.file_name}"
+    id = FileId { device: entry.stat.device, inode: entry.stat.inode }
     if layout.hidden_build(entry.name) is some(name) {
+      hidden_ids.push(id)
       if read_record(folder, record_path) is some(found) { collector.add_removed(name, found) }
     } else if layout.may_be_build(entry.name) {
       if read_record(folder, record_path) is some(found) {
         collector.add(entry.name, found)
-        ids[entry.name] = FileId { device: entry.stat.device, inode: entry.stat.inode }
+        ids[entry.name] = id
       } else {
         other_folders.push(entry.name)
       }
@@ -58,5 +62,5 @@ pub fn survey(folder: io.Folder) -> Survey {
 
   history = collector.finish()
   folder_ids = history.builds.map(build => ids.get(build.name) else panic("each build was listed"))
-  Survey { history, folder_ids, other_folders }
+  Survey { history, folder_ids, hidden_ids, other_folders }
 }
