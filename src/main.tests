@@ -648,3 +648,13 @@ test "a link protects wherever it is, unless that's in a build that's already be
     }
   })
 }
+
+test "a link in a mounted folder of one build protects another" with scenarios {
+  with_tool(() => {
+    add_builds("PPPP")
+    mount_point = each("n/b0", "n/b0/lib")
+    main_host().edit_disk(disk => disk.mount(mount_point))
+    link("n/b0/lib/borrowed", "../../b1/lib/io.so")
+    expect kept_in(run_command("thin n --budget 0B")) == "b0 b1 b3"
+  })
+}
