@@ -32,6 +32,8 @@ fn add_builds(letters: Str) {
 
 fn link(at: Path, target: Path) { file_details.make_symlink(target, at) }
 
+fn mount(path: Str) { main_host().edit_disk(disk => disk.mount(path)) }
+
 fn all_files() -> Map<Text, List<u8>> { main_host().edit_disk(disk => copy disk.files) }
 
 fn kept_in(result: CommandResult) -> Text {
@@ -627,14 +629,17 @@ test "a link protects wherever it is, unless that's in a build that's already be
   area: Area,
   folders: Nesting,
   name: Name,
+  mounted: [Bool; 4],
 ) with scenarios {
   with_tool(() => {
     add_builds("PPPP")
     io.make_folders("site")
     var folder = Text(area.path)
-    for inner in folders {
+    if mounted[0] { mount(folder) }
+    for depth, inner in folders {
       folder.add("/{inner.spelling}")
       io.make_folders(system.any_path(folder))
+      if mounted[depth + 1] { mount(folder) }
     }
 
     link(system.any_path("{folder}/{name.spelling}"), "/here/n/b1")
@@ -652,8 +657,7 @@ test "a link protects wherever it is, unless that's in a build that's already be
 test "a link in a mounted folder of one build protects another" with scenarios {
   with_tool(() => {
     add_builds("PPPP")
-    mount_point = each("n/b0", "n/b0/lib")
-    main_host().edit_disk(disk => disk.mount(mount_point))
+    mount(each("n/b0", "n/b0/lib"))
     link("n/b0/lib/borrowed", "../../b1/lib/io.so")
     expect kept_in(run_command("thin n --budget 0B")) == "b0 b1 b3"
   })
