@@ -32,7 +32,8 @@ removes less was taken.
 ## Other rules
 **Records**
 - A record that's damaged, or a folder that can't be read, stops the run before it removes anything,
-  since it could hide a change or a link. A `lost+found` outside the builds is passed over if it's denied.
+  since it could hide a change or a link. A `lost+found` outside the builds is passed over if it's
+  denied, and so is anything in a build's mounted folder, which may be a /proc.
 - A result is `pass`, `fail` or `skip`. Fields that README.md doesn't name are ignored.
 - Builds with the same count of changes are ordered by name. Dates and file times are never used.
 - A build that arrives late takes its place in that order. If it shows a change beside a build
@@ -56,8 +57,8 @@ removes less was taken.
 - The last build to run an unsettled test is shown with both reasons.
 
 **Links**
-- A link counts at any depth, even if it dangles inside the build. Only those in a build that an
-  earlier run began to remove don't.
+- A link counts at any depth, even in a mounted folder, and even if it dangles inside the build.
+  Only those in a build that an earlier run began to remove don't.
 - A link in one build protects another, even in the run that removes the first. It's ignored from
   the point where it can't be followed, whereas any other link that's denied stops the run.
 - Links outside the builds are read just before the choice is made, and one that's made after that
@@ -72,5 +73,7 @@ removes less was taken.
 - A build is renamed to `.removing-NAME` first, and `thin` empties any folder with such a name.
 - Read-only folders in a build are made writable so that they can be removed.
 - A build that can't be removed is reported, and doesn't stop the rest. The gaps shown are the plan's.
+- If `.removed` is a mount, no record can move there. Each stays in its emptied `.removing-NAME`,
+  where it still counts, and the removal is reported as failed.
 - A Btrfs subvolume counts as a mount. A single file that's mounted doesn't, so it doesn't protect
   its build, whose removal then fails at that file.

@@ -2,7 +2,7 @@
 import file_details
 import file_trees
 import io
-import system
+import system { FsError }
 import unix { Metadata }
 import ./history { Build }
 import ./mounts { Mount }
@@ -58,12 +58,30 @@ fn look_inside(top: io.Folder, name: Str, home: Mount, edit meter: Meter) -> Ins
   inside
 }
 
+// A mount isn't the build's own, and may be a /proc, where things are private or come and go.
+fn is_out_of_reach(_name: Str, reason: FsError) -> Bool { reason is :denied | :missing }
+
+fn links_in_mount(top: io.Folder, mount_point: Str) -> List<Symlink> {
+  var links = List<Symlink>()
+  trees.walk(top.subfolder(mount_point), excuses: is_out_of_reach, found => {
+    if found.metadata.kind is :link {
+      links.push(Symlink.at(found.entry, "{mount_point}/{found.path}"))
+    }
+
+    :enter
+  })
+
+  links
+}
+
 pub fn of_builds(top: io.Folder, builds: [Build]) -> Contents {
   home = mounts.of_folder(top)
   var meter = Meter.new(), inside = List<Inside>()
   for build in builds {
     meter.begin_build()
-    inside.push(look_inside(top, build.name, home, edit meter))
+    var found = look_inside(top, build.name, home, edit meter)
+    for path in found.mount_points { found.links.append(links_in_mount(top, path)) }
+    inside.push(found)
   }
 
   Contents { space: meter.finish(), inside }

@@ -47,3 +47,11 @@ test "a folder that can't be read is an error, since a link could be in it" {
   file_details.chmod("n/a/lib", 0)
   expect look() fails io.Error { path: "n/a/lib", reason: :denied, .. }
 }
+
+test "in a mount, a folder that can't be read is passed over, and the other links are listed" {
+  for name in ["closed", "open"] { io.make_folders("n/a/lib/{name}") }
+  Fs.mount("n/a/lib")
+  file_details.make_symlink("../../../b", "n/a/lib/open/next")
+  file_details.chmod("n/a/lib/closed", each(0, 0o444))
+  expect look().inside[0].links == [Symlink { path: "a/lib/open/next", target: "../../../b" }]
+}

@@ -66,7 +66,7 @@ pub fn between_builds(top: Str, inside: [Inside], builds: BuildIds) -> List<Pin>
 
       // Builds often have stale links into the private folders of the machine that made them.
       follow(origin_of(link, top), link.target, builds, edit reached) catch io.Error {
-        reason: :denied | :invalid,
+        reason: :denied | :invalid | :missing,
         ..,
       } {}
 

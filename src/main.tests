@@ -648,8 +648,13 @@ test "a link protects wherever it is, unless that's in a build that's already be
       // The link has taken the place of the removed builds' records.
       expect result.exit_code == 2 and is_whole("b1")
     } else {
-      expect result.exit_code == 1 and not is_whole("b2")
-      expect is_whole("b1") == not (area is :builds and folders.first() == Name.removing)
+      // A mount keeps a record from moving to the archive, or a hidden build from being emptied.
+      is_being_removed = area is :builds and folders.first() == Name.removing
+      is_removal_blocked = is_being_removed and mounted[1..folders.size + 1].has(true)
+      is_archive_mounted = area is :builds and folders.first() == Name.archive and mounted[1]
+      expect result.exit_code == if is_archive_mounted or is_removal_blocked { 3 } else { 1 }
+      expect io.exists("n/.removing-b2/build.json") == is_archive_mounted and not is_whole("b2")
+      expect is_whole("b1") == not is_being_removed
     }
   })
 }
