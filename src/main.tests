@@ -667,3 +667,27 @@ test "a link in a mounted folder of one build protects another" with scenarios {
     expect kept_in(run_command("thin n --budget 0B")) == "b0 b1 b3"
   })
 }
+
+// b4 is all that shows that the failure lasted.
+test "a new build with a removed one's name doesn't make a lasting change look flaky"
+    with scenarios {
+  with_tool(() => {
+    add_builds("PPPFFFPPP")
+    _ = run_command("thin n --budget 0B")
+    add_build(9, 'P')
+    io.rename("n/b9", "n/b4")
+    expect kept_in(run_command("thin n --budget 0B")) == "b0 b2 b3 b5 b6 b4"
+  })
+}
+
+test "a build that was restored with a hard link to its old record can be removed again"
+    with scenarios {
+  with_tool(() => {
+    add_builds("PPP")
+    _ = run_command("thin n --budget 64K")
+    io.make_folders("n/b1")
+    file_details.make_hard_link("n/.removed/b1.json", "n/b1/build.json")
+    expect run_command("thin n --budget 64K").exit_code == 0
+    expect names_in("n") == ".removed b0 b2"
+  })
+}
