@@ -174,9 +174,9 @@ pub fn Collector.finish(take self) -> History {
   claim is_permutation(result.builds, (old self).builds)
     and result.test_names == (old self).test_ids.keys()
 
-  // A removed build's record is only left out if there's a build of that name on the disk.
-  claim every name, build in (old self).removed {
-    result.removed.has(build) or result.builds.any(other => other.name == name)
+  // A removed build's record is only left out if that same build is back on the disk.
+  claim every _, build in (old self).removed {
+    result.removed.has(build) or result.builds.has(build)
   }
 
   // A build that was restored from a backup mustn't count twice.

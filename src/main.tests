@@ -691,3 +691,37 @@ test "a build that was restored with a hard link to its old record can be remove
     expect names_in("n") == ".removed b0 b2"
   })
 }
+
+// Each night's build takes the first name that's free, and has source changes of its own.
+test "however names are reused, no record or side of a lasting change is lost" (
+  stretches: FewStretches,
+  streak: Length,
+  room: Room,
+) with scenarios {
+  with_tool(() => {
+    records = histories.records_of(stretches.map(stretch => Stretch {
+      ..stretch,
+      step: max(stretch.step, 1),
+    }))
+
+    io.make_folders("n")
+    for built in records {
+      var number = 0
+      while io.exists("n/b{number}") { number += 1 }
+      write_file("n/b{number}/build.json", json.encode(built))
+      write_file("n/b{number}/io.so", List.filled(3584, u8(1)))
+      expect run_command("thin n --budget {room * 8}K --lasting {streak}").exit_code <= 1
+    }
+
+    files = all_files()
+    var is_present = List<Bool>()
+    for built in records {
+      text = json.encode(built)
+      paths = files.filter((_, bytes) => bytes == text.bytes).keys()
+      expect paths.size == 1
+      is_present.push(not paths[0].starts_with("n/.removed/"))
+    }
+
+    expect histories.lost_sides(records, is_present, streak) == []
+  })
+}

@@ -118,7 +118,7 @@ spec fn hiding_is_durable(top: io.Folder) -> Bool {
 // Removes the builds that the plan doesn't keep. One that can't be removed doesn't stop the rest.
 // `ids` identify the builds' folders.
 pub fn carry_out(top: io.Folder, plan: Plan, ids: [FileId]) -> Progress {
-  // These are all its ways to change the disk. The rules below spell out the names, so that they
+  // These are all its ways to change the disk, and none can replace a file. The rules below spell out the names, so that they
   // don't share a slip with layout.
   claim never uses files except [
     files.read,
@@ -127,7 +127,6 @@ pub fn carry_out(top: io.Folder, plan: Plan, ids: [FileId]) -> Progress {
     io.Folder.remove_tree,
     file_details.set_metadata,
     io.Folder.make_folders,
-    io.Folder.rename,
     io.Folder.remove,
   ]
 
