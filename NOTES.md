@@ -39,7 +39,9 @@ removes less was taken.
 - A build that arrives late takes its place in that order. If it shows a change beside a build
   that's already gone, the nearest one that's left is kept instead.
 - A build with no platforms helps with no gap, so it stays only if it's linked or there's room.
-- A build takes the place of a removed build's record of the same name, so names shouldn't be reused.
+- A removed build's name may be used again. Both records count, the older one first, and the later
+  ones are saved as `.removed/NAME.json.2` and so on. A restored build, with the same name and the
+  same record, counts once, and so does a second copy of a record.
 - A build that's deleted by hand leaves no record, so it no longer counts toward a lasting change.
   To keep it counting, first move its build.json to `.removed/NAME.json`.
 

@@ -101,8 +101,8 @@ It prints:
   your budget, your `--lasting` and the links found in each folder that it has to search. It only
   hides a build, as `.removing-NAME`, if that plan doesn't keep it. It only deletes files or changes
   permissions in folders with such a name, and only deletes there once the names have been synced.
-  It never deletes their records, and only moves each to `.removed/NAME.json`, which replaces any
-  older record of that name. These rules are about the calls that it makes, and take it on trust
+  It never deletes their records, and only moves each to `.removed/NAME.json`, or a numbered name
+  beside it, by a call that replaces nothing. These rules are about the calls that it makes, and take it on trust
   that Stet's library follows no link out of a folder. That it stops at a mount, and that it does
   remove all that it should, are only tested.
 

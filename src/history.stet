@@ -91,7 +91,7 @@ pub type History {
 // Gathers records, in any order, into a History.
 pub type Collector {
   builds: List<Build> = [],
-  removed: Map<Text, Build> = Map(),
+  removed: Set<Build> = Set(),
   test_ids: Map<Text, TestId> = Map(),
 }
   claim are_positions(@test_ids)
@@ -112,17 +112,18 @@ pub fn Collector.add(edit self, name: Str, record: Record) {
   @builds.push(build)
 }
 
-// Replaces any earlier record of a removed build of this name.
+// Builds of the same name have to be added oldest first. A copy of a record only counts once.
 pub fn Collector.add_removed(edit self, name: Str, record: Record) {
-  claim @removed.get(name) is some(build) and build.says(name, record, @test_ids.keys())
-  claim every other: Text {
-    other == name or @removed.get(other) == (old @removed).get(other)
+  claim any build: Build {
+    build.says(name, record, @test_ids.keys()) and every other: Build {
+      @removed.has(other) == (other == build or (old @removed).has(other))
+    }
   }
 
   claim (old @test_ids).keys().is_prefix_of(@test_ids.keys()) and @builds == old @builds
 
   build = @compact(name, record)
-  @removed[name] = build
+  @removed.add(build)
 }
 
 fn Collector.compact(edit self, name: Str, record: Record) -> Build {
@@ -175,19 +176,10 @@ pub fn Collector.finish(take self) -> History {
     and result.test_names == (old self).test_ids.keys()
 
   // A removed build's record is only left out if that same build is back on the disk.
-  claim every _, build in (old self).removed {
-    result.removed.has(build) or result.builds.has(build)
-  }
+  claim every build in (old self).removed { result.removed.has(build) or result.builds.has(build) }
 
   // A build that was restored from a backup mustn't count twice.
-  for build in @builds {
-    invariant every name, removed in (old self).removed {
-      @removed.get(name) == removed or @builds.any(other => other.name == name)
-    }
-
-    _ = @removed.swap_remove(build.name)
-  }
-
+  @removed.retain(build => not @builds.has(build))
   @builds.sort_by(build => build.order())
-  History { builds: @builds, removed: @removed.values(), test_names: @test_ids.keys() }
+  History { builds: @builds, removed: @removed.keys(), test_names: @test_ids.keys() }
 }

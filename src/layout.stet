@@ -19,7 +19,19 @@ pub fn hidden_name(build: Str) -> Text { "{hidden_prefix}{build}" }
 // Returns the name of the build that's being removed in a folder of this name.
 pub fn hidden_build(name: Str) -> Str? { name.strip_prefix(hidden_prefix) }
 
-pub fn archived_path(build: Str) -> Text { "{archive}/{build}{archived_suffix}" }
+// Builds may have had the same name, so their records are numbered from the second on.
+pub fn archived_path(build: Str, number: Int) -> Text {
+  first = "{archive}/{build}{archived_suffix}"
+  if number == 1 { first } else { "{first}.{number}" }
+}
 
 // Returns the name of the build whose record has this name in the archive.
-pub fn archived_build(name: Str) -> Str? { name.strip_suffix(archived_suffix) }
+pub fn archived_build(name: Str) -> Str? {
+  (before, after) = name.cut_last('.')
+  is_numbered = after?.parse_digits(10) is not none
+  (if is_numbered { before } else { name }).strip_suffix(archived_suffix)
+}
+
+expect archived_build(each("1.2.json", "1.2.json.2", "1.2.json.10")) == "1.2"
+expect archived_build("a.json.2.json") == "a.json.2"
+expect archived_build(each("a", "a.2", "a.json.", "a.json.bak")) is none

@@ -240,12 +240,18 @@ fn is_whole(name: Str) -> Bool {
 test "whatever fails, no build is left in part, and the next run finishes" with scenarios {
   with_tool(() => {
     add_builds("PPPFFFPPP")
+    records = ["b1", "b4", "b7"].map(name => ("{name}.json", read_file("n/{name}/build.json")))
     simulate(() => { _ = run_command("thin n --budget 192K") })
     expect io.list_names("n").all(name => name.starts_with(".") or is_whole(name))
 
     expect run_command("thin n --budget 192K").exit_code == 0
     expect names_in("n") == ".removed b0 b2 b3 b5 b6 b8"
-    expect names_in("n/.removed") == "b1.json b4.json b7.json"
+
+    // A power cut after a failed sync can leave a record in both places, and then it's saved twice.
+    var saved = io.list_names("n/.removed")
+      .map(name => (Text(name.trim_suffix(".2")), read_file("n/.removed/{name}")))
+    saved.dedup()
+    expect saved == records
     expect [0, 2, 3, 5, 6, 8].all(night => is_whole("b{night}"))
   })
 }
@@ -723,5 +729,20 @@ test "however names are reused, no record or side of a lasting change is lost" (
     }
 
     expect histories.lost_sides(records, is_present, streak) == []
+  })
+}
+
+test "a rebuild with a removed build's name and changes comes after it, and hides no result"
+    with scenarios {
+  with_tool(() => {
+    add_nights("PPPFFFPPP")
+    _ = run_command("thin b --budget 0B")
+    add_night(5, 'M')
+    add_night(8, 'F')
+    expect kept_in(run_command("thin b --budget 0B")) == "n1 n3 n4 n6 n7 n8 n9"
+    expect names_in("b/.removed") == "n2.json n5.json n5.json.2 n8.json"
+
+    // The removed n8 passed. If it came after the new one, it and n9 would have settled the result.
+    expect run_command("plan b --budget 0B --lasting 2").stdout.contains("io is unsettled")
   })
 }

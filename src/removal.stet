@@ -66,7 +66,9 @@ fn archive_record(top: io.Folder, name: Str) {
   record_path = "{hidden}/{record.file_name}"
   if top.exists(record_path) {
     top.make_folders(layout.archive)
-    top.rename(record_path, layout.archived_path(name))
+    var number = 1
+    while top.exists(layout.archived_path(name, number)) { number += 1 }
+    top.rename_new(record_path, layout.archived_path(name, number))
   }
 
   top.remove(hidden)
@@ -112,14 +114,29 @@ spec fn has_synced(top: io.Folder) -> Bool {
 
 // Whether each hidden name would outlast a power cut, even one that an earlier run gave.
 spec fn hiding_is_durable(top: io.Folder) -> Bool {
-  has_synced(top) and after io.Folder.rename_new(_, _, _, _, _) returned _ { has_synced(top) }
+  has_synced(top) and after io.Folder.rename_new(_, _, to, _, _) returned _ {
+    to.starts_with(".removed/") or has_synced(top)
+  }
+}
+
+spec fn hides_unkept_build(plan: Plan, from: Str, to: Str) -> Bool {
+  to == ".removing-{from}"
+    and any at in 0..plan.builds.size { plan.builds[at].name == from and not plan.kept[at] }
+}
+
+// Whether this moves a hidden build's record to the archive, under that build's name.
+spec fn archives_record(from: Str, to: Str) -> Bool {
+  from.strip_prefix(".removing-") is some(rest)
+    and rest.strip_suffix("/build.json") is some(name)
+    and (to == ".removed/{name}.json"
+      or any number: Int { number > 1 and to == ".removed/{name}.json.{number}" })
 }
 
 // Removes the builds that the plan doesn't keep. One that can't be removed doesn't stop the rest.
 // `ids` identify the builds' folders.
 pub fn carry_out(top: io.Folder, plan: Plan, ids: [FileId]) -> Progress {
-  // These are all its ways to change the disk, and none can replace a file. The rules below spell out the names, so that they
-  // don't share a slip with layout.
+  // These are all its ways to change the disk, and none can replace a file. The rules below spell
+  // out the names, so that they don't share a slip with layout.
   claim never uses files except [
     files.read,
     io.Folder.sync,
@@ -135,11 +152,12 @@ pub fn carry_out(top: io.Folder, plan: Plan, ids: [FileId]) -> Progress {
     any at in 0..plan.builds.size { plan.builds[at].name == name and not plan.kept[at] }
   }
 
-  claim before io.Folder.rename_new(folder, from, to, _, into) {
+  // The only other thing that's moved is a hidden build's record.
+  claim before io.Folder.rename_new(folder, from, to, durable, into) {
     identical(folder, top)
       and into is none
-      and to == ".removing-{from}"
-      and any at in 0..plan.builds.size { plan.builds[at].name == from and not plan.kept[at] }
+      and (hides_unkept_build(plan, from, to)
+        or (archives_record(from, to) and durable and hiding_is_durable(top)))
   }
 
   // Files are only deleted from a build that's hidden for good, and its record never is.
@@ -151,19 +169,8 @@ pub fn carry_out(top: io.Folder, plan: Plan, ids: [FileId]) -> Progress {
     is_hidden_in(top, folder)
   }
 
-  // All that's moved out of a hidden build is its record, to the archive and under its own name.
   claim before io.Folder.make_folders(folder, path, _, _) {
     identical(folder, top) and path == ".removed"
-  }
-
-  claim before io.Folder.rename(folder, from, to, durable, into) {
-    identical(folder, top)
-      and into is none
-      and durable
-      and hiding_is_durable(top)
-      and from.strip_prefix(".removing-") is some(rest)
-      and rest.strip_suffix("/build.json") is some(name)
-      and to == ".removed/{name}.json"
   }
 
   // This call can't delete a folder that has anything left in it.

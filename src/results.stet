@@ -26,9 +26,10 @@ spec fn nights_among(builds: [Build], are_on_disk: Bool, branch: Str, platform: 
 }
 
 // Every record of this branch and platform, removed or not, in the order of the source's history.
+// A rebuild that took a removed build's name comes after it.
 pub spec fn nights_in(history: History, branch: Str, platform: Str) -> [Night] {
-  nights = nights_among(history.builds, true, branch, platform)
-    + nights_among(history.removed, false, branch, platform)
+  nights = nights_among(history.removed, false, branch, platform)
+    + nights_among(history.builds, true, branch, platform)
 
   // Only a list that fits in memory can be sorted, and no run gets this far with one that doesn't.
   if nights.size > Size.max_items() { return [] }
@@ -43,10 +44,20 @@ pub fn nights_on(timeline: Timeline, history: History) -> List<Night> {
 
   Timeline { branch, platform, stops } = timeline
   var nights = List<Night>()
+  for at, source in history.removed {
+    invariant nights == nights_among(history.removed[..at], false, branch, platform)
+
+    if source.branch == branch and source.run_on(platform) is some(run) {
+      nights.push(Night { source, run, build: none })
+    }
+  }
+
   spec var done = 0
   for at, stop in stops {
     invariant done == if at == 0 { 0 } else { stops[at - 1].build + 1 }
-    invariant nights == nights_among(history.builds[..done], true, branch, platform)
+    invariant nights
+      == nights_among(history.removed, false, branch, platform)
+        + nights_among(history.builds[..done], true, branch, platform)
 
     proof nothing_between(history.builds, done, stop.build, branch, platform)
     spec done = stop.build + 1
@@ -57,16 +68,6 @@ pub fn nights_on(timeline: Timeline, history: History) -> List<Night> {
   }
 
   proof nothing_between(history.builds, done, history.builds.size, branch, platform)
-  for at, source in history.removed {
-    invariant nights
-      == nights_among(history.builds, true, branch, platform)
-        + nights_among(history.removed[..at], false, branch, platform)
-
-    if source.branch == branch and source.run_on(platform) is some(run) {
-      nights.push(Night { source, run, build: none })
-    }
-  }
-
   spec unsorted = nights
   nights.sort_by(night => night.source.order())
   proof stable_sorts_agree(
@@ -197,8 +198,8 @@ pub proof fn nights_follow_builds(history: History, branch: Str, platform: Str) 
 
   claim keep_builds_in_order(nights)
 
-  unsorted = nights_among(history.builds, true, branch, platform)
-    + nights_among(history.removed, false, branch, platform)
+  unsorted = nights_among(history.removed, false, branch, platform)
+    + nights_among(history.builds, true, branch, platform)
   on_disk_follows_builds(history.builds, branch, platform)
   if unsorted.size <= Size.max_items() {
     prove every later in 0..nights.size {

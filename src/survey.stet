@@ -26,7 +26,7 @@ fn add_archived(folder: io.Folder, edit collector: Collector) {
   file_names = folder.list_names(layout.archive) catch io.Error { reason: :missing, .. } { return }
   for file_name in file_names {
     if layout.archived_build(file_name) is some(name)
-        and read_record(folder, layout.archived_path(name)) is some(found) {
+        and read_record(folder, "{layout.archive}/{file_name}") is some(found) {
       collector.add_removed(name, found)
     }
   }
