@@ -55,6 +55,11 @@ test "a large gap that nothing can close doesn't spoil the spacing elsewhere" {
   expect marks(choose_in(alike([0, 1, 1, 1, 1, 1, 1, 12]), 5)) == "#.#.#.##"
 }
 
+test "nor does one with a rebuild of the same source at either end" {
+  expect marks(choose_in(alike([0, 1, 1, 1, 1, 1, 1, 12, 0]), 4)) == "#..#..#.#"
+  expect marks(choose_in(alike([0, 0, 12, 1, 1, 1, 1, 1, 1]), 4)) == "#.#..#..#"
+}
+
 test "a file that the builds share is paid for once" {
   expect marks(choose_in(alike([1; 13]), 105, shared_bytes: 100)) == "#..#..#..#..#"
 }
