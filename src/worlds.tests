@@ -57,20 +57,14 @@ pub fn size_of(world: [Nightly], kept: [Bool]) -> Int {
   total
 }
 
-// The largest gap, on any platform, that has a build in it that wasn't kept.
+// The largest gap, on any platform, that would be narrower if every build were kept.
 pub fn largest_new_gap(world: [Nightly], kept: [Bool]) -> Int {
   var largest = 0
-  for platform in 0..3 {
-    var gap = 0, has_skipped = false
-    for build, nightly in world {
-      gap += nightly.step
-      if not nightly.platforms[platform] { continue }
-      if kept[build] {
-        if has_skipped { largest = max(largest, gap) }
-        (gap, has_skipped) = (0, false)
-      } else {
-        has_skipped = true
-      }
+  for Timeline { stops, .. } in timelines_of(world) {
+    left = stops.filter(stop => kept[stop.build])
+    for at in 1..left.size {
+      (from, to) = (left[at - 1].changes, left[at].changes)
+      if stops.any(stop => from < stop.changes < to) { largest = max(largest, to - from) }
     }
   }
 
