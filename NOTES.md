@@ -68,8 +68,9 @@ removes less was taken.
 
 **Space and gaps**
 - The budget covers the builds alone: not other files, mounts, or the records in `.removed`.
-- A gap is the difference between two kept builds' counts of changes. One that has no build in it
-  can't be helped, so it doesn't loosen the spacing elsewhere.
+- A gap is the difference between two kept builds' counts of changes. One that no build would
+  narrow can't be helped, so it doesn't loosen the spacing elsewhere. A rebuild of the source at
+  either end doesn't narrow it.
 
 **Removal**
 - A build is renamed to `.removing-NAME` first, and `thin` empties any folder with such a name.

@@ -4,7 +4,7 @@
 // matters about a route is what it has cost and how soon each timeline needs its next build, so
 // most routes are beaten by another and can be dropped.
 import graph { UnionFind }
-import ./timelines { Timeline }
+import ./timelines { Stop, Timeline }
 
 // The exact problem is as hard as set cover, so only this many routes go on from each kept build.
 // One is enough where the builds all have the same platforms, and then the answer is exact.
@@ -33,15 +33,20 @@ fn clusters(timelines: [Timeline]) -> List<List<Timeline>> {
   by_root.values()
 }
 
+// The latest stop that can be the next one kept after `from`. Every build of the next newer source
+// is in reach, whatever the limit, since nothing can narrow that gap.
+fn last_in_reach(stops: [Stop], from: Stop, limit: Int) -> Stop {
+  newer = stops.get(stops.partition_point(stop => stop.changes <= from.changes))
+  reach = if newer is some(next) { max(limit, next.changes - from.changes) } else { limit }
+  stops[stops.partition_point(stop => stop.changes - from.changes <= reach) - 1]
+}
+
 // Returns each build of the cluster, in order, with what keeping it renews.
 fn renewals(cluster: [Timeline], limit: Int, never_due: Size) -> List<(Size, List<Renewal>)> {
   var by_build = Map<Size, List<Renewal>>()
   for timeline, Timeline { stops, .. } in cluster {
     for at, stop in stops {
-      in_reach = stops.partition_point(other => other.changes - stop.changes <= limit)
-
-      // The very next build is always in reach, since nothing can be done about that gap.
-      due = if at + 1 == stops.size { never_due } else { stops[max(in_reach - 1, at + 1)].build }
+      due = if at + 1 == stops.size { never_due } else { last_in_reach(stops, stop, limit).build }
       by_build.get_or_insert(stop.build, []).push(Renewal { timeline, due })
     }
   }
@@ -109,7 +114,7 @@ fn keep_cheapest_route(edit kept: [Bool], cluster: [Timeline], costs: [Int], lim
 }
 
 // Returns which builds to keep: the required ones, each timeline's ends, and enough others that
-// each gap is within the limit or has no build in it.
+// each gap is within the limit or has no build that would narrow it.
 pub fn cheapest_within(
   limit: Int,
   timelines: [Timeline],
