@@ -188,3 +188,9 @@ test "with several tests, platforms and branches, each thinning keeps what a pla
 
   expect histories.lost_sides(records, is_present, streak) == []
 }
+
+// A tree that's made by `cp -rs` has a link for each file.
+test "a build may be named by a great many links" {
+  pins = List.filled(400_000, Pin { build: 1, link: "pin" })
+  expect plan_for([some(Outcome.passed); 4], [true; 4], pins, 0).kept == [true, true, false, true]
+}
