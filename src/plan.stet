@@ -47,30 +47,37 @@ spec fn is_held_on_disk(inside: [Inside], pins: [Pin], build: Int) -> Bool {
 
 // These go first, since they're the reasons that the user can do something about.
 fn with_reasons_on_disk(
-  take reasons: List<List<Reason>>,
+  reasons: [List<Reason>],
   inside: [Inside],
   pins: [Pin],
 ) -> List<List<Reason>> {
-  claim result.size == (old reasons).size
-  claim every build in 0..result.size { result[build].size >= (old reasons)[build].size }
+  claim result.size == reasons.size
+  claim every build in 0..result.size { result[build].size >= reasons[build].size }
   claim every pin in pins { pin.build < result.size and not result[pin.build].is_empty() }
   claim every build in 0..result.size {
     has_reason(result, build)
-      == (has_reason(old reasons, build) or is_held_on_disk(inside, pins, build))
+      == (has_reason(reasons, build) or is_held_on_disk(inside, pins, build))
   }
 
+  var on_disk = List.filled(reasons.size, List<Reason>())
   for build, Inside { mount_points, .. } in inside {
-    invariant every other in 0..reasons.size {
-      has_reason(reasons, other)
-        == (has_reason(old reasons, other) or is_held_on_disk(inside[..build], [], other))
+    invariant every other in 0..on_disk.size {
+      has_reason(on_disk, other) == is_held_on_disk(inside[..build], [], other)
     }
 
-    for path in mount_points { reasons[build].insert(0, :mounted(path)) }
+    for path in mount_points { on_disk[build].push(:mounted(path)) }
   }
 
-  for pin in pins { reasons[pin.build].insert(0, :linked(pin.link)) }
+  for at, pin in pins {
+    invariant every done in pins[..at] { done.build < on_disk.size }
+    invariant every other in 0..on_disk.size {
+      has_reason(on_disk, other) == is_held_on_disk(inside, pins[..at], other)
+    }
 
-  reasons
+    on_disk[pin.build].push(:linked(pin.link))
+  }
+
+  List.filled_by(reasons.size, build => on_disk[build].reversed() + reasons[build])
 }
 
 pub fn Plan.new(
