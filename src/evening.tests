@@ -17,3 +17,12 @@ test "evening out widens no platform's largest gap, and stays within the spare r
   expect worlds.size_of(world, after) <= worlds.size_of(world, before) + spare
   expect after.count(is_kept => is_kept) == before.count(is_kept => is_kept)
 }
+
+test "counts of changes may be as large as a record allows" {
+  counts = [0, 1, Int.max_value() / 2, Int.max_value()]
+  stops = List.filled_by(4, build => Stop { build, changes: counts[build] })
+  timelines = ["a", "b", "c"].map(platform => Timeline { branch: "main", platform, stops })
+  var kept = [true, true, false, true]
+  even_out(edit kept, timelines, [true, false, false, true], [1; 4], 0)
+  expect kept == [true, false, true, true]
+}
