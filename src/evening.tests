@@ -26,3 +26,22 @@ test "counts of changes may be as large as a record allows" {
   even_out(edit kept, timelines, [true, false, false, true], [1; 4], 0)
   expect kept == [true, false, true, true]
 }
+
+test "the same swaps are made when the counts of changes are scaled up as far as they go" (
+  drawn: World,
+) {
+  world = drawn.map(nightly => Nightly { ..nightly, platforms: [true; 3] })
+  ends = worlds.protected_in(world.map(nightly => Nightly { ..nightly, is_protected: false }))
+  costs = world.map(_ => 1)
+  var timelines = worlds.timelines_of(world), expected = worlds.protected_in(world)
+  even_out(edit expected, timelines, ends, costs, 0)
+
+  scale = Int.max_value() / max(world.sum(nightly => nightly.step), 1)
+  for edit timeline in timelines {
+    for edit stop in timeline.stops { stop.changes *= scale }
+  }
+
+  var kept = worlds.protected_in(world)
+  even_out(edit kept, timelines, ends, costs, 0)
+  expect kept == expected
+}
