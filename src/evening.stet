@@ -20,9 +20,9 @@ fn larger_gap(stretch: [Stop], changes: Int) -> Int {
 }
 
 // How much moving between two counts of changes narrows the larger gaps, or none if it widens one.
-fn narrowing(stretches: [[Stop]], from: Int, to: Int) -> Int? {
+fn narrowing(stretches: [[Stop]], from: Int, to: Int) -> i128? {
   gains = stretches.map(stretch => larger_gap(stretch, from) - larger_gap(stretch, to))
-  if gains.all(gain => gain >= 0) { gains.sum() } else { none }
+  if gains.all(gain => gain >= 0) { gains.sum(gain => i128(gain)) } else { none }
 }
 
 // Returns the best build to keep in place of this one, if one is better on some platform, no worse
@@ -39,7 +39,7 @@ fn replacement(
   changes = timelines[first.timeline].stops[first.at].changes
   stretches =
     places[build].map(place => stretch_around(timelines[place.timeline].stops, place.at, kept))
-  var best: Size? = none, best_gain = 0
+  var best: Size? = none, best_gain: i128 = 0
   for stop in stretches[0] {
     if kept[stop.build] or costs[stop.build] > max_cost { continue }
     has_same_platforms =
