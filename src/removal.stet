@@ -71,7 +71,7 @@ fn archive_record(top: io.Folder, name: Str) {
     top.rename_new(record_path, layout.archived_path(name, number))
   }
 
-  top.remove(hidden)
+  if not top.remove_folder_if_empty(hidden) { fail top.error(hidden, :not_empty) }
 }
 
 fn erase_hidden(top: io.Folder, edit progress: Progress) {
@@ -105,6 +105,13 @@ fn erase_hidden(top: io.Folder, edit progress: Progress) {
 spec fn is_hidden_in(top: io.Folder, folder: io.Folder) -> Bool {
   any io.Folder.subfolder(parent, name) returned opened {
     identical(parent, top) and name.starts_with(".removing-") and identical(opened, folder)
+  }
+}
+
+// Whether this is one of the folder's entries, and not the folder itself.
+spec fn is_listed_in(folder: io.Folder, name: Str) -> Bool {
+  any io.Folder.list_names(listed, path) returned names {
+    identical(listed, folder) and path == "" and any entry in names { entry == name }
   }
 }
 
@@ -144,7 +151,7 @@ pub fn carry_out(top: io.Folder, plan: Plan, ids: [FileId]) -> Progress {
     io.Folder.remove_tree,
     file_details.set_metadata,
     io.Folder.make_folders,
-    io.Folder.remove,
+    io.Folder.remove_folder_if_empty,
   ]
 
   // Only a build that the plan doesn't keep is hidden.
@@ -162,7 +169,10 @@ pub fn carry_out(top: io.Folder, plan: Plan, ids: [FileId]) -> Progress {
 
   // Files are only deleted from a build that's hidden for good, and its record never is.
   claim before io.Folder.remove_tree(folder, child, _) {
-    is_hidden_in(top, folder) and hiding_is_durable(top) and child != "build.json"
+    is_hidden_in(top, folder)
+      and hiding_is_durable(top)
+      and is_listed_in(folder, child)
+      and child != "build.json"
   }
 
   claim before file_details.set_metadata<io.Folder>(folder, _, _, _, _, _, _) {
@@ -173,8 +183,8 @@ pub fn carry_out(top: io.Folder, plan: Plan, ids: [FileId]) -> Progress {
     identical(folder, top) and path == ".removed"
   }
 
-  // This call can't delete a folder that has anything left in it.
-  claim before io.Folder.remove(folder, path, _) {
+  // This call can't delete a file, or a folder that has anything left in it.
+  claim before io.Folder.remove_folder_if_empty(folder, path, _) {
     identical(folder, top) and path.starts_with(".removing-")
   }
 
