@@ -14,7 +14,15 @@ pub data Pin { build: Size, link: Text }
 // Each build's position, by the identity of its folder.
 pub type BuildIds = Map<FileId, Size>
 
+// Whether each of these folders is found by its identity, and nothing else is.
+pub spec fn is_index(builds: BuildIds, folder_ids: [FileId]) -> Bool {
+  (every id in folder_ids { builds.has(id) })
+    and every id, build in builds { folder_ids.get(build) == id }
+}
+
 pub fn index(folder_ids: [FileId]) -> BuildIds {
+  claim is_index(result, folder_ids)
+
   var builds = Map<FileId, Size>()
   for build, id in folder_ids { builds[id] = build }
   builds

@@ -2,7 +2,7 @@ import cli
 import io
 import system
 import ./budget { Budget }
-import ./contents
+import ./contents { Contents }
 import ./lasting { Streak }
 import ./links { Pin }
 import ./plan { Plan }
@@ -48,19 +48,38 @@ claim never uses removal.carry_out except [thin]
 
 fn complain(message: Str) { io.print_error("nightlies: {system.unquoted_line(message)}") }
 
-spec fn has_links_in(pins: [Pin], path: Path) -> Bool {
-  any links.in_folder(searched, _, _) returned found {
-    searched == path and every pin in found { pins.has(pin) }
+// Whether these include the links in a folder that name any of the builds that were found.
+spec fn has_links_in(pins: [Pin], path: Path, found: Survey) -> Bool {
+  any links.in_folder(searched, ids, hidden) returned named {
+    searched == path
+      and links.is_index(ids, found.folder_ids)
+      and hidden == found.hidden_ids
+      and every pin in named { pins.has(pin) }
   }
 }
 
 // Whether each place that may hold a link has been searched, and these include all that was found.
-spec fn has_all_links(pins: [Pin], path: Path, other_folders: [cli.File]) -> Bool {
-  (any links.between_builds(_, _, _) returned found {
-    every pin in found { pins.has(pin) }
+spec fn has_all_links(
+  pins: [Pin],
+  path: Path,
+  other_folders: [cli.File],
+  found: Survey,
+  measured: Contents,
+) -> Bool {
+  (any links.between_builds(_, inside, ids) returned named {
+    inside == measured.inside
+      and links.is_index(ids, found.folder_ids)
+      and every pin in named { pins.has(pin) }
   })
-    and has_links_in(pins, path)
-    and every folder in other_folders { has_links_in(pins, folder.path()) }
+    and has_links_in(pins, path, found)
+    and every folder in other_folders { has_links_in(pins, folder.path(), found) }
+}
+
+// Whether the plan goes by the sizes that were measured, and keeps each build with a mount in it.
+spec fn respects(plan: Plan, measured: Contents) -> Bool {
+  plan.space == measured.space and every build in 0..min(plan.kept.size, measured.inside.size) {
+    measured.inside[build].mount_points.is_empty() or plan.kept[build]
+  }
 }
 
 // Whether the plan is for these builds and options, and keeps all that it has to.
@@ -70,9 +89,11 @@ spec fn is_safe(plan: Plan, path: Path, found: Survey, options: Options) -> Bool
     and (every build in 0..plan.kept.size {
       if rules.must_stay(found.history, options.lasting, build) { plan.kept[build] }
     })
-    and any pins: List<Pin> {
-      has_all_links(pins, path, options.links)
-        and every pin in pins { pin.build < plan.kept.size and plan.kept[pin.build] }
+    and any contents.of_builds(_, builds) returned measured {
+      builds == plan.builds and respects(plan, measured) and any pins: List<Pin> {
+        has_all_links(pins, path, options.links, found, measured)
+          and every pin in pins { pin.build < plan.kept.size and plan.kept[pin.build] }
+      }
     }
 }
 
@@ -86,7 +107,7 @@ fn make_plan(top: io.Folder, path: Path, found: Survey, options: Options) -> Pla
   // People make these links, so they're read after the slow work, to be as fresh as they can be.
   pins.append(links.in_folder(path, ids, found.hidden_ids))
   for at, folder in options.links {
-    invariant has_all_links(pins, path, options.links[..at])
+    invariant has_all_links(pins, path, options.links[..at], found, measured)
 
     pins.append(links.in_folder(folder.path(), ids, found.hidden_ids))
   }
@@ -145,6 +166,13 @@ fn thin(path: Path, options: Options) -> Ending {
 }
 
 fn main() -> u8 {
+  // It only thins when it's told to, and then with the folder and the options that it was given.
+  claim before thin(path, options) {
+    any cli.read<Command>(_) returned command {
+      command is :thin(folder, given) and path == folder.path() and identical(options, given)
+    }
+  }
+
   command = cli.read<Command>("nightlies") catch e { return cli.report(e) }
   ending = match command {
     :plan(folder, options) => preview(folder.path(), options)
