@@ -14,6 +14,16 @@ removes less was taken.
 4. **What is the "count of source changes"?** Here it's the branch's running total, such as
    `git rev-list --count` prints, and not the number since the night before.
 5. **What is "a link"?** Here it's a symbolic link. A hard link only affects how space is counted.
+6. **Should a build that's taken away by hand still count?** Here it doesn't, even if it's moved to
+   another disk and a link is left in its place. A change that it confirmed then looks flaky, and
+   both sides of that can be removed. The alternative is to keep a copy of every build's record.
+7. **Which of two builds with the same count of changes is newer?** Here it's the one whose name
+   sorts last, so `b9` is newer than `b10`. Such names can put results in the wrong order, and so
+   protect the wrong builds. The alternatives are a time in the record, or comparing numbers in names.
+8. **Does a night with no tests at all drop them?** Here it counts toward that like any other, so
+   after three such nights the last build that ran them may go. The alternative is to ignore it.
+9. **Should one damaged record stop all thinning?** Here it does, though a full disk is just what
+   leaves a build.json empty. The alternative is to go on, and keep that build and those near it.
 
 ## Rules that must always hold
 1. However often I thin, I never lose the build before or the build after a lasting change in a
@@ -42,8 +52,6 @@ removes less was taken.
 - A removed build's name may be used again. Both records count, the older one first, and the later
   ones are saved as `.removed/NAME.json.2` and so on. A restored build, with the same name and the
   same record, counts once, and so does a second copy of a record.
-- A build that's deleted by hand leaves no record, so it no longer counts toward a lasting change.
-  To keep it counting, first move its build.json to `.removed/NAME.json`.
 
 **Changes in results**
 - Each test is judged separately on each platform of each branch.
@@ -62,7 +70,8 @@ removes less was taken.
 - A link counts at any depth, even in a mounted folder, and even if it dangles inside the build.
   Only those in a build that an earlier run began to remove don't.
 - A link in one build protects another, even in the run that removes the first. It's ignored from
-  the point where it can't be followed, whereas any other link that's denied stops the run.
+  the point where it can't be followed, whereas any other link that's denied, or that has a name
+  too long to look up, stops the run.
 - Links outside the builds are read just before the choice is made, and one that's made after that
   is too late. A run holds an flock on the folder, so `flock builds ln -s …` is always safe.
 
@@ -74,6 +83,7 @@ removes less was taken.
 
 **Removal**
 - A build is renamed to `.removing-NAME` first, and `thin` empties any folder with such a name.
+- A build whose name is over 245 bytes has no room for that prefix, and so can't be removed.
 - Read-only folders in a build are made writable so that they can be removed.
 - A build that can't be removed is reported, and doesn't stop the rest. The gaps shown are the plan's.
 - If `.removed` is a mount, no record can move there. Each stays in its emptied `.removing-NAME`,

@@ -17,6 +17,7 @@ Each build is a folder directly inside `builds`, with a `build.json` like this o
 
 `changes` is the branch's running total of source changes, as from `git rev-list --count HEAD`.
 Write the record last, or upload under a hidden name. A folder with no record is left alone.
+Builds with the same `changes` are ordered by name, so use dates or numbers of a fixed width.
 
 | Option | Meaning |
 |-|-|
@@ -40,7 +41,8 @@ there gives it `pass`, `fail` or `skip`. Otherwise it has been dropped, and the 
 it may be removed. If it then comes back with another result, the build before that change is lost.
 
 A removed build's record moves to `builds/.removed/`. Leave it there, since later runs need it to
-tell a lasting change from a flaky night.
+tell a lasting change from a flaky night. For the same reason, **before you delete a build by hand
+or move it to another disk, copy its build.json to `builds/.removed/NAME.json`.**
 
 It exits with 0 if the builds fit, 1 if the protected builds exceed the budget, 2 if it couldn't
 start and so removed nothing, and 3 if a removal failed or the report couldn't be written.
@@ -98,13 +100,14 @@ It prints:
   kept build there to the next, in source changes, and each of its builds that goes is inside one.
   The largest, and the gaps before thinning, are right too. Printing them is only tested.
 - **Removal.** `plan` changes no file. `thin` removes by a plan for the builds that it found, with
-  your budget, your `--lasting` and the links found in each folder that it has to search. It only
-  hides a build, as `.removing-NAME`, if that plan doesn't keep it. It only deletes files or changes
-  permissions in folders with such a name, and only deletes there once the names have been synced.
-  It never deletes their records, and only moves each to `.removed/NAME.json`, or a numbered name
-  beside it, by a call that replaces nothing. These rules are about the calls that it makes, and take it on trust
-  that Stet's library follows no link out of a folder. That it stops at a mount, and that it does
-  remove all that it should, are only tested.
+  your budget, your `--lasting`, the sizes and mounts that it measured, and the links found in each
+  folder that it has to search. It only hides a build, as `.removing-NAME`, if that plan doesn't
+  keep it. It only deletes files or changes permissions in folders with such a name, and only
+  deletes there once the names have been synced. It never deletes their records, and only moves each
+  to `.removed/NAME.json`, or a numbered name beside it, by a call that replaces nothing. These
+  rules are about the calls that it makes, and take it on trust that Stet's library follows no link
+  out of a folder. That it stops at a mount, and that it does remove all that it should, are only
+  tested.
 
 ## What's checked at run time
 - A folder is only hidden if it's still the one that was measured, and only emptied if no folder in
@@ -121,7 +124,8 @@ It prints:
 - **Thinning every night,** or less often. Drawn histories have two tests on two platforms of two
   branches, with skips, dropped tests and nights on which a platform wasn't built. Each plan's
   reasons are compared with a plain model's, and so are the command's gaps and what it leaves on a
-  simulated disk.
+  simulated disk. Other histories reuse the names of removed builds.
+- **Links,** at drawn places in the builds, beside them and in another folder, and behind mounts.
 - **Interruptions.** After a kill, a power cut or a disk fault, each visible build is whole and the
   next run finishes. Two runs at once take turns. These, a full disk and mounts are tested on a
   simulated disk.
