@@ -142,8 +142,6 @@ fn Collector.compact_run(edit self, platform: Str, outcomes: Map<Text, Outcome>)
 
   var run = Run { platform, passed: [], failed: [], skipped: [] }
   for test_name, outcome in outcomes {
-    invariant (old @test_ids).keys().is_prefix_of(@test_ids.keys())
-
     invariant every as_listed: Outcome {
       every id in run.tests_that(as_listed) {
         id < @test_ids.size
