@@ -746,3 +746,47 @@ test "a rebuild with a removed build's name and changes comes after it, and hide
     expect run_command("plan b --budget 0B --lasting 2").stdout.contains("io is unsettled")
   })
 }
+
+test "of two builds with the same count of changes, n10 is newer than n9" with scenarios {
+  with_tool(() => {
+    add_nights("PPPPFFFF", first: 6)
+    write_file("b/n10/build.json", io.read_text("b/n10/build.json").replace("100", "90"))
+    report = """
+              build  branch  changes     size  why
+      keep    n6     main         60  8.0 KiB  oldest on linux
+      remove  n7     main         70  8.0 KiB
+      remove  n8     main         80  8.0 KiB
+      keep    n9     main         90  8.0 KiB  before io broke on linux
+      keep    n10    main         90  8.0 KiB  after io broke on linux
+      remove  n11    main        110  8.0 KiB
+      remove  n12    main        120  8.0 KiB
+      keep    n13    main        130  8.0 KiB  newest on linux
+
+      main on linux: the largest gap is 40 changes (it was 20)
+        n6   ..  n9   30  ###############
+        n9   ..  n10   0
+        n10  ..  n13  40  ####################
+
+      To keep: 4 builds (4 protected), 32.0 KiB of the 32.0 KiB budget.
+      To remove: 4 builds, 32.0 KiB.
+
+      """
+    expect run_command("plan b --budget 32K") == CommandResult { stdout: report }
+  })
+}
+
+// The failure only lasted if the tenth record of n4 comes after the second.
+test "the records of a name that was used ten times count in the order of their numbers"
+    with scenarios {
+  with_tool(() => {
+    add_nights("PPPPFFPPP")
+    passed = io.read_text("b/n4/build.json")
+    io.remove_tree("b/n4")
+    for number in 2..10 {
+      write_file("b/.removed/n4.json.{number}", passed.replace("parser", "test{number}"))
+    }
+
+    write_file("b/.removed/n4.json.10", passed.replace(`"io":"pass"`, `"io":"fail"`))
+    expect run_command("plan b --budget 0B").stdout.contains("before io was fixed on linux")
+  })
+}
