@@ -36,3 +36,45 @@ test "a test has the same id in every build, and a skipped one has no result" {
   expect history.builds[0].runs == [Run { platform: "p", passed: [0], failed: [], skipped: [1] }]
   expect history.builds[1].runs == [Run { platform: "p", passed: [1], failed: [0], skipped: [] }]
 }
+
+// The characters on both sides of the digits, and numbers that no integer type holds.
+table Piece | spelling: Str {
+  dash      | "-"
+  slash     | "/"
+  colon     | ":"
+  letter    | "n"
+  accented  | "é"
+  zero      | "0"
+  one       | "1"
+  nine      | "9"
+  huge      | "9999999999999999999999999999999999999999"
+}
+
+type Pieces = List<Piece> where it.size <= 8
+
+// A plain model, which pads each number with zeros to a width that any drawn one fits.
+fn padded(name: Str) -> Text {
+  var text = "", digits = ""
+  for char in "{name} ".chars {
+    if char.is_digit() {
+      digits.push_char(char)
+    } else {
+      if not digits.is_empty() { text.add(digits.pad_start(700, '0')) }
+      digits.clear()
+      text.push_char(char)
+    }
+  }
+
+  text
+}
+
+test "builds of the same source go by the numbers in their names, and then by their text" (
+  start: Pieces,
+  endings: [Pieces; 4],
+) {
+  names = endings.map(ending => (start + ending).map(piece => piece.spelling).join(""))
+  var collector = Collector.new()
+  for name in names { collector.add(name, record_at("main", 1)) }
+  expect collector.finish().builds.map(build => build.name)
+    == names.map(name => (padded(name), name)).sorted().map(pair => pair.1)
+}
