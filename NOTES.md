@@ -17,12 +17,9 @@ removes less was taken.
 6. **Should a build that's taken away by hand still count?** Here it doesn't, even if it's moved to
    another disk and a link is left in its place. A change that it confirmed then looks flaky, and
    both sides of that can be removed. The alternative is to keep a copy of every build's record.
-7. **Which of two builds with the same count of changes is newer?** Here it's the one whose name
-   sorts last, so `b9` is newer than `b10`. Such names can put results in the wrong order, and so
-   protect the wrong builds. The alternatives are a time in the record, or comparing numbers in names.
-8. **Does a night with no tests at all drop them?** Here it counts toward that like any other, so
+7. **Does a night with no tests at all drop them?** Here it counts toward that like any other, so
    after three such nights the last build that ran them may go. The alternative is to ignore it.
-9. **Should one damaged record stop all thinning?** Here it does, though a full disk is just what
+8. **Should one damaged record stop all thinning?** Here it does, though a full disk is just what
    leaves a build.json empty. The alternative is to go on, and keep that build and those near it.
 
 ## Rules that must always hold
@@ -45,7 +42,8 @@ removes less was taken.
   since it could hide a change or a link. A `lost+found` outside the builds is passed over if it's
   denied, and so is anything in a build's mounted folder, which may be a /proc.
 - A result is `pass`, `fail` or `skip`. Fields that README.md doesn't name are ignored.
-- Builds with the same count of changes are ordered by name. Dates and file times are never used.
+- Names that differ only in leading zeros are ordered as text, so `n09` comes before `n9`. Dates and
+  file times are never used.
 - A build that arrives late takes its place in that order. If it shows a change beside a build
   that's already gone, the nearest one that's left is kept instead.
 - A build with no platforms helps with no gap, so it stays only if it's linked or there's room.

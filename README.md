@@ -17,7 +17,7 @@ Each build is a folder directly inside `builds`, with a `build.json` like this o
 
 `changes` is the branch's running total of source changes, as from `git rev-list --count HEAD`.
 Write the record last, or upload under a hidden name. A folder with no record is left alone.
-Builds with the same `changes` are ordered by name, so use dates or numbers of a fixed width.
+Builds with the same `changes` are ordered by name, with numbers by value, so `n10` follows `n9`.
 
 | Option | Meaning |
 |-|-|

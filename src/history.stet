@@ -1,4 +1,5 @@
 // What the records say, in a compact form: years of nightly builds hold millions of test results.
+import ./layout
 import ./record { ChangeCount, Outcome, Record }
 
 // A position in `History.test_names`.
@@ -47,6 +48,7 @@ pub type Build {
   pub readonly branch: Text,
   pub readonly changes: ChangeCount,
   pub readonly runs: List<Run>,
+  name_key: List<u8>,
 }
   // A platform has at most one run.
   claim every later in 0..@runs.size {
@@ -65,7 +67,7 @@ spec fn Build.says(self, name: Str, record: Record, test_names: [Text]) -> Bool 
 }
 
 // The order of builds in the source's history. Rebuilds of the same source go by name.
-pub fn Build.order(self) -> (Str, Int, Str) { (@branch, @changes, @name) }
+pub fn Build.order(self) -> (Str, Int, [u8], Str) { (@branch, @changes, @name_key, @name) }
 
 pub fn Build.run_on(self, platform: Str) -> read Run? {
   @runs.first_where(run => run.platform == platform)
@@ -133,7 +135,13 @@ fn Collector.compact(edit self, name: Str, record: Record) -> Build {
   var runs = List<Run>()
   for platform, outcomes in record.platforms { runs.push(@compact_run(platform, outcomes)) }
 
-  Build { name, branch: record.branch, changes: record.changes, runs }
+  Build {
+    name,
+    branch: record.branch,
+    changes: record.changes,
+    runs,
+    name_key: layout.sort_key(name),
+  }
 }
 
 fn Collector.compact_run(edit self, platform: Str, outcomes: Map<Text, Outcome>) -> Run {

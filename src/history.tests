@@ -78,3 +78,9 @@ test "builds of the same source go by the numbers in their names, and then by th
   expect collector.finish().builds.map(build => build.name)
     == names.map(name => (padded(name), name)).sorted().map(pair => pair.1)
 }
+
+test "names whose numbers have the same values go by their text" {
+  var collector = Collector.new()
+  for name in ["n10", "n9", "n09b", "n9a", "n09"] { collector.add(name, record_at("main", 1)) }
+  expect collector.finish().builds.map(build => build.name) == ["n09", "n9", "n9a", "n09b", "n10"]
+}

@@ -14,6 +14,30 @@ pub const lost_and_found = "lost+found"
 // Hidden folders are never builds, so an upload can take its time under a hidden name.
 pub fn may_be_build(name: Str) -> Bool { not name.starts_with(".") and name != lost_and_found }
 
+const digits = ascii_set("0123456789")
+
+// Sorts names as text, except that a run of digits goes by its value, however long it is.
+pub fn sort_key(name: Str) -> List<u8> {
+  var key = List<u8>(), at = 0
+  while name.get(at) is some(byte) {
+    if byte.is_digit() {
+      end = name.skip(at, digits)
+      number = name.bytes[name.skip(at, "0")..end]
+
+      // Any digit compares alike with other characters, and the longer of two numbers is larger.
+      key.push('0')
+      key.put_be64(u64(number.size))
+      key.extend(number)
+      at = end
+    } else {
+      key.push(byte)
+      at += 1
+    }
+  }
+
+  key
+}
+
 pub fn hidden_name(build: Str) -> Text { "{hidden_prefix}{build}" }
 
 // Returns the name of the build that's being removed in a folder of this name.

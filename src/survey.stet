@@ -24,7 +24,7 @@ fn read_record(folder: io.Folder, path: Str) -> Record? {
 
 fn add_archived(folder: io.Folder, edit collector: Collector) {
   file_names = folder.list_names(layout.archive) catch io.Error { reason: :missing, .. } { return }
-  for file_name in file_names {
+  for file_name in file_names.sorted_by(name => layout.sort_key(name)) {
     if layout.archived_build(file_name) is some(name)
         and read_record(folder, "{layout.archive}/{file_name}") is some(found) {
       collector.add_removed(name, found)
