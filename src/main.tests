@@ -285,8 +285,17 @@ test "a link that's made while the builds are being measured still protects" wit
   })
 }
 
-// Adds the build b/nN, which has 10 N source changes and takes 8 KiB. `parser` passes in it, and
-// the letter is for `io`: P for a pass, F for a failure, S for a skip, and M if it's missing.
+// Adds the build b/nN, which has 10 N source changes and takes 8 KiB.
+fn add_record(night: Int, tests: Str) {
+  write_file(
+    "b/n{night}/build.json",
+    `{"branch":"main","changes":` + "{night * 10}" + `,"platforms":{"linux":{` + tests + "}}}\n",
+  )
+  write_file("b/n{night}/io.so", List.filled(3584, u8(1)))
+}
+
+// `parser` passes, and the letter is for `io`: P for a pass, F for a failure, S for a skip, and M
+// if it's missing.
 fn add_night(night: Int, letter: u8) {
   io_entry = match letter {
     'P' => `,"io":"pass"`
@@ -295,15 +304,7 @@ fn add_night(night: Int, letter: u8) {
     else => ""
   }
 
-  write_file(
-    "b/n{night}/build.json",
-    `{"branch":"main","changes":`
-      + "{night * 10}"
-      + `,"platforms":{"linux":{"parser":"pass"`
-      + io_entry
-      + "}}}\n",
-  )
-  write_file("b/n{night}/io.so", List.filled(3584, u8(1)))
+  add_record(night, `"parser":"pass"` + io_entry)
 }
 
 test "thinning every night keeps the build before a change that came while the test was skipped"
@@ -788,5 +789,81 @@ test "the records of a name that was used ten times count in the order of their 
 
     write_file("b/.removed/n4.json.10", passed.replace(`"io":"pass"`, `"io":"fail"`))
     expect run_command("plan b --budget 0B").stdout.contains("before io was fixed on linux")
+  })
+}
+
+test "nights on which no tests ran don't lose the last good build" with scenarios {
+  with_tool(() => {
+    for night in 1..=6 {
+      add_record(night, if night <= 3 { `"io":"pass"` } else { "" })
+    }
+
+    without_tests = """
+              build  branch  changes     size  why
+      keep    n1     main         10  8.0 KiB  oldest on linux
+      remove  n2     main         20  8.0 KiB
+      keep    n3     main         30  8.0 KiB  last to run io on linux
+      remove  n4     main         40  8.0 KiB
+      remove  n5     main         50  8.0 KiB
+      keep    n6     main         60  8.0 KiB  newest on linux
+
+      main on linux: the largest gap is 30 changes (it was 10)
+        n1  ..  n3  20  ##########
+        n3  ..  n6  30  ###############
+
+      To keep: 3 builds (3 protected), 24.0 KiB of the 24.0 KiB budget.
+      To remove: 3 builds, 24.0 KiB.
+      Removed 3 builds.
+      The records in .removed take 179 B, on top of the budget.
+
+      """
+    expect run_command("thin b --budget 24K") == CommandResult { stdout: without_tests }
+
+    for night in 7..=9 { add_record(night, `"io":"fail"`) }
+    once_broken = """
+              build  branch  changes     size  why
+      keep    n1     main         10  8.0 KiB  oldest on linux
+      keep    n3     main         30  8.0 KiB  before io broke on linux
+      remove  n6     main         60  8.0 KiB
+      keep    n7     main         70  8.0 KiB  after io broke on linux
+      remove  n8     main         80  8.0 KiB
+      keep    n9     main         90  8.0 KiB  newest on linux
+
+      main on linux: the largest gap is 40 changes (it was 30)
+        n1  ..  n3  20  ##########
+        n3  ..  n7  40  ####################
+        n7  ..  n9  20  ##########
+
+      To keep: 4 builds (4 protected), 32.0 KiB of the 32.0 KiB budget.
+      To remove: 2 builds, 16.0 KiB.
+      Removed 2 builds.
+      The records in .removed take 302 B, on top of the budget.
+
+      """
+    expect run_command("thin b --budget 32K") == CommandResult { stdout: once_broken }
+  })
+}
+
+test "a night with no tests doesn't keep a test from being dropped by the others" with scenarios {
+  with_tool(() => {
+    add_nights("PPMMMM")
+    add_record(4, "")
+    report = """
+              build  branch  changes     size  why
+      keep    n1     main         10  8.0 KiB  oldest on linux
+      remove  n2     main         20  8.0 KiB
+      remove  n3     main         30  8.0 KiB
+      remove  n4     main         40  8.0 KiB
+      remove  n5     main         50  8.0 KiB
+      keep    n6     main         60  8.0 KiB  newest on linux
+
+      main on linux: the largest gap is 50 changes (it was 10)
+        n1  ..  n6  50  #################
+
+      To keep: 2 builds (2 protected), 16.0 KiB of the 16.0 KiB budget.
+      To remove: 4 builds, 32.0 KiB.
+
+      """
+    expect run_command("plan b --budget 16K") == CommandResult { stdout: report }
   })
 }
