@@ -68,19 +68,36 @@ pub fn name_of(night: Int) -> Text { night.zero_pad(2) }
 pub fn night_of(name: Str) -> Int { name.to_int() else panic("a build is named by its night") }
 
 // One test on one platform of one branch. It has an outcome for each of the nights on which that
-// platform was built, which is none if the record leaves the test out.
-pub data Series { check: Check, nights: List<Int>, outcomes: List<Outcome?> }
+// platform was built, which is none if the record leaves the test out. `has_tests` says
+// whether it lists any test there.
+pub data Series {
+  check: Check,
+  nights: List<Int> = [],
+  outcomes: List<Outcome?> = [],
+  has_tests: List<Bool> = [],
+}
+
+// The outcomes at these positions, less those of the nights with no tests.
+fn Series.tested_outcomes(self, from: Int, to: Int) -> List<Outcome?> {
+  var tested = List<Outcome?>()
+  for at in from..to {
+    if @has_tests[at] { tested.push(@outcomes[at]) }
+  }
+
+  tested
+}
 
 pub fn all_series(records: [Record]) -> List<Series> {
   var found = List<Series>()
   for branch in branches {
     for platform in platforms {
       for test_name in test_names {
-        var series = Series { check: Check { test_name, platform }, nights: [], outcomes: [] }
+        var series = Series { check: Check { test_name, platform } }
         for night, record in records {
           if record.branch == branch and record.platforms.get(platform) is some(tests) {
             series.nights.push(night)
             series.outcomes.push(tests.get(test_name))
+            series.has_tests.push(not tests.is_empty())
           }
         }
 
@@ -146,7 +163,8 @@ pub fn reasons_to_stay(
   streak: Streak,
 ) -> List<(Int, Reason)> {
   var found = List<(Int?, Reason)>()
-  for Series { check, nights, outcomes } in all_series(records) {
+  for series in all_series(records) {
+    Series { check, nights, outcomes, .. } = series
     left = nights.filter(night => is_present[night])
     found.push((left.first(), :oldest(check.platform)))
     found.push((left.last(), :newest(check.platform)))
@@ -178,7 +196,9 @@ pub fn reasons_to_stay(
       found.push((left_with_result.first_where(night => night >= nights[after]), of_after))
     }
 
-    if outcomes.last_items(streak).any(outcome => outcome is not none)
+    if series.tested_outcomes(0, outcomes.size)
+          .last_items(streak)
+          .any(outcome => outcome is not none)
         and outcomes[outcomes.size - 1] is not some(:passed | :failed) {
       found.push((left_with_result.last(), :last_to_run(check)))
     }
@@ -191,10 +211,11 @@ pub fn reasons_to_stay(
 // listed. This is the harm itself, and doesn't depend on `reasons_to_stay`.
 pub fn lost_sides(records: [Record], is_present: [Bool], streak: Streak) -> List<Int> {
   var sides = List<Int>()
-  for Series { nights, outcomes, .. } in all_series(records) {
+  for series in all_series(records) {
+    Series { nights, outcomes, .. } = series
     for (before, after) in sides_of_changes(outcomes, streak) {
       sides.push(nights[after])
-      if stays_listed(outcomes[before..after], streak) { sides.push(nights[before]) }
+      if stays_listed(series.tested_outcomes(before, after), streak) { sides.push(nights[before]) }
     }
   }
 

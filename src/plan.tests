@@ -4,7 +4,7 @@ import ./record { Outcome, Record }
 import ./space { Meter }
 
 // Night n has n source changes, and one test on one platform. Its outcome is none if the record
-// leaves the test out. Each build takes one byte.
+// lists another in its place. Each build takes one byte.
 fn plan_for(
   outcomes: [Outcome?],
   is_present: [Bool],
@@ -15,7 +15,7 @@ fn plan_for(
   var collector = Collector.new(), meter = Meter.new(), inside = List<Inside>()
   for night, outcome in outcomes {
     var tests = Map<Text, Outcome>()
-    if outcome is some(listed) { tests["t"] = listed }
+    if outcome is some(listed) { tests["t"] = listed } else { tests["other"] = :skipped }
     platforms = Map.of_pairs([(Text("x86"), tests)])
     record = Record { branch: "main", changes: night, platforms }
     if is_present[night] {

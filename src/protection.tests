@@ -2,8 +2,8 @@ import ./history { Collector }
 import ./record { Outcome, Record }
 
 // Each timeline is a branch, a platform and a letter for each night: P for a pass, F for a failure,
-// S for a skip, M if the test is missing, and a dash if the platform wasn't built. Lower case marks
-// a removed build.
+// S for a skip, M if the test is missing but another is listed, E if there are no tests, and a dash
+// if the platform wasn't built. Lower case marks a removed build.
 fn reasons_for(rows: [(Str, Str, Str)], streak: Streak = 3) -> List<List<Reason>> {
   var collector = Collector.new()
   for _, of_branch in rows.group_by(row => Text(row.0)) {
@@ -16,7 +16,8 @@ fn reasons_for(rows: [(Str, Str, Str)], streak: Streak = 3) -> List<List<Reason>
           'p' => tests["t"] = :passed
           'f' => tests["t"] = :failed
           's' => tests["t"] = :skipped
-          'm' => {}
+          'm' => tests["other"] = :skipped
+          'e' => {}
           else => continue
         }
 
@@ -79,6 +80,13 @@ test "a test's last result is kept for as long as the test is listed" {
   expect marks_for("PPPPSSSmmM") == "#......#"
 }
 
+test "a night with no tests doesn't count toward dropping one, but can be an end" {
+  expect marks_for("PPPPEEEE") == "#..#...#"
+  expect marks_for("PPPPMEeMEE") == "#..#....#"
+  expect marks_for("EPPPMEMEM") == "#.......#"
+  expect marks([("main", "x86", "PPPEEE"), ("main", "arm", "PPPPPP")]) == "#.#..#"
+}
+
 test "the last build to run an unsettled test has both reasons, until the test is dropped" {
   check = Check { test_name: "t", platform: "x86" }
   expect reasons_for([("main", "x86", "PPFSSS")])[2]
@@ -136,14 +144,15 @@ fn history_of(drawn: [Drawn]) -> History {
 
 // A plain model, which returns the night that should stay as the last to run one test.
 fn night_to_hold(drawn: [Drawn], platform: Int, test_at: Int, streak: Streak) -> Int? {
-  var outcomes = List<Outcome?>(), newest_left: Int? = none
+  var outcomes = List<Outcome?>(), is_named = List<Bool>(), newest_left: Int? = none
   for night, build in drawn {
     built = build.platforms[platform] else continue
     outcomes.push(built[test_at])
+    if built.any(outcome => outcome is not none) { is_named.push(built[test_at] is not none) }
     if built[test_at] is some(:passed | :failed) and not build.is_removed { newest_left = night }
   }
 
-  if outcomes.last_items(streak).all(outcome => outcome is none) { return none }
+  if not is_named.last_items(streak).has(true) { return none }
   if outcomes[outcomes.size - 1] is some(:passed | :failed) { none } else { newest_left }
 }
 

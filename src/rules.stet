@@ -108,6 +108,22 @@ pub proof fn no_side_is_lost(
   stays_beside_flip(history, branch, platform, id, streak, to - streak + 1)
 }
 
+// Nights with no tests never drop a test, wherever they fall and however many there are.
+pub proof fn empty_nights_drop_nothing(
+  earlier: [Night],
+  empty: [Night],
+  later: [Night],
+  id: TestId,
+  streak: Streak,
+) {
+  require every night in empty {
+    night.run.passed.is_empty() and night.run.failed.is_empty() and night.run.skipped.is_empty()
+  }
+
+  claim results.is_listed(earlier + empty + later, id, streak)
+    == results.is_listed(earlier + later, id, streak)
+}
+
 proof fn stays_beside_flip(
   history: History,
   branch: Str,
