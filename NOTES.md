@@ -17,9 +17,7 @@ removes less was taken.
 6. **Should a build that's taken away by hand still count?** Here it doesn't, even if it's moved to
    another disk and a link is left in its place. A change that it confirmed then looks flaky, and
    both sides of that can be removed. The alternative is to keep a copy of every build's record.
-7. **Does a night with no tests at all drop them?** Here it counts toward that like any other, so
-   after three such nights the last build that ran them may go. The alternative is to ignore it.
-8. **Should one damaged record stop all thinning?** Here it does, though a full disk is just what
+7. **Should one damaged record stop all thinning?** Here it does, though a full disk is just what
    leaves a build.json empty. The alternative is to go on, and keep that build and those near it.
 
 ## Rules that must always hold
@@ -35,6 +33,7 @@ removes less was taken.
    finishes the job, even on a full disk.
 7. A test that has been dropped, with its results settled, doesn't hold a build just for being its
    last.
+8. Nights with no tests never drop a test.
 
 ## Other rules
 **Records**
@@ -59,6 +58,7 @@ removes less was taken.
 - A test that's dropped while it's unsettled stays unsettled, and its builds stay protected.
 - The latest builds are those of the test's own platform and branch, and removed ones count. That
   goes for whether it's still listed, and for whether the latest build has a result for it.
+- A build with no tests on a platform is still the latest there, or an end, and still narrows a gap.
 - A test that has only ever been skipped protects nothing.
 - A dropped test is listed again as soon as a build names it, even with `skip`. If it comes back
   changed after its last build has gone, the nearest one that ran it is kept instead.

@@ -22,7 +22,7 @@ Builds with the same `changes` are ordered by name, with numbers by value, so `n
 | Option | Meaning |
 |-|-|
 | `--budget SIZE` | The disk space for builds, as `du` counts it. It needs a unit, and K, M, G and T are powers of 1,024 |
-| `--lasting N` | A test's new result has lasted once N builds in a row have it, and a test is dropped once N in a row leave it out. The default is 3 |
+| `--lasting N` | A test's new result has lasted once N builds in a row have it, and a test is dropped once N in a row with tests leave it out. The default is 3 |
 | `--links FOLDER` | Another folder whose links protect builds, such as a web site's. It can be repeated |
 
 These builds are protected, and stay even if they exceed the budget:
@@ -37,8 +37,9 @@ These builds are protected, and stay even if they exceed the budget:
 
 **Write `skip` for a test that will be back,** such as one that's switched off or only runs on
 Sundays. A test is still listed, on a platform of a branch, if any of the latest `--lasting` builds
-there gives it `pass`, `fail` or `skip`. Otherwise it has been dropped, and the last build that ran
-it may be removed. If it then comes back with another result, the build before that change is lost.
+there gives it `pass`, `fail` or `skip`. Builds that list no tests at all there aren't counted.
+Otherwise it has been dropped, and the last build that ran it may be removed. If it then comes back
+with another result, the build before that change is lost.
 
 A removed build's record moves to `builds/.removed/`. Leave it there, since later runs need it to
 tell a lasting change from a flaky night. For the same reason, **before you delete a build by hand
@@ -93,6 +94,7 @@ It prints:
   it's skipped. That's for the same `--lasting`, and for results that come after the present ones:
   a build that's added in the middle of the history may find its neighbors gone. That the next run
   reads back the removed builds' records is only tested.
+- **Nights with no tests** make no difference to whether a test is listed, wherever they fall.
 - **The budget.** The kept builds fit it, with a file that they share counted once, and no build
   goes that there was room for. If the protected builds alone don't fit, only they stay, and the
   excess is worked out exactly. Measuring the files is only tested.

@@ -152,22 +152,25 @@ spec fn Night.lists(self, id: TestId) -> Bool {
   @run.passed.has(id) or @run.failed.has(id) or @run.skipped.has(id)
 }
 
-// Whether any of the latest `streak` builds lists the test, even as skipped.
+fn Night.has_tests(self) -> Bool {
+  not (@run.passed.is_empty() and @run.failed.is_empty() and @run.skipped.is_empty())
+}
+
+// Whether any of the latest `streak` builds that have tests lists this one, even as skipped.
 pub spec fn is_listed(nights: [Night], id: TestId, streak: Streak) -> Bool {
-  any at in max(nights.size - streak, 0)..nights.size { nights[at].lists(id) }
+  any night in nights.filter(night => night.has_tests()).last_items(streak) { night.lists(id) }
 }
 
 // The tests that haven't been dropped.
 pub fn still_listed(nights: [Night], streak: Streak) -> Set<TestId> {
   claim every id: TestId { result.has(id) == is_listed(nights, id, streak) }
 
+  tested = nights.filter(night => night.has_tests())
+  latest = tested.last_items(streak)
   var listed = Set<TestId>()
-  for at, Night { run, .. } in nights.last_items(streak) {
+  for at, Night { run, .. } in latest {
     invariant every id: TestId {
-      listed.has(id)
-        == any done in max(nights.size - streak, 0)..max(nights.size - streak, 0) + at {
-          nights[done].lists(id)
-        }
+      listed.has(id) == any done in latest[..at] { done.lists(id) }
     }
 
     listed.extend(run.passed)
