@@ -867,3 +867,30 @@ test "a night with no tests doesn't keep a test from being dropped by the others
     expect run_command("plan b --budget 16K") == CommandResult { stdout: report }
   })
 }
+
+test "a build that holds a --links folder stays" with scenarios {
+  with_tool(() => {
+    add_nights("PPPPP")
+    write_file("b/n2/site/index.html", List.filled(4096, u8('x')))
+    report = """
+              build  branch  changes      size  why
+      keep    n1     main         10   8.0 KiB  oldest on linux
+      keep    n2     main         20  16.0 KiB  holds the links folder b/n2/site
+      remove  n3     main         30   8.0 KiB
+      remove  n4     main         40   8.0 KiB
+      keep    n5     main         50   8.0 KiB  newest on linux
+
+      main on linux: the largest gap is 30 changes (it was 10)
+        n1  ..  n2  10  #####
+        n2  ..  n5  30  ###############
+
+      To keep: 3 builds (3 protected), 32.0 KiB of the 32.0 KiB budget.
+      To remove: 2 builds, 16.0 KiB.
+      Removed 2 builds.
+      The records in .removed take 166 B, on top of the budget.
+
+      """
+    expect run_command("thin b --budget 32K --links b/n2/site") == CommandResult { stdout: report }
+    expect run_command("thin b --budget 32K --links b/n2/site").exit_code == 0
+  })
+}
