@@ -894,3 +894,48 @@ test "a build that holds a --links folder stays" with scenarios {
     expect run_command("thin b --budget 32K --links b/n2/site").exit_code == 0
   })
 }
+
+// Ways to spell the path of n/b2.
+table Route    | path: Str {
+  plain        | "n/b2"
+  absolute     | "/here/n/b2"
+  dotted       | "./n//b2/."
+  aliased      | "alias/b2"
+  shortcut     | "shortcut"
+  from_below   | "deep/.."
+  past_a_build | "n/b1/../b2"
+}
+
+// `out` is a link in the build, to a folder that isn't in it.
+table Place | path: Str {
+  whole     | ""
+  slashed   | "/"
+  child     | "/lib"
+  deeper    | "/lib/site/"
+  linked    | "/lib/out"
+}
+
+test "a --links folder is still there for the next run, however its path is spelled" (
+  route: Route,
+  place: Place,
+  is_first: Bool,
+) with scenarios {
+  with_tool(() => {
+    add_builds("PPPPP")
+    io.make_folders("n/b2/lib/site")
+    io.make_folders("www")
+    link("alias", "n")
+    link("shortcut", "alias/b2")
+    link("deep", "n/b2/lib")
+    link("n/b2/lib/out", "/here/www")
+    path = "{route.path}{place.path}"
+    options = if is_first { "--links {path} --links www" } else { "--links www --links {path}" }
+    result = run_command("thin n --budget 0B {options}")
+    expect kept_in(result) == "b0 b2 b4"
+    expect result.stdout.contains("KiB  holds the links folder {path}\n")
+
+    // A path that only goes into a build and back out has to be spelled without it from now on.
+    expected = if route is :past_a_build { 2 } else { 1 }
+    expect run_command("thin n --budget 0B {options}").exit_code == expected
+  })
+}
