@@ -19,11 +19,15 @@ removes less was taken.
    both sides of that can be removed. The alternative is to keep a copy of every build's record.
 7. **Should one damaged record stop all thinning?** Here it does, though a full disk is just what
    leaves a build.json empty. The alternative is to go on, and keep that build and those near it.
+8. **Does a `--links` path protect a build that it only passes through?** Here it does if the build
+   has a link on the way, as when `b/n3/site` leads elsewhere. It doesn't if the path just goes in
+   and back out, like n2 in `b/n2/../n3/site`, since n2 doesn't contain the folder. Once n2 is gone,
+   that spelling stops the run. The alternative is to protect n2 too.
 
 ## Rules that must always hold
 1. However often I thin, I never lose the build before or the build after a lasting change in a
    test that stayed listed, however long it was skipped.
-2. A build that a link names is never removed.
+2. A build that a link names, or that holds a `--links` folder, is never removed.
 3. What's kept fits my budget. If the protected builds alone don't, they all stay, nothing else
    does, and I'm told by how much they're over.
 4. No build is removed that there was room for, and the room goes to making the largest gap small,

@@ -32,6 +32,7 @@ These builds are protected, and stay even if they exceed the budget:
   long that goes on. If that build is already gone, the newest remaining one that ran it stays.
 - Those that a symbolic link leads to, into or through. To pin one, run
   `ln -s 2027-01-02 builds/bug-17`.
+- Those that are or contain a `--links` folder.
 - The oldest and the newest for each platform of each branch.
 - Those with a folder mounted in them.
 
@@ -86,9 +87,9 @@ It prints:
 ## What's proved
 - **What's protected.** A plan keeps both builds around each lasting or unsettled change, the last
   to run a test that's still listed, and the two ends, for every test, platform and branch in the
-  records. It also keeps each build in which a mount, or to which a link, was found, and it protects
-  no others. The proof starts from the parsed records. Reading them, the order that builds are put
-  in, finding the links and mounts, and which reason is shown are only tested.
+  records. It also keeps each build in which a mount or a `--links` folder, or to which a link, was
+  found, and it protects no others. The proof starts from the parsed records. Reading them, the
+  order that builds are put in, finding those things, and which reason is shown are only tested.
 - **Changes that are still to come.** While a test is listed, a plan keeps every build that could
   turn out to be before or after a lasting change in it, whatever results follow and however long
   it's skipped. That's for the same `--lasting`, and for results that come after the present ones:

@@ -1,15 +1,16 @@
 // Finds the builds that symbolic links name. A link names every build that the system would pass
 // through to follow it, however the path is spelled, and even if it ends nowhere.
+import cli
 import file_details
 import io
 import system { FsError }
 import ./contents { Inside, Symlink }
 import ./layout
+import ./protection { Reason }
 import ./space { FileId }
 import ./trees
 
-// `link` is the link's path, to show to the user.
-pub data Pin { build: Size, link: Text }
+pub data Pin { build: Size, reason: Reason }
 
 // Each build's position, by the identity of its folder.
 pub type BuildIds = Map<FileId, Size>
@@ -31,9 +32,12 @@ pub fn index(folder_ids: [FileId]) -> BuildIds {
 // Linux gives up on a path after this many links.
 const max_hops = 40
 
-// `origin` is the real path of the folder that has the link. Each build goes into `reached` as it's
+// What a path passes through: builds, and further links, by the real paths of their folders.
+data Trail { builds: List<Size> = [], link_folders: List<Text> = [] }
+
+// `origin` is the real path of the folder that has the link. Each thing goes into `trail` as it's
 // met, so those before a failure are there too.
-fn follow(origin: Str, target: Str, builds: BuildIds, edit reached: List<Size>) {
+fn follow(origin: Str, target: Str, builds: BuildIds, edit trail: Trail) {
   var here = names_in(if target.starts_with("/") { "" } else { origin })
   var ahead = names_in(target).reversed(), hops = 1
   while ahead.pop() is some(name) {
@@ -48,11 +52,12 @@ fn follow(origin: Str, target: Str, builds: BuildIds, edit reached: List<Size>) 
     if metadata.kind is :link {
       if hops == max_hops { return }
       hops += 1
+      trail.link_folders.push("/{here.join("/")}")
       next = system.decode_file_name(file_details.link_target(path))
       if next.starts_with("/") { here.clear() }
       ahead.append(names_in(next).reversed())
     } else {
-      if builds.get(contents.id_of(metadata)) is some(build) { reached.push_unique(build) }
+      if builds.get(contents.id_of(metadata)) is some(build) { trail.builds.push_unique(build) }
       here.push(name)
     }
   }
@@ -70,16 +75,16 @@ pub fn between_builds(top: Str, inside: [Inside], builds: BuildIds) -> List<Pin>
   var pins = List<Pin>()
   for owner, Inside { links, .. } in inside {
     for link in links {
-      var reached = List<Size>()
+      var trail = Trail {}
 
       // Builds often have stale links into the private folders of the machine that made them.
-      follow(origin_of(link, top), link.target, builds, edit reached) catch io.Error {
+      follow(origin_of(link, top), link.target, builds, edit trail) catch io.Error {
         reason: :denied | :invalid | :missing,
         ..,
       } {}
 
-      for build in reached {
-        if build != owner { pins.push(Pin { build, link: link.path }) }
+      for build in trail.builds {
+        if build != owner { pins.push(Pin { build, reason: :linked(link.path) }) }
       }
     }
   }
@@ -94,12 +99,29 @@ pub fn in_folder(path: Path, builds: BuildIds, hidden: [FileId]) -> List<Pin> {
   top = io.real_path(path)
   var pins = List<Pin>()
   for link in symlinks_below(folder, builds, hidden) {
-    var reached = List<Size>()
-    follow(origin_of(link, top), link.target, builds, edit reached)
-    for build in reached { pins.push(Pin { build, link: folder.name_of(link.path) }) }
+    var trail = Trail {}
+    follow(origin_of(link, top), link.target, builds, edit trail)
+    for build in trail.builds {
+      pins.push(Pin { build, reason: :linked(folder.name_of(link.path)) })
+    }
   }
 
   pins
+}
+
+// Returns the builds that are or contain a folder of links, or a link on the way to it.
+pub fn holders_of(folder: cli.File, builds: BuildIds) -> List<Pin> {
+  given = folder.text()
+  origin = if given.starts_with("/") { "" } else { io.real_path(".") }
+  var way = Trail {}, holders = Trail {}
+  follow(origin, given, builds, edit way)
+
+  // A real path passes through just the builds that contain it.
+  for path in way.link_folders + [io.real_path(folder.path())] {
+    follow("", path, builds, edit holders)
+  }
+
+  holders.builds.map(build => Pin { build, reason: :holds_links(given) })
 }
 
 fn is_closed_lost_and_found(name: Str, reason: FsError) -> Bool {

@@ -50,7 +50,7 @@ test "a link names a build however its path is spelled" {
       "tags/../b",
     ),
   )
-  expect in_folder("n", build_ids(), []) == [Pin { build: 1, link: "n/pin" }]
+  expect in_folder("n", build_ids(), []) == [Pin { build: 1, reason: :linked("n/pin") }]
 }
 
 test "links count at any depth, and in another folder" {
@@ -85,7 +85,7 @@ test "a build's links protect other builds, but not itself" {
   builds = names.map(name => histories.bare_build(name))
   inside = contents.of_builds(io.Folder.open_to_read("n"), builds).inside
   expect between_builds("/here/n", inside, build_ids())
-    == [Pin { build: 2, link: "a/lib/borrowed" }]
+    == [Pin { build: 2, reason: :linked("a/lib/borrowed") }]
   expect named_from("n").is_empty()
 }
 

@@ -58,6 +58,15 @@ spec fn has_links_in(pins: [Pin], path: Path, found: Survey) -> Bool {
   }
 }
 
+// Whether these include the builds that were found to hold a folder of links.
+spec fn has_holders_of(pins: [Pin], folder: cli.File, found: Survey) -> Bool {
+  any links.holders_of(held, ids) returned holders {
+    identical(held, folder)
+      and links.is_index(ids, found.folder_ids)
+      and every pin in holders { pins.has(pin) }
+  }
+}
+
 // Whether each place that may hold a link has been searched, and these include all that was found.
 spec fn has_all_links(
   pins: [Pin],
@@ -72,7 +81,9 @@ spec fn has_all_links(
       and every pin in named { pins.has(pin) }
   })
     and has_links_in(pins, path, found)
-    and every folder in other_folders { has_links_in(pins, folder.path(), found) }
+    and every folder in other_folders {
+      has_links_in(pins, folder.path(), found) and has_holders_of(pins, folder, found)
+    }
 }
 
 // Whether the plan goes by the sizes that were measured, and keeps each build with a mount in it.
@@ -110,6 +121,7 @@ fn make_plan(top: io.Folder, path: Path, found: Survey, options: Options) -> Pla
     invariant has_all_links(pins, path, options.links[..at], found, measured)
 
     pins.append(links.in_folder(folder.path(), ids, found.hidden_ids))
+    pins.append(links.holders_of(folder, ids))
   }
 
   Plan.new(found.history, measured, pins, options.budget.bytes, options.lasting)

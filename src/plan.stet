@@ -74,7 +74,7 @@ fn with_reasons_on_disk(
       has_reason(on_disk, other) == is_held_on_disk(inside, pins[..at], other)
     }
 
-    on_disk[pin.build].push(:linked(pin.link))
+    on_disk[pin.build].push(pin.reason)
   }
 
   List.filled_by(reasons.size, build => on_disk[build].reversed() + reasons[build])
@@ -92,7 +92,7 @@ pub fn Plan.new(
     and result.space == (old contents).space
     and result.budget == budget
 
-  // A build that a link names is kept.
+  // A build that a link names, or that holds a folder of links, is kept.
   claim every pin in pins { pin.build < result.kept.size and result.kept[pin.build] }
 
   // So is each build that the records call for: beside a change, the last to run a test, or an end.

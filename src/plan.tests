@@ -32,7 +32,8 @@ fn plan_for(
 }
 
 test "a linked build is kept, and the others are spaced around it" {
-  plan = plan_for([some(Outcome.passed); 8], [true; 8], [Pin { build: 1, link: "pin" }], 4)
+  pin = Pin { build: 1, reason: :linked("pin") }
+  plan = plan_for([some(Outcome.passed); 8], [true; 8], [pin], 4)
   expect plan.kept == [true, true, false, false, true, false, false, true]
   expect plan.reasons[1] == [Reason.linked("pin")]
 }
@@ -191,6 +192,6 @@ test "with several tests, platforms and branches, each thinning keeps what a pla
 
 // A tree that's made by `cp -rs` has a link for each file.
 test "a build may be named by a great many links" {
-  pins = List.filled(400_000, Pin { build: 1, link: "pin" })
+  pins = List.filled(400_000, Pin { build: 1, reason: :linked("pin") })
   expect plan_for([some(Outcome.passed); 4], [true; 4], pins, 0).kept == [true, true, false, true]
 }

@@ -10,6 +10,7 @@ pub data Check { test_name: Text, platform: Text }
 
 pub type Reason =
   | linked(link: Text)
+  | holds_links(folder: Text)
   | mounted(mount_point: Text)
   | before_break(Check)
   | after_break(Check)

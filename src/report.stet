@@ -15,6 +15,7 @@ pub fn size_text(bytes: Int) -> Text { printf.format_size(bytes, :binary) }
 fn describe(reason: Reason) -> Text {
   match reason {
     :linked(link) => "linked by {link}"
+    :holds_links(folder) => "holds the links folder {folder}"
     :mounted(mount_point) => "has a mount at {mount_point}"
     :before_break(check) => "before {check.test_name} broke on {check.platform}"
     :after_break(check) => "after {check.test_name} broke on {check.platform}"

@@ -59,6 +59,12 @@ expect_names outside file
 grep -q 'exceed the budget by' err
 expect_exit 1 "$PROGRAM" plan n --budget 0B
 
+echo "A build that holds a --links folder stays, even if the run starts inside it."
+for night in 1 2 3 4; do add_build "held/b$night" "$night"; done
+expect_exit 1 env -C held/b2/lib "$PROGRAM" thin ../.. --budget 0B --links .
+grep -q '^keep  *b2 .* holds the links folder \.$' out
+expect_names held ".removed b1 b2 b4"
+
 echo "A run waits for whoever has locked the folder."
 expect_exit 124 flock n timeout 1 "$PROGRAM" thin n --budget 0B
 test -d n/b3
