@@ -939,3 +939,25 @@ test "a --links folder is still there for the next run, however its path is spel
     expect run_command("thin n --budget 0B {options}").exit_code == expected
   })
 }
+
+test "deleting or moving a build by hand loses no other" with scenarios {
+  with_tool(() => {
+    add_nights("PPPFFFPPP")
+    expect run_command("thin b --budget 1G").exit_code == 0
+    if each(false, true) {
+      io.remove_tree("b/n5")
+    } else {
+      io.rename("b/n5", "elsewhere")
+      link("b/n5", "../elsewhere")
+    }
+
+    before = all_files()
+    expect kept_in(run_command("plan b --budget 0B")) == "n1 n3 n4 n6 n7 n9"
+    expect all_files() == before
+    for _ in 0..2 {
+      result = run_command("thin b --budget 0B")
+      expect kept_in(result) == "n1 n3 n4 n6 n7 n9" and result.exit_code == 1
+      expect result.stdout.ends_with("The records in .removed take 166 B, on top of the budget.\n")
+    }
+  })
+}
