@@ -961,3 +961,92 @@ test "deleting or moving a build by hand loses no other" with scenarios {
     }
   })
 }
+
+type Chore = rest | delete | move | correct
+
+// What's done by hand after a night's thinning, and to which of the builds that are left.
+data Visit { chore: Chore, pick: u8 }
+
+fn with_results_flipped(built: Record) -> Record {
+  var flipped = built
+  for _, edit tests in flipped.platforms {
+    for _, edit outcome in tests {
+      if outcome is not :skipped {
+        outcome = if outcome is :passed { :failed } else { :passed }
+      }
+    }
+  }
+
+  flipped
+}
+
+// Each night's build takes the first name that thin last saw to be free.
+test "whatever is done by hand, each build's last seen record counts, and no side is lost" (
+  stretches: FewStretches,
+  visits: [Visit; 32],
+  streak: Length,
+  room: Room,
+) with scenarios {
+  set_time_limit(120s)
+  with_tool(() => {
+    var records = histories.records_of(stretches.map(stretch => Stretch {
+      ..stretch,
+      step: max(stretch.step, 1),
+    }))
+
+    var names = List<Text>(), is_present = List<Bool>(), taken_names = List<Text>()
+    var taken_away = List<Int>(), has_corrected = false
+    for night in 0..records.size {
+      var number = 0
+      while taken_names.has("b{number}") { number += 1 }
+      names.push("b{number}")
+      write_file("n/{names[night]}/build.json", json.encode(records[night]))
+      write_file("n/{names[night]}/io.so", List.filled(3584, u8(1)))
+      is_present.push(true)
+
+      reasons = histories.reasons_to_stay(records[..night + 1], is_present, streak)
+      protected = Set.of(reasons.map(why => why.0))
+      count = is_present.count(is_there => is_there)
+      result = run_command("thin n --budget {room * 8}K --lasting {streak}")
+      expect result.exit_code == if protected.size > room { 1 } else { 0 }
+
+      taken_names = io.list_names("n")
+      var left = List<Int>()
+      for earlier, name in names {
+        is_present[earlier] = is_present[earlier] and taken_names.has(name)
+        if is_present[earlier] { left.push(earlier) }
+      }
+
+      expect protected.all(each_one => is_present[each_one])
+      expect left.size == max(protected.size, min(room, count))
+      expect result.stdout.contains("({protected.size} protected)")
+      if left.is_empty() { continue }
+
+      Visit { chore, pick } = visits[night]
+      chosen = left[pick % left.size]
+      folder: Path = "n/{names[chosen]}"
+      match chore {
+        :rest => {}
+        :delete => io.remove_tree(folder)
+        :move => {
+          io.rename(folder, "./moved-{night}")
+          link(folder, system.any_path("../moved-{night}"))
+        }
+        :correct => {
+          records[chosen] = with_results_flipped(records[chosen])
+          write_file("n/{names[chosen]}/build.json", json.encode(records[chosen]))
+          has_corrected = true
+        }
+      }
+
+      if chore is :delete | :move {
+        is_present[chosen] = false
+        taken_away.push(chosen)
+      }
+    }
+
+    // A correction may show a change beside a build that has already gone.
+    expect has_corrected
+      or histories.lost_sides(records, is_present, streak).all(night => taken_away.has(night))
+  })
+}
