@@ -14,12 +14,9 @@ removes less was taken.
 4. **What is the "count of source changes"?** Here it's the branch's running total, such as
    `git rev-list --count` prints, and not the number since the night before.
 5. **What is "a link"?** Here it's a symbolic link. A hard link only affects how space is counted.
-6. **Should a build that's taken away by hand still count?** Here it doesn't, even if it's moved to
-   another disk and a link is left in its place. A change that it confirmed then looks flaky, and
-   both sides of that can be removed. The alternative is to keep a copy of every build's record.
-7. **Should one damaged record stop all thinning?** Here it does, though a full disk is just what
+6. **Should one damaged record stop all thinning?** Here it does, though a full disk is just what
    leaves a build.json empty. The alternative is to go on, and keep that build and those near it.
-8. **Does a `--links` path protect a build that it only passes through?** Here it does if the build
+7. **Does a `--links` path protect a build that it only passes through?** Here it does if the build
    has a link on the way, as when `b/n3/site` leads elsewhere. It doesn't if the path just goes in
    and back out, like n2 in `b/n2/../n3/site`, since n2 doesn't contain the folder. Once n2 is gone,
    that spelling stops the run. The alternative is to protect n2 too.
@@ -32,12 +29,13 @@ removes less was taken.
    does, and I'm told by how much they're over.
 4. No build is removed that there was room for, and the room goes to making the largest gap small,
    for each platform separately.
-5. Nothing but the builds chosen for removal is ever deleted, and a plan changes nothing.
+5. Nothing of mine but the builds chosen for removal is ever deleted, and a plan changes nothing.
 6. Whenever a run is cut short, every build that I can still see is whole, and the next run
    finishes the job, even on a full disk.
 7. A test that has been dropped, with its results settled, doesn't hold a build just for being its
    last.
 8. Nights with no tests never drop a test.
+9. If I delete or move a build that `thin` has seen, I lose no other build beside a lasting change.
 
 ## Other rules
 **Records**
@@ -53,6 +51,15 @@ removes less was taken.
 - A removed build's name may be used again. Both records count, the older one first, and the later
   ones are saved as `.removed/NAME.json.2` and so on. A restored build, with the same name and the
   same record, counts once, and so does a second copy of a record.
+
+**Remembering**
+- A build's copy is `.remembered/NAME/latest.json`, without the fields that are ignored. It's deleted
+  when `thin` removes the build, whose own record is then in `.removed`.
+- When `thin` finds no folder of that name, the copy becomes `gone-N.json`, for the Nth build to have
+  the name, and a later build doesn't replace it. If the same build comes back, it's the latest again.
+- A folder that has lost its record counts as a build that's gone, until a new record replaces that.
+- A damaged copy is made again if its build is there, and otherwise stops the run.
+- A run that exits with 2 remembers nothing.
 
 **Changes in results**
 - Each test is judged separately on each platform of each branch.
@@ -78,7 +85,8 @@ removes less was taken.
   is too late. A run holds an flock on the folder, so `flock builds ln -s …` is always safe.
 
 **Space and gaps**
-- The budget covers the builds alone: not other files, mounts, or the records in `.removed`.
+- The budget covers the builds alone: not other files, mounts, or the records in `.removed` and
+  `.remembered`.
 - A gap is the difference between two kept builds' counts of changes. One that no build would
   narrow can't be helped, so it doesn't loosen the spacing elsewhere. A rebuild of the source at
   either end doesn't narrow it.

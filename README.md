@@ -42,12 +42,30 @@ there gives it `pass`, `fail` or `skip`. Builds that list no tests at all there 
 Otherwise it has been dropped, and the last build that ran it may be removed. If it then comes back
 with another result, the build before that change is lost.
 
-A removed build's record moves to `builds/.removed/`. Leave it there, since later runs need it to
-tell a lasting change from a flaky night. For the same reason, **before you delete a build by hand
-or move it to another disk, copy its build.json to `builds/.removed/NAME.json`.**
-
 It exits with 0 if the builds fit, 1 if the protected builds exceed the budget, 2 if it couldn't
-start and so removed nothing, and 3 if a removal failed or the report couldn't be written.
+start and so removed nothing, and 3 if a removal failed, something couldn't be remembered or the
+report couldn't be written.
+
+## Builds that are gone
+Later runs need the results of builds that are gone, to tell a lasting change from a flaky night. So
+a removed build's record moves to `builds/.removed/`, and `thin` keeps a copy of every other build's
+in `builds/.remembered/`. Leave both there. They're outside the budget, and the size that's shown is
+that of `.removed` alone.
+
+Once `thin` has seen a build, you can delete it or move it away, and its results still count. There
+are limits:
+- `plan` counts what's remembered, but remembers nothing. A build is safe to take away once a `thin`
+  that listed it has exited with 0 or 1. For a folder that an older version thinned, run `thin` once.
+- Builds are known by name. If you correct the record of a build that's still there, the new one
+  counts at once, and the next `thin` remembers it in place of the old.
+- So a new build that takes a name before `thin` has seen that name free looks like a correction,
+  and the earlier build's results are lost. Run `thin` in between, and both count.
+- A renamed build is one that's gone and one that's new, so its results count twice until you forget
+  the old name.
+
+**To forget a bogus build,** delete it and its records. This forgets every build that had the name:
+
+    rm -rf builds/NAME builds/.remembered/NAME builds/.removed/NAME.json builds/.removed/NAME.json.[0-9]*
 
 ## An example
 This makes eight builds of 1 MiB, in which a test breaks on the third night.
@@ -94,7 +112,7 @@ It prints:
   turn out to be before or after a lasting change in it, whatever results follow and however long
   it's skipped. That's for the same `--lasting`, and for results that come after the present ones:
   a build that's added in the middle of the history may find its neighbors gone. That the next run
-  reads back the removed builds' records is only tested.
+  reads back the records of the builds that are gone is only tested.
 - **Nights with no tests** make no difference to whether a test is listed, wherever they fall.
 - **The budget.** The kept builds fit it, with a file that they share counted once, and no build
   goes that there was room for. If the protected builds alone don't fit, only they stay, and the
@@ -105,12 +123,14 @@ It prints:
 - **Removal.** `plan` changes no file. `thin` removes by a plan for the builds that it found, with
   your budget, your `--lasting`, the sizes and mounts that it measured, and the links found in each
   folder that it has to search. It only hides a build, as `.removing-NAME`, if that plan doesn't
-  keep it. It only deletes files or changes permissions in folders with such a name, and only
-  deletes there once the names have been synced. It never deletes their records, and only moves each
-  to `.removed/NAME.json`, or a numbered name beside it, by a call that replaces nothing. These
-  rules are about the calls that it makes, and take it on trust that Stet's library follows no link
-  out of a folder. That it stops at a mount, and that it does remove all that it should, are only
-  tested.
+  keep it. Outside `.remembered`, it only deletes files or changes permissions in folders with such
+  a name, and only deletes there once the names have been synced. It never deletes their records,
+  and only moves each to `.removed/NAME.json`, or a numbered name beside it, by a call that replaces
+  nothing. These rules are about the calls that it makes, and take it on trust that Stet's library
+  follows no link out of a folder. That it stops at a mount, and that it does remove all that it
+  should, are only tested.
+- **Remembering** changes nothing outside `.remembered`, and the only file that it replaces or
+  deletes there is a build's `latest.json`. That the right records are remembered is only tested.
 
 ## What's checked at run time
 - A folder is only hidden if it's still the one that was measured, and only emptied if no folder in
@@ -127,10 +147,11 @@ It prints:
 - **Thinning every night,** or less often. Drawn histories have two tests on two platforms of two
   branches, with skips, dropped tests and nights on which a platform wasn't built. Each plan's
   reasons are compared with a plain model's, and so are the command's gaps and what it leaves on a
-  simulated disk. Other histories reuse the names of removed builds.
+  simulated disk. Other histories reuse names, and delete, move and correct builds by hand.
 - **Links,** at drawn places in the builds, beside them and in another folder, and behind mounts.
-- **Interruptions.** After a kill, a power cut or a disk fault, each visible build is whole and the
-  next run finishes. Two runs at once take turns. These, a full disk and mounts are tested on a
-  simulated disk.
+- **Interruptions.** After a kill, a power cut or a disk fault, each visible build is whole, what
+  was remembered still counts, and the next run finishes. Two runs at once take turns. These, a full
+  disk and mounts are tested on a simulated disk.
 - **A real disk,** with hard links, sparse files, odd links and ten years of builds. A plan for 3,650
-  builds with 3,000 results each took about 2 seconds and 180 MB.
+  builds with 3,000 results each took about a second and 180 MB, and remembering them all took 2
+  seconds more.

@@ -5,5 +5,5 @@ limits src/main.stet
   // A link may pass through any folder on its way to a build.
   may read anything
   may edit $1
-  only src/main, src/removal may use files except files.read
+  only src/main, src/memory, src/removal may use files except files.read
   only src/links may use system.any_path

@@ -85,10 +85,23 @@ pub spec fn are_in_order(builds: [Build]) -> Bool {
 
 pub type History {
   pub readonly builds: List<Build>,   // the builds on the disk
-  pub readonly removed: List<Build>,  // the builds that earlier runs removed
+  pub readonly removed: List<Build>,  // the builds that are gone, whoever removed them
   pub readonly test_names: List<Text>,
 }
   claim are_in_order(@builds)
+
+// A record that reads back as this same build.
+pub fn History.record_of(self, build: Build) -> Record {
+  var platforms = Map<Text, Map<Text, Outcome>>()
+  for run in build.runs {
+    edit outcomes = platforms.get_or_insert(run.platform, Map())
+    for id in run.passed { outcomes[@test_names[id]] = :passed }
+    for id in run.failed { outcomes[@test_names[id]] = :failed }
+    for id in run.skipped { outcomes[@test_names[id]] = :skipped }
+  }
+
+  Record { branch: build.branch, changes: build.changes, platforms }
+}
 
 // Gathers records, in any order, into a History.
 pub type Collector {

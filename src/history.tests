@@ -1,3 +1,5 @@
+import json
+
 fn record_at(branch: Str, changes: ChangeCount) -> Record {
   Record { branch, changes, platforms: Map() }
 }
@@ -83,4 +85,17 @@ test "names whose numbers have the same values go by their text" {
   var collector = Collector.new()
   for name in ["n10", "n9", "n09b", "n9a", "n09"] { collector.add(name, record_at("main", 1)) }
   expect collector.finish().builds.map(build => build.name) == ["n09", "n9", "n9a", "n09b", "n10"]
+}
+
+test "a build's record reads back as the same build" (built: Record, other: Record) {
+  var collector = Collector.new()
+  collector.add_removed("other", other)
+  collector.add("a", built)
+  history = (copy collector).finish()
+  copied = record.parse(json.encode(history.record_of(history.builds[0])))
+  expect copied == built
+
+  // Otherwise it would count twice.
+  collector.add_removed("a", copied)
+  expect collector.finish().removed.map(build => build.name) == ["other"]
 }

@@ -5,6 +5,14 @@ pub const archive = ".removed"
 
 const archived_suffix = ".json"
 
+// Holds a folder for each name that `thin` has seen and not removed, with copies of its records.
+pub const memory = ".remembered"
+
+// The copy for the build that had the name when `thin` last looked.
+pub const latest_copy = "latest.json"
+
+const vanished_prefix = "gone-"
+
 // A build's folder has this before its name while it's being removed.
 const hidden_prefix = ".removing-"
 
@@ -54,6 +62,21 @@ pub fn archived_build(name: Str) -> Str? {
   (before, after) = name.cut_last('.')
   is_numbered = after?.parse_digits(10) is not none
   (if is_numbered { before } else { name }).strip_suffix(archived_suffix)
+}
+
+pub fn remembered_folder(build: Str) -> Text { "{memory}/{build}" }
+
+pub fn remembered_path(build: Str) -> Text { "{remembered_folder(build)}/{latest_copy}" }
+
+// The copy for a build that someone else took away. `turn` counts the builds that have had its
+// name, including those in the archive.
+pub fn vanished_path(build: Str, turn: Int) -> Text {
+  "{remembered_folder(build)}/{vanished_prefix}{turn}.json"
+}
+
+pub fn vanished_turn(file_name: Str) -> Int? {
+  number = try (try file_name.strip_prefix(vanished_prefix)).strip_suffix(".json")
+  number.parse_digits(10)
 }
 
 expect archived_build(each("1.2.json", "1.2.json.2", "1.2.json.10")) == "1.2"

@@ -5,6 +5,7 @@ import ./budget { Budget }
 import ./contents { Contents }
 import ./lasting { Streak }
 import ./links { Pin }
+import ./memory
 import ./plan { Plan }
 import ./removal
 import ./report
@@ -36,12 +37,13 @@ table Ending    | exit_code: u8 {
   unfinished    | 3
 }
 
-// Nothing but `carry_out`, which has rules of its own, changes a file.
+// Nothing but `carry_out` and `apply`, which have rules of their own, changes a file.
 claim never uses files except [
   files.read,
   io.Folder.open_to_edit,
   io.Folder.lock,
   removal.carry_out,
+  memory.apply,
 ]
 
 claim never uses removal.carry_out except [thin]
@@ -165,7 +167,9 @@ fn thin(path: Path, options: Options) -> Ending {
   plan = make_plan(top, path, found, options)
 
   // The report comes last, since it may be going to a log on the disk that's full.
+  left = memory.before_removals(top, found, plan.kept)
   progress = removal.carry_out(top, plan, found.folder_ids)
+  problems = progress.problems + memory.after_removals(top, found, left, progress.hidden)
   archived_bytes = some(survey.archived_bytes(top)) catch e {
     complain("couldn't measure the records: {e.unquoted()}")
     none
@@ -173,8 +177,8 @@ fn thin(path: Path, options: Options) -> Ending {
 
   outcome = report.outcome(progress.removed, archived_bytes)
   ending = show(report.text(plan, found.other_folders) + outcome, plan)
-  for problem in progress.problems { complain(problem) }
-  if progress.problems.is_empty() { ending } else { :unfinished }
+  for problem in problems { complain(problem) }
+  if problems.is_empty() { ending } else { :unfinished }
 }
 
 fn main() -> u8 {

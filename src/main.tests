@@ -155,11 +155,15 @@ test "thinning does what the plan says, and keeps only the removed builds' recor
       expected["n/.removed/{name}.json"] = expected.swap_remove("n/{name}/build.json") else []
     }
 
+    for name in ["b0", "b3", "b6"] {
+      expected["n/.remembered/{name}/latest.json"] = io.read("n/{name}/build.json")
+    }
+
     records = "The records in .removed take 256 B, on top of the budget.\n"
     planned = run_command("plan n --budget 100K")
     expect run_command("thin n --budget 100K")
       == CommandResult { stdout: planned.stdout + "Removed 4 builds.\n{records}" }
-    expect all_files() == expected and names_in("n") == ".removed b0 b3 b6 docs"
+    expect all_files() == expected and names_in("n") == ".remembered .removed b0 b3 b6 docs"
 
     expect run_command("thin n --budget 100K").stdout.ends_with("Removed 0 builds.\n{records}")
     expect all_files() == expected
@@ -172,7 +176,7 @@ test "a change is still known to have lasted after the builds that showed it are
     add_builds("PPPFFFPPP")
     for _ in 0..2 {
       expect run_command("thin n --budget 0B").exit_code == 1
-      expect names_in("n") == ".removed b0 b2 b3 b5 b6 b8"
+      expect names_in("n") == ".remembered .removed b0 b2 b3 b5 b6 b8"
     }
   })
 }
@@ -194,7 +198,7 @@ test "a full disk and read-only folders don't stop it" with scenarios {
     file_details.chmod("n/b1", 0o555)
     main_host().edit_disk(disk => { disk.free_bytes = 0 })
     expect run_command("thin n --budget 64K").exit_code == 0
-    expect names_in("n") == ".removed b0 b2"
+    expect names_in("n") == ".remembered .removed b0 b2"
   })
 }
 
@@ -207,7 +211,7 @@ test "a build with a mount in it stays, and one that's half removed is left" wit
     result = run_command("thin n --budget 80K")
     expect result.stdout.contains("has a mount at b1/lib") and result.exit_code == 3
     expect result.stderr.starts_with("nightlies: couldn't remove old: n/.removing-old/lib: ")
-    expect names_in("n") == ".removed .removing-old b0 b1 b3"
+    expect names_in("n") == ".remembered .removed .removing-old b0 b1 b3"
     expect read_file("n/.removing-old/lib/mine") == "mine"
   })
 }
@@ -217,7 +221,7 @@ test "a build that was restored beside its half-removed self can be removed agai
     add_builds("PPP")
     write_file("n/.removing-b1/lib/io.so", "")
     expect run_command("thin n --budget 64K").exit_code == 0
-    expect names_in("n") == ".removed b0 b2"
+    expect names_in("n") == ".remembered .removed b0 b2"
   })
 }
 
@@ -227,7 +231,7 @@ test "the builds are removed even if nobody reads the report" with scenarios {
     process = start_command("thin n --budget 64K")
     process.close_output()
     expect process.wait_for_exit(1m) == 3
-    expect names_in("n") == ".removed b0 b2"
+    expect names_in("n") == ".remembered .removed b0 b2"
   })
 }
 
@@ -245,7 +249,7 @@ test "whatever fails, no build is left in part, and the next run finishes" with 
     expect io.list_names("n").all(name => name.starts_with(".") or is_whole(name))
 
     expect run_command("thin n --budget 192K").exit_code == 0
-    expect names_in("n") == ".removed b0 b2 b3 b5 b6 b8"
+    expect names_in("n") == ".remembered .removed b0 b2 b3 b5 b6 b8"
 
     // A power cut after a failed sync can leave a record in both places, and then it's saved twice.
     var saved = io.list_names("n/.removed")
@@ -315,7 +319,7 @@ test "thinning every night keeps the build before a change that came while the t
       expect run_command("thin b --budget 0B").exit_code == 1
     }
 
-    expect names_in("b") == ".removed n1 n3 n7 n9"
+    expect names_in("b") == ".remembered .removed n1 n3 n7 n9"
   })
 }
 
@@ -695,7 +699,7 @@ test "a build that was restored with a hard link to its old record can be remove
     io.make_folders("n/b1")
     file_details.make_hard_link("n/.removed/b1.json", "n/b1/build.json")
     expect run_command("thin n --budget 64K").exit_code == 0
-    expect names_in("n") == ".removed b0 b2"
+    expect names_in("n") == ".remembered .removed b0 b2"
   })
 }
 
@@ -724,7 +728,9 @@ test "however names are reused, no record or side of a lasting change is lost" (
     var is_present = List<Bool>()
     for built in records {
       text = json.encode(built)
-      paths = files.filter((_, bytes) => bytes == text.bytes).keys()
+      paths = files
+        .filter((path, bytes) => bytes == text.bytes and not path.starts_with("n/.remembered/"))
+        .keys()
       expect paths.size == 1
       is_present.push(not paths[0].starts_with("n/.removed/"))
     }
@@ -1048,5 +1054,148 @@ test "whatever is done by hand, each build's last seen record counts, and no sid
     // A correction may show a change beside a build that has already gone.
     expect has_corrected
       or histories.lost_sides(records, is_present, streak).all(night => taken_away.has(night))
+  })
+}
+
+// n5 is all that shows that the failure lasted.
+fn with_seen_builds(scene: fn()) {
+  with_tool(() => {
+    add_nights("PPPFFFPPP")
+    look()
+    scene()
+  })
+}
+
+// Thins with room for all.
+fn look() { expect run_command("thin b --budget 1G").exit_code == 0 }
+
+fn failure_has_lasted() -> Bool {
+  result = run_command("plan b --budget 1G")
+  expect result.exit_code == 0
+  result.stdout.contains("before io broke on linux")
+}
+
+test "a corrected record replaces the remembered one, even if its build then goes" with scenarios {
+  with_seen_builds(() => {
+    add_night(5, 'S')
+    expect not failure_has_lasted()
+    is_full = each(false, true)
+    if is_full {
+      main_host().edit_disk(disk => { disk.free_bytes = 0 })
+    }
+
+    expect kept_in(run_command("thin b --budget 0B")) == "n1 n9"
+    expect names_in("b/.remembered") == "n1 n9" and not failure_has_lasted()
+  })
+}
+
+test "a build that was moved away and back counts once, and can be corrected" with scenarios {
+  with_seen_builds(() => {
+    io.rename("b/n5", "elsewhere")
+    look()
+    io.rename("elsewhere", "b/n5")
+    look()
+    expect not run_command("plan b --budget 1G --lasting 4").stdout.contains("io broke")
+    add_night(5, 'S')
+    expect not failure_has_lasted()
+  })
+}
+
+test "a renamed build is one that's gone and one that's new" with scenarios {
+  with_seen_builds(() => {
+    io.rename("b/n5", "b/n5-good")
+    expect run_command("plan b --budget 1G --lasting 4").stdout.contains("before io broke")
+  })
+}
+
+test "builds of one name and source count in their turns, whoever removed each" with scenarios {
+  with_tool(() => {
+    add_nights("PPPPFFPPPP")
+    by_hand = [each(false, true), each(false, true)]
+
+    // The failure has only lasted if the n4 that failed comes after the one that passed.
+    for turn, letter in "PF".bytes {
+      add_night(4, letter)
+      look()
+      if by_hand[turn] {
+        io.remove_tree("b/n4")
+        look()
+      } else {
+        expect run_command("thin b --budget 0B --lasting 4").exit_code == 1
+        expect not io.exists("b/n4")
+      }
+    }
+
+    expect failure_has_lasted()
+  })
+}
+
+test "a bogus build is forgotten once its remembered folder is deleted too" with scenarios {
+  with_seen_builds(() => {
+    io.remove_tree("b/n5")
+    if each(false, true) { look() }
+    io.remove_tree("b/.remembered/n5")
+    expect not failure_has_lasted()
+  })
+}
+
+test "a damaged copy is made again, and only stops a run if its build is gone" with scenarios {
+  with_seen_builds(() => {
+    write_file("b/.remembered/n5/latest.json", "")
+    look()
+    io.remove_tree("b/n5")
+    expect failure_has_lasted()
+    write_file("b/.remembered/n5/latest.json", "")
+    expect run_command("thin b --budget 0B").exit_code == 2
+  })
+}
+
+test "on a full disk, the builds are remembered once there's room" with scenarios {
+  with_tool(() => {
+    add_nights("PPPFFFPPP")
+    room = each(0, 200)
+    main_host().edit_disk(disk => { disk.free_bytes = room })
+    expect run_command("thin b --budget 48K").exit_code == 0
+    io.remove_tree("b/n6")
+    expect failure_has_lasted()
+  })
+}
+
+test "if remembering still fails after the removals, it says so and exits with 3" with scenarios {
+  with_tool(() => {
+    add_nights("PPP")
+    write_file("b/.remembered", "in the way")
+    result = run_command("thin b --budget 16K")
+    expect result.exit_code == 3 and names_in("b") == ".remembered .removed n1 n3"
+    expect result.stderr.lines().map(line => Text(line.cut_text(": b/").0))
+      == ["nightlies: couldn't remember n1", "nightlies: couldn't remember n3"]
+  })
+}
+
+test "a build that can't be removed is remembered" with scenarios {
+  with_tool(() => {
+    add_nights("PPPFFFPPP")
+    write_file("b/.removing-n5", "in the way")
+    expect run_command("thin b --budget 48K").exit_code == 3
+    io.remove_tree("b/n5")
+    expect failure_has_lasted()
+  })
+}
+
+// n4 has just gone, n8 has just been corrected, and n5 and n8 are to be removed.
+test "whatever fails, what was remembered still counts, and what was corrected doesn't"
+    with scenarios {
+  with_seen_builds(() => {
+    add_record(8, `"io":"pass","parser":"fail"`)
+    look()
+    add_night(8, 'P')
+    io.remove_tree("b/n4")
+    simulate(() => { _ = run_command("thin b --budget 0B") })
+    for name in ["n5", "n6"] { io.remove_tree("b/{name}") }
+    expect failure_has_lasted()
+
+    expect run_command("thin b --budget 0B").exit_code == 1
+    expect failure_has_lasted()
+    expect not run_command("plan b --budget 1G --lasting 1").stdout.contains("parser")
   })
 }

@@ -20,6 +20,6 @@ pub Outcome is Json {
   skipped as "skip"
 }
 
-pub Record is Json
+pub Record is Json { is_saved = true }
 
 pub fn parse(contents: [u8]) -> Record { json.decode<Record>(contents) }

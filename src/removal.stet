@@ -15,7 +15,8 @@ import ./space { FileId }
 import ./trees
 
 // `removed` counts the builds that are wholly gone, including any that an earlier run began on.
-pub data Progress { removed: Int = 0, problems: List<Text> = [] }
+// `hidden` are those of the plan's builds that this run hid.
+pub data Progress { removed: Int = 0, hidden: Set<Size> = Set(), problems: List<Text> = [] }
 
 fn Progress.note(edit self, build: Str, error: io.Error) {
   @problems.push_unique("couldn't remove {build}: {error.unquoted()}")
@@ -197,6 +198,8 @@ pub fn carry_out(top: io.Folder, plan: Plan, ids: [FileId]) -> Progress {
         erase_hidden(top, edit progress)
         hide(top, build.name, ids[at])
       }
+
+      progress.hidden.add(at)
     } catch e {
       progress.note(build.name, e)
     }

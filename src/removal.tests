@@ -35,13 +35,16 @@ test "a folder that took a build's name after the plan was made is left, and the
 
 test "a rename that finds no room is tried again once room has been made" {
   progress = remove_all(() => { FileControl.rename_new_in.answer_next(:failed(:full)) })
-  expect progress == Progress { removed: 3 }
+  expect progress == Progress { removed: 3, hidden: Set.of([0, 1, 2]) }
 }
 
 test "a build that has gone since the plan was made is reported, and the rest go" {
   progress = remove_all(() => io.remove_tree("n/b"))
-  expect progress
-    == Progress { removed: 2, problems: ["couldn't remove b: n/b: no such file or folder"] }
+  expect progress == Progress {
+    removed: 2,
+    hidden: Set.of([0, 2]),
+    problems: ["couldn't remove b: n/b: no such file or folder"],
+  }
 }
 
 test "a file or a link with a hidden build's name is left, and so is what the link leads to" {
@@ -52,7 +55,7 @@ test "a file or a link with a hidden build's name is left, and so is what the li
     file_details.make_symlink("../outside", "n/.removing-link")
   })
 
-  expect progress == Progress { removed: 3 }
+  expect progress == Progress { removed: 3, hidden: Set.of([0, 1, 2]) }
   expect io.list_names("n") == [".removed", ".removing-file", ".removing-link"]
   expect io.read_text("outside/file") == "mine"
 }

@@ -31,9 +31,9 @@ truncate -s 1G sizes/b2/sparse
 sync sizes/*/lib/io.so
 used=$(du -B1 -cs sizes/* | tail -1 | cut -f1)
 expect_exit 0 "$PROGRAM" thin sizes --budget "${used}B"
-expect_names sizes "b1 b2 b3"
+expect_names sizes ".remembered b1 b2 b3"
 expect_exit 0 "$PROGRAM" thin sizes --budget "$((used - 1))B"
-expect_names sizes ".removed b1 b3"
+expect_names sizes ".remembered .removed b1 b3"
 cmp sizes/b1/lib/io.so sizes/b3/shared
 
 echo "Links protect builds by any path, and removal follows none of them."
@@ -54,7 +54,7 @@ ln -s loop n/loop
 mkfifo n/b6/pipe
 chmod -R a-w n/b6
 expect_exit 1 "$PROGRAM" thin alias --budget 0B --links site
-expect_names n ".removed absolute b1 b2 b3 b4 b7 loop"
+expect_names n ".remembered .removed absolute b1 b2 b3 b4 b7 loop"
 expect_names outside file
 grep -q 'exceed the budget by' err
 expect_exit 1 "$PROGRAM" plan n --budget 0B
@@ -63,7 +63,15 @@ echo "A build that holds a --links folder stays, even if the run starts inside i
 for night in 1 2 3 4; do add_build "held/b$night" "$night"; done
 expect_exit 1 env -C held/b2/lib "$PROGRAM" thin ../.. --budget 0B --links .
 grep -q '^keep  *b2 .* holds the links folder \.$' out
-expect_names held ".removed b1 b2 b4"
+expect_names held ".remembered .removed b1 b2 b4"
+
+echo "A build with the longest name is remembered, and set aside when it's deleted."
+long_name=$(printf '%0255d' 0)
+add_build "long/$long_name" 1
+expect_exit 0 "$PROGRAM" thin long --budget 1G
+rm -r "long/$long_name"
+expect_exit 0 "$PROGRAM" thin long --budget 1G
+expect_names "long/.remembered/$long_name" gone-1.json
 
 echo "A run waits for whoever has locked the folder."
 expect_exit 124 flock n timeout 1 "$PROGRAM" thin n --budget 0B

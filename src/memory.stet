@@ -1,0 +1,169 @@
+// Keeps a copy of each build's record, so that its results still count if someone else takes it
+// away. The copies are made before the removals, in case those are cut short. What fails then is
+// tried again after them, when there may be room.
+import io
+import json
+import ./history { History }
+import ./layout
+import ./survey { Survey }
+
+// A build is given by its position in the history.
+pub type Step =
+  | save(build: Size)                 // copy its record, in place of any earlier one
+  | forget(build: Size)               // delete that copy
+  | set_aside(name: Text, turn: Int)  // keep a vanished build's copy from being replaced
+
+fn copy_of(history: History, build: Size) -> Text {
+  json.encode(history.record_of(history.builds[build]))
+}
+
+fn save(top: io.Folder, name: Str, contents: Str) {
+  folder = layout.remembered_folder(name)
+  top.make_folders(folder)
+
+  // If the build had vanished and is back, a later correction has to replace that copy too.
+  for file_name in top.list_names(folder) {
+    path = "{folder}/{file_name}"
+    if layout.vanished_turn(file_name) is not none and top.read(path) == contents.bytes {
+      top.rename(path, layout.remembered_path(name))
+      return
+    }
+  }
+
+  top.save(layout.remembered_path(name), contents)
+}
+
+fn forget(top: io.Folder, name: Str) {
+  // Otherwise a power cut could give the build its name back, but not its copy.
+  top.sync()
+  top.remove(layout.remembered_path(name))
+  _ = top.remove_folder_if_empty(layout.remembered_folder(name), durable: false)
+}
+
+fn set_aside(top: io.Folder, name: Str, turn: Int) {
+  var free = turn
+  while top.exists(layout.vanished_path(name, free)) { free += 1 }
+  top.rename_new(layout.remembered_path(name), layout.vanished_path(name, free))
+}
+
+// The rules spell out the names, so that they don't share a slip with layout.
+spec fn is_in_memory(path: Str) -> Bool { path.starts_with(".remembered/") }
+
+spec fn is_copy_of(path: Str, history: History, build: Size) -> Bool {
+  build < history.builds.size and path == ".remembered/{history.builds[build].name}/latest.json"
+}
+
+pub fn apply(top: io.Folder, history: History, step: Step) {
+  claim never uses files except [
+    files.read,
+    io.Folder.sync,
+    io.Folder.make_folders,
+    io.Folder.save,
+    io.Folder.rename,
+    io.Folder.rename_new,
+    io.Folder.remove,
+    io.Folder.remove_folder_if_empty,
+  ]
+
+  // The only file that's replaced or deleted is the copy for the build that the step names.
+  claim before io.Folder.save(folder, path, _, _, _) {
+    identical(folder, top) and step is :save(build) and is_copy_of(path, history, build)
+  }
+
+  claim before io.Folder.rename(folder, from, to, _, into) {
+    identical(folder, top)
+      and into is none
+      and is_in_memory(from)
+      and step is :save(build)
+      and is_copy_of(to, history, build)
+  }
+
+  claim before io.Folder.remove(folder, path, _) {
+    identical(folder, top) and step is :forget(build) and is_copy_of(path, history, build)
+  }
+
+  claim before io.Folder.rename_new(folder, from, to, _, into) {
+    identical(folder, top) and into is none and is_in_memory(from) and is_in_memory(to)
+  }
+
+  claim before io.Folder.make_folders(folder, path, _, _) {
+    identical(folder, top) and is_in_memory(path)
+  }
+
+  claim before io.Folder.remove_folder_if_empty(folder, path, _) {
+    identical(folder, top) and is_in_memory(path)
+  }
+
+  match step {
+    :save(build) => save(top, history.builds[build].name, copy_of(history, build))
+    :forget(build) => forget(top, history.builds[build].name)
+    :set_aside(name, turn) => set_aside(top, name, turn)
+  }
+}
+
+fn is_up_to_date(top: io.Folder, history: History, build: Size) -> Bool {
+  // A copy that can't be read is made again.
+  saved = top.read(layout.remembered_path(history.builds[build].name)) catch _ { return false }
+  saved == copy_of(history, build).bytes
+}
+
+// Returns the steps that are left for after the removals.
+pub fn before_removals(top: io.Folder, found: Survey, kept: [Bool]) -> List<Step> {
+  var left = List<Step>()
+  for name, turn in found.vanished {
+    step = Step.set_aside(name, turn)
+    apply(top, found.history, step) catch _ { left.push(step) }
+  }
+
+  for at, build in found.history.builds {
+    has_copy = found.remembered.has(build.name)
+    if has_copy and is_up_to_date(top, found.history, at) { continue }
+
+    // A build that's about to leave its record in the archive needs no first copy.
+    if not has_copy and not kept[at] {
+      left.push(:save(at))
+      continue
+    }
+
+    apply(top, found.history, :save(at)) catch _ {
+      left.push(:save(at))
+
+      // Once the build is hidden, nothing would show that this copy had been corrected.
+      if not kept[at] {
+        apply(top, found.history, :forget(at)) catch _ {}
+      }
+    }
+  }
+
+  left
+}
+
+// `hidden` are the builds that this run began to remove. Returns what couldn't be done.
+pub fn after_removals(
+  top: io.Folder,
+  found: Survey,
+  left: [Step],
+  hidden: Set<Size>,
+) -> List<Text> {
+  var steps = List<Step>()
+  for build in hidden {
+    if found.remembered.has(found.history.builds[build].name) { steps.push(:forget(build)) }
+  }
+
+  steps.append(left.filter(step => not (step is :save(build) and hidden.has(build))))
+
+  var problems = List<Text>()
+  for step in steps {
+    apply(top, found.history, step) catch e {
+      task = match step {
+        :save(build) => "remember {found.history.builds[build].name}"
+        :forget(build) => "delete the remembered copy of {found.history.builds[build].name}"
+        :set_aside(name, _) => "remember that {name} is gone"
+      }
+
+      problems.push("couldn't {task}: {e.unquoted()}")
+    }
+  }
+
+  problems
+}
