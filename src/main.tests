@@ -1199,3 +1199,85 @@ test "whatever fails, what was remembered still counts, and what was corrected d
     expect not run_command("plan b --budget 1G --lasting 1").stdout.contains("parser")
   })
 }
+
+test "a folder with an incomplete record is left alone, and counts as it was last seen"
+    with scenarios {
+  with_tool(() => {
+    add_nights("PPFFFPPP")
+    with_room = """
+            build  branch  changes     size  why
+      keep  n1     main         10  8.0 KiB  oldest on linux
+      keep  n2     main         20  8.0 KiB  before io broke on linux
+      keep  n3     main         30  8.0 KiB  after io broke on linux
+      keep  n4     main         40  8.0 KiB  spacing
+      keep  n5     main         50  8.0 KiB  before io was fixed on linux
+      keep  n6     main         60  8.0 KiB  after io was fixed on linux
+      keep  n7     main         70  8.0 KiB  spacing
+      keep  n8     main         80  8.0 KiB  newest on linux
+
+      main on linux: the largest gap is 10 changes (it was 10)
+        n1  ..  n2  10  ##########
+        n2  ..  n3  10  ##########
+        n3  ..  n4  10  ##########
+        n4  ..  n5  10  ##########
+        n5  ..  n6  10  ##########
+        n6  ..  n7  10  ##########
+        n7  ..  n8  10  ##########
+
+      To keep: 8 builds (6 protected), 64.0 KiB of the 64.0 KiB budget.
+      To remove: 0 builds, 0 B.
+      Removed 0 builds.
+
+      """
+    expect run_command("thin b --budget 64K") == CommandResult { stdout: with_room }
+
+    write_file("b/n4/build.json", "")
+    write_file("b/n9/build.json", `{"branch":"main","changes":90,"platforms":{"lin`)
+    cut_off = """
+              build  branch  changes     size  why
+      keep    n1     main         10  8.0 KiB  oldest on linux
+      keep    n2     main         20  8.0 KiB  before io broke on linux
+      keep    n3     main         30  8.0 KiB  after io broke on linux
+      keep    n5     main         50  8.0 KiB  before io was fixed on linux
+      keep    n6     main         60  8.0 KiB  after io was fixed on linux
+      remove  n7     main         70  8.0 KiB
+      keep    n8     main         80  8.0 KiB  newest on linux
+
+      main on linux: the largest gap is 20 changes (it was 20)
+        n1  ..  n2  10  ##########
+        n2  ..  n3  10  ##########
+        n3  ..  n5  20  ####################
+        n5  ..  n6  10  ##########
+        n6  ..  n8  20  ####################
+
+      To keep: 6 builds (6 protected), 48.0 KiB of the 48.0 KiB budget.
+      To remove: 1 build, 8.0 KiB.
+      Left alone, with an incomplete build.json: n4, n9
+      Removed 1 build.
+      The records in .removed take 83 B, on top of the budget.
+
+      """
+    expect run_command("thin b --budget 48K") == CommandResult { stdout: cut_off }
+
+    add_night(4, 'S')
+    corrected = """
+              build  branch  changes     size  why
+      keep    n1     main         10  8.0 KiB  oldest on linux
+      remove  n2     main         20  8.0 KiB
+      remove  n3     main         30  8.0 KiB
+      remove  n4     main         40  8.0 KiB
+      remove  n5     main         50  8.0 KiB
+      remove  n6     main         60  8.0 KiB
+      keep    n8     main         80  8.0 KiB  newest on linux
+
+      main on linux: the largest gap is 70 changes (it was 20)
+        n1  ..  n8  70  ########################
+
+      To keep: 2 builds (2 protected), 16.0 KiB of the 16.0 KiB budget.
+      To remove: 5 builds, 40.0 KiB.
+      Left alone, with an incomplete build.json: n9
+
+      """
+    expect run_command("plan b --budget 16K") == CommandResult { stdout: corrected }
+  })
+}
