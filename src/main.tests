@@ -968,7 +968,7 @@ test "deleting or moving a build by hand loses no other" with scenarios {
   })
 }
 
-type Chore = rest | delete | move | correct
+type Chore = rest | delete | move | cut_off | correct
 
 // What's done by hand after a night's thinning, and to which of the builds that are left.
 data Visit { chore: Chore, pick: u8 }
@@ -1038,6 +1038,10 @@ test "whatever is done by hand, each build's last seen record counts, and no sid
           io.rename(folder, "./moved-{night}")
           link(folder, system.any_path("../moved-{night}"))
         }
+        :cut_off => {
+          whole = json.encode(records[chosen])
+          write_file("n/{names[chosen]}/build.json", whole[..pick % whole.size])
+        }
         :correct => {
           records[chosen] = with_results_flipped(records[chosen])
           write_file("n/{names[chosen]}/build.json", json.encode(records[chosen]))
@@ -1045,7 +1049,7 @@ test "whatever is done by hand, each build's last seen record counts, and no sid
         }
       }
 
-      if chore is :delete | :move {
+      if chore is :delete | :move | :cut_off {
         is_present[chosen] = false
         taken_away.push(chosen)
       }
@@ -1279,5 +1283,51 @@ test "a folder with an incomplete record is left alone, and counts as it was las
 
       """
     expect run_command("plan b --budget 16K") == CommandResult { stdout: corrected }
+  })
+}
+
+// This has every kind of thing that JSON can be cut off in, and begins with a byte order mark.
+const ornate_record = "\u{feff}"
+  + `{ "branch": "main", "changes": 50, "notes": [true, false, null, -1.5e+3, 0.5E2, {}],`
+  + "\r\n"
+  + `"by": "é€😀\u00e9\ud83d\ude00\"\\", "platforms": {"linux": {"io": "fail"}}}`
+
+fn files_in(folder: Str) -> Map<Text, List<u8>> {
+  all_files().filter((path, _) => path.starts_with("{folder}/"))
+}
+
+test "wherever a record is cut off, its folder isn't touched and the rest are thinned"
+    with scenarios {
+  with_seen_builds(() => {
+    write_file("b/n5/build.json", ornate_record)
+    look()
+    write_file("b/n5/build.json", ornate_record.bytes[..each(0..ornate_record.size)])
+    write_file("b/docs/index.html", "")
+    link("b/n5/borrowed", "../n2/io.so")
+    before = files_in("b/n5")
+    result = run_command("thin b --budget 56K")
+    expect result.exit_code == 0 and files_in("b/n5") == before
+    expect names_in("b") == ".remembered .removed docs n1 n2 n3 n4 n5 n6 n7 n9"
+    expect result.stdout.contains("linked by b/n5/borrowed\n")
+    expect result.stdout.contains(
+      "Left alone, with no build.json: docs\nLeft alone, with an incomplete build.json: n5\n"
+    )
+  })
+}
+
+test "what a build may hold without stopping a run doesn't stop one once its record is cut off"
+    with scenarios {
+  with_tool(() => {
+    add_builds("PPPP")
+    write_file("private/file", "")
+    link("n/b1/stale", "/here/private/file")
+    write_file("n/b1/lib/closed/file", "")
+    mount("n/b1/lib")
+    link("n/b1/lib/borrowed", "../../b2")
+    file_details.chmod("private", 0)
+    file_details.chmod("n/b1/lib/closed", 0)
+    expect kept_in(run_command("plan n --budget 0B")) == "b0 b1 b2 b3"
+    write_file("n/b1/build.json", "")
+    expect kept_in(run_command("thin n --budget 0B")) == "b0 b2 b3"
   })
 }

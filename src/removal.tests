@@ -33,6 +33,12 @@ test "a folder that took a build's name after the plan was made is left, and the
   expect io.list_names("n") == [".removed", "b", "old"]
 }
 
+test "a build whose record was cut off after the plan was made is left, and the rest go" {
+  progress = remove_all(() => io.save("n/b/build.json", ""))
+  expect progress.removed == 2 and progress.problems.size == 1
+  expect io.list_names("n") == [".removed", "b"]
+}
+
 test "a rename that finds no room is tried again once room has been made" {
   progress = remove_all(() => { FileControl.rename_new_in.answer_next(:failed(:full)) })
   expect progress == Progress { removed: 3, hidden: Set.of([0, 1, 2]) }
