@@ -14,9 +14,7 @@ removes less was taken.
 4. **What is the "count of source changes"?** Here it's the branch's running total, such as
    `git rev-list --count` prints, and not the number since the night before.
 5. **What is "a link"?** Here it's a symbolic link. A hard link only affects how space is counted.
-6. **Should one damaged record stop all thinning?** Here it does, though a full disk is just what
-   leaves a build.json empty. The alternative is to go on, and keep that build and those near it.
-7. **Does a `--links` path protect a build that it only passes through?** Here it does if the build
+6. **Does a `--links` path protect a build that it only passes through?** Here it does if the build
    has a link on the way, as when `b/n3/site` leads elsewhere. It doesn't if the path just goes in
    and back out, like n2 in `b/n2/../n3/site`, since n2 doesn't contain the folder. Once n2 is gone,
    that spelling stops the run. The alternative is to protect n2 too.
@@ -36,12 +34,19 @@ removes less was taken.
    last.
 8. Nights with no tests never drop a test.
 9. If I delete or move a build that `thin` has seen, I lose no other build beside a lasting change.
+10. A folder with an incomplete record is never touched, and never stops thinning.
 
 ## Other rules
 **Records**
 - A record that's damaged, or a folder that can't be read, stops the run before it removes anything,
   since it could hide a change or a link. A `lost+found` outside the builds is passed over if it's
   denied, and so is anything in a build's mounted folder, which may be a /proc.
+- A record is incomplete if it's the start of some JSON, apart from a last newline, whatever it says
+  so far. One that's padded with zero bytes is damaged, and so is an incomplete one in `.removed` or
+  `.removing-NAME`.
+- A folder with an incomplete record is searched for links as a build is, so a stale link or a mount
+  in it doesn't stop the run. A folder in it that can't be read still does, since it could hide a link.
+- A build whose record is cut off or deleted during a run isn't removed, and that's reported.
 - A result is `pass`, `fail` or `skip`. Fields that README.md doesn't name are ignored.
 - Names that differ only in leading zeros are ordered as text, so `n09` comes before `n9`. Dates and
   file times are never used.
@@ -57,7 +62,7 @@ removes less was taken.
   when `thin` removes the build, whose own record is then in `.removed`.
 - When `thin` finds no folder of that name, the copy becomes `gone-N.json`, for the Nth build to have
   the name, and a later build doesn't replace it. If the same build comes back, it's the latest again.
-- A folder that has lost its record counts as a build that's gone, until a new record replaces that.
+- A folder whose record is missing or incomplete keeps its latest copy, which a new record replaces.
 - A damaged copy is made again if its build is there, and otherwise stops the run.
 - A run that exits with 2 remembers nothing.
 

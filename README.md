@@ -16,7 +16,9 @@ Each build is a folder directly inside `builds`, with a `build.json` like this o
      "platforms": {"linux": {"parser": "pass", "io": "fail"}, "macos": {"parser": "skip"}}}
 
 `changes` is the branch's running total of source changes, as from `git rev-list --count HEAD`.
-Write the record last, or upload under a hidden name. A folder with no record is left alone.
+Write the record last, or upload under a hidden name. A folder with no record is left alone, and so
+is one whose record is empty or cut off. Its links count, but it's outside the budget. If `thin` saw
+its record whole, it counts as a build that's gone. Any other damage to a record stops the run.
 Builds with the same `changes` are ordered by name, with numbers by value, so `n10` follows `n9`.
 
 | Option | Meaning |
@@ -133,8 +135,8 @@ It prints:
   deletes there is a build's `latest.json`. That the right records are remembered is only tested.
 
 ## What's checked at run time
-- A folder is only hidden if it's still the one that was measured, and only emptied if no folder in
-  it is a mount.
+- A folder is only hidden if it's still the one that was measured and its record isn't cut off, and
+  only emptied if no folder in it is a mount.
 - The search for a spacing only estimates sizes, so each choice that it makes is measured before
   it's taken. The proof of the budget rests on that.
 - Indexes and arithmetic that aren't proved safe are guarded, and a failed guard ends the run. The
@@ -148,6 +150,7 @@ It prints:
   branches, with skips, dropped tests and nights on which a platform wasn't built. Each plan's
   reasons are compared with a plain model's, and so are the command's gaps and what it leaves on a
   simulated disk. Other histories reuse names, and delete, move and correct builds by hand.
+- **Incomplete records,** cut off at each byte, and at drawn points in a history.
 - **Links,** at drawn places in the builds, beside them and in another folder, and behind mounts.
 - **Interruptions.** After a kill, a power cut or a disk fault, each visible build is whole, what
   was remembered still counts, and the next run finishes. Two runs at once take turns. These, a full

@@ -74,15 +74,22 @@ fn links_in_mount(top: io.Folder, mount_point: Str) -> List<Symlink> {
   links
 }
 
+fn search(top: io.Folder, name: Str, home: Mount, edit meter: Meter) -> Inside {
+  meter.begin_build()
+  var found = look_inside(top, name, home, edit meter)
+  for path in found.mount_points { found.links.append(links_in_mount(top, path)) }
+  found
+}
+
+// The links in a folder that's searched like a build, though it takes none of the budget.
+pub fn links_in(top: io.Folder, path: Str) -> List<Symlink> {
+  var meter = Meter.new()
+  search(top, path, mounts.of_folder(top), edit meter).links
+}
+
 pub fn of_builds(top: io.Folder, builds: [Build]) -> Contents {
   home = mounts.of_folder(top)
   var meter = Meter.new(), inside = List<Inside>()
-  for build in builds {
-    meter.begin_build()
-    var found = look_inside(top, build.name, home, edit meter)
-    for path in found.mount_points { found.links.append(links_in_mount(top, path)) }
-    inside.push(found)
-  }
-
+  for build in builds { inside.push(search(top, build.name, home, edit meter)) }
   Contents { space: meter.finish(), inside }
 }

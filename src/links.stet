@@ -70,19 +70,21 @@ fn names_in(path: Str) -> List<Text> {
 // The real path of the folder that has the link, which is below the real path `top`.
 fn origin_of(link: Symlink, top: Str) -> Text { "{top}/{link.path}".cut_last('/').0 }
 
+// Builds often have stale links into the private folders of the machine that made them.
+fn follow_from_build(link: Symlink, top: Str, builds: BuildIds, edit trail: Trail) {
+  follow(origin_of(link, top), link.target, builds, edit trail) catch io.Error {
+    reason: :denied | :invalid | :missing,
+    ..,
+  } {}
+}
+
 // Returns the links in builds that name other builds. `top` is the real path of the builds' folder.
 pub fn between_builds(top: Str, inside: [Inside], builds: BuildIds) -> List<Pin> {
   var pins = List<Pin>()
   for owner, Inside { links, .. } in inside {
     for link in links {
       var trail = Trail {}
-
-      // Builds often have stale links into the private folders of the machine that made them.
-      follow(origin_of(link, top), link.target, builds, edit trail) catch io.Error {
-        reason: :denied | :invalid | :missing,
-        ..,
-      } {}
-
+      follow_from_build(link, top, builds, edit trail)
       for build in trail.builds {
         if build != owner { pins.push(Pin { build, reason: :linked(link.path) }) }
       }
@@ -93,14 +95,25 @@ pub fn between_builds(top: Str, inside: [Inside], builds: BuildIds) -> List<Pin>
 }
 
 // Returns the links at any depth in a folder that name builds, apart from those in the builds and
-// in the `hidden` ones, which are being removed.
-pub fn in_folder(path: Path, builds: BuildIds, hidden: [FileId]) -> List<Pin> {
+// in the `hidden` ones, which are being removed. An `incomplete` folder is a build but for its
+// record, so whatever a build may hold doesn't stop the search there either.
+pub fn in_folder(
+  path: Path,
+  builds: BuildIds,
+  hidden: [FileId],
+  incomplete: [FileId],
+) -> List<Pin> {
   folder = io.Folder.open_to_read(path)
   top = io.real_path(path)
   var pins = List<Pin>()
-  for link in symlinks_below(folder, builds, hidden) {
+  for Located { link, is_in_build } in symlinks_below(folder, builds, hidden, incomplete) {
     var trail = Trail {}
-    follow(origin_of(link, top), link.target, builds, edit trail)
+    if is_in_build {
+      follow_from_build(link, top, builds, edit trail)
+    } else {
+      follow(origin_of(link, top), link.target, builds, edit trail)
+    }
+
     for build in trail.builds {
       pins.push(Pin { build, reason: :linked(folder.name_of(link.path)) })
     }
@@ -128,11 +141,29 @@ fn is_closed_lost_and_found(name: Str, reason: FsError) -> Bool {
   name == layout.lost_and_found and reason is :denied
 }
 
-fn symlinks_below(folder: io.Folder, builds: BuildIds, hidden: [FileId]) -> List<Symlink> {
-  var symlinks = List<Symlink>()
+data Located { link: Symlink, is_in_build: Bool = false }
+
+fn symlinks_below(
+  folder: io.Folder,
+  builds: BuildIds,
+  hidden: [FileId],
+  incomplete: [FileId],
+) -> List<Located> {
+  var symlinks = List<Located>()
   trees.walk(folder, excuses: is_closed_lost_and_found, found => {
-    if found.metadata.kind is :link { symlinks.push(Symlink.at(found.entry, found.path)) }
+    if found.metadata.kind is :link {
+      symlinks.push(Located { link: Symlink.at(found.entry, found.path) })
+    }
+
     id = contents.id_of(found.metadata)
+    if incomplete.has(id) {
+      for link in contents.links_in(folder, found.path) {
+        symlinks.push(Located { link, is_in_build: true })
+      }
+
+      return :skip
+    }
+
     if builds.has(id) or hidden.has(id) { :skip } else { :enter }
   })
 

@@ -31,7 +31,7 @@ fn link(at: Str, target: Str) {
 }
 
 fn named_from(path: Path) -> List<Text> {
-  in_folder(path, build_ids(), []).map(pin => names[pin.build])
+  in_folder(path, build_ids(), [], []).map(pin => names[pin.build])
 }
 
 test "a link names a build however its path is spelled" {
@@ -50,7 +50,7 @@ test "a link names a build however its path is spelled" {
       "tags/../b",
     ),
   )
-  expect in_folder("n", build_ids(), []) == [Pin { build: 1, reason: :linked("n/pin") }]
+  expect in_folder("n", build_ids(), [], []) == [Pin { build: 1, reason: :linked("n/pin") }]
 }
 
 test "links count at any depth, and in another folder" {

@@ -52,7 +52,7 @@ fn complain(message: Str) { io.print_error("nightlies: {system.unquoted_line(mes
 
 // Whether these include the links in a folder that name any of the builds that were found.
 spec fn has_links_in(pins: [Pin], path: Path, found: Survey) -> Bool {
-  any links.in_folder(searched, ids, hidden) returned named {
+  any links.in_folder(searched, ids, hidden, _) returned named {
     searched == path
       and links.is_index(ids, found.folder_ids)
       and hidden == found.hidden_ids
@@ -115,14 +115,15 @@ fn make_plan(top: io.Folder, path: Path, found: Survey, options: Options) -> Pla
 
   measured = contents.of_builds(top, found.history.builds)
   ids = links.index(found.folder_ids)
+  incomplete_ids = found.incomplete.values()
   var pins = links.between_builds(io.real_path(path), measured.inside, ids)
 
   // People make these links, so they're read after the slow work, to be as fresh as they can be.
-  pins.append(links.in_folder(path, ids, found.hidden_ids))
+  pins.append(links.in_folder(path, ids, found.hidden_ids, incomplete_ids))
   for at, folder in options.links {
     invariant has_all_links(pins, path, options.links[..at], found, measured)
 
-    pins.append(links.in_folder(folder.path(), ids, found.hidden_ids))
+    pins.append(links.in_folder(folder.path(), ids, found.hidden_ids, incomplete_ids))
     pins.append(links.holders_of(folder, ids))
   }
 
@@ -148,7 +149,7 @@ fn preview(path: Path, options: Options) -> Ending {
   _lock = top.lock(shared: true)
   found = survey.survey(top)
   plan = make_plan(top, path, found, options)
-  show(report.text(plan, found.other_folders), plan)
+  show(report.text(plan, found.other_folders, found.incomplete.keys()), plan)
 }
 
 fn thin(path: Path, options: Options) -> Ending {
@@ -176,7 +177,7 @@ fn thin(path: Path, options: Options) -> Ending {
   }
 
   outcome = report.outcome(progress.removed, archived_bytes)
-  ending = show(report.text(plan, found.other_folders) + outcome, plan)
+  ending = show(report.text(plan, found.other_folders, found.incomplete.keys()) + outcome, plan)
   for problem in problems { complain(problem) }
   if problems.is_empty() { ending } else { :unfinished }
 }

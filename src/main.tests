@@ -184,7 +184,14 @@ test "a change is still known to have lasted after the builds that showed it are
 test "nothing is removed if a record is damaged" with scenarios {
   with_tool(() => {
     add_builds("PPPPP")
-    write_file(each("n/b3/build.json", "n/.removed/old.json"), `{"branch":"ma`)
+    (path, contents) = each(
+      ("n/b3/build.json", `{"branch":"main"}`),
+      ("n/b3/build.json", `{"branch":ma`),
+      ("n/.removed/old.json", `{"branch":"ma`),
+      ("n/.removed/old.json", ""),
+      ("n/.removing-old/build.json", `{"branch":"ma`),
+    )
+    write_file(path, contents)
     before = all_files()
     expect run_command("thin n --budget 0B").exit_code == 2
     expect all_files() == before

@@ -23,3 +23,29 @@ pub Outcome is Json {
 pub Record is Json { is_saved = true }
 
 pub fn parse(contents: [u8]) -> Record { json.decode<Record>(contents) }
+
+const byte_order_mark = "\u{feff}"
+
+// The parser takes part of a number or a keyword for a mistake, and overlooks a control character
+// that's last in a string. So it's asked about the text with each of these added.
+const endings: List<Text> = [" ", "0", "rue", "ue", "e", "alse", "lse", "se", "ull", "ll", "l"]
+
+// Whether this is empty or ends before its JSON does, as a full disk leaves a file.
+pub fn is_cut_off(contents: [u8]) -> Bool {
+  if byte_order_mark.bytes.starts_with(contents) { return true }
+  unmarked = contents.strip_prefix(byte_order_mark) else contents
+
+  // Whatever wrote part of a record may still have ended the line.
+  given = unmarked.strip_suffix("\n") else unmarked
+
+  // Part of a character stands for any character that isn't ASCII.
+  trimmed = given.trim_partial_char()
+  start = concat([trimmed, if trimmed.size < given.size { "é" } else { "" }])
+  if json.find_error(start, false)?.cause != json.Cause.not_json { return false }
+
+  endings.any(ending => {
+    longer = concat([start, ending])
+    error = json.find_error(longer, false) else return true
+    error.offset == longer.size
+  })
+}

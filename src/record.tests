@@ -19,3 +19,34 @@ test "a record that's cut short, incomplete or ambiguous is refused" {
   )
   expect parse(contents) fails json.Error { .. }
 }
+
+test "a record that's whole, or has a mistake that nothing after it could mend, isn't cut off" {
+  contents = each(
+    `{"branch":"main","changes":7,"platforms":{}}`,
+    `{"branch":"main"}`,
+    `{"branch":"main"}{`,
+    `{"branch":"main"} t`,
+    `{"branch":"main",}`,
+    `{"branch" t`,
+    `{"branch":trx`,
+    `{"branch":"\q`,
+    `{"changes":01`,
+    `{"changes":1.e`,
+    "\{\"branch\":\"ma\nin",
+    "\{\"branch\":\"ma\u{0}",
+    "\{\"branch\":\u{0}\u{0}",
+    "7",
+    "<html>",
+  )
+  expect not is_cut_off(contents)
+}
+
+test "part of a character is only a cut at the end of an open string" {
+  expect is_cut_off(concat([`{"a":"`, [0xe2, 0x82]]))
+  expect not is_cut_off(concat([each(`{"a":`, `{"a":"\`, "\{}"), [0xe2, 0x82]]))
+  expect not is_cut_off(concat([`{"a":"`, [0xff], each("", "b")]))
+}
+
+test "a record is still cut off if a newline follows the cut" {
+  expect is_cut_off(each("", `{"branch":"ma`, `{"is_green":tr`, `{"changes":1`) + "\n")
+}

@@ -26,6 +26,10 @@ fn hide(top: io.Folder, name: Str, id: FileId) {
   // The plan was about the folder that was measured, and not one that has taken its name since.
   metadata = file_details.metadata_in(top, name) else fail top.error(name, :missing)
   if contents.id_of(metadata) != id { fail top.error(name, :changed) }
+
+  // A record that's cut off once it's hidden would stop every later run.
+  record_path = "{name}/{record.file_name}"
+  if record.is_cut_off(top.read(record_path)) { fail top.error(record_path, :changed) }
   top.rename_new(name, layout.hidden_name(name), durable: false)
 }
 

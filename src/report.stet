@@ -97,21 +97,22 @@ fn totals(plan: Plan) -> Text {
     + "To remove: {(plan.builds.size - kept).with_noun("build", "builds")}, {size_text(all_bytes - kept_bytes)}.\n"
 }
 
-// `other_folders` are those that aren't builds.
-pub fn text(plan: Plan, other_folders: [Text]) -> Text {
+fn left_alone(folders: [Text], having: Str) -> Text {
+  if folders.is_empty() { return "" }
+  "Left alone, with {having} build.json: {printf.replace_control_chars(folders.join(", "))}\n"
+}
+
+// `other_folders` have no record, and those that are `incomplete` have one that's cut off.
+pub fn text(plan: Plan, other_folders: [Text], incomplete: [Text]) -> Text {
   var sections = List<Text>()
   if not plan.builds.is_empty() { sections.push(builds_table(plan)) }
 
   full_bar = plan.timelines.map(timeline => timeline.largest_gap(plan.kept)).max() else 0
   for timeline in plan.timelines { sections.push(gaps_table(plan, timeline, full_bar)) }
 
-  var ending = totals(plan)
-  if not other_folders.is_empty() {
-    names = printf.replace_control_chars(other_folders.join(", "))
-    ending.add("Left alone, with no build.json: {names}\n")
-  }
-
-  sections.push(ending)
+  sections.push(
+    totals(plan) + left_alone(other_folders, "no") + left_alone(incomplete, "an incomplete")
+  )
   sections.join("\n")
 }
 

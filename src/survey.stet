@@ -7,20 +7,25 @@ import ./space { FileId }
 
 pub data Survey {
   history: History,
-  folder_ids: List<FileId>,   // for each of the history's builds
-  hidden_ids: List<FileId>,   // the folders of builds that an earlier run began to remove
-  other_folders: List<Text>,  // folders that have no record
-  remembered: Set<Text>,      // the names that have a latest copy
-  vanished: Map<Text, Int>,   // those of them that no folder has any more, each with its turn
+  folder_ids: List<FileId>,       // for each of the history's builds
+  hidden_ids: List<FileId>,       // the folders of builds that an earlier run began to remove
+  other_folders: List<Text>,      // folders that have no record
+  incomplete: Map<Text, FileId>,  // folders whose record is cut off
+  remembered: Set<Text>,          // the names that have a latest copy
+  vanished: Map<Text, Int>,       // those of them that no folder has any more, each with its turn
 }
 
-pub data BadRecord { path: Text, problem: Text }
+pub data BadRecord { path: Text, problem: Text, is_cut_off: Bool }
 
 // Returns none if there's no such file.
 fn read_record(folder: io.Folder, path: Str) -> Record? {
   contents = folder.read(path) catch io.Error { reason: :missing, .. } { return none }
   record.parse(contents) catch e {
-    fail BadRecord { path: folder.name_of(path), problem: "{e}" }
+    fail BadRecord {
+      path: folder.name_of(path),
+      problem: "{e}",
+      is_cut_off: record.is_cut_off(contents),
+    }
   }
 }
 
@@ -68,10 +73,11 @@ pub fn archived_bytes(folder: io.Folder) -> Int {
   entries.sum(entry => entry.stat.size)
 }
 
-// One bad record fails the whole survey, since it could hide a change in the builds beside it.
+// One bad record fails the whole survey, since it could hide a change in the builds beside it. The
+// exception is a build's that's cut off, since a full disk does that and has to be thinned.
 pub fn survey(folder: io.Folder) -> Survey {
   var collector = Collector.new(), ids = Map<Text, FileId>(), other_folders = List<Text>()
-  var hidden_ids = List<FileId>()
+  var hidden_ids = List<FileId>(), incomplete = Map<Text, FileId>()
   var gone = archived_paths(folder)
   for entry in folder.list() {
     if entry.stat.kind is not :folder { continue }
@@ -81,7 +87,12 @@ pub fn survey(folder: io.Folder) -> Survey {
       hidden_ids.push(id)
       gone.get_or_insert(name, []).push(record_path)
     } else if layout.may_be_build(entry.name) {
-      if read_record(folder, record_path) is some(found) {
+      built = read_record(folder, record_path) catch BadRecord { is_cut_off: true, .. } {
+        incomplete[entry.name] = id
+        continue
+      }
+
+      if built is some(found) {
         collector.add(entry.name, found)
         ids[entry.name] = id
       } else {
@@ -98,7 +109,7 @@ pub fn survey(folder: io.Folder) -> Survey {
     paths.push(layout.remembered_path(name))
 
     // While the folder is there, its record may yet be mended.
-    if not other_folders.has(name) { vanished[name] = paths.size }
+    if not (other_folders.has(name) or incomplete.has(name)) { vanished[name] = paths.size }
   }
 
   for name, paths in gone {
@@ -109,5 +120,5 @@ pub fn survey(folder: io.Folder) -> Survey {
 
   history = collector.finish()
   folder_ids = history.builds.map(build => ids.get(build.name) else panic("each build was listed"))
-  Survey { history, folder_ids, hidden_ids, other_folders, remembered, vanished }
+  Survey { history, folder_ids, hidden_ids, other_folders, incomplete, remembered, vanished }
 }
