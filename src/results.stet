@@ -153,6 +153,8 @@ spec fn Night.lists(self, id: TestId) -> Bool {
 }
 
 fn Night.has_tests(self) -> Bool {
+  claim result == any id: TestId { @lists(id) }
+
   not (@run.passed.is_empty() and @run.failed.is_empty() and @run.skipped.is_empty())
 }
 
