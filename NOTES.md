@@ -45,23 +45,25 @@ removes less was taken.
   so far. One that's padded with zero bytes is damaged, and so is an incomplete one in `.removed` or
   `.removing-NAME`.
 - A folder with an incomplete record is searched for links as a build is, so a stale link or a mount
-  in it doesn't stop the run. A folder in it that can't be read still does, since it could hide a link.
+  in it doesn't stop the run. A folder in it that can't be read still does, since it could hide a
+  link.
 - A build whose record is cut off or deleted during a run isn't removed, and that's reported.
 - A result is `pass`, `fail` or `skip`. Fields that README.md doesn't name are ignored.
 - Names that differ only in leading zeros are ordered as text, so `n09` comes before `n9`. Dates and
   file times are never used.
-- A build that arrives late takes its place in that order. If it shows a change beside a build
-  that's already gone, the nearest one that's left is kept instead.
+- A build that arrives late takes its place by its changes and name. If it shows a change beside a
+  build that's already gone, the nearest one that's left is kept instead.
 - A build with no platforms helps with no gap, so it stays only if it's linked or there's room.
 - A removed build's name may be used again. Both records count, the older one first, and the later
   ones are saved as `.removed/NAME.json.2` and so on. A restored build, with the same name and the
   same record, counts once, and so does a second copy of a record.
 
 **Remembering**
-- A build's copy is `.remembered/NAME/latest.json`, without the fields that are ignored. It's deleted
-  when `thin` removes the build, whose own record is then in `.removed`.
-- When `thin` finds no folder of that name, the copy becomes `gone-N.json`, for the Nth build to have
-  the name, and a later build doesn't replace it. If the same build comes back, it's the latest again.
+- A build's copy is `.remembered/NAME/latest.json`, without the fields that are ignored. It's
+  deleted when `thin` removes the build, whose own record is then in `.removed`.
+- When `thin` finds no folder of that name, the copy becomes `gone-N.json`, for the Nth build to
+  have the name, and a later build doesn't replace it. If the same build comes back, it's the latest
+  again.
 - A folder whose record is missing or incomplete keeps its latest copy, which a new record replaces.
 - A damaged copy is made again if its build is there, and otherwise stops the run.
 - A run that exits with 2 remembers nothing.
@@ -100,7 +102,8 @@ removes less was taken.
 - A build is renamed to `.removing-NAME` first, and `thin` empties any folder with such a name.
 - A build whose name is over 245 bytes has no room for that prefix, and so can't be removed.
 - Read-only folders in a build are made writable so that they can be removed.
-- A build that can't be removed is reported, and doesn't stop the rest. The gaps shown are the plan's.
+- A build that can't be removed is reported, and doesn't stop the rest. The gaps shown are the
+  plan's.
 - If `.removed` is a mount, no record can move there. Each stays in its emptied `.removing-NAME`,
   where it still counts, and the removal is reported as failed.
 - A Btrfs subvolume counts as a mount. A single file that's mounted doesn't, so it doesn't protect

@@ -57,7 +57,7 @@ that of `.removed` alone.
 Once `thin` has seen a build, you can delete it or move it away, and its results still count. There
 are limits:
 - `plan` counts what's remembered, but remembers nothing. A build is safe to take away once a `thin`
-  that listed it has exited with 0 or 1. For a folder that an older version thinned, run `thin` once.
+  that listed it has exited with 0 or 1. In a folder that an older version thinned, run `thin` once.
 - Builds are known by name. If you correct the record of a build that's still there, the new one
   counts at once, and the next `thin` remembers it in place of the old.
 - So a new build that takes a name before `thin` has seen that name free looks like a correction,
@@ -67,7 +67,7 @@ are limits:
 
 **To forget a bogus build,** delete it and its records. This forgets every build that had the name:
 
-    rm -rf builds/NAME builds/.remembered/NAME builds/.removed/NAME.json builds/.removed/NAME.json.[0-9]*
+    cd builds && rm -rf NAME .remembered/NAME .removed/NAME.json .removed/NAME.json.[0-9]*
 
 ## An example
 This makes eight builds of 1 MiB, in which a test breaks on the third night.
@@ -155,6 +155,6 @@ It prints:
 - **Interruptions.** After a kill, a power cut or a disk fault, each visible build is whole, what
   was remembered still counts, and the next run finishes. Two runs at once take turns. These, a full
   disk and mounts are tested on a simulated disk.
-- **A real disk,** with hard links, sparse files, odd links and ten years of builds. A plan for 3,650
-  builds with 3,000 results each took about a second and 180 MB, and remembering them all took 2
-  seconds more.
+- **A real disk,** with hard links, sparse files, odd links and ten years of builds. A plan for
+  3,650 builds with 3,000 results each took about a second and 180 MB, and remembering them all took
+  2 seconds more.
