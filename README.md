@@ -40,7 +40,7 @@ These builds are protected, and stay even if they exceed the budget:
 
 **Write `skip` for a test that will be back,** such as one that's switched off or only runs on
 Sundays. A test is still listed, on a platform of a branch, if any of the latest `--lasting` builds
-there gives it `pass`, `fail` or `skip`. Builds that list no tests at all there aren't counted.
+there gives it `pass`, `fail` or `skip`, not counting builds that list no tests there at all.
 Otherwise it has been dropped, and the last build that ran it may be removed. If it then comes back
 with another result, the build before that change is lost.
 
