@@ -9,25 +9,26 @@ removes less was taken.
    build is one side of any change that tomorrow brings. So they can add to an excess, and an
    abandoned branch keeps its ends until someone deletes them.
 2. **When has a change lasted?** Here, when the new result is seen in three builds in a row, which
-   `--lasting` changes. A change too recent to judge is protected until it can be judged.
+   `--lasting` and flaky.txt change. A change too recent to judge is protected until it can be
+   judged.
 3. **What is the budget?** Here it's disk space, and not a number of builds.
 4. **What is the "count of source changes"?** Here it's the branch's running total, such as
    `git rev-list --count` prints, and not the number since the night before.
 5. **What is "a link"?** Here it's a symbolic link. A hard link only affects how space is counted.
-6. **Does a `--links` path protect a build that it only passes through?** Here it does if the build
-   has a link on the way, as when `b/n3/site` leads elsewhere. It doesn't if the path just goes in
-   and back out, like n2 in `b/n2/../n3/site`, since n2 doesn't contain the folder. Once n2 is gone,
-   that spelling stops the run. The alternative is to protect n2 too.
+6. **What does `tests` exit with if its table can't be written?** Here it says so on standard error
+   and exits with 0, since it was specified to exit with 0 whenever it could start. `plan` exits
+   with 3 there, which a script could notice.
 
 ## Rules that must always hold
 1. However often I thin, I never lose the build before or the build after a lasting change in a
-   test that stayed listed, however long it was skipped.
+   test that stayed listed and kept its number, however long it was skipped.
 2. A build that a link names, or that holds a `--links` folder, is never removed.
 3. What's kept fits my budget. If the protected builds alone don't, they all stay, nothing else
    does, and I'm told by how much they're over.
 4. No build is removed that there was room for, and the room goes to making the largest gap small,
    for each platform separately.
-5. Nothing of mine but the builds chosen for removal is ever deleted, and a plan changes nothing.
+5. Nothing of mine but the builds chosen for removal is ever deleted, and `plan` and `tests` change
+   nothing.
 6. Whenever a run is cut short, every build that I can still see is whole, and the next run
    finishes the job, even on a full disk.
 7. A test that has been dropped, with its results settled, doesn't hold a build just for being its
@@ -35,6 +36,10 @@ removes less was taken.
 8. Nights with no tests never drop a test.
 9. If I delete or move a build that `thin` has seen, I lose no other build beside a lasting change.
 10. A folder with an incomplete record is never touched, and never stops thinning.
+11. Each test protects exactly what it would with `--lasting` set to its own number, whatever other
+    tests have.
+12. `tests` agrees with `plan` on what's protected, and each size is exact.
+13. A flaky.txt that can't be understood removes nothing.
 
 ## Other rules
 **Records**
@@ -82,12 +87,31 @@ removes less was taken.
   changed after its last build has gone, the nearest one that ran it is kept instead.
 - The last build to run an unsettled test is shown with both reasons.
 
+**flaky.txt**
+- A number is written in digits alone, and one that's too large for `--lasting` makes a bad line.
+- A line that isn't UTF-8 is bad, unless it's a comment. A byte order mark is ignored.
+- A comment may be indented, but a `#` later in a line is part of the name. So are the spaces inside
+  a test's name. A space in a platform's name can only be matched by `*`.
+- Only the first bad line is named.
+- A flaky.txt that's a folder, a pipe or a device counts as one that can't be read. `--flaky` may
+  name a pipe or /dev/null.
+- If flaky.txt is a link into a build, it protects that build as any link does.
+- A line gets no warning if any record lists a matching test on a matching platform, even as
+  skipped, even if its build is gone, and even if a later line wins.
+
+**What each test costs**
+- `flips` and `lasted` include a branch on which the test protects nothing, so long as that branch
+  has a build on the platform.
+
 **Links**
 - A link counts at any depth, even in a mounted folder, and even if it dangles inside the build.
   Only those in a build that an earlier run began to remove don't.
 - A link in one build protects another, even in the run that removes the first. It's ignored from
   the point where it can't be followed, whereas any other link that's denied, or that has a name
   too long to look up, stops the run.
+- A `--links` path protects a build that has a link on its way, as when `b/n3/site` leads elsewhere.
+  It doesn't protect one that it just goes into and back out of, like n2 in `b/n2/../n3/site`. Once
+  n2 is gone, that spelling stops the run.
 - Links outside the builds are read just before the choice is made, and one that's made after that
   is too late. A run holds an flock on the folder, so `flock builds ln -s …` is always safe.
 
