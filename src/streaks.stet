@@ -1,0 +1,36 @@
+// Each test's number: how many builds in a row have to agree for its result to have lasted.
+import glob
+import ./lasting { Streak }
+
+// Matches a whole name. A star matches any run of characters, and nothing else is special.
+pub type Pattern { wildcard: Text }
+
+pub fn Pattern.new(text: Str) -> Pattern {
+  Pattern { wildcard: text.replace(`\`, `\\`).replace("?", `\?`) }
+}
+
+fn Pattern.matches(self, name: Str) -> Bool { glob.matches_wildcard(@wildcard, name) }
+
+// A line of flaky.txt. `place` names the file and the line, for messages.
+pub data Line { place: Text, streak: Streak, platform: Pattern, test_name: Pattern }
+
+fn Line.matches(self, platform: Str, test_name: Str) -> Bool {
+  @platform.matches(platform) and @test_name.matches(test_name)
+}
+
+// `usual` is `--lasting`.
+pub data Streaks { usual: Streak, lines: List<Line> = [] }
+
+pub fn Streaks.for_test(self, platform: Str, test_name: Str) -> Streak {
+  // The last line that matches wins.
+  claim every at, line in @lines {
+    if line.matches(platform, test_name)
+        and every later in at + 1..@lines.size { not @lines[later].matches(platform, test_name) } {
+      result == line.streak
+    }
+  }
+
+  claim result == @usual or any line in @lines { line.matches(platform, test_name) }
+
+  @lines.last_where(line => line.matches(platform, test_name))?.streak else @usual
+}
