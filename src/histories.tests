@@ -4,6 +4,7 @@ import ./history { Build, Collector }
 import ./lasting { Streak }
 import ./protection { Check, Reason }
 import ./record { ChangeCount, Outcome, Record }
+import ./streaks { Line, Pattern, Streaks }
 
 pub type Length = Int where 1 <= it <= 4
 type Step = Int where 0 <= it <= 3
@@ -20,6 +21,37 @@ pub type Stretches = List<Stretch> where it.size <= 16
 const branches: List<Text> = ["main", "stable"]
 const platforms: List<Text> = ["arm", "x86"]
 const test_names: List<Text> = ["io", "parser"]
+
+// `--lasting`, and the number that each test has on each platform, if it has its own.
+pub data Numbers { usual: Length, own: [[Length?; 2]; 2] = [[none; 2]; 2] }
+
+pub fn Numbers.for_check(self, check: Check) -> Length {
+  platform = platforms.find(check.platform) else panic("it's one of the two")
+  at = test_names.find(check.test_name) else panic("it's one of the two")
+  @own[platform][at] else @usual
+}
+
+fn Numbers.lines(self) -> List<(Length, Text, Text)> {
+  var lines = List<(Length, Text, Text)>()
+  for platform, of_platform in @own {
+    for at, number in of_platform {
+      if number is some(streak) { lines.push((streak, platforms[platform], test_names[at])) }
+    }
+  }
+
+  lines
+}
+
+pub fn Numbers.streaks(self) -> Streaks {
+  lines = @lines().map(((streak, platform, test_name)) => Line {
+    place: "",
+    streak,
+    platform: Pattern(platform),
+    test_name: Pattern(test_name),
+  })
+
+  Streaks { usual: @usual, lines }
+}
 
 // Returns each night's record, oldest first.
 pub fn records_of(stretches: [Stretch]) -> List<Record> {
@@ -160,11 +192,12 @@ pub fn stays_listed(outcomes: [Outcome?], streak: Streak) -> Bool {
 pub fn reasons_to_stay(
   records: [Record],
   is_present: [Bool],
-  streak: Streak,
+  numbers: Numbers,
 ) -> List<(Int, Reason)> {
   var found = List<(Int?, Reason)>()
   for series in all_series(records) {
     Series { check, nights, outcomes, .. } = series
+    streak = numbers.for_check(check)
     left = nights.filter(night => is_present[night])
     found.push((left.first(), :oldest(check.platform)))
     found.push((left.last(), :newest(check.platform)))
@@ -209,10 +242,11 @@ pub fn reasons_to_stay(
 
 // Returns the nights that are gone, though they're beside a lasting change in a test that stayed
 // listed. This is the harm itself, and doesn't depend on `reasons_to_stay`.
-pub fn lost_sides(records: [Record], is_present: [Bool], streak: Streak) -> List<Int> {
+pub fn lost_sides(records: [Record], is_present: [Bool], numbers: Numbers) -> List<Int> {
   var sides = List<Int>()
   for series in all_series(records) {
-    Series { nights, outcomes, .. } = series
+    Series { check, nights, outcomes, .. } = series
+    streak = numbers.for_check(check)
     for (before, after) in sides_of_changes(outcomes, streak) {
       sides.push(nights[after])
       if stays_listed(series.tested_outcomes(before, after), streak) { sides.push(nights[before]) }

@@ -10,6 +10,7 @@ import ./plan { Plan }
 import ./removal
 import ./report
 import ./rules
+import ./streaks { Streaks }
 import ./survey { BadRecord, Survey }
 
 // Thins a folder of nightly builds to a budget. It keeps both sides of each lasting change in test
@@ -100,7 +101,9 @@ spec fn is_safe(plan: Plan, path: Path, found: Survey, options: Options) -> Bool
   plan.builds == found.history.builds
     and plan.budget == options.budget.bytes
     and (every build in 0..plan.kept.size {
-      if rules.must_stay(found.history, options.lasting, build) { plan.kept[build] }
+      if rules.must_stay(found.history, Streaks { usual: options.lasting }, build) {
+        plan.kept[build]
+      }
     })
     and any contents.of_builds(_, builds) returned measured {
       builds == plan.builds and respects(plan, measured) and any pins: List<Pin> {
@@ -127,7 +130,7 @@ fn make_plan(top: io.Folder, path: Path, found: Survey, options: Options) -> Pla
     pins.append(links.holders_of(folder, ids))
   }
 
-  Plan.new(found.history, measured, pins, options.budget.bytes, options.lasting)
+  Plan.new(found.history, measured, pins, options.budget.bytes, Streaks { usual: options.lasting })
 }
 
 fn show(text: Str, plan: Plan) -> Ending {

@@ -6,7 +6,7 @@ import server/scenarios {
   CommandResult, check_concurrent, main_host, read_file, read_file_bytes, run_command,
   start_command, write_file,
 }
-import ./histories { Length, Series, Stretch }
+import ./histories { Length, Numbers, Series, Stretch }
 import ./record { Record }
 
 fn with_tool(scene: fn()) { scenarios.run(main, autostart: false, scene) }
@@ -591,7 +591,9 @@ test "on any history, the gaps shown are those left on the disk, and no record o
         expect read_file(path) == json.encode(expected)
       }
 
-      protected = Set.of(histories.reasons_to_stay(so_far, was_present, streak).map(why => why.0))
+      protected = Set.of(
+        histories.reasons_to_stay(so_far, was_present, Numbers { usual: streak }).map(why => why.0)
+      )
       expect protected.all(each_one => is_present[each_one])
       expect is_present.count(is_there => is_there)
         == max(protected.size, min(room, was_present.count(is_there => is_there)))
@@ -599,7 +601,7 @@ test "on any history, the gaps shown are those left on the disk, and no record o
       expect gaps_in(result) == plain_gaps(so_far, was_present, is_present)
     }
 
-    expect histories.lost_sides(records, is_present, streak) == []
+    expect histories.lost_sides(records, is_present, Numbers { usual: streak }) == []
   })
 }
 
@@ -742,7 +744,7 @@ test "however names are reused, no record or side of a lasting change is lost" (
       is_present.push(not paths[0].starts_with("n/.removed/"))
     }
 
-    expect histories.lost_sides(records, is_present, streak) == []
+    expect histories.lost_sides(records, is_present, Numbers { usual: streak }) == []
   })
 }
 
@@ -1017,7 +1019,8 @@ test "whatever is done by hand, each build's last seen record counts, and no sid
       write_file("n/{names[night]}/io.so", List.filled(3584, u8(1)))
       is_present.push(true)
 
-      reasons = histories.reasons_to_stay(records[..night + 1], is_present, streak)
+      reasons =
+        histories.reasons_to_stay(records[..night + 1], is_present, Numbers { usual: streak })
       protected = Set.of(reasons.map(why => why.0))
       count = is_present.count(is_there => is_there)
       result = run_command("thin n --budget {room * 8}K --lasting {streak}")
@@ -1064,7 +1067,8 @@ test "whatever is done by hand, each build's last seen record counts, and no sid
 
     // A correction may show a change beside a build that has already gone.
     expect has_corrected
-      or histories.lost_sides(records, is_present, streak).all(night => taken_away.has(night))
+      or histories.lost_sides(records, is_present, Numbers { usual: streak })
+        .all(night => taken_away.has(night))
   })
 }
 

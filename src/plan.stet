@@ -1,11 +1,11 @@
 // Puts together what was found on the disk, and decides which builds stay.
 import ./contents { Contents, Inside }
 import ./history { Build, History }
-import ./lasting { Streak }
 import ./links { Pin }
 import ./protection { Reason, has_reason }
 import ./rules
 import ./space { Selection, Space }
+import ./streaks { Streaks }
 import ./thinning
 import ./timelines { Gap, Timeline }
 
@@ -85,7 +85,7 @@ pub fn Plan.new(
   take contents: Contents,
   pins: [Pin],
   budget: Size,
-  streak: Streak,
+  streaks: Streaks,
 ) -> Plan {
   require contents.space.pieces_of.size == history.builds.size
   claim result.builds == (old history).builds
@@ -97,19 +97,19 @@ pub fn Plan.new(
 
   // So is each build that the records call for: beside a change, the last to run a test, or an end.
   claim every build in 0..result.kept.size {
-    if rules.must_stay(old history, streak, build) { result.kept[build] }
+    if rules.must_stay(old history, streaks, build) { result.kept[build] }
   }
 
   // Those, and the builds with mounts in them, are all that may exceed the budget.
   claim every build in 0..result.kept.size {
     has_reason(result.reasons, build)
-      == (rules.must_stay(old history, streak, build)
+      == (rules.must_stay(old history, streaks, build)
         or is_held_on_disk((old contents).inside, pins, build))
   }
 
   lines = timelines.of_builds(history.builds)
   reasons =
-    with_reasons_on_disk(protection.from_records(history, lines, streak), contents.inside, pins)
+    with_reasons_on_disk(protection.from_records(history, lines, streaks), contents.inside, pins)
   protected = reasons.map(of_build => not of_build.is_empty())
   kept = thinning.choose(contents.space, lines, protected, budget)
   Plan { builds: history.builds, timelines: lines, space: contents.space, budget, reasons, kept }

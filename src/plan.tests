@@ -1,5 +1,6 @@
-import ./histories { Stretches, sides_of_changes, stays_listed }
+import ./histories { Numbers, Stretches, sides_of_changes, stays_listed }
 import ./history { Collector }
+import ./lasting { Streak }
 import ./record { Outcome, Record }
 import ./space { Meter }
 
@@ -28,7 +29,8 @@ fn plan_for(
     }
   }
 
-  Plan.new(collector.finish(), Contents { space: meter.finish(), inside }, pins, budget, streak)
+  measured = Contents { space: meter.finish(), inside }
+  Plan.new(collector.finish(), measured, pins, budget, Streaks { usual: streak })
 }
 
 test "a linked build is kept, and the others are spaced around it" {
@@ -141,7 +143,7 @@ test "a test that has settled and been dropped holds no build for being its last
 }
 
 // Plans for the nights so far, in which each build takes one byte.
-fn plan_for_records(records: [Record], is_present: [Bool], budget: Size, streak: Streak) -> Plan {
+fn plan_for_records(records: [Record], is_present: [Bool], budget: Size, numbers: Numbers) -> Plan {
   var collector = Collector.new(), meter = Meter.new(), inside = List<Inside>()
 
   // A folder isn't listed in the order of its builds, so these are given newest first.
@@ -156,14 +158,15 @@ fn plan_for_records(records: [Record], is_present: [Bool], budget: Size, streak:
     }
   }
 
-  Plan.new(collector.finish(), Contents { space: meter.finish(), inside }, [], budget, streak)
+  measured = Contents { space: meter.finish(), inside }
+  Plan.new(collector.finish(), measured, [], budget, numbers.streaks())
 }
 
 type Room = Int where 0 <= it <= 24
 
 test "with several tests, platforms and branches, each thinning keeps what a plain model says" (
   stretches: Stretches,
-  streak: histories.Length,
+  numbers: Numbers,
   period: Length,
   budget: Room,
 ) {
@@ -173,8 +176,8 @@ test "with several tests, platforms and branches, each thinning keeps what a pla
     is_present.push(true)
     if (night + 1) % period != 0 { continue }
     so_far = records[..night + 1]
-    plan = plan_for_records(so_far, is_present, budget, streak)
-    expected = histories.reasons_to_stay(so_far, is_present, streak)
+    plan = plan_for_records(so_far, is_present, budget, numbers)
+    expected = histories.reasons_to_stay(so_far, is_present, numbers)
     for at, build in plan.builds {
       built_on = histories.night_of(build.name)
       reasons = expected.filter(each_one => each_one.0 == built_on).map(each_one => each_one.1)
@@ -187,7 +190,24 @@ test "with several tests, platforms and branches, each thinning keeps what a pla
     expect plan.kept.count(is_kept => is_kept) == max(protected.size, min(budget, plan.builds.size))
   }
 
-  expect histories.lost_sides(records, is_present, streak) == []
+  expect histories.lost_sides(records, is_present, numbers) == []
+}
+
+test "each test protects what it would with --lasting set to its own number" (
+  stretches: Stretches,
+  numbers: Numbers,
+  is_present: [Bool; 64],
+) {
+  records = histories.records_of(stretches)
+  mixed = plan_for_records(records, is_present, 0, numbers)
+  for series in histories.all_series(records) {
+    alike =
+      plan_for_records(records, is_present, 0, Numbers { usual: numbers.for_check(series.check) })
+    for at, reasons in mixed.reasons {
+      expect reasons.filter(reason => reason.check() == series.check)
+        == alike.reasons[at].filter(reason => reason.check() == series.check)
+    }
+  }
 }
 
 // A tree that's made by `cp -rs` has a link for each file.

@@ -3,6 +3,7 @@ import ./history { History, TestId }
 import ./lasting { Streak }
 import ./results { Night, Sighting }
 import ./rules
+import ./streaks { Streaks }
 import ./timelines { Timeline }
 
 // A test on a platform.
@@ -20,6 +21,15 @@ pub type Reason =
   | last_to_run(Check)  // the test may come back with another result
   | oldest(platform: Text)
   | newest(platform: Text)
+
+// The test that this reason comes from, if it comes from one.
+pub fn Reason.check(self) -> Check? {
+  match self {
+    :before_break(check) | :after_break(check) | :before_fix(check) | :after_fix(check) => check
+    :unsettled(check) | :last_to_run(check) => check
+    :linked(_) | :holds_links(_) | :mounted(_) | :oldest(_) | :newest(_) => none
+  }
+}
 
 fn newest_remaining(sightings: [Sighting]) -> Size? {
   claim every build: Size {
@@ -127,17 +137,17 @@ fn protect_timeline(
   edit reasons: [List<Reason>],
   timeline: Timeline,
   history: History,
-  streak: Streak,
+  streaks: Streaks,
 ) {
   proved require timeline.is_of(history.builds)
   claim every build in 0..reasons.size {
     has_reason(reasons, build)
       == (has_reason(old reasons, build)
-        or rules.must_stay_for(history, timeline.branch, timeline.platform, streak, build))
+        or rules.must_stay_for(history, timeline.branch, timeline.platform, streaks, build))
   }
 
   nights = results.nights_on(timeline, history)
-  protect_tests(edit reasons, nights, history.test_names, timeline.platform, streak)
+  protect_tests(edit reasons, nights, history.test_names, timeline.platform, streaks)
 
   reasons[timeline.stops[0].build].push(:oldest(timeline.platform))
   reasons[timeline.stops[timeline.stops.size - 1].build].push(:newest(timeline.platform))
@@ -148,28 +158,37 @@ fn protect_tests(
   nights: [Night],
   test_names: [Text],
   platform: Str,
-  streak: Streak,
+  streaks: Streaks,
 ) {
   claim every build in 0..reasons.size {
     has_reason(reasons, build)
-      == (has_reason(old reasons, build)
-        or any id: TestId { rules.is_held_by(nights, id, streak, build) })
+      == (has_reason(old reasons, build) or any id: TestId {
+        rules.is_held_by(nights, id, rules.streak_of(streaks, platform, test_names, id), build)
+      })
   }
 
-  listed = results.still_listed(nights, streak)
+  absences = results.absences(nights, streaks.longest())
   by_test = results.sightings_by_test(nights)
   for id, sightings in by_test {
     invariant every build in 0..reasons.size {
       has_reason(reasons, build)
         == (has_reason(old reasons, build) or any done: TestId {
-          not _rest.has(done) and rules.is_held_by(nights, done, streak, build)
+          not _rest.has(done)
+            and rules.is_held_by(
+              nights,
+              done,
+              rules.streak_of(streaks, platform, test_names, done),
+              build,
+            )
         })
     }
 
     spec before = reasons
     check = Check { test_name: test_names[id], platform }
+    streak = streaks.for_test(platform, test_names[id])
     protect_changes(edit reasons, sightings, streak, check)
-    if listed.has(id) and last_to_run(sightings, nights.size - 1) is some(build) {
+    is_listed = absences.get(id) is some(absence) and absence < streak
+    if is_listed and last_to_run(sightings, nights.size - 1) is some(build) {
       reasons[build].push(:last_to_run(check))
     }
 
@@ -181,24 +200,24 @@ fn protect_tests(
 }
 
 // Returns, for each of `history.builds`, the reasons to keep it that come from the records.
-pub fn from_records(history: History, lines: [Timeline], streak: Streak) -> List<List<Reason>> {
+pub fn from_records(history: History, lines: [Timeline], streaks: Streaks) -> List<List<Reason>> {
   proved require timelines.are_all_of(lines, history.builds)
   claim result.size == history.builds.size
 
   // The builds that have to stay are given a reason, and no others are.
   claim every build in 0..result.size {
-    has_reason(result, build) == rules.must_stay(history, streak, build)
+    has_reason(result, build) == rules.must_stay(history, streaks, build)
   }
 
   var reasons = List.filled(history.builds.size, List<Reason>())
   for at, timeline in lines {
     invariant every build in 0..reasons.size {
       has_reason(reasons, build) == any done in 0..at {
-        rules.must_stay_for(history, lines[done].branch, lines[done].platform, streak, build)
+        rules.must_stay_for(history, lines[done].branch, lines[done].platform, streaks, build)
       }
     }
 
-    protect_timeline(edit reasons, timeline, history, streak)
+    protect_timeline(edit reasons, timeline, history, streaks)
   }
 
   // Each timeline is for a platform that some build has. Without this, the proof only just passes.

@@ -33,7 +33,7 @@ fn reasons_for(rows: [(Str, Str, Str)], streak: Streak = 3) -> List<List<Reason>
   }
 
   history = collector.finish()
-  from_records(history, timelines.of_builds(history.builds), streak)
+  from_records(history, timelines.of_builds(history.builds), Streaks { usual: streak })
 }
 
 // Returns a mark for each build on the disk: # if it's protected, and a dot if it isn't.
@@ -161,7 +161,7 @@ test "each test on each platform holds the build that a plain model says, and no
   streak: ShortStreak,
 ) {
   history = history_of(drawn)
-  reasons = from_records(history, timelines.of_builds(history.builds), streak)
+  reasons = from_records(history, timelines.of_builds(history.builds), Streaks { usual: streak })
   for (platform, test_at) in [(0, 0), (0, 1), (1, 0), (1, 1)] {
     reason = Reason.last_to_run(Check { test_name: "{test_at}", platform: "{platform}" })
     held = night_to_hold(drawn, platform, test_at, streak)

@@ -1,4 +1,5 @@
 import system { FakeDisk }
+import ./streaks { Streaks }
 import ./survey
 
 fn three_builds() -> FakeDisk {
@@ -16,7 +17,10 @@ with Fs, Disk, FileInfo, FileControl = three_builds()
 fn remove_all(meanwhile: fn() fails io.Error) -> Progress {
   top = io.Folder.open_to_edit("n")
   found = survey.survey(top)
-  plan = Plan.new(found.history, contents.of_builds(top, found.history.builds), [], 0, 3)
+  plan = Plan.new(found.history, contents.of_builds(top, found.history.builds), [], 0, Streaks {
+    usual: 3,
+  })
+
   meanwhile()
   carry_out(top, plan, found.folder_ids)
 }

@@ -163,24 +163,28 @@ pub spec fn is_listed(nights: [Night], id: TestId, streak: Streak) -> Bool {
   any night in nights.filter(night => night.has_tests()).last_items(streak) { night.lists(id) }
 }
 
-// The tests that haven't been dropped.
-pub fn still_listed(nights: [Night], streak: Streak) -> Set<TestId> {
-  claim every id: TestId { result.has(id) == is_listed(nights, id, streak) }
-
-  tested = nights.filter(night => night.has_tests())
-  latest = tested.last_items(streak)
-  var listed = Set<TestId>()
-  for at, Night { run, .. } in latest {
-    invariant every id: TestId {
-      listed.has(id) == any done in latest[..at] { done.lists(id) }
+// For each test, how many builds with tests have left it out since it was last listed. It only goes
+// back far enough to tell which tests have been dropped, for any streak up to `longest`.
+pub fn absences(nights: [Night], longest: Streak) -> Map<TestId, Size> {
+  claim every id: TestId {
+    every streak: Streak {
+      if streak <= longest {
+        is_listed(nights, id, streak) == (result.get(id) is some(absence) and absence < streak)
+      }
     }
-
-    listed.extend(run.passed)
-    listed.extend(run.failed)
-    listed.extend(run.skipped)
   }
 
-  listed
+  tested = nights.filter(night => night.has_tests())
+  latest = tested.last_items(longest)
+  var by_test = Map<TestId, Size>()
+  for at, Night { run, .. } in latest {
+    absence: Size = latest.size - 1 - at
+    for id in run.passed { by_test[id] = absence }
+    for id in run.failed { by_test[id] = absence }
+    for id in run.skipped { by_test[id] = absence }
+  }
+
+  by_test
 }
 
 // Of two builds on the disk, the one with the later night is the later one in `history.builds`.

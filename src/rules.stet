@@ -3,6 +3,7 @@
 import ./history { Build, History, TestId }
 import ./lasting { Streak }
 import ./results { Night, Sighting }
+import ./streaks { Streaks }
 
 // Whether `build` is the newest on the disk to have one of the results before `end`.
 pub spec fn is_last_left(sightings: [Sighting], end: Int, build: Int) -> Bool {
@@ -47,6 +48,11 @@ pub spec fn is_held_by(nights: [Night], id: TestId, streak: Streak, build: Int) 
     or is_last_to_run(nights, id, streak, build)
 }
 
+// A test is judged by its own number, and by nothing about any other test's.
+pub spec fn streak_of(streaks: Streaks, platform: Str, test_names: [Text], id: TestId) -> Streak {
+  if id < test_names.size { streaks.for_test(platform, test_names[id]) } else { streaks.usual }
+}
+
 // Whether `build` is the oldest or the newest on the disk for this branch and platform.
 pub spec fn is_end(builds: [Build], branch: Str, platform: Str, build: Int) -> Bool {
   0 <= build < builds.size
@@ -59,19 +65,20 @@ pub spec fn must_stay_for(
   history: History,
   branch: Str,
   platform: Str,
-  streak: Streak,
+  streaks: Streaks,
   build: Int,
 ) -> Bool {
   is_end(history.builds, branch, platform, build) or any id: TestId {
+    streak = streak_of(streaks, platform, history.test_names, id)
     is_held_by(results.nights_in(history, branch, platform), id, streak, build)
   }
 }
 
 // Whether a build has to stay for any of the branches and platforms that are on the disk.
-pub spec fn must_stay(history: History, streak: Streak, build: Int) -> Bool {
+pub spec fn must_stay(history: History, streaks: Streaks, build: Int) -> Bool {
   any source in history.builds {
     any run in source.runs {
-      must_stay_for(history, source.branch, run.platform, streak, build)
+      must_stay_for(history, source.branch, run.platform, streaks, build)
     }
   }
 }
@@ -84,11 +91,12 @@ pub proof fn no_side_is_lost(
   branch: Str,
   platform: Str,
   id: TestId,
-  streak: Streak,
+  streaks: Streaks,
   later: [Bool],
   from: Int,
   to: Int,
 ) {
+  spec streak = streak_of(streaks, platform, history.test_names, id)
   spec nights = results.nights_in(history, branch, platform)
   spec sightings = results.sightings_of(nights, id)
   spec known = sightings.map(sighting => sighting.passed)
@@ -100,12 +108,12 @@ pub proof fn no_side_is_lost(
     (known + later)[from] != (known + later)[to]
 
   claim every side in [from, from + 1, to - streak, to - streak + 1] {
-    if sightings.get(side)?.build is some(build) { must_stay(history, streak, build) }
+    if sightings.get(side)?.build is some(build) { must_stay(history, streaks, build) }
   }
 
   lasting.turning_points_are_known_in_time(known, later, from, to, streak)
-  stays_beside_flip(history, branch, platform, id, streak, from + 1)
-  stays_beside_flip(history, branch, platform, id, streak, to - streak + 1)
+  stays_beside_flip(history, branch, platform, id, streaks, from + 1)
+  stays_beside_flip(history, branch, platform, id, streaks, to - streak + 1)
 }
 
 // Nights with no tests never drop a test, wherever they fall and however many there are.
@@ -129,9 +137,10 @@ proof fn stays_beside_flip(
   branch: Str,
   platform: Str,
   id: TestId,
-  streak: Streak,
+  streaks: Streaks,
   at: Int,
 ) {
+  spec streak = streak_of(streaks, platform, history.test_names, id)
   spec nights = results.nights_in(history, branch, platform)
   spec sightings = results.sightings_of(nights, id)
 
@@ -139,8 +148,8 @@ proof fn stays_beside_flip(
   require at >= sightings.size
     or lasting.is_turning_point(sightings.map(sighting => sighting.passed), at, streak)
 
-  claim if sightings.get(at - 1)?.build is some(build) { must_stay(history, streak, build) }
-  claim if sightings.get(at)?.build is some(build) { must_stay(history, streak, build) }
+  claim if sightings.get(at - 1)?.build is some(build) { must_stay(history, streaks, build) }
+  claim if sightings.get(at)?.build is some(build) { must_stay(history, streaks, build) }
 
   results.nights_follow_builds(history, branch, platform)
   if sightings.get(at - 1)?.build is some(build) {

@@ -34,3 +34,9 @@ pub fn Streaks.for_test(self, platform: Str, test_name: Str) -> Streak {
 
   @lines.last_where(line => line.matches(platform, test_name))?.streak else @usual
 }
+
+pub fn Streaks.longest(self) -> Streak {
+  claim result >= @usual and every line in @lines { result >= line.streak }
+
+  max(@usual, @lines.map(line => line.streak).max() else @usual)
+}
