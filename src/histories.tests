@@ -53,6 +53,10 @@ pub fn Numbers.streaks(self) -> Streaks {
   Streaks { usual: @usual, lines }
 }
 
+pub fn Numbers.flaky_text(self) -> Text {
+  @lines().map(((streak, platform, test_name)) => "{streak} {platform} {test_name}\n").join("")
+}
+
 // Returns each night's record, oldest first.
 pub fn records_of(stretches: [Stretch]) -> List<Record> {
   var records = List<Record>(), totals = [0, 0], is_failing = [[[false; 2]; 2]; 2]

@@ -3,6 +3,7 @@ import io
 import system
 import ./budget { Budget }
 import ./contents { Contents }
+import ./flaky { BadLine }
 import ./lasting { Streak }
 import ./links { Pin }
 import ./memory
@@ -97,13 +98,11 @@ spec fn respects(plan: Plan, measured: Contents) -> Bool {
 }
 
 // Whether the plan is for these builds and options, and keeps all that it has to.
-spec fn is_safe(plan: Plan, path: Path, found: Survey, options: Options) -> Bool {
+spec fn is_safe(plan: Plan, path: Path, found: Survey, options: Options, streaks: Streaks) -> Bool {
   plan.builds == found.history.builds
     and plan.budget == options.budget.bytes
     and (every build in 0..plan.kept.size {
-      if rules.must_stay(found.history, Streaks { usual: options.lasting }, build) {
-        plan.kept[build]
-      }
+      if rules.must_stay(found.history, streaks, build) { plan.kept[build] }
     })
     and any contents.of_builds(_, builds) returned measured {
       builds == plan.builds and respects(plan, measured) and any pins: List<Pin> {
@@ -113,8 +112,14 @@ spec fn is_safe(plan: Plan, path: Path, found: Survey, options: Options) -> Bool
     }
 }
 
-fn make_plan(top: io.Folder, path: Path, found: Survey, options: Options) -> Plan {
-  claim if succeeds { is_safe(result, path, found, options) }
+fn make_plan(
+  top: io.Folder,
+  path: Path,
+  found: Survey,
+  options: Options,
+  streaks: Streaks,
+) -> Plan {
+  claim if succeeds { is_safe(result, path, found, options, streaks) }
 
   measured = contents.of_builds(top, found.history.builds)
   ids = links.index(found.folder_ids)
@@ -130,7 +135,7 @@ fn make_plan(top: io.Folder, path: Path, found: Survey, options: Options) -> Pla
     pins.append(links.holders_of(folder, ids))
   }
 
-  Plan.new(found.history, measured, pins, options.budget.bytes, Streaks { usual: options.lasting })
+  Plan.new(found.history, measured, pins, options.budget.bytes, streaks)
 }
 
 fn show(text: Str, plan: Plan) -> Ending {
@@ -150,25 +155,31 @@ fn preview(path: Path, options: Options) -> Ending {
 
   top = io.Folder.open_to_read(path)
   _lock = top.lock(shared: true)
+  streaks = Streaks { usual: options.lasting, lines: flaky.in_folder(path) }
   found = survey.survey(top)
-  plan = make_plan(top, path, found, options)
+  plan = make_plan(top, path, found, options, streaks)
   show(report.text(plan, found.other_folders, found.incomplete.keys()), plan)
 }
 
 fn thin(path: Path, options: Options) -> Ending {
-  // Nothing is removed but by a safe plan for the builds that were found in that same folder.
+  // Nothing is removed but by a safe plan for the builds that were found in that same folder,
+  // with the numbers in its flaky.txt.
   claim before removal.carry_out(folder, chosen, ids) {
     any survey.survey(surveyed) returned builds {
       identical(surveyed, folder)
         and ids == builds.folder_ids
-        and is_safe(chosen, path, builds, options)
+        and any flaky.in_folder(searched) returned lines {
+          searched == path
+            and is_safe(chosen, path, builds, options, Streaks { usual: options.lasting, lines })
+        }
     }
   }
 
   top = io.Folder.open_to_edit(path)
   _lock = top.lock()
+  streaks = Streaks { usual: options.lasting, lines: flaky.in_folder(path) }
   found = survey.survey(top)
-  plan = make_plan(top, path, found, options)
+  plan = make_plan(top, path, found, options, streaks)
 
   // The report comes last, since it may be going to a log on the disk that's full.
   left = memory.before_removals(top, found, plan.kept)
@@ -200,6 +211,7 @@ fn main() -> u8 {
   } catch e {
     match e {
       BadRecord(bad) => complain("{bad.path}: {bad.problem}")
+      BadLine(bad) => complain("{bad.place}: {bad.problem.message}")
       io.Error(error) => complain(error.unquoted())
     }
 

@@ -568,11 +568,12 @@ type Room = Int where 0 <= it <= 12
 // Each build takes 8 KiB, and the folder is thinned after every `period` nights.
 test "on any history, the gaps shown are those left on the disk, and no record or side is lost" (
   stretches: FewStretches,
-  streak: Length,
+  numbers: Numbers,
   period: Length,
   room: Room,
 ) with scenarios {
   with_tool(() => {
+    if numbers.flaky_text() != "" { write_file("n/flaky.txt", numbers.flaky_text()) }
     records = histories.records_of(stretches)
     var is_present = List<Bool>()
     for night, built in records {
@@ -583,7 +584,7 @@ test "on any history, the gaps shown are those left on the disk, and no record o
 
       so_far = records[..night + 1]
       was_present = copy is_present
-      result = run_command("thin n --budget {room * 8}K --lasting {streak}")
+      result = run_command("thin n --budget {room * 8}K --lasting {numbers.usual}")
       for earlier, expected in so_far {
         name = histories.name_of(earlier)
         is_present[earlier] = io.exists("n/{name}")
@@ -591,9 +592,7 @@ test "on any history, the gaps shown are those left on the disk, and no record o
         expect read_file(path) == json.encode(expected)
       }
 
-      protected = Set.of(
-        histories.reasons_to_stay(so_far, was_present, Numbers { usual: streak }).map(why => why.0)
-      )
+      protected = Set.of(histories.reasons_to_stay(so_far, was_present, numbers).map(why => why.0))
       expect protected.all(each_one => is_present[each_one])
       expect is_present.count(is_there => is_there)
         == max(protected.size, min(room, was_present.count(is_there => is_there)))
@@ -601,7 +600,7 @@ test "on any history, the gaps shown are those left on the disk, and no record o
       expect gaps_in(result) == plain_gaps(so_far, was_present, is_present)
     }
 
-    expect histories.lost_sides(records, is_present, Numbers { usual: streak }) == []
+    expect histories.lost_sides(records, is_present, numbers) == []
   })
 }
 
@@ -1340,5 +1339,161 @@ test "what a build may hold without stopping a run doesn't stop one once its rec
     expect kept_in(run_command("plan n --budget 0B")) == "b0 b1 b2 b3"
     write_file("n/b1/build.json", "")
     expect kept_in(run_command("thin n --budget 0B")) == "b0 b2 b3"
+  })
+}
+
+fn outcome_text(letter: u8) -> Str {
+  if letter == 'P' { `"pass"` } else { `"fail"` }
+}
+
+// `io` fails for three nights before it breaks for good, and `parser` fails for three others.
+fn add_flaky_nights() {
+  for at, letter in "PPPPFFFPPPPFFFF".bytes {
+    parser = "PPPPPPPFFFPPPPP"[at]
+    add_record(at + 1, `"io":` + outcome_text(letter) + `,"parser":` + outcome_text(parser))
+  }
+}
+
+// The plan for those nights, if `io` has the number 4.
+fn plan_without_flaky_nights() -> Text {
+  """
+            build  branch  changes     size  why
+    keep    n1     main         10  8.0 KiB  oldest on linux
+    remove  n2     main         20  8.0 KiB
+    remove  n3     main         30  8.0 KiB
+    remove  n4     main         40  8.0 KiB
+    remove  n5     main         50  8.0 KiB
+    remove  n6     main         60  8.0 KiB
+    keep    n7     main         70  8.0 KiB  before parser broke on linux
+    keep    n8     main         80  8.0 KiB  after parser broke on linux
+    remove  n9     main         90  8.0 KiB
+    keep    n10    main        100  8.0 KiB  before parser was fixed on linux
+    keep    n11    main        110  8.0 KiB  before io broke on linux; after parser was fixed on linux
+    keep    n12    main        120  8.0 KiB  after io broke on linux
+    remove  n13    main        130  8.0 KiB
+    remove  n14    main        140  8.0 KiB
+    keep    n15    main        150  8.0 KiB  newest on linux
+
+    main on linux: the largest gap is 60 changes (it was 10)
+      n1   ..  n7   60  ####################
+      n7   ..  n8   10  ####
+      n8   ..  n10  20  #######
+      n10  ..  n11  10  ####
+      n11  ..  n12  10  ####
+      n12  ..  n15  30  ##########
+
+    To keep: 7 builds (7 protected), 56.0 KiB of the 56.0 KiB budget.
+    To remove: 8 builds, 64.0 KiB.
+
+    """
+}
+
+test "a test's own number lets its short break go, and keeps another test's" with scenarios {
+  with_tool(() => {
+    add_flaky_nights()
+    write_file("b/flaky.txt", "# lasting, platform, test\n4 * io\n")
+    report = plan_without_flaky_nights()
+    expect run_command("plan b --budget 56K") == CommandResult { stdout: report }
+    expect run_command("thin b --budget 56K") == CommandResult {
+      stdout: report
+        + "Removed 8 builds.\nThe records in .removed take 666 B, on top of the budget.\n",
+    }
+
+    // With the number taken back, n1 and n7 stand in for the sides of the first break.
+    io.remove("b/flaky.txt")
+    later = run_command("plan b --budget 56K").stdout
+    expect later.contains("n1     main         10  8.0 KiB  before io broke on linux; oldest")
+    expect later.contains("n7     main         70  8.0 KiB  after io broke on linux;")
+  })
+}
+
+test "a test's own number says when it's dropped" with scenarios {
+  with_tool(() => {
+    add_nights("PPPMMMM")
+    for night in 1..=2 {
+      add_record(night, `"parser":"pass","io":"pass","zip":"pass"`)
+    }
+
+    write_file("b/flaky.txt", "5 linux io\n5 linux zip\n")
+    report = """
+              build  branch  changes     size  why
+      keep    n1     main         10  8.0 KiB  oldest on linux
+      remove  n2     main         20  8.0 KiB
+      keep    n3     main         30  8.0 KiB  last to run io on linux
+      remove  n4     main         40  8.0 KiB
+      remove  n5     main         50  8.0 KiB
+      remove  n6     main         60  8.0 KiB
+      keep    n7     main         70  8.0 KiB  newest on linux
+
+      main on linux: the largest gap is 40 changes (it was 10)
+        n1  ..  n3  20  ##########
+        n3  ..  n7  40  ####################
+
+      To keep: 3 builds (3 protected), 24.0 KiB of the 24.0 KiB budget.
+      To remove: 4 builds, 32.0 KiB.
+
+      """
+    expect run_command("plan b --budget 24K") == CommandResult { stdout: report }
+  })
+}
+
+test "a bad line in flaky.txt stops the run before it changes anything" with scenarios {
+  with_tool(() => {
+    add_nights("PPFPPP")
+    write_file("b/.removing-old/io.so", "")
+    write_file("b/flaky.txt", "6 * net/*\n6 io\n")
+    before = all_files()
+    expect run_command("{each("plan", "thin")} b --budget 0B") == CommandResult {
+      exit_code: 2,
+      stderr: "nightlies: b/flaky.txt: line 2: expected a number, a platform and a test\n",
+    }
+
+    expect all_files() == before
+  })
+}
+
+type Obstacle = dangling | through_a_file | looping | denied | folder
+
+test "so does a flaky.txt that can't be read" with scenarios {
+  with_tool(() => {
+    add_nights("PPP")
+    match each(Obstacle.all) {
+      :dangling => link("b/flaky.txt", "../nowhere")
+      :through_a_file => link("b/flaky.txt", "n1/io.so/flaky.txt")
+      :looping => link("b/flaky.txt", "flaky.txt")
+      :denied => {
+        write_file("b/flaky.txt", "4 * io\n")
+        file_details.chmod("b/flaky.txt", 0)
+      }
+      :folder => io.make_folders("b/flaky.txt")
+    }
+
+    before = all_files()
+    result = run_command("thin b --budget 0B")
+    expect result.exit_code == 2 and result.stdout == "" and all_files() == before
+    expect result.stderr.starts_with("nightlies: b/flaky.txt: ")
+  })
+}
+
+test "flaky.txt may be a link, and then a build that it leads into stays" with scenarios {
+  with_tool(() => {
+    add_nights("PPPPFPPP")
+    for path in ["settings/flaky.txt", "b/n2/flaky.txt"] { write_file(path, "1 * io\n") }
+    is_in_a_build = each(false, true)
+    link("b/flaky.txt", if is_in_a_build { "n2/flaky.txt" } else { "../settings/flaky.txt" })
+    expected = if is_in_a_build { "n1 n2 n4 n5 n6 n8" } else { "n1 n4 n5 n6 n8" }
+    for _ in 0..2 {
+      expect kept_in(run_command("thin b --budget 0B")) == expected
+    }
+  })
+}
+
+// Under `--lasting`, the failure is a flaky night, and the builds beside it would go.
+test "whatever fails, flaky.txt is never taken to be missing" with scenarios {
+  with_tool(() => {
+    add_nights("PPFPPP")
+    write_file("b/flaky.txt", "1 * io\n")
+    simulate(() => { _ = run_command("thin b --budget 0B") })
+    expect [2, 3, 4].all(night => io.exists("b/n{night}/io.so"))
   })
 }

@@ -83,6 +83,15 @@ mkfifo n/b9/build.json
 expect_exit 2 timeout 20 "$PROGRAM" thin n --budget 0B
 rm -r n/b9
 
+echo "So is a flaky.txt that's a pipe or a dangling link. A link to a file elsewhere is followed."
+mkfifo n/flaky.txt
+expect_exit 2 timeout 20 "$PROGRAM" thin n --budget 0B
+ln -sf "$PWD/outside/numbers" n/flaky.txt
+expect_exit 2 "$PROGRAM" thin n --budget 0B
+grep -q 'n/flaky.txt: no such file' err
+echo '4 * io' > outside/numbers
+expect_exit 1 "$PROGRAM" plan n --budget 0B
+
 echo "Builds are removed even if there's no room for the report."
 expect_exit 3 sh -c '"$PROGRAM" thin n --budget 0B > /dev/full'
 test ! -e n/b3

@@ -1,0 +1,60 @@
+// Reads flaky.txt, which gives tests their own numbers in place of `--lasting`.
+import file_details
+import io
+import unicode
+import ./lasting { Streak }
+import ./streaks { Line, Pattern }
+
+pub table Problem | message: Str {
+  not_utf8        | "it isn't UTF-8"
+  incomplete      | "expected a number, a platform and a test"
+  bad_number      | "expected a whole number of at least 1, as for --lasting"
+}
+
+pub data BadLine { place: Text, problem: Problem }
+
+const separators = ascii_set(" \t")
+
+// Returns the first field, and all that's after the separators that follow it.
+fn cut_field(text: Str) -> (Str, Str)? {
+  end = try text.find_in(separators)
+  (text[..end], text[text.skip(end, separators)..])
+}
+
+// A comment may be in any encoding.
+fn is_ignored(line: [u8]) -> Bool {
+  text = line.utf8_lossy()
+  trimmed = unicode.trim(text)
+  trimmed.is_empty() or trimmed.starts_with("#")
+}
+
+fn parse_line(line: [u8], place: Str) -> Line {
+  text = line.utf8() else fail BadLine { place, problem: :not_utf8 }
+  (digits, rest) = cut_field(unicode.trim(text)) else fail BadLine { place, problem: :incomplete }
+  (platform, test_name) = cut_field(rest) else fail BadLine { place, problem: :incomplete }
+  number = digits.parse_digits(10) else fail BadLine { place, problem: :bad_number }
+  streak = Streak.of(number) else fail BadLine { place, problem: :bad_number }
+  Line { place, streak, platform: Pattern(platform), test_name: Pattern(test_name) }
+}
+
+fn parse(contents: [u8], file_name: Str) -> List<Line> {
+  var lines = List<Line>()
+  for at, line in (contents.strip_prefix("\u{feff}") else contents).split('\n').list() {
+    if not is_ignored(line) { lines.push(parse_line(line, "{file_name}: line {at + 1}")) }
+  }
+
+  lines
+}
+
+fn read(path: Path) -> List<Line> { parse(io.read(path), path.display()) }
+
+// The lines of flaky.txt in a folder of builds. Only a name that's free means that there are none,
+// so a dangling link fails.
+pub fn in_folder(folder: Path) -> List<Line> {
+  path: Path = "{folder}/flaky.txt"
+  if file_details.metadata(path, follow: false) is none { return [] }
+
+  // A pipe would keep every run waiting.
+  if io.stat(path) is some(target) and target.kind is not :file { fail io.error(path, :not_file) }
+  read(path)
+}
