@@ -103,6 +103,23 @@ pub fn History.record_of(self, build: Build) -> Record {
   Record { branch: build.branch, changes: build.changes, platforms }
 }
 
+// For each platform, the tests that any record lists on it, even as skipped.
+pub fn History.tests_by_platform(self) -> Map<Text, Set<TestId>> {
+  var by_platform = Map<Text, Set<TestId>>()
+  for builds in [@builds[..], @removed[..]] {
+    for build in builds {
+      for run in build.runs {
+        edit ids = by_platform.get_or_insert(run.platform, Set())
+        ids.extend(run.passed)
+        ids.extend(run.failed)
+        ids.extend(run.skipped)
+      }
+    }
+  }
+
+  by_platform
+}
+
 // Gathers records, in any order, into a History.
 pub type Collector {
   builds: List<Build> = [],

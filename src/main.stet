@@ -149,6 +149,12 @@ fn show(text: Str, plan: Plan) -> Ending {
   :over_budget
 }
 
+fn warn_of_unmatched(streaks: Streaks, found: Survey) {
+  for place in streaks.unmatched(found.history) {
+    complain("{place} matches no test in any record")
+  }
+}
+
 fn preview(path: Path, options: Options) -> Ending {
   // A plan changes nothing.
   claim never uses files except [files.read, io.Folder.lock]
@@ -158,6 +164,7 @@ fn preview(path: Path, options: Options) -> Ending {
   streaks = Streaks { usual: options.lasting, lines: flaky.in_folder(path) }
   found = survey.survey(top)
   plan = make_plan(top, path, found, options, streaks)
+  warn_of_unmatched(streaks, found)
   show(report.text(plan, found.other_folders, found.incomplete.keys()), plan)
 }
 
@@ -190,6 +197,7 @@ fn thin(path: Path, options: Options) -> Ending {
     none
   }
 
+  warn_of_unmatched(streaks, found)
   outcome = report.outcome(progress.removed, archived_bytes)
   ending = show(report.text(plan, found.other_folders, found.incomplete.keys()) + outcome, plan)
   for problem in problems { complain(problem) }

@@ -1497,3 +1497,20 @@ test "whatever fails, flaky.txt is never taken to be missing" with scenarios {
     expect [2, 3, 4].all(night => io.exists("b/n{night}/io.so"))
   })
 }
+
+test "a line that matches no test in any record only gets a warning" with scenarios {
+  with_tool(() => {
+    add_nights("PPP")
+    write_file(
+      "b/.removed/old.json",
+      `{"branch":"old","changes":1,"platforms":{"mac":{"zip":"skip"},"bsd":{}}}`,
+    )
+    write_file("b/flaky.txt", "4 * io\n5 linux i*\n4 mac zip\n4 mac io\n# none\n4 bsd *\n4 * i\n")
+    result = run_command("{each("plan", "thin")} b --budget 16K")
+    expect result.exit_code == 0 and kept_in(result) == "n1 n3"
+    expect result.stderr
+      == [4, 6, 7]
+        .map(line => "nightlies: b/flaky.txt: line {line} matches no test in any record\n")
+        .join("")
+  })
+}

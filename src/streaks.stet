@@ -1,5 +1,6 @@
 // Each test's number: how many builds in a row have to agree for its result to have lasted.
 import glob
+import ./history { History }
 import ./lasting { Streak }
 
 // Matches a whole name. A star matches any run of characters, and nothing else is special.
@@ -39,4 +40,18 @@ pub fn Streaks.longest(self) -> Streak {
   claim result >= @usual and every line in @lines { result >= line.streak }
 
   max(@usual, @lines.map(line => line.streak).max() else @usual)
+}
+
+// The places of the lines that match no test in any record, whether or not its build is gone.
+pub fn Streaks.unmatched(self, history: History) -> List<Text> {
+  // This saves going through every result.
+  if @lines.is_empty() { return [] }
+
+  by_platform = history.tests_by_platform()
+  @lines
+    .filter(line => not by_platform.any((platform, ids) => {
+      line.platform.matches(platform)
+        and ids.any(id => line.test_name.matches(history.test_names[id]))
+    }))
+    .map(line => line.place)
 }
