@@ -46,7 +46,7 @@ fn parse(contents: [u8], file_name: Str) -> List<Line> {
   lines
 }
 
-fn read(path: Path) -> List<Line> { parse(io.read(path), path.display()) }
+pub fn read(path: Path) -> List<Line> { parse(io.read(path), path.display()) }
 
 // The lines of flaky.txt in a folder of builds. Only a name that's free means that there are none,
 // so a dangling link fails.

@@ -17,8 +17,8 @@ import ./survey { BadRecord, Survey }
 // Thins a folder of nightly builds to a budget. It keeps both sides of each lasting change in test
 // results and each build that a link names, and spaces the rest by source changes.
 type Command =
-  | plan(folder: cli.File, Options)  // show what would stay and go, and change nothing
-  | thin(folder: cli.File, Options)  // remove the builds that don't stay
+  | plan(folder: cli.File, Options, Trial)  // show what would stay and go, and change nothing
+  | thin(folder: cli.File, Options)         // remove the builds that don't stay
 
 data Options {
   budget: Budget,         // the disk space for builds, such as 40G
@@ -26,7 +26,13 @@ data Options {
   links: List<cli.File>,  // another folder whose links protect builds
 }
 
+// `thin` doesn't take this, so that everyone thins by the same file.
+data Trial {
+  flaky: cli.File?,  // a file to read in place of the folder's flaky.txt
+}
+
 Command is cli.Cli
+Trial is cli.Cli { flaky as "--flaky FILE" }
 
 Options is cli.Cli {
   budget as "--budget SIZE", lasting as "--lasting N", links as "--links FOLDER"
@@ -155,13 +161,18 @@ fn warn_of_unmatched(streaks: Streaks, found: Survey) {
   }
 }
 
-fn preview(path: Path, options: Options) -> Ending {
+fn Trial.streaks(self, path: Path, usual: Streak) -> Streaks {
+  lines = if @flaky is some(file) { flaky.read(file.path()) } else { flaky.in_folder(path) }
+  Streaks { usual, lines }
+}
+
+fn preview(path: Path, options: Options, trial: Trial) -> Ending {
   // A plan changes nothing.
   claim never uses files except [files.read, io.Folder.lock]
 
   top = io.Folder.open_to_read(path)
   _lock = top.lock(shared: true)
-  streaks = Streaks { usual: options.lasting, lines: flaky.in_folder(path) }
+  streaks = trial.streaks(path, options.lasting)
   found = survey.survey(top)
   plan = make_plan(top, path, found, options, streaks)
   warn_of_unmatched(streaks, found)
@@ -214,7 +225,7 @@ fn main() -> u8 {
 
   command = cli.read<Command>("nightlies") catch e { return cli.report(e) }
   ending = match command {
-    :plan(folder, options) => preview(folder.path(), options)
+    :plan(folder, options, trial) => preview(folder.path(), options, trial)
     :thin(folder, options) => thin(folder.path(), options)
   } catch e {
     match e {

@@ -1514,3 +1514,36 @@ test "a line that matches no test in any record only gets a warning" with scenar
         .join("")
   })
 }
+
+test "plan reads --flaky in place of flaky.txt" with scenarios {
+  with_tool(() => {
+    add_flaky_nights()
+    write_file("try.txt", "4 * io\n")
+    if each(none, some("9 * parser"), some("bad")) is some(text) { write_file("b/flaky.txt", text) }
+    expect run_command("plan b --budget 56K --flaky try.txt")
+      == CommandResult { stdout: plan_without_flaky_nights() }
+  })
+}
+
+test "the file that --flaky names has to exist and be understood, and thin refuses it"
+    with scenarios {
+  with_tool(() => {
+    add_nights("PPP")
+    write_file("try.txt", "4 * io\n")
+    write_file("bad.txt", "0 * io\n")
+    before = all_files()
+    for (arguments, message) in [
+      ("plan b --budget 0B --flaky none.txt", "none.txt: no such file or folder"),
+      (
+        "plan b --budget 0B --flaky bad.txt",
+        "bad.txt: line 1: expected a whole number of at least 1, as for --lasting",
+      ),
+      ("thin b --budget 0B --flaky try.txt", "unknown option --flaky (see --help)"),
+    ] {
+      expect run_command(arguments)
+        == CommandResult { exit_code: 2, stderr: "nightlies: {message}\n" }
+    }
+
+    expect all_files() == before
+  })
+}

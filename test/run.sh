@@ -92,6 +92,11 @@ grep -q 'n/flaky.txt: no such file' err
 echo '4 * io' > outside/numbers
 expect_exit 1 "$PROGRAM" plan n --budget 0B
 
+echo "--flaky may name a pipe, or /dev/null."
+echo '4 * zip' | expect_exit 1 "$PROGRAM" plan n --budget 0B --flaky /dev/stdin
+grep -q 'line 1 matches no test' err
+expect_exit 1 "$PROGRAM" plan n --budget 0B --flaky /dev/null
+
 echo "Builds are removed even if there's no room for the report."
 expect_exit 3 sh -c '"$PROGRAM" thin n --budget 0B > /dev/full'
 test ! -e n/b3
