@@ -109,6 +109,47 @@ pub fn Selection.keep(edit self, build: Size) {
   for piece in @space.pieces_of[build] { @held[piece] = true }
 }
 
+// The kept builds, less those that `owners` gives to this one.
+pub spec fn without<K: Exact + Equal>(kept: [Bool], owners: [K?], owner: K) -> [Bool] {
+  range_list(0, kept.size)
+    .map(build => kept[build] and not (build < owners.size and owners[build] == owner))
+}
+
+// Which of the kept builds hold a piece.
+type Holders =
+  | nobody
+  | one_owner(first_build: Size)
+  | several  // or one that has no owner
+
+// For each owner, how much less space the kept builds would take without the ones that it owns.
+pub fn Space.savings<K: Key + Copy>(self, kept: [Bool], owners: [K?]) -> Map<K, Int> {
+  require kept.size == @pieces_of.size, owners.size == kept.size
+  claim every owner: K {
+    (result.get(owner) else 0) == @usage(kept) - @usage(without(kept, owners, owner))
+  }
+
+  var holders = List.filled(@piece_bytes.size, Holders.nobody)
+  for build, pieces in @pieces_of {
+    if not kept[build] { continue }
+    for piece in pieces {
+      holders[piece] = match holders[piece] {
+        :nobody if owners[build] is not none => :one_owner(build)
+        :one_owner(first) if owners[first] == owners[build] => :one_owner(first)
+        else => :several
+      }
+    }
+  }
+
+  var bytes = Map<K, Int>()
+  for piece, of_piece in holders {
+    if of_piece is :one_owner(first) and owners[first] is some(owner) {
+      bytes.get_or_insert(owner, 0) += @piece_bytes[piece]
+    }
+  }
+
+  bytes
+}
+
 // Identifies a file, whatever its names.
 pub data FileId { device: Int, inode: Int }
 
