@@ -152,6 +152,8 @@ pub fn Plan.gaps_before(self, timeline: Timeline) -> List<Gap> {
   timeline.gaps(List.filled(@builds.size, true))
 }
 
+pub fn Plan.protected(self) -> List<Bool> { @reasons.map(of_build => not of_build.is_empty()) }
+
 pub fn Plan.kept_bytes(self) -> Int {
   claim result == @space.usage(@kept)
 
