@@ -3,6 +3,7 @@ import io
 import system
 import ./budget { Budget }
 import ./contents { Contents }
+import ./costs
 import ./flaky { BadLine }
 import ./lasting { Streak }
 import ./links { Pin }
@@ -17,11 +18,16 @@ import ./survey { BadRecord, Survey }
 // Thins a folder of nightly builds to a budget. It keeps both sides of each lasting change in test
 // results and each build that a link names, and spaces the rest by source changes.
 type Command =
-  | plan(folder: cli.File, Options, Trial)  // show what would stay and go, and change nothing
-  | thin(folder: cli.File, Options)         // remove the builds that don't stay
+  // show what would stay and go, and change nothing
+  | plan(folder: cli.File, Limit, Options, Trial)
+  | thin(folder: cli.File, Limit, Options)   // remove the builds that don't stay
+  | tests(folder: cli.File, Options, Trial)  // show the builds and space that each test holds
+
+data Limit {
+  budget: Budget,  // the disk space for builds, such as 40G
+}
 
 data Options {
-  budget: Budget,         // the disk space for builds, such as 40G
   lasting: Streak = 3,    // a new result has lasted once N builds in a row have it
   links: List<cli.File>,  // another folder whose links protect builds
 }
@@ -32,17 +38,15 @@ data Trial {
 }
 
 Command is cli.Cli
+Limit is cli.Cli { budget as "--budget SIZE" }
+Options is cli.Cli { lasting as "--lasting N", links as "--links FOLDER" }
 Trial is cli.Cli { flaky as "--flaky FILE" }
 
-Options is cli.Cli {
-  budget as "--budget SIZE", lasting as "--lasting N", links as "--links FOLDER"
-}
-
-table Ending    | exit_code: u8 {
-  within_budget | 0
-  over_budget   | 1
-  not_started   | 2
-  unfinished    | 3
+table Ending  | exit_code: u8 {
+  done        | 0
+  over_budget | 1
+  not_started | 2
+  unfinished  | 3
 }
 
 // Nothing but `carry_out` and `apply`, which have rules of their own, changes a file.
@@ -104,9 +108,16 @@ spec fn respects(plan: Plan, measured: Contents) -> Bool {
 }
 
 // Whether the plan is for these builds and options, and keeps all that it has to.
-spec fn is_safe(plan: Plan, path: Path, found: Survey, options: Options, streaks: Streaks) -> Bool {
+spec fn is_safe(
+  plan: Plan,
+  path: Path,
+  found: Survey,
+  budget: Size,
+  options: Options,
+  streaks: Streaks,
+) -> Bool {
   plan.builds == found.history.builds
-    and plan.budget == options.budget.bytes
+    and plan.budget == budget
     and (every build in 0..plan.kept.size {
       if rules.must_stay(found.history, streaks, build) { plan.kept[build] }
     })
@@ -122,10 +133,11 @@ fn make_plan(
   top: io.Folder,
   path: Path,
   found: Survey,
+  budget: Size,
   options: Options,
   streaks: Streaks,
 ) -> Plan {
-  claim if succeeds { is_safe(result, path, found, options, streaks) }
+  claim if succeeds { is_safe(result, path, found, budget, options, streaks) }
 
   measured = contents.of_builds(top, found.history.builds)
   ids = links.index(found.folder_ids)
@@ -141,16 +153,22 @@ fn make_plan(
     pins.append(links.holders_of(folder, ids))
   }
 
-  Plan.new(found.history, measured, pins, options.budget.bytes, streaks)
+  Plan.new(found.history, measured, pins, budget, streaks)
+}
+
+// Returns whether all of it was written.
+fn print_report(text: Str) -> Bool {
+  io.write_stdout(text) catch e {
+    complain("the report is incomplete: {e.unquoted()}")
+    return false
+  }
+
+  true
 }
 
 fn show(text: Str, plan: Plan) -> Ending {
-  io.write_stdout(text) catch e {
-    complain("the report is incomplete: {e.unquoted()}")
-    return :unfinished
-  }
-
-  excess = plan.excess() else return :within_budget
+  if not print_report(text) { return :unfinished }
+  excess = plan.excess() else return :done
   complain("the protected builds exceed the budget by {report.size_text(excess)}, and all stay")
   :over_budget
 }
@@ -166,7 +184,7 @@ fn Trial.streaks(self, path: Path, usual: Streak) -> Streaks {
   Streaks { usual, lines }
 }
 
-fn preview(path: Path, options: Options, trial: Trial) -> Ending {
+fn preview(path: Path, budget: Size, options: Options, trial: Trial) -> Ending {
   // A plan changes nothing.
   claim never uses files except [files.read, io.Folder.lock]
 
@@ -174,12 +192,28 @@ fn preview(path: Path, options: Options, trial: Trial) -> Ending {
   _lock = top.lock(shared: true)
   streaks = trial.streaks(path, options.lasting)
   found = survey.survey(top)
-  plan = make_plan(top, path, found, options, streaks)
+  plan = make_plan(top, path, found, budget, options, streaks)
   warn_of_unmatched(streaks, found)
   show(report.text(plan, found.other_folders, found.incomplete.keys()), plan)
 }
 
-fn thin(path: Path, options: Options) -> Ending {
+fn show_costs(path: Path, options: Options, trial: Trial) -> Ending {
+  // This changes nothing either.
+  claim never uses files except [files.read, io.Folder.lock]
+
+  top = io.Folder.open_to_read(path)
+  _lock = top.lock(shared: true)
+  streaks = trial.streaks(path, options.lasting)
+  found = survey.survey(top)
+
+  // The same builds are protected whatever the budget.
+  plan = make_plan(top, path, found, 0, options, streaks)
+  warn_of_unmatched(streaks, found)
+  _ = print_report(report.costs_text(plan, costs.of_tests(plan, found.history, streaks)))
+  :done
+}
+
+fn thin(path: Path, budget: Size, options: Options) -> Ending {
   // Nothing is removed but by a safe plan for the builds that were found in that same folder,
   // with the numbers in its flaky.txt.
   claim before removal.carry_out(folder, chosen, ids) {
@@ -187,8 +221,10 @@ fn thin(path: Path, options: Options) -> Ending {
       identical(surveyed, folder)
         and ids == builds.folder_ids
         and any flaky.in_folder(searched) returned lines {
-          searched == path
-            and is_safe(chosen, path, builds, options, Streaks { usual: options.lasting, lines })
+          searched == path and is_safe(chosen, path, builds, budget, options, Streaks {
+            usual: options.lasting,
+            lines,
+          })
         }
     }
   }
@@ -197,7 +233,7 @@ fn thin(path: Path, options: Options) -> Ending {
   _lock = top.lock()
   streaks = Streaks { usual: options.lasting, lines: flaky.in_folder(path) }
   found = survey.survey(top)
-  plan = make_plan(top, path, found, options, streaks)
+  plan = make_plan(top, path, found, budget, options, streaks)
 
   // The report comes last, since it may be going to a log on the disk that's full.
   left = memory.before_removals(top, found, plan.kept)
@@ -217,16 +253,21 @@ fn thin(path: Path, options: Options) -> Ending {
 
 fn main() -> u8 {
   // It only thins when it's told to, and then with the folder and the options that it was given.
-  claim before thin(path, options) {
+  claim before thin(path, budget, options) {
     any cli.read<Command>(_) returned command {
-      command is :thin(folder, given) and path == folder.path() and identical(options, given)
+      command is :thin(folder, limit, given)
+        and path == folder.path()
+        and budget == limit.budget.bytes
+        and identical(options, given)
     }
   }
 
   command = cli.read<Command>("nightlies") catch e { return cli.report(e) }
   ending = match command {
-    :plan(folder, options, trial) => preview(folder.path(), options, trial)
-    :thin(folder, options) => thin(folder.path(), options)
+    :plan(folder, limit, options, trial) =>
+      preview(folder.path(), limit.budget.bytes, options, trial)
+    :thin(folder, limit, options) => thin(folder.path(), limit.budget.bytes, options)
+    :tests(folder, options, trial) => show_costs(folder.path(), options, trial)
   } catch e {
     match e {
       BadRecord(bad) => complain("{bad.path}: {bad.problem}")

@@ -271,6 +271,7 @@ table Concurrent | arguments: Str {
   plan           | "plan n --budget 96K"
   thin           | "thin n --budget 96K"
   thin_more      | "thin n --budget 64K"
+  tests          | "tests n"
 }
 
 test "two commands at once act as if one ran after the other" (
@@ -584,6 +585,7 @@ test "on any history, the gaps shown are those left on the disk, and no record o
 
       so_far = records[..night + 1]
       was_present = copy is_present
+      costs = run_command("tests n --lasting {numbers.usual}")
       result = run_command("thin n --budget {room * 8}K --lasting {numbers.usual}")
       for earlier, expected in so_far {
         name = histories.name_of(earlier)
@@ -597,6 +599,10 @@ test "on any history, the gaps shown are those left on the disk, and no record o
       expect is_present.count(is_there => is_there)
         == max(protected.size, min(room, was_present.count(is_there => is_there)))
       expect result.exit_code == if protected.size > room { 1 } else { 0 }
+      expect costs.exit_code == 0 and result.stdout.contains("({protected.size} protected)")
+      expect costs.stdout.ends_with(
+        "\nProtected: {protected.size.with_noun("build", "builds")}, {report.size_text(protected.size * 8192)}.\n"
+      )
       expect gaps_in(result) == plain_gaps(so_far, was_present, is_present)
     }
 
@@ -1443,10 +1449,11 @@ test "a bad line in flaky.txt stops the run before it changes anything" with sce
     write_file("b/.removing-old/io.so", "")
     write_file("b/flaky.txt", "6 * net/*\n6 io\n")
     before = all_files()
-    expect run_command("{each("plan", "thin")} b --budget 0B") == CommandResult {
-      exit_code: 2,
-      stderr: "nightlies: b/flaky.txt: line 2: expected a number, a platform and a test\n",
-    }
+    expect run_command(each("plan b --budget 0B", "thin b --budget 0B", "tests b"))
+      == CommandResult {
+        exit_code: 2,
+        stderr: "nightlies: b/flaky.txt: line 2: expected a number, a platform and a test\n",
+      }
 
     expect all_files() == before
   })
@@ -1538,6 +1545,7 @@ test "the file that --flaky names has to exist and be understood, and thin refus
         "plan b --budget 0B --flaky bad.txt",
         "bad.txt: line 1: expected a whole number of at least 1, as for --lasting",
       ),
+      ("tests b --flaky none.txt", "none.txt: no such file or folder"),
       ("thin b --budget 0B --flaky try.txt", "unknown option --flaky (see --help)"),
     ] {
       expect run_command(arguments)
@@ -1545,5 +1553,126 @@ test "the file that --flaky names has to exist and be understood, and thin refus
     }
 
     expect all_files() == before
+  })
+}
+
+test "tests shows what each test costs, before and after thinning, and changes nothing"
+    with scenarios {
+  with_tool(() => {
+    add_flaky_nights()
+    before = all_files()
+    at_first = """
+      test    platform  lasting  flips  lasted  holds  alone      size
+      io      linux           3      3       3      6      3  24.0 KiB
+      parser  linux           3      2       2      4      1   8.0 KiB
+
+      Protected: 9 builds, 72.0 KiB.
+
+      """
+    expect run_command("tests b") == CommandResult { stdout: at_first }
+    expect all_files() == before
+
+    write_file("b/flaky.txt", "# lasting, platform, test\n4 * io\n")
+    write_file("none.txt", "# nothing is flaky\n")
+    expect run_command("thin b --budget 56K").exit_code == 0
+    once_thinned = """
+      test    platform  lasting  flips  lasted  holds  alone     size
+      io      linux           3      3       3      5      1  8.0 KiB
+      parser  linux           3      2       2      4      1  8.0 KiB
+
+      Protected: 7 builds, 56.0 KiB.
+
+      """
+    expect run_command("tests b --flaky none.txt") == CommandResult { stdout: once_thinned }
+  })
+}
+
+// The three tests of one platform on one night, from a letter for each night.
+fn network_tests(at: Int, lookup: Str, http: Str, io_letters: Str) -> Text {
+  `{"net/dns lookup":`
+    + outcome_text(lookup[at])
+    + `,"net/http":`
+    + outcome_text(http[at])
+    + `,"io":`
+    + outcome_text(io_letters[at])
+    + "}"
+}
+
+test "tests has a row for each platform, with the number that's in force there" with scenarios {
+  with_tool(() => {
+    for at in 0..12 {
+      linux = network_tests(at, "PPFFFPPPPPPP", "PPPPPPFFFPPP", "PPPPPPPPPPFF")
+      windows = network_tests(at, "PPFFFPPPPPPP", "PPPFPFFFFFFF", "PPPPPPPPPPPP")
+      write_file(
+        "b/n{at + 1}/build.json",
+        `{"branch":"main","changes":`
+          + "{at * 10 + 10}"
+          + `,"platforms":{"linux":`
+          + linux
+          + `,"windows":`
+          + windows
+          + "}}",
+      )
+      write_file("b/n{at + 1}/io.so", List.filled(3584, u8(1)))
+    }
+
+    write_file("b/flaky.txt", "6 * net/*\r\n\n  3\tlinux  net/dns lookup \n1 win* i\n")
+    expected = """
+      test            platform  lasting  flips  lasted  holds  alone      size
+      net/http        linux           6      2       0      4      2  16.0 KiB
+      net/dns lookup  linux           3      2       2      4      1   8.0 KiB
+      net/http        windows         6      3       1      4      1   8.0 KiB
+      io              linux           2      1       1      2      1   8.0 KiB
+
+      Protected: 11 builds, 88.0 KiB.
+
+      """
+    expect run_command("tests b --lasting 2") == CommandResult {
+      stdout: expected,
+      stderr: "nightlies: b/flaky.txt: line 4 matches no test in any record\n",
+    }
+  })
+}
+
+test "tests says so if no test holds a build" with scenarios {
+  with_tool(() => {
+    add_nights("PPFPPP")
+    write_file("b/flaky.txt", "6 * net/*\n6 io\n")
+    write_file("try.txt", "2 * io\n")
+    expect run_command("tests b --flaky try.txt")
+      == CommandResult { stdout: "No test holds a build.\n\nProtected: 2 builds, 16.0 KiB.\n" }
+
+    io.make_folders("empty")
+    expect run_command("tests empty")
+      == CommandResult { stdout: "No test holds a build.\n\nProtected: 0 builds, 0 B.\n" }
+  })
+}
+
+test "a build that a link from --links names isn't a test's alone" with scenarios {
+  with_tool(() => {
+    add_nights("PPPFFF")
+    io.make_folders("site")
+    link("site/good", "../b/n3")
+    expected = """
+      test  platform  lasting  flips  lasted  holds  alone     size
+      io    linux           3      1       1      2      1  8.0 KiB
+
+      Protected: 4 builds, 32.0 KiB.
+
+      """
+    expect run_command("tests b --links site") == CommandResult { stdout: expected }
+  })
+}
+
+test "tests exits with 2 if it can't start, and otherwise with 0" with scenarios {
+  with_tool(() => {
+    add_nights("PPP")
+    for arguments in ["x", "b --budget 1G", "b --lasting 0", "b --links x"] {
+      expect run_command("tests {arguments}").exit_code == 2
+    }
+
+    process = start_command("tests b")
+    process.close_output()
+    expect process.wait_for_exit(1m) == 0
   })
 }

@@ -1,6 +1,7 @@
-// Shows which builds stay and why, and the gaps that are left.
+// Shows which builds stay and why, the gaps that are left, and what each test costs.
 import printf
 import unicode
+import ./costs { Cost }
 import ./layout
 import ./plan { Plan }
 import ./protection { Reason }
@@ -124,4 +125,32 @@ pub fn outcome(removed: Int, archived_bytes: Int?) -> Text {
   }
 
   text
+}
+
+fn costs_table(costs: [Cost]) -> Text {
+  if costs.is_empty() { return "No test holds a build.\n" }
+
+  var rows: List<List<Text>> = [
+    ["test", "platform", "lasting", "flips", "lasted", "holds", "alone", "size"],
+  ]
+  for Cost { check, streak, changes, holds, alone, bytes } in costs {
+    rows.push([
+      check.test_name,
+      check.platform,
+      "{streak}",
+      "{changes.flips}",
+      "{changes.lasted}",
+      "{holds}",
+      "{alone}",
+      size_text(bytes),
+    ])
+  }
+
+  unicode.format_table(rows, [:left, :left, :right, :right, :right, :right, :right, :right])
+}
+
+pub fn costs_text(plan: Plan, costs: [Cost]) -> Text {
+  protected = Selection.of(plan.space, plan.protected())
+  count = protected.kept.count(is_protected => is_protected).with_noun("build", "builds")
+  "{costs_table(costs)}\nProtected: {count}, {size_text(protected.bytes)}.\n"
 }

@@ -36,6 +36,20 @@ expect_exit 0 "$PROGRAM" thin sizes --budget "$((used - 1))B"
 expect_names sizes ".remembered .removed b1 b3"
 cmp sizes/b1/lib/io.so sizes/b3/shared
 
+echo "A test's size is what du saves without the builds that it alone holds."
+for night in 1 2 3 4 5 6; do add_build "costs/b$night" "$night"; done
+sed -i s/pass/fail/ costs/b[456]/build.json
+ln costs/b1/lib/io.so costs/b3/with-an-end
+ln costs/b2/lib/io.so costs/b3/with-an-unprotected-build
+ln costs/b3/lib/io.so costs/b4/with-the-other-side
+sync costs/*/lib/io.so costs/*/build.json
+with=$(du -B1 -cs costs/b[1346] | tail -1 | cut -f1)
+without=$(du -B1 -cs costs/b[16] | tail -1 | cut -f1)
+in_kib() { echo "$(($1 / 1024)).$(($1 % 1024 * 10 / 1024)) KiB"; }
+expect_exit 0 "$PROGRAM" tests costs
+grep -qE "^io +x86 +3 +1 +1 +2 +2 +$(in_kib $((with - without)))$" out
+grep -qxF "Protected: 4 builds, $(in_kib "$with")." out
+
 echo "Links protect builds by any path, and removal follows none of them."
 for night in 1 2 3 4 5 6 7; do add_build "n/b$night" "$night"; done
 odd_name=$(printf 'n/b8\377\n.')

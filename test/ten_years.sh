@@ -31,3 +31,9 @@ grep -q '^keep  *0099 .* last to run off on ' report
 awk '/the largest gap is/ { platforms++; if ($8 > 88) { print; bad = 1 } } END { exit bad || platforms != 3 }' report
 
 "$PROGRAM" thin n --budget "${budget}K" | grep -qx 'Removed 0 builds.'
+
+# The records of the builds that are gone still show each of the flaky test's 99 failures.
+printf '1 * *\n3 * slow\n3 * off\n' > try.txt
+"$PROGRAM" tests n --flaky try.txt > costs
+grep -qE '^flaky +x86 +1 +198 +198 ' costs
+grep -qE '^slow +x86 +3 +7 +7 +14 +0 +0 B$' costs
