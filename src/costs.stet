@@ -20,6 +20,8 @@ pub data Cost {
 pub data Changes { flips: Int = 0, lasted: Int = 0 }
 
 fn count_changes(plan: Plan, history: History, streaks: Streaks) -> Map<Check, Changes> {
+  proved require plan.builds == history.builds
+
   var by_check = Map<Check, Changes>()
   for timeline in plan.timelines {
     for id, sightings in results.sightings_by_test(results.nights_on(timeline, history)) {

@@ -3,7 +3,7 @@ import file_details
 import io
 import unicode
 import ./lasting { Streak }
-import ./streaks { Line, Pattern }
+import ./streaks { Line, Pattern, Streaks }
 
 pub table Problem | message: Str {
   not_utf8        | "it isn't UTF-8"
@@ -46,15 +46,30 @@ fn parse(contents: [u8], file_name: Str) -> List<Line> {
   lines
 }
 
-pub fn read(path: Path) -> List<Line> { parse(io.read(path), path.display()) }
+pub fn read(path: Path, usual: Streak) -> Streaks {
+  claim if succeeds {
+    any io.read(from, _) returned contents {
+      from == path
+        and result.usual == usual
+        and identical(result.lines, parse(contents, path.display()))
+    }
+  }
 
-// The lines of flaky.txt in a folder of builds. Only a name that's free means that there are none,
-// so a dangling link fails.
-pub fn in_folder(folder: Path) -> List<Line> {
+  Streaks { usual, lines: parse(io.read(path), path.display()) }
+}
+
+// Reads flaky.txt in a folder of builds, if it's there. A dangling link is there, so it fails.
+pub fn in_folder(folder: Path, usual: Streak) -> Streaks {
+  claim if succeeds {
+    result.usual == usual
+      and ((result.lines.is_empty() and file_details.metadata(follow: false) returned none)
+        or any read(_, _) returned streaks { identical(streaks, result) })
+  }
+
   path: Path = "{folder}/flaky.txt"
-  if file_details.metadata(path, follow: false) is none { return [] }
+  if file_details.metadata(path, follow: false) is none { return Streaks { usual } }
 
   // A pipe would keep every run waiting.
   if io.stat(path) is some(target) and target.kind is not :file { fail io.error(path, :not_file) }
-  read(path)
+  read(path, usual)
 }

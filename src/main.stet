@@ -180,8 +180,7 @@ fn warn_of_unmatched(streaks: Streaks, found: Survey) {
 }
 
 fn Trial.streaks(self, path: Path, usual: Streak) -> Streaks {
-  lines = if @flaky is some(file) { flaky.read(file.path()) } else { flaky.in_folder(path) }
-  Streaks { usual, lines }
+  if @flaky is some(file) { flaky.read(file.path(), usual) } else { flaky.in_folder(path, usual) }
 }
 
 fn preview(path: Path, budget: Size, options: Options, trial: Trial) -> Ending {
@@ -220,18 +219,20 @@ fn thin(path: Path, budget: Size, options: Options) -> Ending {
     any survey.survey(surveyed) returned builds {
       identical(surveyed, folder)
         and ids == builds.folder_ids
-        and any flaky.in_folder(searched) returned lines {
-          searched == path and is_safe(chosen, path, builds, budget, options, Streaks {
-            usual: options.lasting,
-            lines,
-          })
+        and any flaky.in_folder(searched, usual) returned streaks {
+          searched == path
+            and usual == options.lasting
+            and is_safe(chosen, path, builds, budget, options, streaks)
         }
     }
   }
 
+  // Nothing is remembered either if that file can't be read or understood.
+  claim before memory.apply(_, _, _) { flaky.in_folder(path, _) returned _ }
+
   top = io.Folder.open_to_edit(path)
   _lock = top.lock()
-  streaks = Streaks { usual: options.lasting, lines: flaky.in_folder(path) }
+  streaks = flaky.in_folder(path, options.lasting)
   found = survey.survey(top)
   plan = make_plan(top, path, found, budget, options, streaks)
 

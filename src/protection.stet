@@ -220,9 +220,14 @@ pub fn from_records(history: History, lines: [Timeline], streaks: Streaks) -> Li
     protect_timeline(edit reasons, timeline, history, streaks)
   }
 
-  // Each timeline is for a platform that some build has. Without this, the proof only just passes.
-  prove every timeline in lines {
-    history.builds[timeline.stops[0].build].is_on(timeline.branch, timeline.platform)
+  prove every build in 0..reasons.size {
+    every timeline in lines {
+      if rules.must_stay_for(history, timeline.branch, timeline.platform, streaks, build) {
+        rules.must_stay(history, streaks, build)
+      }
+    }
+  } by {
+    rules.timeline_counts(history, timeline, streaks, build)
   }
 
   reasons

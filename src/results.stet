@@ -163,6 +163,14 @@ pub spec fn is_listed(nights: [Night], id: TestId, streak: Streak) -> Bool {
   any night in nights.filter(night => night.has_tests()).last_items(streak) { night.lists(id) }
 }
 
+fn set_all(edit by_test: Map<TestId, Size>, ids: [TestId], value: Size) {
+  claim every id: TestId {
+    by_test.get(id) == if ids.has(id) { some(value) } else { (old by_test).get(id) }
+  }
+
+  for id in ids { by_test[id] = value }
+}
+
 // For each test, how many builds with tests have left it out since it was last listed. It only goes
 // back far enough to tell which tests have been dropped, for any streak up to `longest`.
 pub fn absences(nights: [Night], longest: Streak) -> Map<TestId, Size> {
@@ -178,10 +186,17 @@ pub fn absences(nights: [Night], longest: Streak) -> Map<TestId, Size> {
   latest = tested.last_items(longest)
   var by_test = Map<TestId, Size>()
   for at, Night { run, .. } in latest {
+    invariant every id: TestId {
+      every streak: Streak {
+        (by_test.get(id) is some(found) and found < streak)
+          == any done in max(latest.size - streak, 0)..at { latest[done].lists(id) }
+      }
+    }
+
     absence: Size = latest.size - 1 - at
-    for id in run.passed { by_test[id] = absence }
-    for id in run.failed { by_test[id] = absence }
-    for id in run.skipped { by_test[id] = absence }
+    set_all(edit by_test, run.passed, absence)
+    set_all(edit by_test, run.failed, absence)
+    set_all(edit by_test, run.skipped, absence)
   }
 
   by_test

@@ -4,6 +4,7 @@ import ./history { Build, History, TestId }
 import ./lasting { Streak }
 import ./results { Night, Sighting }
 import ./streaks { Streaks }
+import ./timelines { Timeline }
 
 // Whether `build` is the newest on the disk to have one of the results before `end`.
 pub spec fn is_last_left(sightings: [Sighting], end: Int, build: Int) -> Bool {
@@ -50,6 +51,10 @@ pub spec fn is_held_by(nights: [Night], id: TestId, streak: Streak, build: Int) 
 
 // A test is judged by its own number, and by nothing about any other test's.
 pub spec fn streak_of(streaks: Streaks, platform: Str, test_names: [Text], id: TestId) -> Streak {
+  opaque  // Proofs get lost in the matching of patterns, which they don't need.
+
+  claim result >= 1
+
   if id < test_names.size { streaks.for_test(platform, test_names[id]) } else { streaks.usual }
 }
 
@@ -81,6 +86,16 @@ pub spec fn must_stay(history: History, streaks: Streaks, build: Int) -> Bool {
       must_stay_for(history, source.branch, run.platform, streaks, build)
     }
   }
+}
+
+// Each timeline is for a platform that some build has.
+pub proof fn timeline_counts(history: History, timeline: Timeline, streaks: Streaks, build: Int) {
+  require timeline.is_of(history.builds)
+  claim if must_stay_for(history, timeline.branch, timeline.platform, streaks, build) {
+    must_stay(history, streaks, build)
+  }
+
+  prove history.builds[timeline.stops[0].build].is_on(timeline.branch, timeline.platform)
 }
 
 // The harm that must never happen. If a test is listed, then whatever results come `later`, a build

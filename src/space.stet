@@ -115,11 +115,83 @@ pub spec fn without<K: Exact + Equal>(kept: [Bool], owners: [K?], owner: K) -> [
     .map(build => kept[build] and not (build < owners.size and owners[build] == owner))
 }
 
-// Which of the kept builds hold a piece.
-type Holders =
-  | nobody
-  | one_owner(first_build: Size)
-  | several  // or one that has no owner
+// Whose kept builds hold a piece. The builds that have no owner count as having the same one.
+type Holders = nobody | one_owner(first_build: Size) | several
+
+spec fn Space.has(self, build: Int, piece: Int) -> Bool {
+  0 <= build < @pieces_of.size and any own in @pieces_of[build] { own == piece }
+}
+
+// Whether these are the piece's holders among the builds before `end`.
+spec fn Space.are_holders<K: Exact + Equal>(
+  self,
+  holders: Holders,
+  piece: Int,
+  kept: [Bool],
+  owners: [K?],
+  end: Int,
+) -> Bool {
+  end <= min(kept.size, owners.size) and match holders {
+    :nobody => every build in 0..end { not (kept[build] and @has(build, piece)) }
+    :one_owner(first) => first < end
+      and kept[first]
+      and @has(first, piece)
+      and every build in 0..end {
+        if kept[build] and @has(build, piece) { owners[build] == owners[first] }
+      }
+    :several => any build in 0..end {
+      any other in 0..end {
+        kept[build]
+          and @has(build, piece)
+          and kept[other]
+          and @has(other, piece)
+          and owners[build] != owners[other]
+      }
+    }
+  }
+}
+
+fn Space.holders<K: Key + Copy>(self, kept: [Bool], owners: [K?]) -> List<Holders> {
+  require kept.size == @pieces_of.size, owners.size == kept.size
+  claim result.size == @piece_bytes.size
+  claim every piece in 0..result.size {
+    @are_holders(result[piece], piece, kept, owners, kept.size)
+  }
+
+  var holders = List.filled(@piece_bytes.size, Holders.nobody)
+  for build, pieces in @pieces_of {
+    invariant every piece in 0..holders.size {
+      @are_holders(holders[piece], piece, kept, owners, build)
+    }
+
+    if not kept[build] { continue }
+    for at, piece in pieces {
+      invariant every other in 0..holders.size {
+        @are_holders(
+          holders[other],
+          other,
+          kept,
+          owners,
+          if pieces[..at].has(other) { build + 1 } else { build },
+        )
+      }
+
+      holders[piece] = match holders[piece] {
+        :nobody => :one_owner(build)
+        :one_owner(first) if owners[first] == owners[build] => :one_owner(first)
+        else => :several
+      }
+    }
+  }
+
+  holders
+}
+
+spec fn Space.bytes_held(self, kept: [Bool], end: Int) -> Int {
+  require 0 <= end <= @piece_bytes.size
+
+  range_list(0, end).sum(piece => if @is_held(kept, piece) { @piece_bytes[piece] } else { 0 })
+}
 
 // For each owner, how much less space the kept builds would take without the ones that it owns.
 pub fn Space.savings<K: Key + Copy>(self, kept: [Bool], owners: [K?]) -> Map<K, Int> {
@@ -128,21 +200,19 @@ pub fn Space.savings<K: Key + Copy>(self, kept: [Bool], owners: [K?]) -> Map<K, 
     (result.get(owner) else 0) == @usage(kept) - @usage(without(kept, owners, owner))
   }
 
-  var holders = List.filled(@piece_bytes.size, Holders.nobody)
-  for build, pieces in @pieces_of {
-    if not kept[build] { continue }
-    for piece in pieces {
-      holders[piece] = match holders[piece] {
-        :nobody if owners[build] is not none => :one_owner(build)
-        :one_owner(first) if owners[first] == owners[build] => :one_owner(first)
-        else => :several
-      }
-    }
-  }
-
   var bytes = Map<K, Int>()
-  for piece, of_piece in holders {
-    if of_piece is :one_owner(first) and owners[first] is some(owner) {
+  for piece, holders in @holders(kept, owners) {
+    invariant every owner: K {
+      (bytes.get(owner) else 0)
+        == @bytes_held(kept, piece) - @bytes_held(without(kept, owners, owner), piece)
+    }
+
+    prove every owner: K {
+      @is_held(without(kept, owners, owner), piece)
+        == (@is_held(kept, piece) and not (holders is :one_owner(first) and owners[first] == owner))
+    }
+
+    if holders is :one_owner(first) and owners[first] is some(owner) {
       bytes.get_or_insert(owner, 0) += @piece_bytes[piece]
     }
   }
