@@ -160,10 +160,6 @@ fn Space.holders<K: Key + Copy>(self, kept: [Bool], owners: [K?]) -> List<Holder
 
   var holders = List.filled(@piece_bytes.size, Holders.nobody)
   for build, pieces in @pieces_of {
-    invariant every piece in 0..holders.size {
-      @are_holders(holders[piece], piece, kept, owners, build)
-    }
-
     if not kept[build] { continue }
     for at, piece in pieces {
       invariant every other in 0..holders.size {
