@@ -9,6 +9,7 @@ Build it with `stet release -o out/nightlies`, and put out/ on your PATH.
 
     nightlies plan builds --budget 40G    # shows what would happen, and changes nothing
     nightlies thin builds --budget 40G    # does it
+    nightlies tests builds                # shows what each test costs, and changes nothing
 
 Each build is a folder directly inside `builds`, with a `build.json` like this one:
 
@@ -23,9 +24,10 @@ Builds with the same `changes` are ordered by name, with numbers by value, so `n
 
 | Option | Meaning |
 |-|-|
-| `--budget SIZE` | The disk space for builds, as `du` counts it. It needs a unit, and K, M, G and T are powers of 1,024 |
-| `--lasting N` | A test's new result has lasted once N builds in a row have it, and a test is dropped once N in a row with tests leave it out. The default is 3 |
+| `--budget SIZE` | The disk space for builds, as `du` counts it. It needs a unit, and K, M, G and T are powers of 1,024. `tests` takes no budget |
+| `--lasting N` | A test's new result has lasted once N builds in a row have it, and a test is dropped once N in a row with tests leave it out. The default is 3, and flaky.txt can give a test its own number |
 | `--links FOLDER` | Another folder whose links protect builds, such as a web site's. It can be repeated |
+| `--flaky FILE` | A file to read in place of flaky.txt, to try numbers with `plan` or `tests`. `thin` refuses it |
 
 These builds are protected, and stay even if they exceed the budget:
 - Those before and after a lasting change in any test, on any platform, or a change that's too
@@ -39,14 +41,74 @@ These builds are protected, and stay even if they exceed the budget:
 - Those with a folder mounted in them.
 
 **Write `skip` for a test that will be back,** such as one that's switched off or only runs on
-Sundays. A test is still listed, on a platform of a branch, if any of the latest `--lasting` builds
-there gives it `pass`, `fail` or `skip`, not counting builds that list no tests there at all.
-Otherwise it has been dropped, and the last build that ran it may be removed. If it then comes back
-with another result, the build before that change is lost.
+Sundays. A test is still listed, on a platform of a branch, if any of the latest N builds there
+gives it `pass`, `fail` or `skip`, not counting builds that list no tests there at all. N is the
+test's own number, or else `--lasting`. Otherwise it has been dropped, and the last build that ran
+it may be removed. If it then comes back with another result, the build before that change is lost.
 
 It exits with 0 if the builds fit, 1 if the protected builds exceed the budget, 2 if it couldn't
 start and so removed nothing, and 3 if a removal failed, something couldn't be remembered or the
-report couldn't be written.
+report couldn't be written. `tests` exits with 2 if it couldn't start, and otherwise with 0.
+
+## Flaky tests
+A test that fails at random will sometimes fail three nights in a row. That looks like a break and a
+fix, and protects up to four builds for good. Raising `--lasting` would lose short, real breaks in
+every other test, so give that test its own number.
+
+**1. Find it** with `nightlies tests builds`. There's a row for each test and platform that protects
+a build, with the most costly first. It adds up the branches that still have a build there.
+
+    test    platform  lasting  flips  lasted  holds  alone      size
+    io      linux           3      3       3      6      3  24.0 KiB
+    parser  linux           3      2       2      4      1   8.0 KiB
+
+    Protected: 9 builds, 72.0 KiB.
+
+| Column | Meaning |
+|-|-|
+| `lasting` | The number in force |
+| `flips` | The results that differ from the test's previous one, including those of builds that are gone |
+| `lasted` | The lasting changes among them, with a wavering one counted once |
+| `holds` | The builds on the disk that the row protects |
+| `alone` | Those that nothing else protects, such as another row, a link or being an end |
+| `size` | How much less space the protected builds would take without those |
+
+Over a long history, a flaky test has far more `flips` than `lasted`. Don't go by `size` alone: a
+test that's flaky on the same nights on two platforms has two rows, and neither holds a build alone.
+
+**2. Choose its number.** It should be longer than the test's longest run of chance failures, and no
+longer than the shortest real break that you want to keep. A test that fails on 15% of nights fails
+3 in a row about once a year, and 6 in a row about once in 280 years. Try a number in another file,
+and raise it until `lasted` counts just the real changes:
+
+    cp builds/flaky.txt try.txt    # if there is one
+    echo '4 * io' >> try.txt
+    nightlies tests builds --flaky try.txt
+    nightlies plan builds --budget 40G --flaky try.txt
+
+**3. Put it in `builds/flaky.txt`,** which all three commands read. It may be a link.
+
+    # lasting, platform, test
+    6 * net/*
+    3 linux net/dns lookup
+
+- A line has a whole number of at least 1, a platform and a test, separated by spaces or tabs. The
+  test is the rest of the line. Blank lines, lines that start with `#`, and white space at both ends
+  are ignored.
+- A platform or a test has to match the whole name. `*` matches any run of characters, even none,
+  and nothing else is special. The last line that matches wins, on every branch.
+- The number replaces `--lasting` for that test on that platform, in every rule.
+- A bad line, or a file that can't be read, stops the run with 2. A line that matches no test in any
+  record only gets a warning.
+
+**Changing a number can lose builds.** Each run judges the whole history by today's numbers, and a
+build that `thin` has removed doesn't come back. Adding or deleting a line changes a number too.
+- If you raise it, every past break or fix that held for fewer builds becomes a flaky spell, even a
+  real one. The next `thin` may remove the builds around it, so pin any that you want with a link.
+- If you lower it, short spells in the past become lasting changes, but the builds around them may
+  be gone. The test is also dropped sooner, and the last build to run it may then be removed.
+- Either way, a wavering change may now begin or settle somewhere else. Wherever a side has gone,
+  the nearest build that's left stands in for it.
 
 ## Builds that are gone
 Later runs need the results of builds that are gone, to tell a lasting change from a flaky night. So
@@ -108,11 +170,13 @@ It prints:
 - **What's protected.** A plan keeps both builds around each lasting or unsettled change, the last
   to run a test that's still listed, and the two ends, for every test, platform and branch in the
   records. It also keeps each build in which a mount or a `--links` folder, or to which a link, was
-  found, and it protects no others. The proof starts from the parsed records. Reading them, the
-  order that builds are put in, finding those things, and which reason is shown are only tested.
+  found, and it protects no others. Each test is judged by its own number alone: that of the last
+  line that matches it, or else `--lasting`. The proof starts from the parsed records and lines.
+  Reading them, whether a pattern matches a name, the order that builds are put in, finding those
+  things, and which reason is shown are only tested.
 - **Changes that are still to come.** While a test is listed, a plan keeps every build that could
   turn out to be before or after a lasting change in it, whatever results follow and however long
-  it's skipped. That's for the same `--lasting`, and for results that come after the present ones:
+  it's skipped. That's while its number stays the same, and for results after the present ones:
   a build that's added in the middle of the history may find its neighbors gone. That the next run
   reads back the records of the builds that are gone is only tested.
 - **Nights with no tests** make no difference to whether a test is listed, wherever they fall.
@@ -122,15 +186,22 @@ It prints:
 - **The gaps.** Each platform of each branch has its own. They're exactly the stretches from each
   kept build there to the next, in source changes, and each of its builds that goes is inside one.
   The largest, and the gaps before thinning, are right too. Printing them is only tested.
-- **Removal.** `plan` changes no file. `thin` removes by a plan for the builds that it found, with
-  your budget, your `--lasting`, the sizes and mounts that it measured, and the links found in each
-  folder that it has to search. It only hides a build, as `.removing-NAME`, if that plan doesn't
-  keep it. Outside `.remembered`, it only deletes files or changes permissions in folders with such
-  a name, and only deletes there once the names have been synced. It never deletes their records,
-  and only moves each to `.removed/NAME.json`, or a numbered name beside it, by a call that replaces
-  nothing. These rules are about the calls that it makes, and take it on trust that Stet's library
-  follows no link out of a folder. That it stops at a mount, and that it does remove all that it
-  should, are only tested.
+- **Each test's size** is exactly how much less the protected builds would take without those whose
+  reasons all come from that test and platform, with a shared file counted once. `tests` makes its
+  plan with the function that `plan` and `thin` use. Which test a reason is put down to, the rows,
+  their other columns and order, and the last line are only tested.
+- **flaky.txt.** `thin` removes and remembers nothing unless it has read and parsed that file
+  without a failure, or found nothing of that name. Which lines are bad, and the file's path, are
+  only tested.
+- **Removal.** `plan` and `tests` change no file. `thin` removes by a plan for the builds that it
+  found, with your budget, your `--lasting`, the numbers that it read, the sizes and mounts that it
+  measured, and the links found in each folder that it has to search. It only hides a build, as
+  `.removing-NAME`, if that plan doesn't keep it. Outside `.remembered`, it only deletes files or
+  changes permissions in folders with such a name, and only deletes there once the names have been
+  synced. It never deletes their records, and only moves each to `.removed/NAME.json`, or a numbered
+  name beside it, by a call that replaces nothing. These rules are about the calls that it makes,
+  and take it on trust that Stet's library follows no link out of a folder. That it stops at a
+  mount, and that it does remove all that it should, are only tested.
 - **Remembering** changes nothing outside `.remembered`, and the only file that it replaces or
   deletes there is a build's `latest.json`. That the right records are remembered is only tested.
 
@@ -147,9 +218,12 @@ It prints:
   to be exact when a branch's builds have the same platforms and share no files. With many mixes of
   platforms, or with hard links, it may fall short of the best.
 - **Thinning every night,** or less often. Drawn histories have two tests on two platforms of two
-  branches, with skips, dropped tests and nights on which a platform wasn't built. Each plan's
-  reasons are compared with a plain model's, and so are the command's gaps and what it leaves on a
-  simulated disk. Other histories reuse names, and delete, move and correct builds by hand.
+  branches, with their own numbers, skips, dropped tests and nights on which a platform wasn't
+  built. Each plan's reasons are compared with a plain model's, and so are the command's gaps and
+  what it leaves on a simulated disk. Other histories reuse names, and delete, move and correct
+  builds by hand.
+- **The table of tests,** against a plain model on those histories, with links, shared files and
+  builds that are gone. Patterns are compared with a plain model too.
 - **Incomplete records,** cut off at each byte, and at drawn points in a history.
 - **Links,** at drawn places in the builds, beside them and in another folder, and behind mounts.
 - **Interruptions.** After a kill, a power cut or a disk fault, each visible build is whole, what
@@ -157,4 +231,4 @@ It prints:
   disk and mounts are tested on a simulated disk.
 - **A real disk,** with hard links, sparse files, odd links and ten years of builds. A plan for
   3,650 builds with 3,000 results each took about a second and 180 MB, and remembering them all took
-  2 seconds more.
+  2 seconds more. `tests` took about as long as a plan, and twice that with 4,000 lines of numbers.
