@@ -15,9 +15,11 @@ removes less was taken.
 4. **What is the "count of source changes"?** Here it's the branch's running total, such as
    `git rev-list --count` prints, and not the number since the night before.
 5. **What is "a link"?** Here it's a symbolic link. A hard link only affects how space is counted.
-6. **What does `tests` exit with if its table can't be written?** Here it says so on standard error
-   and exits with 0, since it was specified to exit with 0 whenever it could start. `plan` exits
-   with 3 there, which a script could notice.
+6. **What if the builds that `--recent` asks for don't fit the budget?** It was specified to keep
+   them, but they aren't protected, and rule 3 lets only protected builds exceed the budget. Here
+   rule 3 wins, though that removes more: those that fit stay, the newest first, and the rest go,
+   with a warning and no change to the exit code. The other choices are to exceed the budget, or to
+   stop and remove nothing. Either could leave the disk full.
 
 ## Rules that must always hold
 1. However often I thin, I never lose the build before or the build after a lasting change in a
@@ -25,8 +27,8 @@ removes less was taken.
 2. A build that a link names, or that holds a `--links` folder, is never removed.
 3. What's kept fits my budget. If the protected builds alone don't, they all stay, nothing else
    does, and I'm told by how much they're over.
-4. No build is removed that there was room for, and the room goes to making the largest gap small,
-   for each platform separately.
+4. No build is removed that there was room for. The room goes first to the builds that `--recent`
+   asks for, and what's left goes to making the largest gap small, for each platform separately.
 5. Nothing of mine but the builds chosen for removal is ever deleted, and `plan` and `tests` change
    nothing.
 6. Whenever a run is cut short, every build that I can still see is whole, and the next run
@@ -40,6 +42,7 @@ removes less was taken.
     tests have.
 12. `tests` agrees with `plan` on what's protected, and each size is exact.
 13. A flaky.txt that can't be understood removes nothing.
+14. `--recent` never changes which builds are protected.
 
 ## Other rules
 **Records**
@@ -102,6 +105,13 @@ removes less was taken.
 **What each test costs**
 - `flips` and `lasted` include a branch on which the test protects nothing, so long as that branch
   has a build on the platform.
+
+**Recent builds**
+- If room is short, the branches take turns, in order of name: each one's newest build, then each
+  one's second newest, and so on. A protected build uses up its turn.
+- A recent build that doesn't fit still counts toward N in that run. It's passed over, and an older
+  one of the N may still stay.
+- An N that's too large for `--lasting` is refused for `--recent` too.
 
 **Links**
 - A link counts at any depth, even in a mounted folder, and even if it dangles inside the build.
