@@ -48,7 +48,8 @@ it may be removed. If it then comes back with another result, the build before t
 
 It exits with 0 if the builds fit, 1 if the protected builds exceed the budget, 2 if it couldn't
 start and so removed nothing, and 3 if a removal failed, something couldn't be remembered or the
-report couldn't be written. `tests` exits with 2 if it couldn't start, and otherwise with 0.
+report couldn't be written. `tests` exits with 2 if it couldn't start, 3 if its table couldn't be
+written, and otherwise with 0.
 
 ## Flaky tests
 A test that fails at random will sometimes fail three nights in a row. That looks like a break and a

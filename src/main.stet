@@ -208,8 +208,8 @@ fn show_costs(path: Path, options: Options, trial: Trial) -> Ending {
   // The same builds are protected whatever the budget.
   plan = make_plan(top, path, found, 0, options, streaks)
   warn_of_unmatched(streaks, found)
-  _ = print_report(report.costs_text(plan, costs.of_tests(plan, found.history, streaks)))
-  :done
+  text = report.costs_text(plan, costs.of_tests(plan, found.history, streaks))
+  if print_report(text) { :done } else { :unfinished }
 }
 
 fn thin(path: Path, budget: Size, options: Options) -> Ending {

@@ -1664,7 +1664,7 @@ test "a build that a link from --links names isn't a test's alone" with scenario
   })
 }
 
-test "tests exits with 2 if it can't start, and otherwise with 0" with scenarios {
+test "tests exits with 2 if it can't start, and with 3 if it can't write its table" with scenarios {
   with_tool(() => {
     add_nights("PPP")
     for arguments in ["x", "b --budget 1G", "b --lasting 0", "b --links x"] {
@@ -1673,6 +1673,6 @@ test "tests exits with 2 if it can't start, and otherwise with 0" with scenarios
 
     process = start_command("tests b")
     process.close_output()
-    expect process.wait_for_exit(1m) == 0
+    expect process.wait_for_exit(1m) == 3
   })
 }

@@ -111,6 +111,10 @@ echo '4 * zip' | expect_exit 1 "$PROGRAM" plan n --budget 0B --flaky /dev/stdin
 grep -q 'line 1 matches no test' err
 expect_exit 1 "$PROGRAM" plan n --budget 0B --flaky /dev/null
 
+echo "A script can tell that there was no room for the table of tests."
+expect_exit 3 sh -c '"$PROGRAM" tests n > /dev/full'
+grep -q 'the report is incomplete' err
+
 echo "Builds are removed even if there's no room for the report."
 expect_exit 3 sh -c '"$PROGRAM" thin n --budget 0B > /dev/full'
 test ! -e n/b3
