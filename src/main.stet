@@ -9,6 +9,7 @@ import ./lasting { Streak }
 import ./links { Pin }
 import ./memory
 import ./plan { Plan }
+import ./recency { RecentCount }
 import ./removal
 import ./report
 import ./rules
@@ -24,7 +25,8 @@ type Command =
   | tests(folder: cli.File, Options, Trial)  // show the builds and space that each test holds
 
 data Limit {
-  budget: Budget,  // the disk space for builds, such as 40G
+  budget: Budget,           // the disk space for builds, such as 40G
+  recent: RecentCount = 0,  // keep each branch's N newest builds, as far as the budget allows
 }
 
 data Options {
@@ -38,7 +40,7 @@ data Trial {
 }
 
 Command is cli.Cli
-Limit is cli.Cli { budget as "--budget SIZE" }
+Limit is cli.Cli { budget as "--budget SIZE", recent as "--recent N" }
 Options is cli.Cli { lasting as "--lasting N", links as "--links FOLDER" }
 Trial is cli.Cli { flaky as "--flaky FILE" }
 
@@ -112,12 +114,12 @@ spec fn is_safe(
   plan: Plan,
   path: Path,
   found: Survey,
-  budget: Size,
+  limit: Limit,
   options: Options,
   streaks: Streaks,
 ) -> Bool {
   plan.builds == found.history.builds
-    and plan.budget == budget
+    and plan.budget == limit.budget.bytes
     and (every build in 0..plan.kept.size {
       if rules.must_stay(found.history, streaks, build) { plan.kept[build] }
     })
@@ -133,11 +135,11 @@ fn make_plan(
   top: io.Folder,
   path: Path,
   found: Survey,
-  budget: Size,
+  limit: Limit,
   options: Options,
   streaks: Streaks,
 ) -> Plan {
-  claim if succeeds { is_safe(result, path, found, budget, options, streaks) }
+  claim if succeeds { is_safe(result, path, found, limit, options, streaks) }
 
   measured = contents.of_builds(top, found.history.builds)
   ids = links.index(found.folder_ids)
@@ -153,7 +155,7 @@ fn make_plan(
     pins.append(links.holders_of(folder, ids))
   }
 
-  Plan.new(found.history, measured, pins, budget, streaks)
+  Plan.new(found.history, measured, pins, limit.budget.bytes, streaks, limit.recent)
 }
 
 // Returns whether all of it was written.
@@ -183,7 +185,7 @@ fn Trial.streaks(self, path: Path, usual: Streak) -> Streaks {
   if @flaky is some(file) { flaky.read(file.path(), usual) } else { flaky.in_folder(path, usual) }
 }
 
-fn preview(path: Path, budget: Size, options: Options, trial: Trial) -> Ending {
+fn preview(path: Path, limit: Limit, options: Options, trial: Trial) -> Ending {
   // A plan changes nothing.
   claim never uses files except [files.read, io.Folder.lock]
 
@@ -191,7 +193,7 @@ fn preview(path: Path, budget: Size, options: Options, trial: Trial) -> Ending {
   _lock = top.lock(shared: true)
   streaks = trial.streaks(path, options.lasting)
   found = survey.survey(top)
-  plan = make_plan(top, path, found, budget, options, streaks)
+  plan = make_plan(top, path, found, limit, options, streaks)
   warn_of_unmatched(streaks, found)
   show(report.text(plan, found.other_folders, found.incomplete.keys()), plan)
 }
@@ -206,13 +208,13 @@ fn show_costs(path: Path, options: Options, trial: Trial) -> Ending {
   found = survey.survey(top)
 
   // The same builds are protected whatever the budget.
-  plan = make_plan(top, path, found, 0, options, streaks)
+  plan = make_plan(top, path, found, Limit { budget: Budget { bytes: 0 } }, options, streaks)
   warn_of_unmatched(streaks, found)
   text = report.costs_text(plan, costs.of_tests(plan, found.history, streaks))
   if print_report(text) { :done } else { :unfinished }
 }
 
-fn thin(path: Path, budget: Size, options: Options) -> Ending {
+fn thin(path: Path, limit: Limit, options: Options) -> Ending {
   // Nothing is removed but by a safe plan for the builds that were found in that same folder,
   // with the numbers in its flaky.txt.
   claim before removal.carry_out(folder, chosen, ids) {
@@ -222,7 +224,7 @@ fn thin(path: Path, budget: Size, options: Options) -> Ending {
         and any flaky.in_folder(searched, usual) returned streaks {
           searched == path
             and usual == options.lasting
-            and is_safe(chosen, path, builds, budget, options, streaks)
+            and is_safe(chosen, path, builds, limit, options, streaks)
         }
     }
   }
@@ -234,7 +236,7 @@ fn thin(path: Path, budget: Size, options: Options) -> Ending {
   _lock = top.lock()
   streaks = flaky.in_folder(path, options.lasting)
   found = survey.survey(top)
-  plan = make_plan(top, path, found, budget, options, streaks)
+  plan = make_plan(top, path, found, limit, options, streaks)
 
   // The report comes last, since it may be going to a log on the disk that's full.
   left = memory.before_removals(top, found, plan.kept)
@@ -254,20 +256,19 @@ fn thin(path: Path, budget: Size, options: Options) -> Ending {
 
 fn main() -> u8 {
   // It only thins when it's told to, and then with the folder and the options that it was given.
-  claim before thin(path, budget, options) {
+  claim before thin(path, limit, options) {
     any cli.read<Command>(_) returned command {
-      command is :thin(folder, limit, given)
+      command is :thin(folder, given_limit, given)
         and path == folder.path()
-        and budget == limit.budget.bytes
+        and limit == given_limit
         and identical(options, given)
     }
   }
 
   command = cli.read<Command>("nightlies") catch e { return cli.report(e) }
   ending = match command {
-    :plan(folder, limit, options, trial) =>
-      preview(folder.path(), limit.budget.bytes, options, trial)
-    :thin(folder, limit, options) => thin(folder.path(), limit.budget.bytes, options)
+    :plan(folder, limit, options, trial) => preview(folder.path(), limit, options, trial)
+    :thin(folder, limit, options) => thin(folder.path(), limit, options)
     :tests(folder, options, trial) => show_costs(folder.path(), options, trial)
   } catch e {
     match e {

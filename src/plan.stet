@@ -3,19 +3,22 @@ import ./contents { Contents, Inside }
 import ./history { Build, History }
 import ./links { Pin }
 import ./protection { Reason, has_reason }
+import ./recency { RecentCount }
 import ./rules
 import ./space { Selection, Space }
 import ./streaks { Streaks }
 import ./thinning
 import ./timelines { Gap, Timeline }
 
-// `reasons` and `kept` have an item for each build.
+// `reasons` and `kept` have an item for each build. `recent` has the positions of those that
+// `--recent` asks for, in the order in which they get room.
 pub type Plan {
   pub readonly builds: List<Build>,
   pub readonly timelines: List<Timeline>,
   pub readonly space: Space,
   pub readonly budget: Size,
   pub readonly reasons: List<List<Reason>>,
+  pub readonly recent: List<Size>,
   pub readonly kept: List<Bool>,
 }
   claim @reasons.size == @builds.size and @kept.size == @builds.size
@@ -86,6 +89,7 @@ pub fn Plan.new(
   pins: [Pin],
   budget: Size,
   streaks: Streaks,
+  recent_count: RecentCount = 0,
 ) -> Plan {
   require contents.space.pieces_of.size == history.builds.size
   claim result.builds == (old history).builds
@@ -111,8 +115,18 @@ pub fn Plan.new(
   reasons =
     with_reasons_on_disk(protection.from_records(history, lines, streaks), contents.inside, pins)
   protected = reasons.map(of_build => not of_build.is_empty())
-  kept = thinning.choose(contents.space, lines, protected, budget)
-  Plan { builds: history.builds, timelines: lines, space: contents.space, budget, reasons, kept }
+  recent = recency.newest(history.builds, recent_count)
+  required = recency.given_room(contents.space, protected, recent, budget)
+  kept = thinning.choose(contents.space, lines, required, budget)
+  Plan {
+    builds: history.builds,
+    timelines: lines,
+    space: contents.space,
+    budget,
+    reasons,
+    recent,
+    kept,
+  }
 }
 
 // The gaps that the plan leaves on one of its timelines.

@@ -41,6 +41,7 @@ fn describe_all(reasons: [Reason]) -> Text {
 
 fn builds_table(plan: Plan) -> Text {
   var rows: List<List<Text>> = [["", "build", "branch", "changes", "size", "why"]]
+  recent = Set.of(plan.recent)
   for at, build in plan.builds {
     reasons = plan.reasons[at]
     var row: List<Text> = [
@@ -51,7 +52,15 @@ fn builds_table(plan: Plan) -> Text {
       size_text(plan.space.bytes_of(at)),
     ]
     if plan.kept[at] {
-      row.push(if reasons.is_empty() { "spacing" } else { describe_all(reasons) })
+      row.push(
+        if not reasons.is_empty() {
+          describe_all(reasons)
+        } else if recent.has(at) {
+          "recent"
+        } else {
+          "spacing"
+        }
+      )
     }
 
     rows.push(row)

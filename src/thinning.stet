@@ -107,7 +107,8 @@ fn evened(protected: Selection, kept: [Bool], timelines: [Timeline], budget: Int
   if Selection.of(protected.space, moved).bytes <= budget { moved } else { kept }
 }
 
-// Returns whether to keep each build. `protected` has to include the ends of each timeline.
+// Returns whether to keep each build. `protected` has to include the ends of each timeline. In this
+// module, it also includes the recent builds that have been given room.
 pub fn choose(space: Space, timelines: [Timeline], protected: [Bool], budget: Size) -> List<Bool> {
   require protected.size == space.pieces_of.size
 
