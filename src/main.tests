@@ -1881,3 +1881,26 @@ test "--recent has to be a whole number, and tests refuses it" with scenarios {
     expect all_files() == before
   })
 }
+
+test "recent builds never exceed the budget, and it says how many had no room" with scenarios {
+  with_tool(() => {
+    add_nights("PPPPPP")
+    for night in 1..=4 { add_untested("r{night}", "rel", night * 10) }
+    result = run_command("{each("plan", "thin")} b --budget 56K --recent 4")
+    expect kept_in(result) == "n1 n4 n5 n6 r1 r3 r4" and result.exit_code == 0
+    expect result.stdout.contains("7 builds (4 protected), 56.0 KiB of the 56.0 KiB budget")
+    expect result.stderr
+      == "nightlies: the budget has no room for 2 builds that --recent asks for\n"
+  })
+}
+
+test "if the protected builds exceed the budget, --recent keeps no others" with scenarios {
+  with_tool(() => {
+    add_nights("PPPFFFF")
+    without = run_command("plan b --budget 24K")
+    warning = "nightlies: the budget has no room for 1 build that --recent asks for\n"
+    expect without.exit_code == 1
+    expect run_command("plan b --budget 24K --recent 2")
+      == CommandResult { ..without, stderr: warning + without.stderr }
+  })
+}

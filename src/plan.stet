@@ -174,6 +174,9 @@ pub fn Plan.kept_bytes(self) -> Int {
   Selection.of(@space, @kept).bytes
 }
 
+// How many of the recent builds go, since there's no room for them.
+pub fn Plan.recent_left_out(self) -> Int { @recent.count(build => not @kept[build]) }
+
 // How far the protected builds are over the budget, if they are.
 pub fn Plan.excess(self) -> Int? {
   claim if result is some(bytes) {
