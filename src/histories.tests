@@ -260,6 +260,23 @@ pub fn lost_sides(records: [Record], is_present: [Bool], numbers: Numbers) -> Li
   sides.filter(night => not is_present[night])
 }
 
+// The nights that `--recent` asks for, in the order in which they get room.
+pub fn recent_nights(records: [Record], is_present: [Bool], count: Int) -> List<Int> {
+  var recent = List<Int>()
+  for _ in 0..count {
+    for branch in branches {
+      for night, record in reverse records {
+        if is_present[night] and record.branch == branch and not recent.has(night) {
+          recent.push(night)
+          break
+        }
+      }
+    }
+  }
+
+  recent
+}
+
 // Each of these nights but the last, with the one after it and the source changes between them.
 pub fn gaps_between(records: [Record], nights: [Int]) -> List<(Int, Int, Int)> {
   var gaps = List<(Int, Int, Int)>()

@@ -143,7 +143,13 @@ test "a test that has settled and been dropped holds no build for being its last
 }
 
 // Plans for the nights so far, in which each build takes one byte.
-fn plan_for_records(records: [Record], is_present: [Bool], budget: Size, numbers: Numbers) -> Plan {
+fn plan_for_records(
+  records: [Record],
+  is_present: [Bool],
+  budget: Size,
+  numbers: Numbers,
+  recent_count: RecentCount = 0,
+) -> Plan {
   var collector = Collector.new(), meter = Meter.new(), inside = List<Inside>()
 
   // A folder isn't listed in the order of its builds, so these are given newest first.
@@ -159,7 +165,7 @@ fn plan_for_records(records: [Record], is_present: [Bool], budget: Size, numbers
   }
 
   measured = Contents { space: meter.finish(), inside }
-  Plan.new(collector.finish(), measured, [], budget, numbers.streaks())
+  Plan.new(collector.finish(), measured, [], budget, numbers.streaks(), recent_count)
 }
 
 type Room = Int where 0 <= it <= 24
@@ -188,6 +194,41 @@ test "with several tests, platforms and branches, each thinning keeps what a pla
     protected = Set.of(expected.map(each_one => each_one.0))
     expect protected.all(each_one => is_present[each_one])
     expect plan.kept.count(is_kept => is_kept) == max(protected.size, min(budget, plan.builds.size))
+  }
+
+  expect histories.lost_sides(records, is_present, numbers) == []
+}
+
+type FewRecent = Int where 0 <= it <= 8
+
+test "each thinning keeps the recent builds that a plain model has room for, and protects the same" (
+  stretches: Stretches,
+  numbers: Numbers,
+  period: Length,
+  budget: Room,
+  recent_count: FewRecent,
+) {
+  records = histories.records_of(stretches)
+  var is_present = List<Bool>()
+  for night in 0..records.size {
+    is_present.push(true)
+    if (night + 1) % period != 0 { continue }
+    so_far = records[..night + 1]
+    plan = plan_for_records(so_far, is_present, budget, numbers, recent_count)
+    expect plan.reasons == plan_for_records(so_far, is_present, budget, numbers).reasons
+
+    recent = histories.recent_nights(so_far, is_present, recent_count)
+    var staying = Set.of(histories.reasons_to_stay(so_far, is_present, numbers).map(why => why.0))
+    for wanted in recent {
+      if staying.size < budget { staying.add(wanted) }
+    }
+
+    nights = plan.builds.map(build => histories.night_of(build.name))
+    for at, built_on in nights { is_present[built_on] = plan.kept[at] }
+    expect plan.recent.map(build => nights[build]) == recent
+    expect staying.all(each_one => is_present[each_one])
+    expect plan.recent_left_out() == recent.count(wanted => not staying.has(wanted))
+    expect plan.kept.count(is_kept => is_kept) == max(staying.size, min(budget, plan.builds.size))
   }
 
   expect histories.lost_sides(records, is_present, numbers) == []

@@ -22,7 +22,16 @@ awk 'BEGIN {
 # The budget is what it takes to keep the protected builds and every 21st night, by hand.
 sides="0099 0499 0500 0501 0999 1000 1499 1500 1999 2000 2499 2500 2998 2999 3000 3499 3500"
 budget=$(cd n && du -kcs $sides $(seq -f '%04g' 0 21 3649) 3649 | tail -1 | cut -f1)
+
+# Asking for every build as recent changes neither the budget nor what's protected.
+"$PROGRAM" plan n --budget "${budget}K" --recent 3650 > all_recent 2> err
+grep -q 'no room for' err
+test "$(du -kcs $(awk '/^keep/ { print "n/" $2 }' all_recent) | tail -1 | cut -f1)" -le "$budget"
+"$PROGRAM" plan n --budget "${budget}K" --recent 7 > last_week
+test "$(grep ' recent$' last_week | awk '{ print $2 }' | xargs)" = "$(seq 3643 3648 | xargs)"
+
 "$PROGRAM" thin n --budget "${budget}K" > report
+test "$(grep -o '(.* protected)' all_recent)" = "$(grep -o '(.* protected)' report)"
 test "$(du -kcs n/* | tail -1 | cut -f1)" -le "$budget"
 for night in $sides; do test -d "n/$night"; done
 grep -q '^keep  *0099 .* last to run off on ' report
