@@ -120,6 +120,7 @@ spec fn is_safe(
 ) -> Bool {
   plan.builds == found.history.builds
     and plan.budget == limit.budget.bytes
+    and rules.are_recent(plan.recent, plan.builds, limit.recent)
     and (every build in 0..plan.kept.size {
       if rules.must_stay(found.history, streaks, build) { plan.kept[build] }
     })

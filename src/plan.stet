@@ -43,6 +43,18 @@ pub type Plan {
   // No build goes that there was room for.
   claim @space.usage(@kept) > @budget or thinning.is_full(@space, @kept, @budget)
 
+  // A recent build only goes for protected builds, or recent ones before it, and never for spacing.
+  claim every turn in 0..@recent.size {
+    recency.had_its_turn(
+      @space,
+      @reasons.map(of_build => not of_build.is_empty()),
+      @recent,
+      @kept,
+      @budget,
+      turn,
+    )
+  }
+
 spec fn is_held_on_disk(inside: [Inside], pins: [Pin], build: Int) -> Bool {
   (any pin in pins { pin.build == build })
     or (0 <= build < inside.size and not inside[build].mount_points.is_empty())
@@ -111,6 +123,8 @@ pub fn Plan.new(
         or is_held_on_disk((old contents).inside, pins, build))
   }
 
+  claim rules.are_recent(result.recent, result.builds, recent_count)
+
   lines = timelines.of_builds(history.builds)
   reasons =
     with_reasons_on_disk(protection.from_records(history, lines, streaks), contents.inside, pins)
@@ -127,6 +141,16 @@ pub fn Plan.new(
     recent,
     kept,
   }
+}
+
+// The harm that must never happen: a recent build goes, though they could all have stayed.
+pub proof fn recent_builds_stay(plan: Plan, choice: List<Bool>) {
+  require choice.size == plan.kept.size, plan.space.usage(choice) <= plan.budget
+  require every build in 0..choice.size {
+    if has_reason(plan.reasons, build) or plan.recent.has(build) { choice[build] }
+  }
+
+  claim every build in plan.recent { plan.kept[build] }
 }
 
 // The gaps that the plan leaves on one of its timelines.
@@ -175,7 +199,11 @@ pub fn Plan.kept_bytes(self) -> Int {
 }
 
 // How many of the recent builds go, since there's no room for them.
-pub fn Plan.recent_left_out(self) -> Int { @recent.count(build => not @kept[build]) }
+pub fn Plan.recent_left_out(self) -> Int {
+  claim (result == 0) == every build in @recent { @kept[build] }
+
+  @recent.count(build => not @kept[build])
+}
 
 // How far the protected builds are over the budget, if they are.
 pub fn Plan.excess(self) -> Int? {

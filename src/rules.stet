@@ -66,6 +66,27 @@ pub spec fn is_end(builds: [Build], branch: Str, platform: Str, build: Int) -> B
       or every later in build + 1..builds.size { not builds[later].is_on(branch, platform) })
 }
 
+// How many builds of the same branch are newer than this one, of those on the disk.
+pub spec fn age_of(builds: [Build], build: Int) -> Int {
+  if 0 <= build < builds.size {
+    builds[build + 1..].count(later => later.branch == builds[build].branch)
+  } else {
+    0
+  }
+}
+
+// Whether `recent` has just the `count` newest builds of each branch, with the newer ones first.
+pub spec fn are_recent(recent: [Size], builds: [Build], count: Int) -> Bool {
+  (every build: Size {
+    recent.has(build) == (build < builds.size and age_of(builds, build) < count)
+  })
+    and every later in 0..recent.size {
+      every earlier in 0..later {
+        age_of(builds, recent[earlier]) <= age_of(builds, recent[later])
+      }
+    }
+}
+
 pub spec fn must_stay_for(
   history: History,
   branch: Str,

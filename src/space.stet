@@ -37,6 +37,22 @@ pub spec fn Space.usage(self, kept: [Bool]) -> Int {
     .sum(piece => if @is_held(kept, piece) { @piece_bytes[piece] } else { 0 })
 }
 
+// Keeping more builds never takes less space.
+pub proof fn more_takes_more(space: Space, fewer: [Bool], more: [Bool]) {
+  require fewer.size == more.size,
+    every build in 0..fewer.size {
+      if fewer[build] { more[build] }
+    }
+
+  claim space.usage(fewer) <= space.usage(more)
+
+  sum_le(
+    range_list(0, space.piece_bytes.size),
+    piece => if space.is_held(fewer, piece) { space.piece_bytes[piece] } else { 0 },
+    piece => if space.is_held(more, piece) { space.piece_bytes[piece] } else { 0 },
+  )
+}
+
 // The usage if the first `count` pieces of a build are held too.
 spec fn Space.usage_with(self, kept: [Bool], build: Size, count: Int) -> Int {
   require build < @pieces_of.size, 0 <= count <= @pieces_of[build].size
