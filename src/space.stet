@@ -45,12 +45,6 @@ pub proof fn more_takes_more(space: Space, fewer: [Bool], more: [Bool]) {
     }
 
   claim space.usage(fewer) <= space.usage(more)
-
-  sum_le(
-    range_list(0, space.piece_bytes.size),
-    piece => if space.is_held(fewer, piece) { space.piece_bytes[piece] } else { 0 },
-    piece => if space.is_held(more, piece) { space.piece_bytes[piece] } else { 0 },
-  )
 }
 
 // The usage if the first `count` pieces of a build are held too.
