@@ -25,6 +25,7 @@ Builds with the same `changes` are ordered by name, with numbers by value, so `n
 | Option | Meaning |
 |-|-|
 | `--budget SIZE` | The disk space for builds, as `du` counts it. It needs a unit, and K, M, G and T are powers of 1,024. `tests` takes no budget |
+| `--recent N` | Keeps the N newest builds of each branch, as far as the budget allows. That leaves less room for spacing. The default is 0, and `tests` refuses it |
 | `--lasting N` | A test's new result has lasted once N builds in a row have it, and a test is dropped once N in a row with tests leave it out. The default is 3, and flaky.txt can give a test its own number |
 | `--links FOLDER` | Another folder whose links protect builds, such as a web site's. It can be repeated |
 | `--flaky FILE` | A file to read in place of flaky.txt, to try numbers with `plan` or `tests`. `thin` refuses it |
@@ -39,6 +40,13 @@ These builds are protected, and stay even if they exceed the budget:
 - Those that are or contain a `--links` folder.
 - The oldest and the newest for each platform of each branch.
 - Those with a folder mounted in them.
+
+**To have last week's builds at hand,** add `--recent 7`. It isn't remembered, so give it to every
+`thin`. It counts the builds that are on the disk with a whole record, whatever their platforms. A
+protected build counts toward N, and the others show `recent`. They get room before spacing does, so
+the older gaps grow, and an abandoned branch keeps its N too. They aren't protected, and never
+exceed the budget: if they don't all fit, each branch in turn keeps its newest that do, and the rest
+go. A warning says how many, and the exit code doesn't change.
 
 **Write `skip` for a test that will be back,** such as one that's switched off or only runs on
 Sundays. A test is still listed, on a platform of a branch, if any of the latest N builds there
@@ -184,6 +192,11 @@ It prints:
 - **The budget.** The kept builds fit it, with a file that they share counted once, and no build
   goes that there was room for. If the protected builds alone don't fit, only they stay, and the
   excess is worked out exactly. Measuring the files is only tested.
+- **Recent builds.** A plan asks for just the N newest builds of each branch, and they all stay if
+  they fit beside the protected ones. One only goes if it can't fit beside those and the recent
+  builds kept before it, none of which is further from its branch's newest. So it never goes for
+  spacing. The proofs of what's protected and of the budget hold for any N. The order that builds
+  are put in, which branch goes first, the `why` column and the warning are only tested.
 - **The gaps.** Each platform of each branch has its own. They're exactly the stretches from each
   kept build there to the next, in source changes, and each of its builds that goes is inside one.
   The largest, and the gaps before thinning, are right too. Printing them is only tested.
@@ -195,14 +208,14 @@ It prints:
   without a failure, or found nothing of that name. Which lines are bad, and the file's path, are
   only tested.
 - **Removal.** `plan` and `tests` change no file. `thin` removes by a plan for the builds that it
-  found, with your budget, your `--lasting`, the numbers that it read, the sizes and mounts that it
-  measured, and the links found in each folder that it has to search. It only hides a build, as
-  `.removing-NAME`, if that plan doesn't keep it. Outside `.remembered`, it only deletes files or
-  changes permissions in folders with such a name, and only deletes there once the names have been
-  synced. It never deletes their records, and only moves each to `.removed/NAME.json`, or a numbered
-  name beside it, by a call that replaces nothing. These rules are about the calls that it makes,
-  and take it on trust that Stet's library follows no link out of a folder. That it stops at a
-  mount, and that it does remove all that it should, are only tested.
+  found, with your budget, `--recent` and `--lasting`, the numbers that it read, the sizes and
+  mounts that it measured, and the links found in each folder that it has to search. It only hides a
+  build, as `.removing-NAME`, if that plan doesn't keep it. Outside `.remembered`, it only deletes
+  files or changes permissions in folders with such a name, and only deletes there once the names
+  have been synced. It never deletes their records, and only moves each to `.removed/NAME.json`, or
+  a numbered name beside it, by a call that replaces nothing. These rules are about the calls that
+  it makes, and take it on trust that Stet's library follows no link out of a folder. That it stops
+  at a mount, and that it does remove all that it should, are only tested.
 - **Remembering** changes nothing outside `.remembered`, and the only file that it replaces or
   deletes there is a build's `latest.json`. That the right records are remembered is only tested.
 
@@ -222,7 +235,7 @@ It prints:
   branches, with their own numbers, skips, dropped tests and nights on which a platform wasn't
   built. Each plan's reasons are compared with a plain model's, and so are the command's gaps and
   what it leaves on a simulated disk. Other histories reuse names, and delete, move and correct
-  builds by hand.
+  builds by hand, or compare the recent builds with a plain model's.
 - **The table of tests,** against a plain model on those histories, with links, shared files and
   builds that are gone. Patterns are compared with a plain model too.
 - **Incomplete records,** cut off at each byte, and at drawn points in a history.
