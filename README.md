@@ -176,52 +176,53 @@ It prints:
     The records in .removed take 201 B, on top of the budget.
 
 ## What's proved
-- **What's protected.** A plan keeps both builds around each lasting or unsettled change, the last
-  to run a test that's still listed, and the two ends, for every test, platform and branch in the
-  records. It also keeps each build in which a mount or a `--links` folder, or to which a link, was
-  found, and it protects no others. Each test is judged by its own number alone: that of the last
-  line that matches it, or else `--lasting`. The proof starts from the parsed records and lines.
-  Reading them, whether a pattern matches a name, the order that builds are put in, finding those
-  things, and which reason is shown are only tested.
+The proofs start from what a run has read and found. So these steps are only tested: reading the
+options, the records and flaky.txt, matching a pattern to a name, putting builds in order, telling
+whether two records are of the same build, finding links and mounts, measuring files and seeing
+which are shared, and printing the report with its reasons, warnings and exit code.
+
+- **What's protected.** A plan protects the builds that are listed under "Running it", and no
+  others, for every test, platform and branch. Each test is judged by its own number alone: that of
+  the last line that matches it, or else `--lasting`.
 - **Changes that are still to come.** While a test is listed, a plan keeps every build that could
   turn out to be before or after a lasting change in it, whatever results follow and however long
-  it's skipped. That's while its number stays the same, and for results after the present ones:
-  a build that's added in the middle of the history may find its neighbors gone. That the next run
-  reads back the records of the builds that are gone is only tested.
+  it's skipped. This assumes that its number and its past results stay the same. If a build is
+  replaced, renamed, corrected or added in the middle of the history, the builds beside a change may
+  be lost. A `latest` folder that's replaced every night does that, so make it a link.
 - **Nights with no tests** make no difference to whether a test is listed, wherever they fall.
-- **The budget.** The kept builds fit it, with a file that they share counted once, and no build
-  goes that there was room for. If the protected builds alone don't fit, only they stay, and the
-  excess is worked out exactly. Measuring the files is only tested.
-- **Recent builds.** A plan asks for just the N newest builds of each branch, and they all stay if
-  they fit beside the protected ones. One only goes if it can't fit beside those and the recent
-  builds kept before it, none of which is further from its branch's newest. So it never goes for
-  spacing. The proofs of what's protected and of the budget hold for any N. The order that builds
-  are put in, which branch goes first, the `why` column and the warning are only tested.
-- **The gaps.** Each platform of each branch has its own. They're exactly the stretches from each
-  kept build there to the next, in source changes, and each of its builds that goes is inside one.
-  The largest, and the gaps before thinning, are right too. Printing them is only tested.
-- **Each test's size** is exactly how much less the protected builds would take without those whose
-  reasons all come from that test and platform, with a shared file counted once. `tests` makes its
-  plan with the function that `plan` and `thin` use. Which test a reason is put down to, the rows,
-  their other columns and order, and the last line are only tested.
-- **flaky.txt.** `thin` removes and remembers nothing unless it has read and parsed that file
-  without a failure, or found nothing of that name. Which lines are bad, and the file's path, are
-  only tested.
-- **Removal.** `plan` and `tests` change no file. `thin` removes by a plan for the builds that it
-  found, with your budget, `--recent` and `--lasting`, the numbers that it read, the sizes and
-  mounts that it measured, and the links found in each folder that it has to search. It only hides a
-  build, as `.removing-NAME`, if that plan doesn't keep it. Outside `.remembered`, it only deletes
-  files or changes permissions in folders with such a name, and only deletes there once the names
-  have been synced. It never deletes their records, and only moves each to `.removed/NAME.json`, or
-  a numbered name beside it, by a call that replaces nothing. These rules are about the calls that
-  it makes, and take it on trust that Stet's library follows no link out of a folder. That it stops
-  at a mount, and that it does remove all that it should, are only tested.
+- **The budget.** The kept builds fit it, with a shared file counted once, and no build goes that
+  there was room for. If the protected builds alone don't fit, only they stay, and the excess is
+  exact.
+- **Recent builds.** The N newest builds of each branch all stay if they fit beside the protected
+  ones. If they don't, each branch's newest gets room before any branch's second newest, and so on,
+  and none goes to make room for spacing. The other proofs hold for any N. Which branch goes first
+  is only tested.
+- **The gaps.** On each platform of each branch, they're exactly the stretches from each kept build
+  to the next, in source changes, and each build that goes is inside one. The largest gap is right,
+  both before and after thinning.
+- **Each test's size** in `tests` is exactly how much less the protected builds would take without
+  the ones that only that row protects. Which row protects which build, and the rest of the table,
+  are only tested.
+- **flaky.txt.** `thin` removes and remembers nothing unless it has read that file and found no bad
+  line, or found no such file. Which lines are bad, and where it looks, are only tested.
+- **Removal.** `plan` and `tests` change no file. `thin` only removes a build, by first renaming it
+  to `.removing-NAME`, if a plan made with your options doesn't keep that name. Outside
+  `.remembered`, it only deletes files or changes permissions in such folders, and only deletes once
+  the new names would survive a power cut. It never deletes their records, but moves them to
+  `.removed`, where they replace nothing. This trusts Stet's library to follow no link out of a
+  folder. That it stops at a mount, and removes all that it should, are only tested.
 - **Remembering** changes nothing outside `.remembered`, and the only file that it replaces or
-  deletes there is a build's `latest.json`. That the right records are remembered is only tested.
+  deletes there is a build's `latest.json`. That the right records are remembered, and that the next
+  run reads them back, are only tested.
+
+The proofs don't cover changes that are made during a run. Moving or replacing the builds' folder
+while `thin` runs or waits its turn can lose a linked build, and a build that's replaced or
+corrected meanwhile may be removed by the old plan. REVIEWS.md has the cases.
 
 ## What's checked at run time
-- A folder is only hidden if it's still the one that was measured and its record isn't cut off, and
-  only emptied if no folder in it is a mount.
+- A build is only removed if its folder has the same inode number as before, and its record isn't
+  cut off. That can miss a folder that was deleted and made again. It's only emptied if no folder in
+  it is a mount.
 - The search for a spacing only estimates sizes, so each choice that it makes is measured before
   it's taken. The proof of the budget rests on that.
 - Indexes and arithmetic that aren't proved safe are guarded, and a failed guard ends the run. The
