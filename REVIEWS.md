@@ -96,3 +96,72 @@ come with a message about it.
 - **Recent builds that don't fit are removed,** with a warning but exit code 0 (question 6).
 - **A record that's filled with zeros,** as a power cut can leave it, stops all thinning.
 - **A `--links` path spelled `b/n2/../n3/site`** lets n2 go, and then stops the next run.
+
+## 2027-01-08, a second look, of 596cc7e
+The code is as it was above, so I tried what that review didn't. These showed no bug:
+- `tests` and the protected builds against a model of my own, after each of 2,482 thinnings, with
+  two branches, two platforms, skips, and a flaky.txt with odd patterns and CRLF.
+- Spacing of a year's builds on up to 30 platforms that each miss some nights. It was never worse
+  than the best choice among the builds that have every platform.
+- 954 runs in which `strace` failed one system call, as on a full or faulty disk. The next run ended
+  as if nothing had happened, except once, where a denied link in a build was ignored, as NOTES.md
+  says. Also unreadable and read-only folders, with root's override of permissions dropped.
+- Empty paths, `-`, paths with `..`, the largest numbers, repeated JSON keys, control characters,
+  and pipes, sockets and odd names inside a build.
+- 29,200 builds, 1,000 branches, and a million test names. None took over 6 seconds.
+
+I didn't try mounts or a disk that's really full. The inputs use `mk` from above.
+
+### Bugs, worst first
+**5. A linked build is deleted if its link, or a folder above the link, is renamed during a run.**
+
+    mkdir -p site/docs site/rc; (cd site/docs; seq 300000 | xargs touch)
+    for n in 1 2 3 4 5; do mk b/n$n ${n}0 pass; done
+    ln -s ../../b/n2 site/rc/download
+    (sleep 0.1; mv site/rc site/v1) &
+    nightlies thin b --budget 330K --links site
+
+- Right: n2 stays, or the run stops (SPEC.md, rule 2). NOTES.md only excuses a link that's made too
+  late. This one is in `site`, and leads to n2, from before the run until n2 is removed.
+- Seen, three times out of three: n2 is removed, site/v1/download dangles, and the run exits with 0
+  and no warning. With `flock b mv …`, n2 stays.
+- Unlike in bug 2, nothing happens to the builds' folder.
+
+**6. Correcting a restored build's record brings its old results back, which can hide a break.**
+
+    n=0; for io in pass pass pass fail pass fail pass pass pass; do
+      n=$((n + 1)); mk b/n$n ${n}0 $io
+    done
+    cp -r b saved; nightlies thin b --budget 250K
+    cp -r saved/* b; nightlies thin b --budget 1G
+    sed -i s/pass/fail/ b/n5/build.json
+    nightlies thin b --budget 650K
+
+- Right: n3, n4, n6 and n7 stay, since `io` now fails three times in a row (rule 1). `thin` has seen
+  n5 back, and README.md says that a corrected record counts at once, in place of the old.
+- Seen: n4 and n6, the first and the last to fail, are removed, with exit code 0 and no warning.
+  Just before that, `tests` says "No test holds a build".
+- All four stay if the builds were never removed, or if they were deleted by hand and then restored.
+  Unlike in bug 4, the records are restored byte for byte.
+
+### For the owner to decide
+I saw each of these. README.md and NOTES.md allow them or don't say, but they could hurt.
+- **Moving to a new disk with `mv b/* new/` loses protected builds,** since `.removed` stays behind.
+  The next `thin` removed three of the four builds around a past break and fix, with no warning.
+- **One oversized night removes all the spacing for good** (rule 3). A core dump in the newest build
+  took a folder from 11 builds to 2, and the excess was only reported afterward.
+- **A working copy counts as another night.** In bug 4's history, `cp -r b/n5 b/n5-debug` loses n3
+  and n4.
+- **A platform whose gap costs too much to narrow loosens another's spacing** (rule 4). With 366
+  Linux builds, 10 changes apart, and room for 25, the largest gap is 160. Add three Windows builds
+  of 4 MiB, at the ends and the middle, and room for two. Linux still keeps 25, but its gap is 210.
+- **With hard links,** spacing fell short of the best in 19 of 300 folders of 12 builds, at worst
+  with a gap of 30 where 20 would fit.
+- **If each build links to the one before, nothing is ever removed.** With 365 builds of 500 files,
+  most of them links to the previous night's, a plan also took 71 seconds and 1.1 GB.
+- **Tonight's build is the first to go if its `platforms` is still empty,** as when a script writes
+  the record first and adds the results later.
+- **Builds inside a build go with it,** even one that a link beside it names.
+- **A run waits for its lock silently, with no limit.** So `flock b nightlies thin b …` hangs. A
+  `plan` whose output wasn't being read also kept its lock, with a report of 1.3 MB.
+- **A stray `.removed/._n3.json`,** as a copy by way of a Mac can leave, stops all thinning with 2.
