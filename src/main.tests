@@ -1904,3 +1904,28 @@ test "if the protected builds exceed the budget, --recent keeps no others" with 
       == CommandResult { ..without, stderr: warning + without.stderr }
   })
 }
+
+// The same record as `add_night` writes, with its keys in another order and other white space.
+fn rewrite_record(night: Int, outcome: Str) {
+  write_file(
+    "b/n{night}/build.json",
+    `{"platforms": {"linux": {"io": "`
+      + outcome
+      + `", "parser": "pass"}}, "branch": "main", "changes": `
+      + "{night * 10}}",
+  )
+}
+
+// If n5 counted twice, the passes would have lasted, and n3 and n4 would go.
+test "a restored build counts once, even if its record lists the tests in another order"
+    with scenarios {
+  with_tool(() => {
+    add_nights("PPPFPPFFF")
+    expect kept_in(run_command("thin b --budget 0B")) == "n1 n3 n4 n6 n7 n9"
+    add_night(5, 'P')
+    rewrite_record(5, "pass")
+    for _ in 0..2 {
+      expect kept_in(run_command("thin b --budget 0B")) == "n1 n3 n4 n6 n7 n9"
+    }
+  })
+}
