@@ -56,7 +56,8 @@ removes less was taken.
   in it doesn't stop the run. A folder in it that can't be read still does, since it could hide a
   link.
 - A build whose record is cut off or deleted during a run isn't removed, and that's reported.
-- A result is `pass`, `fail` or `skip`. Fields that README.md doesn't name are ignored.
+- A result is `pass`, `fail` or `skip`. Fields that README.md doesn't name are ignored. So they never
+  make two records differ, whereas a `skip` in place of a missing test does.
 - Names that differ only in leading zeros are ordered as text, so `n09` comes before `n9`. Dates and
   file times are never used.
 - A build that arrives late takes its place by its changes and name. If it shows a change beside a

@@ -21,6 +21,8 @@ Write the record last, or upload under a hidden name. A folder with no record is
 is one whose record is empty or cut off. Its links count, but it's outside the budget. If `thin` saw
 its record whole, it counts as a build that's gone. Any other damage to a record stops the run.
 Builds with the same `changes` are ordered by name, with numbers by value, so `n10` follows `n9`.
+Two records are the same if their branch, changes, platforms and results agree, however they're
+ordered or laid out.
 
 | Option | Meaning |
 |-|-|

@@ -73,6 +73,24 @@ pub fn Build.run_on(self, platform: Str) -> read Run? {
   @runs.first_where(run => run.platform == platform)
 }
 
+fn Run.has_results_of(self, other: Run) -> Bool {
+  @passed.sorted() == other.passed.sorted()
+    and @failed.sorted() == other.failed.sorted()
+    and @skipped.sorted() == other.skipped.sorted()
+}
+
+// Unlike `==`, this ignores the builds' names, and the order of their platforms and tests.
+pub fn Build.has_record_of(self, other: Build) -> Bool {
+  @changes == other.changes
+    and @branch == other.branch
+    and @runs.size == other.runs.size
+    and @runs.all(run => other.run_on(run.platform) is some(same) and run.has_results_of(same))
+}
+
+fn Build.is_among(self, builds: [Build]) -> Bool {
+  builds.any(other => other.name == @name and @has_record_of(other))
+}
+
 pub spec fn Build.is_on(self, branch: Str, platform: Str) -> Bool {
   @branch == branch and any run in @runs { run.platform == platform }
 }
@@ -211,11 +229,20 @@ pub fn Collector.finish(take self) -> History {
   claim is_permutation(result.builds, (old self).builds)
     and result.test_names == (old self).test_ids.keys()
 
-  // A removed build's record is only left out if that same build is back on the disk.
-  claim every build in (old self).removed { result.removed.has(build) or result.builds.has(build) }
+  // A removed build's record is only left out if that same build counts already.
+  claim every build in (old self).removed {
+    result.removed.has(build) or build.is_among(result.removed) or build.is_among(result.builds)
+  }
 
-  // A build that was restored from a backup mustn't count twice.
-  @removed.retain(build => not @builds.has(build))
+  // A build that was restored from a backup mustn't count twice. Few names are ever used again, so
+  // looking them up first saves a search for each build.
   @builds.sort_by(build => build.order())
-  History { builds: @builds, removed: @removed.keys(), test_names: @test_ids.keys() }
+  var names = Set.of(@builds.map(build => build.name)), removed = List<Build>()
+  for build in @removed {
+    if names.has(build.name) and (build.is_among(@builds) or build.is_among(removed)) { continue }
+    names.add(build.name)
+    removed.push(build)
+  }
+
+  History { builds: @builds, removed, test_names: @test_ids.keys() }
 }

@@ -1114,6 +1114,7 @@ test "a build that was moved away and back counts once, and can be corrected" wi
     io.rename("b/n5", "elsewhere")
     look()
     io.rename("elsewhere", "b/n5")
+    if each(false, true) { rewrite_record(5, "fail") }
     look()
     expect not run_command("plan b --budget 1G --lasting 4").stdout.contains("io broke")
     add_night(5, 'S')

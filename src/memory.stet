@@ -5,6 +5,7 @@ import io
 import json
 import ./history { History }
 import ./layout
+import ./record { Record }
 import ./survey { Survey }
 
 // A build is given by its position in the history.
@@ -13,24 +14,22 @@ pub type Step =
   | forget(build: Size)               // delete that copy
   | set_aside(name: Text, turn: Int)  // keep a vanished build's copy from being replaced
 
-fn copy_of(history: History, build: Size) -> Text {
-  json.encode(history.record_of(history.builds[build]))
-}
+fn record_at(history: History, build: Size) -> Record { history.record_of(history.builds[build]) }
 
-fn save(top: io.Folder, name: Str, contents: Str) {
+fn save(top: io.Folder, name: Str, built: Record) {
   folder = layout.remembered_folder(name)
   top.make_folders(folder)
 
   // If the build had vanished and is back, a later correction has to replace that copy too.
   for file_name in top.list_names(folder) {
     path = "{folder}/{file_name}"
-    if layout.vanished_turn(file_name) is not none and top.read(path) == contents.bytes {
+    if layout.vanished_turn(file_name) is not none and record.says(top.read(path), built) {
       top.rename(path, layout.remembered_path(name))
       return
     }
   }
 
-  top.save(layout.remembered_path(name), contents)
+  top.save(layout.remembered_path(name), json.encode(built))
 }
 
 fn forget(top: io.Folder, name: Str) {
@@ -95,7 +94,7 @@ pub fn apply(top: io.Folder, history: History, step: Step) {
   }
 
   match step {
-    :save(build) => save(top, history.builds[build].name, copy_of(history, build))
+    :save(build) => save(top, history.builds[build].name, record_at(history, build))
     :forget(build) => forget(top, history.builds[build].name)
     :set_aside(name, turn) => set_aside(top, name, turn)
   }
@@ -104,7 +103,7 @@ pub fn apply(top: io.Folder, history: History, step: Step) {
 fn is_up_to_date(top: io.Folder, history: History, build: Size) -> Bool {
   // A copy that can't be read is made again.
   saved = top.read(layout.remembered_path(history.builds[build].name)) catch _ { return false }
-  saved == copy_of(history, build).bytes
+  saved == json.encode(record_at(history, build)).bytes
 }
 
 // Returns the steps that are left for after the removals.

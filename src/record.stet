@@ -24,6 +24,12 @@ pub Record is Json { is_saved = true }
 
 pub fn parse(contents: [u8]) -> Record { json.decode<Record>(contents) }
 
+// Whether these contents are that record, however they're ordered or laid out.
+pub fn says(contents: [u8], expected: Record) -> Bool {
+  found = parse(contents) catch _ { return false }
+  found == expected
+}
+
 const byte_order_mark = "\u{feff}"
 
 // The parser takes part of a number or a keyword for a mistake, and overlooks a control character
