@@ -114,7 +114,7 @@ pub data Series {
 }
 
 // The outcomes at these positions, less those of the nights with no tests.
-fn Series.tested_outcomes(self, from: Int, to: Int) -> List<Outcome?> {
+pub fn Series.tested_outcomes(self, from: Int, to: Int) -> List<Outcome?> {
   var tested = List<Outcome?>()
   for at in from..to {
     if @has_tests[at] { tested.push(@outcomes[at]) }

@@ -1,4 +1,4 @@
-import ./histories { Numbers, Stretches, sides_of_changes, stays_listed }
+import ./histories { Numbers, Stretch, Stretches, sides_of_changes, stays_listed }
 import ./history { Collector }
 import ./lasting { Streak }
 import ./record { Outcome, Record }
@@ -142,30 +142,36 @@ test "a test that has settled and been dropped holds no build for being its last
   expect not thin_regularly(outcomes, 0, streak)[last_to_run]
 }
 
-// Plans for the nights so far, in which each build takes one byte.
+// Plans for the nights so far, in which each build takes one byte. `copy_name` is that of a copy of
+// the last night's.
 fn plan_for_records(
   records: [Record],
   is_present: [Bool],
   budget: Size,
   numbers: Numbers,
   recent_count: RecentCount = 0,
+  copy_name: Str? = none,
 ) -> Plan {
-  var collector = Collector.new(), meter = Meter.new(), inside = List<Inside>()
+  var collector = Collector.new(), meter = Meter.new()
+  if copy_name is some(name) { collector.add(name, records[records.size - 1]) }
 
   // A folder isn't listed in the order of its builds, so these are given newest first.
   for night, record in reverse records {
     if is_present[night] {
       collector.add(histories.name_of(night), record)
-      meter.begin_build()
-      meter.add(1)
-      inside.push(Inside {})
     } else {
       collector.add_removed(histories.name_of(night), record)
     }
   }
 
-  measured = Contents { space: meter.finish(), inside }
-  Plan.new(collector.finish(), measured, [], budget, numbers.streaks(), recent_count)
+  history = collector.finish()
+  for _ in history.builds {
+    meter.begin_build()
+    meter.add(1)
+  }
+
+  measured = Contents { space: meter.finish(), inside: history.builds.map(_ => Inside {}) }
+  Plan.new(history, measured, [], budget, numbers.streaks(), recent_count)
 }
 
 type Room = Int where 0 <= it <= 24
@@ -197,6 +203,43 @@ test "with several tests, platforms and branches, each thinning keeps what a pla
   }
 
   expect histories.lost_sides(records, is_present, numbers) == []
+}
+
+// The copy counts as a night, so a test is dropped a night sooner, and a change that wavers may
+// seem to begin later. Where it settles doesn't depend on that.
+test "a copy that's replaced each night loses neither that night's build, nor a change's sides" (
+  stretches: Stretches,
+  numbers: Numbers,
+  budget: Room,
+  is_copy_first: Bool,
+) {
+  copy_name = if is_copy_first { "-latest" } else { "latest" }
+  records = histories.records_of(stretches.map(stretch => Stretch {
+    ..stretch,
+    step: max(stretch.step, 1),
+  }))
+
+  var is_present = List<Bool>()
+  for night, record in records {
+    is_present.push(true)
+    plan = plan_for_records(records[..night + 1], is_present, budget, numbers, copy_name: copy_name)
+    for at, build in plan.builds {
+      if build.name != copy_name { is_present[histories.night_of(build.name)] = plan.kept[at] }
+    }
+
+    expect is_present[night] or record.platforms.is_empty()
+  }
+
+  for series in histories.all_series(records) {
+    streak = numbers.for_check(series.check)
+    for sides in sides_of_changes(series.outcomes, streak).chunks(2) {
+      (before, after) = sides[1]
+      expect is_present[series.nights[after]]
+      if stays_listed(series.tested_outcomes(before, after), max(streak - 1, 1)) {
+        expect is_present[series.nights[before]]
+      }
+    }
+  }
 }
 
 type FewRecent = Int where 0 <= it <= 8
