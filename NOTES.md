@@ -23,7 +23,8 @@ removes less was taken.
 
 ## Rules that must always hold
 1. However often I thin, I never lose the build before or the build after a lasting change in a
-   test that stayed listed and kept its number, however long it was skipped.
+   test that stayed listed and kept its number, however long it was skipped. A `latest` copy counts
+   as a night in judging that.
 2. A build that a link names, or that holds a `--links` folder, is never removed.
 3. What's kept fits my budget. If the protected builds alone don't, they all stay, nothing else
    does, and I'm told by how much they're over.

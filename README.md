@@ -40,8 +40,16 @@ These builds are protected, and stay even if they exceed the budget:
 - Those that a symbolic link leads to, into or through. To pin one, run
   `ln -s 2027-01-02 builds/bug-17`.
 - Those that are or contain a `--links` folder.
-- The oldest and the newest for each platform of each branch.
+- The oldest and the newest for each platform of each branch. If the last two there have the same
+  record, both count as the newest, since either may be a copy. A third doesn't.
 - Those with a folder mounted in them.
+
+**Make `latest` a link,** as with `ln -sfn 2027-01-09 builds/latest`. A copy that's replaced each
+night is allowed for, but it has limits:
+- It takes room in the budget, like any build.
+- It counts as a night, so a result seems to have lasted, and a test to have been dropped, one night
+  early. That can lose the builds where a wavering change began, or the last to run that test.
+- Only one copy is allowed for. With two, the night's own build may be removed.
 
 **To have last week's builds at hand,** add `--recent 7`. It isn't remembered, so give it to every
 `thin`. It counts the builds that are on the disk with a whole record, whatever their platforms. A
@@ -180,7 +188,7 @@ It prints:
 ## What's proved
 The proofs start from what a run has read and found. So these steps are only tested: reading the
 options, the records and flaky.txt, matching a pattern to a name, putting builds in order, telling
-whether two records are of the same build, finding links and mounts, measuring files and seeing
+whether two records are the same, finding links and mounts, measuring files and seeing
 which are shared, and printing the report with its reasons, warnings and exit code.
 
 - **What's protected.** A plan protects the builds that are listed under "Running it", and no
@@ -190,7 +198,7 @@ which are shared, and printing the report with its reasons, warnings and exit co
   turn out to be before or after a lasting change in it, whatever results follow and however long
   it's skipped. This assumes that its number and its past results stay the same. If a build is
   replaced, renamed, corrected or added in the middle of the history, the builds beside a change may
-  be lost. A `latest` folder that's replaced every night does that, so make it a link.
+  be lost. So what a `latest` copy keeps over many nights is only tested.
 - **Nights with no tests** make no difference to whether a test is listed, wherever they fall.
 - **The budget.** The kept builds fit it, with a shared file counted once, and no build goes that
   there was room for. If the protected builds alone don't fit, only they stay, and the excess is
@@ -238,7 +246,8 @@ corrected meanwhile may be removed by the old plan. REVIEWS.md has the cases.
   branches, with their own numbers, skips, dropped tests and nights on which a platform wasn't
   built. Each plan's reasons are compared with a plain model's, and so are the command's gaps and
   what it leaves on a simulated disk. Other histories reuse names, and delete, move and correct
-  builds by hand, or compare the recent builds with a plain model's.
+  builds by hand, or replace a `latest` copy each night, or compare the recent builds with a plain
+  model's.
 - **The table of tests,** against a plain model on those histories, with links, shared files and
   builds that are gone. Patterns are compared with a plain model too.
 - **Incomplete records,** cut off at each byte, and at drawn points in a history.

@@ -205,6 +205,9 @@ pub fn reasons_to_stay(
     left = nights.filter(night => is_present[night])
     found.push((left.first(), :oldest(check.platform)))
     found.push((left.last(), :newest(check.platform)))
+    if left.last_items(2) is [one, other] and records[one] == records[other] {
+      found.push((one, :newest(check.platform)))
+    }
 
     var left_with_result = List<Int>()
     for at, night in nights {

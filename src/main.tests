@@ -1810,7 +1810,7 @@ test "each branch has its own recent builds, by changes and then name" with scen
       remove  n7     main         70  8.0 KiB
       keep    n8     main         80  8.0 KiB  recent
       keep    n9     main         80  8.0 KiB  recent
-      keep    n10    main         80  8.0 KiB  recent
+      keep    n10    main         80  8.0 KiB  newest on linux
       keep    n11    main         80  8.0 KiB  newest on linux
       keep    r1     rel          10  8.0 KiB  oldest on linux
       keep    r2     rel          20  8.0 KiB  recent
@@ -1826,7 +1826,7 @@ test "each branch has its own recent builds, by changes and then name" with scen
         r1  ..  r2  10  ##########
         r2  ..  r3  10  ##########
 
-      To keep: 8 builds (4 protected), 64.0 KiB of the 64.0 KiB budget.
+      To keep: 8 builds (5 protected), 64.0 KiB of the 64.0 KiB budget.
       To remove: 1 build, 8.0 KiB.
 
       """

@@ -1,5 +1,5 @@
 // Which builds have to stay whatever the budget, and why.
-import ./history { History, TestId }
+import ./history { Build, History, TestId }
 import ./lasting { Streak }
 import ./results { Night, Sighting }
 import ./rules
@@ -151,6 +151,21 @@ fn protect_timeline(
 
   reasons[timeline.stops[0].build].push(:oldest(timeline.platform))
   reasons[timeline.stops[timeline.stops.size - 1].build].push(:newest(timeline.platform))
+  if twin_of_newest(timeline, history.builds) is some(build) {
+    reasons[build].push(:newest(timeline.platform))
+  }
+}
+
+// If the last two builds have the same record, either may be a `latest` copy that tomorrow will
+// replace. Returns the first of the two.
+fn twin_of_newest(timeline: Timeline, builds: [Build]) -> Size? {
+  proved require timeline.is_of(builds)
+  claim every build: Size {
+    (result == build) == rules.is_twin_of_newest(builds, timeline.branch, timeline.platform, build)
+  }
+
+  [twin, newest] = timeline.stops.last_items(2) else return none
+  if builds[twin.build].has_record_of(builds[newest.build]) { twin.build } else { none }
 }
 
 fn protect_tests(

@@ -66,6 +66,17 @@ pub spec fn is_end(builds: [Build], branch: Str, platform: Str, build: Int) -> B
       or every later in build + 1..builds.size { not builds[later].is_on(branch, platform) })
 }
 
+// Whether just one build follows this one on its branch and platform, and it has the same record.
+pub spec fn is_twin_of_newest(builds: [Build], branch: Str, platform: Str, build: Int) -> Bool {
+  0 <= build < builds.size
+    and builds[build].is_on(branch, platform)
+    and any newest in build + 1..builds.size {
+      builds[build].has_record_of(builds[newest]) and every later in build + 1..builds.size {
+        builds[later].is_on(branch, platform) == (later == newest)
+      }
+    }
+}
+
 // How many builds of the same branch are newer than this one, of those on the disk.
 pub spec fn age_of(builds: [Build], build: Int) -> Int {
   if 0 <= build < builds.size {
@@ -94,10 +105,12 @@ pub spec fn must_stay_for(
   streaks: Streaks,
   build: Int,
 ) -> Bool {
-  is_end(history.builds, branch, platform, build) or any id: TestId {
-    streak = streak_of(streaks, platform, history.test_names, id)
-    is_held_by(results.nights_in(history, branch, platform), id, streak, build)
-  }
+  is_end(history.builds, branch, platform, build)
+    or is_twin_of_newest(history.builds, branch, platform, build)
+    or any id: TestId {
+      streak = streak_of(streaks, platform, history.test_names, id)
+      is_held_by(results.nights_in(history, branch, platform), id, streak, build)
+    }
 }
 
 // Whether a build has to stay for any of the branches and platforms that are on the disk.
