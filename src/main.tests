@@ -2066,3 +2066,114 @@ test "a rebuild with another record is the only newest one" with scenarios {
     expect run_command("plan b --budget 16K") == CommandResult { stdout: report }
   })
 }
+
+// All but the ends are removed and restored. `io` only breaks if n5 is then corrected to a failure.
+fn with_restored_builds(scene: fn()) {
+  with_tool(() => {
+    add_nights("PPPFPFPPP")
+    expect kept_in(run_command("thin b --budget 16K")) == "n1 n9"
+    add_nights("PPPFPFPPP")
+    scene()
+  })
+}
+
+type Fate = stays | removed | deleted | deleted_and_missed
+
+test "correcting a build that thin has seen back replaces its old results, for good"
+    with scenarios {
+  with_restored_builds(() => {
+    look()
+    add_night(5, 'F')
+    fate = each(Fate.all)
+    if fate is :removed {
+      if each(false, true) {
+        main_host().edit_disk(disk => { disk.free_bytes = 0 })
+      }
+    } else {
+      look()
+    }
+
+    if fate is :deleted | :deleted_and_missed { io.remove_tree("b/n5") }
+    if fate is :deleted_and_missed { look() }
+    for _ in 0..2 {
+      result =
+        run_command(if fate is :stays { "thin b --budget 1G" } else { "thin b --budget 48K" })
+      expect result.exit_code == 0 and result.stdout.contains("(6 protected)")
+      expect [3, 4, 6, 7].all(night => io.exists("b/n{night}"))
+      expect io.exists("b/n5") == (fate is :stays)
+    }
+  })
+}
+
+test "so does correcting one that an earlier version saw back" with scenarios {
+  with_restored_builds(() => {
+    for night in 1..=9 {
+      write_file("b/.remembered/n{night}/latest.json", io.read("b/n{night}/build.json"))
+    }
+
+    add_night(5, 'F')
+    report = """
+              build  branch  changes     size  why
+      keep    n1     main         10  8.0 KiB  oldest on linux
+      remove  n2     main         20  8.0 KiB
+      keep    n3     main         30  8.0 KiB  before io broke on linux
+      keep    n4     main         40  8.0 KiB  after io broke on linux
+      remove  n5     main         50  8.0 KiB
+      keep    n6     main         60  8.0 KiB  before io was fixed on linux
+      keep    n7     main         70  8.0 KiB  after io was fixed on linux
+      remove  n8     main         80  8.0 KiB
+      keep    n9     main         90  8.0 KiB  newest on linux
+
+      main on linux: the largest gap is 20 changes (it was 10)
+        n1  ..  n3  20  ####################
+        n3  ..  n4  10  ##########
+        n4  ..  n6  20  ####################
+        n6  ..  n7  10  ##########
+        n7  ..  n9  20  ####################
+
+      To keep: 6 builds (6 protected), 48.0 KiB of the 48.0 KiB budget.
+      To remove: 3 builds, 24.0 KiB.
+
+      """
+    expect run_command("plan b --budget 48K") == CommandResult { stdout: report }
+
+    costs = """
+      test  platform  lasting  flips  lasted  holds  alone      size
+      io    linux           3      2       2      4      4  32.0 KiB
+
+      Protected: 6 builds, 48.0 KiB.
+
+      """
+    expect run_command("tests b") == CommandResult { stdout: costs }
+  })
+}
+
+test "if thin never saw the old record back, the name has been reused, and both count"
+    with scenarios {
+  with_tool(() => {
+    add_nights("PPPFPFPPP")
+    io.make_folders("b/.removed")
+    io.rename("b/n5/build.json", "b/.removed/n5.json")
+    add_night(5, 'F')
+    report = """
+              build  branch  changes     size  why
+      keep    n1     main         10  8.0 KiB  oldest on linux
+      remove  n2     main         20  8.0 KiB
+      remove  n3     main         30  8.0 KiB
+      remove  n4     main         40  8.0 KiB
+      remove  n5     main         50  8.0 KiB
+      remove  n6     main         60  8.0 KiB
+      remove  n7     main         70  8.0 KiB
+      remove  n8     main         80  8.0 KiB
+      keep    n9     main         90  8.0 KiB  newest on linux
+
+      main on linux: the largest gap is 80 changes (it was 10)
+        n1  ..  n9  80  ####################
+
+      To keep: 2 builds (2 protected), 16.0 KiB of the 16.0 KiB budget.
+      To remove: 7 builds, 56.0 KiB.
+
+      """
+    expect run_command("plan b --budget 16K") == CommandResult { stdout: report }
+  })
+}
