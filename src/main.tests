@@ -2177,3 +2177,63 @@ test "if thin never saw the old record back, the name has been reused, and both 
     expect run_command("plan b --budget 16K") == CommandResult { stdout: report }
   })
 }
+
+type Version = Int where 0 <= it <= 2
+
+// A record may be put under a name by a new build, a restore or a correction.
+type Handiwork = put(Version) | put_reversed(Version) | cut_off | delete
+type Thinning = skipped | with_room | without_room | on_a_full_disk
+
+// The versions differ in a skipped test, so that none of them is protected.
+fn do_by_hand(work: Handiwork) {
+  match work {
+    :put(version) => add_record(2, "\"parser\":\"pass\",\"{version}\":\"skip\",\"9\":\"skip\"")
+    :put_reversed(version) =>
+      add_record(2, "\"9\":\"skip\",\"{version}\":\"skip\",\"parser\":\"pass\"")
+    :cut_off => write_file("b/n2/build.json", "")
+    :delete => io.remove_tree("b/n2")
+  }
+}
+
+// The versions of n2's record that a run would count, with any that counts twice listed twice.
+fn counted_versions() -> List<Int> {
+  history = survey.survey(io.Folder.open_to_read("b")).history
+  (history.builds + history.removed)
+    .filter(build => build.name == "n2")
+    .filter_map(
+      build => build.runs[0].skipped.filter_map(id => history.test_names[id].to_int()).min()
+    )
+    .sorted()
+}
+
+test "whatever happens under a name, each build that had it counts once, by its latest record" (
+  days: [(Handiwork, Thinning); 16],
+) with scenarios {
+  with_tool(() => {
+    for night in [1, 3] { add_night(night, 'M') }
+
+    // `seen` is the record that thin last saw of the build that has the name.
+    var gone = Set<Int>(), seen: Int? = none
+    for (work, thinning) in days {
+      do_by_hand(work)
+      var latest = seen
+      if work is :put(version) | :put_reversed(version) { latest = version }
+      expected = gone.union(Set.of([latest].filter_map(known => known))).keys().sorted()
+      expect counted_versions() == expected
+      if thinning is :skipped { continue }
+
+      is_full = thinning is :on_a_full_disk and work is :put(_) | :put_reversed(_)
+      main_host().edit_disk(disk => {
+        disk.free_bytes = if is_full { 0 } else { 1_000_000 }
+      })
+
+      budget = if thinning is :with_room { "1G" } else { "16K" }
+      expect run_command("thin b --budget {budget}").exit_code == 0
+      expect counted_versions() == expected
+
+      seen = if io.exists("b/n2") { latest } else { none }
+      gone = Set.of(expected.filter(version => version != seen))
+      main_host().edit_disk(disk => { disk.free_bytes = 1_000_000 })
+    }
+  })
+}
