@@ -20,6 +20,9 @@ removes less was taken.
    rule 3 wins, though that removes more: those that fit stay, the newest first, and the rest go,
    with a warning and no change to the exit code. The other choices are to exceed the budget, or to
    stop and remove nothing. Either could leave the disk full.
+7. **What if a corrected build is removed, and then restored from a backup that's older than the
+   correction?** Its record isn't the one that was removed, so here the name has been reused, and
+   both records count. To count it once, restore the corrected record from `.removed` with it.
 
 ## Rules that must always hold
 1. However often I thin, I never lose the build before or the build after a lasting change in a
@@ -44,6 +47,7 @@ removes less was taken.
 12. `tests` agrees with `plan` on what's protected, and each size is exact.
 13. A flaky.txt that can't be understood removes nothing.
 14. `--recent` never changes which builds are protected.
+15. A restored build counts once, by its latest record.
 
 ## Other rules
 **Records**
@@ -75,7 +79,13 @@ removes less was taken.
   have the name, and a later build doesn't replace it. If the same build comes back, it's the latest
   again.
 - A folder whose record is missing or incomplete keeps its latest copy, which a new record replaces.
-- A damaged copy is made again if its build is there, and otherwise stops the run.
+- A build has been seen back if its latest copy is the same as the record of one that's gone, and
+  there's no `.removing-NAME`. When it's corrected, that copy becomes `corrected-N.json`. The old
+  record stays in `.removed`, but doesn't count unless a build with that name has it again.
+- A run that's killed just after a record reaches `.removed` leaves things looking that way too. So
+  until the next `thin`, a new build with that name looks like a correction.
+- A damaged latest copy is made again if its build is there. Any other damaged copy stops the run,
+  and so does one that can't be read, if a build that's gone had its name.
 - A run that exits with 2 remembers nothing.
 
 **Changes in results**

@@ -143,6 +143,9 @@ are limits:
   counts at once, and the next `thin` remembers it in place of the old.
 - So a new build that takes a name before `thin` has seen that name free looks like a correction,
   and the earlier build's results are lost. Run `thin` in between, and both count.
+- A removed build that you restore, with the same name and record, counts once. Once `thin` has seen
+  it back, a correction replaces its old results, even after it has gone again. If you correct it
+  before that, the name has been reused, and both records count.
 - A renamed build is one that's gone and one that's new, so its results count twice until you forget
   the old name.
 
@@ -248,6 +251,8 @@ corrected meanwhile may be removed by the old plan. REVIEWS.md has the cases.
   what it leaves on a simulated disk. Other histories reuse names, and delete, move and correct
   builds by hand, or replace a `latest` copy each night, or compare the recent builds with a plain
   model's.
+- **Restored builds,** against a plain model of what's put, corrected, deleted and removed under one
+  name.
 - **The table of tests,** against a plain model on those histories, with links, shared files and
   builds that are gone. Patterns are compared with a plain model too.
 - **Incomplete records,** cut off at each byte, and at drawn points in a history.

@@ -12,6 +12,7 @@ pub const memory = ".remembered"
 pub const latest_copy = "latest.json"
 
 const vanished_prefix = "gone-"
+const corrected_prefix = "corrected-"
 
 // A build's folder has this before its name while it's being removed.
 const hidden_prefix = ".removing-"
@@ -77,6 +78,16 @@ pub fn vanished_path(build: Str, turn: Int) -> Text {
 pub fn vanished_turn(file_name: Str) -> Int? {
   number = try (try file_name.strip_prefix(vanished_prefix)).strip_suffix(".json")
   number.parse_digits(10)
+}
+
+// The copy of a record that was corrected once its build had been restored. That record is still in
+// the archive, and this keeps it from counting. `number` only tells such copies apart.
+pub fn corrected_path(build: Str, number: Int) -> Text {
+  "{remembered_folder(build)}/{corrected_prefix}{number}.json"
+}
+
+pub fn is_corrected_copy(file_name: Str) -> Bool {
+  file_name.starts_with(corrected_prefix) and file_name.ends_with(".json")
 }
 
 expect archived_build(each("1.2.json", "1.2.json.2", "1.2.json.10")) == "1.2"

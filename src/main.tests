@@ -2178,6 +2178,30 @@ test "if thin never saw the old record back, the name has been reused, and both 
   })
 }
 
+// n5 has just been corrected, and is to be removed or not.
+test "whatever fails, a restored build's old results don't come back" with scenarios {
+  with_restored_builds(() => {
+    look()
+    add_night(5, 'F')
+    budget = each("48K", "1G")
+    simulate(() => { _ = run_command("thin b --budget {budget}") })
+    for _ in 0..2 {
+      expect kept_in(run_command("thin b --budget 48K")) == "n1 n3 n4 n6 n7 n9"
+    }
+  })
+}
+
+test "a removal that was cut short doesn't make a new build look like a correction" with scenarios {
+  with_seen_builds(() => {
+    io.rename("b/n5", "b/.removing-n5")
+    add_night(5, 'S')
+    for _ in 0..2 {
+      expect failure_has_lasted()
+      look()
+    }
+  })
+}
+
 type Version = Int where 0 <= it <= 2
 
 // A record may be put under a name by a new build, a restore or a correction.

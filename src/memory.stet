@@ -16,25 +16,44 @@ pub type Step =
 
 fn record_at(history: History, build: Size) -> Record { history.record_of(history.builds[build]) }
 
-fn save(top: io.Folder, name: Str, built: Record) {
-  folder = layout.remembered_folder(name)
-  top.make_folders(folder)
+// A restored build's latest copy is all that ties it to its old record in the archive. So if the
+// build has been corrected, that copy has to be kept. Renaming it needs no free space.
+fn keep_if_corrected(top: io.Folder, name: Str, built: Record) {
+  latest = layout.remembered_path(name)
+  if not top.exists(latest) or record.says(top.read(latest), built) { return }
 
-  // If the build had vanished and is back, a later correction has to replace that copy too.
-  for file_name in top.list_names(folder) {
+  var free = 1
+  while top.exists(layout.corrected_path(name, free)) { free += 1 }
+  top.rename_new(latest, layout.corrected_path(name, free))
+}
+
+// If a record had vanished or been corrected and is back, its copy is the latest again. Returns
+// whether there was one.
+fn take_back(top: io.Folder, name: Str, built: Record) -> Bool {
+  folder = layout.remembered_folder(name)
+  file_names = top.list_names(folder) catch io.Error { reason: :missing, .. } { return false }
+  var is_back = false
+  for file_name in file_names {
     path = "{folder}/{file_name}"
-    if layout.vanished_turn(file_name) is not none and record.says(top.read(path), built) {
+    is_earlier = layout.vanished_turn(file_name) is not none or layout.is_corrected_copy(file_name)
+    if is_earlier and record.says(top.read(path), built) {
       top.rename(path, layout.remembered_path(name))
-      return
+      is_back = true
     }
   }
 
-  top.save(layout.remembered_path(name), json.encode(built))
+  is_back
 }
 
-fn forget(top: io.Folder, name: Str) {
+fn save(top: io.Folder, name: Str, built: Record) {
+  top.make_folders(layout.remembered_folder(name))
+  if not take_back(top, name, built) { top.save(layout.remembered_path(name), json.encode(built)) }
+}
+
+fn forget(top: io.Folder, name: Str, built: Record) {
   // Otherwise a power cut could give the build its name back, but not its copy.
   top.sync()
+  _ = take_back(top, name, built)
   top.remove(layout.remembered_path(name))
   _ = top.remove_folder_if_empty(layout.remembered_folder(name), durable: false)
 }
@@ -52,7 +71,7 @@ spec fn is_copy_of(path: Str, history: History, build: Size) -> Bool {
   build < history.builds.size and path == ".remembered/{history.builds[build].name}/latest.json"
 }
 
-pub fn apply(top: io.Folder, history: History, step: Step) {
+pub fn apply(top: io.Folder, found: Survey, step: Step) {
   claim never uses files except [
     files.read,
     io.Folder.sync,
@@ -66,19 +85,19 @@ pub fn apply(top: io.Folder, history: History, step: Step) {
 
   // The only file that's replaced or deleted is the copy for the build that the step names.
   claim before io.Folder.save(folder, path, _, _, _) {
-    identical(folder, top) and step is :save(build) and is_copy_of(path, history, build)
+    identical(folder, top) and step is :save(build) and is_copy_of(path, found.history, build)
   }
 
   claim before io.Folder.rename(folder, from, to, _, into) {
     identical(folder, top)
       and into is none
       and is_in_memory(from)
-      and step is :save(build)
-      and is_copy_of(to, history, build)
+      and step is :save(build) | :forget(build)
+      and is_copy_of(to, found.history, build)
   }
 
   claim before io.Folder.remove(folder, path, _) {
-    identical(folder, top) and step is :forget(build) and is_copy_of(path, history, build)
+    identical(folder, top) and step is :forget(build) and is_copy_of(path, found.history, build)
   }
 
   claim before io.Folder.rename_new(folder, from, to, _, into) {
@@ -94,8 +113,12 @@ pub fn apply(top: io.Folder, history: History, step: Step) {
   }
 
   match step {
-    :save(build) => save(top, history.builds[build].name, record_at(history, build))
-    :forget(build) => forget(top, history.builds[build].name)
+    :save(build) | :forget(build) => {
+      name = found.history.builds[build].name
+      built = record_at(found.history, build)
+      if found.restored.has(name) { keep_if_corrected(top, name, built) }
+      if step is :save(_) { save(top, name, built) } else { forget(top, name, built) }
+    }
     :set_aside(name, turn) => set_aside(top, name, turn)
   }
 }
@@ -106,16 +129,20 @@ fn is_up_to_date(top: io.Folder, history: History, build: Size) -> Bool {
   saved == json.encode(record_at(history, build)).bytes
 }
 
+fn has_copies(found: Survey, name: Str) -> Bool {
+  found.remembered.has(name) or found.corrected.has(name)
+}
+
 // Returns the steps that are left for after the removals.
 pub fn before_removals(top: io.Folder, found: Survey, kept: [Bool]) -> List<Step> {
   var left = List<Step>()
   for name, turn in found.vanished {
     step = Step.set_aside(name, turn)
-    apply(top, found.history, step) catch _ { left.push(step) }
+    apply(top, found, step) catch _ { left.push(step) }
   }
 
   for at, build in found.history.builds {
-    has_copy = found.remembered.has(build.name)
+    has_copy = has_copies(found, build.name)
     if has_copy and is_up_to_date(top, found.history, at) { continue }
 
     // A build that's about to leave its record in the archive needs no first copy.
@@ -124,12 +151,12 @@ pub fn before_removals(top: io.Folder, found: Survey, kept: [Bool]) -> List<Step
       continue
     }
 
-    apply(top, found.history, :save(at)) catch _ {
+    apply(top, found, :save(at)) catch _ {
       left.push(:save(at))
 
       // Once the build is hidden, nothing would show that this copy had been corrected.
       if not kept[at] {
-        apply(top, found.history, :forget(at)) catch _ {}
+        apply(top, found, :forget(at)) catch _ {}
       }
     }
   }
@@ -146,14 +173,14 @@ pub fn after_removals(
 ) -> List<Text> {
   var steps = List<Step>()
   for build in hidden {
-    if found.remembered.has(found.history.builds[build].name) { steps.push(:forget(build)) }
+    if has_copies(found, found.history.builds[build].name) { steps.push(:forget(build)) }
   }
 
   steps.append(left.filter(step => not (step is :save(build) and hidden.has(build))))
 
   var problems = List<Text>()
   for step in steps {
-    apply(top, found.history, step) catch e {
+    apply(top, found, step) catch e {
       task = match step {
         :save(build) => "remember {found.history.builds[build].name}"
         :forget(build) => "delete the remembered copy of {found.history.builds[build].name}"

@@ -13,6 +13,8 @@ pub data Survey {
   incomplete: Map<Text, FileId>,  // folders whose record is cut off
   remembered: Set<Text>,          // the names that have a latest copy
   vanished: Map<Text, Int>,       // those of them that no folder has any more, each with its turn
+  restored: Set<Text>,            // those of them whose build had gone, and was then seen back
+  corrected: Set<Text>,           // the names that have a copy of a corrected record
 }
 
 pub data BadRecord { path: Text, problem: Text, is_cut_off: Bool }
@@ -46,17 +48,25 @@ fn archived_paths(folder: io.Folder) -> GonePaths {
   paths
 }
 
-// Puts each copy that was set aside in its turn, and returns the names that have a latest copy.
-fn find_remembered(folder: io.Folder, edit gone: GonePaths) -> Set<Text> {
-  var names = Set<Text>()
+// The names that have a latest copy, and the paths of each name's copies of corrected records.
+data Copies { latest: Set<Text> = Set(), corrected: Map<Text, List<Text>> = Map() }
+
+// Puts each copy that was set aside in its turn, and returns the others.
+fn find_remembered(folder: io.Folder, edit gone: GonePaths) -> Copies {
+  var copies = Copies {}
   entries = folder.list(layout.memory) catch io.Error { reason: :missing | :not_folder, .. } {
-    return names
+    return copies
   }
 
   for entry in entries {
     if entry.stat.kind is not :folder { continue }
-    file_names = folder.list_names(layout.remembered_folder(entry.name))
-    if file_names.has(layout.latest_copy) { names.add(entry.name) }
+    place = layout.remembered_folder(entry.name)
+    file_names = folder.list_names(place)
+    if file_names.has(layout.latest_copy) { copies.latest.add(entry.name) }
+    for file_name in file_names.filter(name => layout.is_corrected_copy(name)) {
+      copies.corrected.get_or_insert(entry.name, []).push("{place}/{file_name}")
+    }
+
     for turn in file_names.filter_map(name => layout.vanished_turn(name)).sorted() {
       // The user may have deleted the records of earlier turns.
       edit paths = gone.get_or_insert(entry.name, [])
@@ -64,7 +74,12 @@ fn find_remembered(folder: io.Folder, edit gone: GonePaths) -> Set<Text> {
     }
   }
 
-  names
+  copies
+}
+
+// The record that `thin` last saw of a build that's on the disk. A damaged copy is made again.
+fn last_seen(folder: io.Folder, name: Str) -> Record? {
+  read_record(folder, layout.remembered_path(name)) catch BadRecord(_) { none }
 }
 
 // The total size of the removed builds' records.
@@ -77,14 +92,14 @@ pub fn archived_bytes(folder: io.Folder) -> Int {
 // exception is a build's that's cut off, since a full disk does that and has to be thinned.
 pub fn survey(folder: io.Folder) -> Survey {
   var collector = Collector.new(), ids = Map<Text, FileId>(), other_folders = List<Text>()
-  var hidden_ids = List<FileId>(), incomplete = Map<Text, FileId>()
+  var hidden = Map<Text, FileId>(), incomplete = Map<Text, FileId>()
   var gone = archived_paths(folder)
   for entry in folder.list() {
     if entry.stat.kind is not :folder { continue }
     record_path = "{entry.name}/{record.file_name}"
     id = FileId { device: entry.stat.device, inode: entry.stat.inode }
     if layout.hidden_build(entry.name) is some(name) {
-      hidden_ids.push(id)
+      hidden[name] = id
       gone.get_or_insert(name, []).push(record_path)
     } else if layout.may_be_build(entry.name) {
       built = read_record(folder, record_path) catch BadRecord { is_cut_off: true, .. } {
@@ -101,9 +116,9 @@ pub fn survey(folder: io.Folder) -> Survey {
     }
   }
 
-  remembered = find_remembered(folder, edit gone)
+  copies = find_remembered(folder, edit gone)
   var vanished = Map<Text, Int>()
-  for name in remembered {
+  for name in copies.latest {
     if ids.has(name) { continue }
     edit paths = gone.get_or_insert(name, [])
     paths.push(layout.remembered_path(name))
@@ -112,13 +127,34 @@ pub fn survey(folder: io.Folder) -> Survey {
     if not (other_folders.has(name) or incomplete.has(name)) { vanished[name] = paths.size }
   }
 
+  var restored = Set<Text>()
   for name, paths in gone {
+    // A removal that was cut short leaves its latest copy too, though the build never came back.
+    may_be_back = ids.has(name) and copies.latest.has(name) and not hidden.has(name)
+    seen = if may_be_back { last_seen(folder, name) } else { none }
+    corrected = (copies.corrected.get(name) else []).filter_map(path => read_record(folder, path))
     for path in paths {
-      if read_record(folder, path) is some(found) { collector.add_removed(name, found) }
+      found = read_record(folder, path) else continue
+      if seen == found {
+        // That's the build on the disk, whatever its record says now.
+        restored.add(name)
+      } else if not corrected.has(found) {
+        collector.add_removed(name, found)
+      }
     }
   }
 
   history = collector.finish()
   folder_ids = history.builds.map(build => ids.get(build.name) else panic("each build was listed"))
-  Survey { history, folder_ids, hidden_ids, other_folders, incomplete, remembered, vanished }
+  Survey {
+    history,
+    folder_ids,
+    hidden_ids: hidden.values(),
+    other_folders,
+    incomplete,
+    remembered: copies.latest,
+    vanished,
+    restored,
+    corrected: Set.of(copies.corrected.keys()),
+  }
 }
