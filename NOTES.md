@@ -82,8 +82,8 @@ removes less was taken.
 - A build has been seen back if its latest copy is the same as the record of one that's gone, and
   there's no `.removing-NAME`. When it's corrected, that copy becomes `corrected-N.json`. The old
   record stays in `.removed`, but doesn't count unless a build with that name has it again.
-- A run that's killed just after a record reaches `.removed` leaves things looking that way too. So
-  until the next `thin`, a new build with that name looks like a correction.
+- On a full or faulty disk, a removed build's latest copy may be left behind. Until the next `thin`,
+  a new build with that name then looks like a correction.
 - A damaged latest copy is made again if its build is there. Any other damaged copy stops the run,
   and so does one that can't be read, if a build that's gone had its name.
 - A run that exits with 2 remembers nothing.

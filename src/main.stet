@@ -51,16 +51,18 @@ table Ending  | exit_code: u8 {
   unfinished  | 3
 }
 
-// Nothing but `carry_out` and `apply`, which have rules of their own, changes a file.
+// Nothing but the last three of these, which have rules of their own, changes a file.
 claim never uses files except [
   files.read,
   io.Folder.open_to_edit,
   io.Folder.lock,
-  removal.carry_out,
+  removal.hide_unkept,
+  removal.erase_hidden,
   memory.apply,
 ]
 
-claim never uses removal.carry_out except [thin]
+claim never uses removal.hide_unkept except [thin]
+claim never uses removal.erase_hidden except [thin]
 
 fn complain(message: Str) { io.print_error("nightlies: {system.unquoted_line(message)}") }
 
@@ -224,7 +226,7 @@ fn show_costs(path: Path, options: Options, trial: Trial) -> Ending {
 fn thin(path: Path, limit: Limit, options: Options) -> Ending {
   // Nothing is removed but by a safe plan for the builds that were found in that same folder,
   // with the numbers in its flaky.txt.
-  claim before removal.carry_out(folder, chosen, ids) {
+  claim before removal.hide_unkept(folder, chosen, ids) {
     any survey.survey(surveyed) returned builds {
       identical(surveyed, folder)
         and ids == builds.folder_ids
@@ -236,7 +238,12 @@ fn thin(path: Path, limit: Limit, options: Options) -> Ending {
     }
   }
 
-  // Nothing is remembered either if that file can't be read or understood.
+  // Nothing is erased or remembered either if that file can't be read or understood.
+  claim before removal.erase_hidden(folder, _) {
+    flaky.in_folder(path, _) returned _
+      and any survey.survey(surveyed) returned _ { identical(surveyed, folder) }
+  }
+
   claim before memory.apply(_, _, _) { flaky.in_folder(path, _) returned _ }
 
   top = io.Folder.open_to_edit(path)
@@ -246,9 +253,11 @@ fn thin(path: Path, limit: Limit, options: Options) -> Ending {
   plan = make_plan(top, path, found, limit, options, streaks)
 
   // The report comes last, since it may be going to a log on the disk that's full.
-  left = memory.before_removals(top, found, plan.kept)
-  progress = removal.carry_out(top, plan, found.folder_ids)
-  problems = progress.problems + memory.after_removals(top, found, left, progress.hidden)
+  var left = memory.before_removals(top, found, plan.kept)
+  var progress = removal.hide_unkept(top, plan, found.folder_ids)
+  memory.once_hidden(top, found, progress.hidden, edit left)
+  removal.finish(top, edit progress)
+  problems = progress.problems + memory.after_removals(top, found, left)
   archived_bytes = some(survey.archived_bytes(top)) catch e {
     complain("couldn't measure the records: {e.unquoted()}")
     none

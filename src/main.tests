@@ -284,6 +284,16 @@ test "two commands at once act as if one ran after the other" (
   })
 }
 
+// Runs the test once for each of a command's file operations, with `act` just before that one, and
+// then with no `act` at all. `most` has to be more than there are.
+fn at_each_file_operation(most: Int, arguments: Str, act: concurrent fn(Int)) -> CommandResult {
+  operation = each(1..=most)
+  (result, acted) =
+    sim.pause_at_file_operation(operation, 1m, () => run_command(arguments), caller => act(caller))
+  if operation == most { expect acted is none }
+  result
+}
+
 test "a link that's made while the builds are being measured still protects" with scenarios {
   with_tool(() => {
     add_builds("PPP")
@@ -2191,12 +2201,17 @@ test "whatever fails, a restored build's old results don't come back" with scena
   })
 }
 
-test "a removal that was cut short doesn't make a new build look like a correction" with scenarios {
-  with_seen_builds(() => {
-    io.rename("b/n5", "b/.removing-n5")
-    add_night(5, 'S')
+test "wherever a removal is cut short, a new build with that name isn't taken for a correction"
+    with scenarios {
+  with_tool(() => {
+    for night in [1, 3] { add_night(night, 'M') }
+    do_by_hand(:put(0))
+    look()
+    _ = at_each_file_operation(300, "thin b --budget 16K", caller => sim.kill(caller))
+    expected: List<Int> = if io.exists("b/n2") { [1] } else { [0, 1] }
+    do_by_hand(:put(1))
     for _ in 0..2 {
-      expect failure_has_lasted()
+      expect counted_versions() == expected
       look()
     }
   })

@@ -164,22 +164,20 @@ pub fn before_removals(top: io.Folder, found: Survey, kept: [Bool]) -> List<Step
   left
 }
 
-// `hidden` are the builds that this run began to remove. Returns what couldn't be done.
-pub fn after_removals(
-  top: io.Folder,
-  found: Survey,
-  left: [Step],
-  hidden: Set<Size>,
-) -> List<Text> {
-  var steps = List<Step>()
+// `hidden` are the builds that this run began to remove. Their copies have to go before their
+// records reach the archive, since a record in both places is how a restored build is known.
+pub fn once_hidden(top: io.Folder, found: Survey, hidden: Set<Size>, edit left: List<Step>) {
+  left.retain(step => not (step is :save(build) and hidden.has(build)))
   for build in hidden {
-    if has_copies(found, found.history.builds[build].name) { steps.push(:forget(build)) }
+    if not has_copies(found, found.history.builds[build].name) { continue }
+    apply(top, found, :forget(build)) catch _ { left.push(:forget(build)) }
   }
+}
 
-  steps.append(left.filter(step => not (step is :save(build) and hidden.has(build))))
-
+// Returns what couldn't be done.
+pub fn after_removals(top: io.Folder, found: Survey, left: [Step]) -> List<Text> {
   var problems = List<Text>()
-  for step in steps {
+  for step in left {
     apply(top, found, step) catch e {
       task = match step {
         :save(build) => "remember {found.history.builds[build].name}"

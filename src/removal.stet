@@ -79,7 +79,81 @@ fn archive_record(top: io.Folder, name: Str) {
   if not top.remove_folder_if_empty(hidden) { fail top.error(hidden, :not_empty) }
 }
 
+// Whether `folder` was opened by a hidden build's name. No path leads out of a Folder.
+spec fn is_hidden_in(top: io.Folder, folder: io.Folder) -> Bool {
+  any io.Folder.subfolder(parent, name) returned opened {
+    identical(parent, top) and name.starts_with(".removing-") and identical(opened, folder)
+  }
+}
+
+// Whether this is one of the folder's entries, and not the folder itself.
+spec fn is_listed_in(folder: io.Folder, name: Str) -> Bool {
+  any io.Folder.list_names(listed, path) returned names {
+    identical(listed, folder) and path == "" and any entry in names { entry == name }
+  }
+}
+
+// Whether each hidden name would outlast a power cut, even one that an earlier run gave.
+spec fn has_synced(top: io.Folder) -> Bool {
+  any io.Folder.sync(folder, path) returned _ { identical(folder, top) and path == "" }
+}
+
+spec fn hides_unkept_build(plan: Plan, from: Str, to: Str) -> Bool {
+  to == ".removing-{from}"
+    and any at in 0..plan.builds.size { plan.builds[at].name == from and not plan.kept[at] }
+}
+
+// Whether this moves a hidden build's record to the archive, under that build's name.
+spec fn archives_record(from: Str, to: Str) -> Bool {
+  from.strip_prefix(".removing-") is some(rest)
+    and rest.strip_suffix("/build.json") is some(name)
+    and (to == ".removed/{name}.json"
+      or any number: Int { number > 1 and to == ".removed/{name}.json.{number}" })
+}
+
 fn erase_hidden(top: io.Folder, edit progress: Progress) {
+  // These are all its ways to change the disk, and none can replace a file. The rules below spell
+  // out the names, so that they don't share a slip with layout.
+  claim never uses files except [
+    files.read,
+    io.Folder.sync,
+    io.Folder.rename_new,
+    io.Folder.remove_tree,
+    file_details.set_metadata,
+    io.Folder.make_folders,
+    io.Folder.remove_folder_if_empty,
+  ]
+
+  // The only thing that's moved is a hidden build's record.
+  claim before io.Folder.rename_new(folder, from, to, durable, into) {
+    identical(folder, top)
+      and into is none
+      and archives_record(from, to)
+      and durable
+      and has_synced(top)
+  }
+
+  // Files are only deleted from a build that's hidden for good, and its record never is.
+  claim before io.Folder.remove_tree(folder, child, _) {
+    is_hidden_in(top, folder)
+      and has_synced(top)
+      and is_listed_in(folder, child)
+      and child != "build.json"
+  }
+
+  claim before file_details.set_metadata<io.Folder>(folder, _, _, _, _, _, _) {
+    is_hidden_in(top, folder)
+  }
+
+  claim before io.Folder.make_folders(folder, path, _, _) {
+    identical(folder, top) and path == ".removed"
+  }
+
+  // This call can't delete a file, or a folder that has anything left in it.
+  claim before io.Folder.remove_folder_if_empty(folder, path, _) {
+    identical(folder, top) and path.starts_with(".removing-")
+  }
+
   // Otherwise a power cut could give a build its name back, but not its files.
   top.sync()
 
@@ -106,58 +180,11 @@ fn erase_hidden(top: io.Folder, edit progress: Progress) {
   }
 }
 
-// Whether `folder` was opened by a hidden build's name. No path leads out of a Folder.
-spec fn is_hidden_in(top: io.Folder, folder: io.Folder) -> Bool {
-  any io.Folder.subfolder(parent, name) returned opened {
-    identical(parent, top) and name.starts_with(".removing-") and identical(opened, folder)
-  }
-}
-
-// Whether this is one of the folder's entries, and not the folder itself.
-spec fn is_listed_in(folder: io.Folder, name: Str) -> Bool {
-  any io.Folder.list_names(listed, path) returned names {
-    identical(listed, folder) and path == "" and any entry in names { entry == name }
-  }
-}
-
-spec fn has_synced(top: io.Folder) -> Bool {
-  any io.Folder.sync(folder, path) returned _ { identical(folder, top) and path == "" }
-}
-
-// Whether each hidden name would outlast a power cut, even one that an earlier run gave.
-spec fn hiding_is_durable(top: io.Folder) -> Bool {
-  has_synced(top) and after io.Folder.rename_new(_, _, to, _, _) returned _ {
-    to.starts_with(".removed/") or has_synced(top)
-  }
-}
-
-spec fn hides_unkept_build(plan: Plan, from: Str, to: Str) -> Bool {
-  to == ".removing-{from}"
-    and any at in 0..plan.builds.size { plan.builds[at].name == from and not plan.kept[at] }
-}
-
-// Whether this moves a hidden build's record to the archive, under that build's name.
-spec fn archives_record(from: Str, to: Str) -> Bool {
-  from.strip_prefix(".removing-") is some(rest)
-    and rest.strip_suffix("/build.json") is some(name)
-    and (to == ".removed/{name}.json"
-      or any number: Int { number > 1 and to == ".removed/{name}.json.{number}" })
-}
-
-// Removes the builds that the plan doesn't keep. One that can't be removed doesn't stop the rest.
+// Hides the builds that the plan doesn't keep. One that can't be hidden doesn't stop the rest.
 // `ids` identify the builds' folders.
-pub fn carry_out(top: io.Folder, plan: Plan, ids: [FileId]) -> Progress {
-  // These are all its ways to change the disk, and none can replace a file. The rules below spell
-  // out the names, so that they don't share a slip with layout.
-  claim never uses files except [
-    files.read,
-    io.Folder.sync,
-    io.Folder.rename_new,
-    io.Folder.remove_tree,
-    file_details.set_metadata,
-    io.Folder.make_folders,
-    io.Folder.remove_folder_if_empty,
-  ]
+pub fn hide_unkept(top: io.Folder, plan: Plan, ids: [FileId]) -> Progress {
+  claim never uses files except [files.read, io.Folder.rename_new, erase_hidden]
+  claim before erase_hidden(folder, _) { identical(folder, top) }
 
   // Only a build that the plan doesn't keep is hidden.
   claim before hide(_, name, _) {
@@ -165,32 +192,10 @@ pub fn carry_out(top: io.Folder, plan: Plan, ids: [FileId]) -> Progress {
   }
 
   // The only other thing that's moved is a hidden build's record.
-  claim before io.Folder.rename_new(folder, from, to, durable, into) {
+  claim before io.Folder.rename_new(folder, from, to, _, into) {
     identical(folder, top)
       and into is none
-      and (hides_unkept_build(plan, from, to)
-        or (archives_record(from, to) and durable and hiding_is_durable(top)))
-  }
-
-  // Files are only deleted from a build that's hidden for good, and its record never is.
-  claim before io.Folder.remove_tree(folder, child, _) {
-    is_hidden_in(top, folder)
-      and hiding_is_durable(top)
-      and is_listed_in(folder, child)
-      and child != "build.json"
-  }
-
-  claim before file_details.set_metadata<io.Folder>(folder, _, _, _, _, _, _) {
-    is_hidden_in(top, folder)
-  }
-
-  claim before io.Folder.make_folders(folder, path, _, _) {
-    identical(folder, top) and path == ".removed"
-  }
-
-  // This call can't delete a file, or a folder that has anything left in it.
-  claim before io.Folder.remove_folder_if_empty(folder, path, _) {
-    identical(folder, top) and path.starts_with(".removing-")
+      and (hides_unkept_build(plan, from, to) or archives_record(from, to))
   }
 
   var progress = Progress {}
@@ -209,6 +214,9 @@ pub fn carry_out(top: io.Folder, plan: Plan, ids: [FileId]) -> Progress {
     }
   }
 
-  erase_hidden(top, edit progress) catch e { progress.note("the hidden builds", e) }
   progress
+}
+
+pub fn finish(top: io.Folder, edit progress: Progress) {
+  erase_hidden(top, edit progress) catch e { progress.note("the hidden builds", e) }
 }

@@ -22,7 +22,9 @@ fn remove_all(meanwhile: fn() fails io.Error) -> Progress {
   })
 
   meanwhile()
-  carry_out(top, plan, found.folder_ids)
+  var progress = hide_unkept(top, plan, found.folder_ids)
+  finish(top, edit progress)
+  progress
 }
 
 test "a folder that took a build's name after the plan was made is left, and the rest go" {
