@@ -2276,3 +2276,23 @@ test "whatever happens under a name, each build that had it counts once, by its 
     }
   })
 }
+
+test "a build whose record is corrected during a run stays, and the other removals go ahead"
+    with scenarios {
+  with_tool(() => {
+    add_nights("PPPPP")
+    for page in 0..300 { write_file("site/{page}/index.html", "") }
+
+    // By this operation, the records have been read and the site is being searched.
+    (result, _) = sim.pause_at_file_operation(
+      500,
+      1m,
+      () => run_command("thin b --budget 16K --links site"),
+      _ => add_night(4, 'F'),
+    )
+
+    expect names_in("b") == ".remembered .removed n1 n4 n5" and result.exit_code == 3
+    expect result.stderr.starts_with("nightlies: couldn't remove n4: b/n4/build.json: ")
+    expect kept_in(run_command("thin b --budget 24K")) == "n1 n4 n5"
+  })
+}
