@@ -2296,3 +2296,45 @@ test "a build whose record is corrected during a run stays, and the other remova
     expect kept_in(run_command("thin b --budget 24K")) == "n1 n4 n5"
   })
 }
+
+fn replace_in(path: Path, from: Str, to: Str) {
+  io.save(path, io.read_text(path).replace(from, to))
+}
+
+type Rewrite = corrected | remade | of_another_source | damaged | reordered
+
+// The report shows which record of n2 the plan was made for, since only the first lets it go.
+test "whenever a record changes, its build is only removed by a plan for that same record"
+    with scenarios {
+  set_time_limit(120s)
+  with_tool(() => {
+    add_nights("PPP")
+    rewrite = each(Rewrite.all)
+    result = at_each_file_operation(200, "thin b --budget 16K", _ => {
+      // Once it's hidden, there's no build to change.
+      if not io.exists("b/n2") { return }
+      match rewrite {
+        :corrected => add_night(2, 'F')
+        :remade => {
+          io.remove_tree("b/n2")
+          add_night(2, 'F')
+        }
+        :of_another_source => replace_in("b/n2/build.json", "20", "40")
+        :damaged => replace_in("b/n2/build.json", "20", "-1")
+        :reordered => rewrite_record(2, "pass")
+      }
+
+      write_file("rewritten.json", io.read("b/n2/build.json"))
+    })
+
+    rewritten = read_file("rewritten.json")
+    if rewritten is none or rewrite is :reordered {
+      expect result.exit_code == 0 and names_in("b") == ".remembered .removed n1 n3"
+    } else {
+      expect read_file("b/n2/build.json") == rewritten and io.exists("b/n2/io.so")
+      is_stale = result.stdout.contains("remove  n2")
+      expect (result.exit_code == 3) == is_stale
+      expect result.stderr.contains("couldn't remove n2: b/n2") == is_stale
+    }
+  })
+}
