@@ -48,6 +48,7 @@ removes less was taken.
 13. A flaky.txt that can't be understood removes nothing.
 14. `--recent` never changes which builds are protected.
 15. A restored build counts once, by its latest record.
+16. No build is removed by a plan that was made for another record of it.
 
 ## Other rules
 **Records**
@@ -60,7 +61,8 @@ removes less was taken.
 - A folder with an incomplete record is searched for links as a build is, so a stale link or a mount
   in it doesn't stop the run. A folder in it that can't be read still does, since it could hide a
   link.
-- A build whose record is cut off or deleted during a run isn't removed, and that's reported.
+- A record that's cut off, damaged or deleted during a run counts as changed. A change is only
+  reported if the build was to be removed.
 - A result is `pass`, `fail` or `skip`. Fields that README.md doesn't name are ignored. So they never
   make two records differ, whereas a `skip` in place of a missing test does.
 - Names that differ only in leading zeros are ordered as text, so `n09` comes before `n9`. Dates and
@@ -146,6 +148,9 @@ removes less was taken.
 
 **Removal**
 - A build is renamed to `.removing-NAME` first, and `thin` empties any folder with such a name.
+- Its record is compared with the plan's just before that rename and just after, and if it has
+  changed, the build gets its name back. If the run is killed right then, or reports that it couldn't
+  give the name back, the next run erases the build unless it's renamed by hand.
 - A build whose name is over 245 bytes has no room for that prefix, and so can't be removed.
 - Read-only folders in a build are made writable so that they can be removed.
 - A build that can't be removed is reported, and doesn't stop the rest. The gaps shown are the

@@ -69,6 +69,13 @@ start and so removed nothing, and 3 if a removal failed, something couldn't be r
 report couldn't be written. `tests` exits with 2 if it couldn't start, 3 if its table couldn't be
 written, and otherwise with 0.
 
+## Changes during a run
+A run holds an flock on the builds' folder, so `flock builds COMMAND` is the safe way to change
+anything. Without that:
+- **If a build's record changes,** or the build is deleted and made again with another, it isn't
+  removed. That's reported, with exit code 3. The other removals still go ahead by the old plan, so
+  the builds beside a change that only the new record shows may be lost.
+
 ## Flaky tests
 A test that fails at random will sometimes fail three nights in a row. That looks like a break and a
 fix, and protects up to four builds for good. Raising `--lasting` would lose short, real breaks in
@@ -229,13 +236,11 @@ which are shared, and printing the report with its reasons, warnings and exit co
   run reads them back, are only tested.
 
 The proofs don't cover changes that are made during a run. Moving or replacing the builds' folder
-while `thin` runs or waits its turn can lose a linked build, and a build that's replaced or
-corrected meanwhile may be removed by the old plan. REVIEWS.md has the cases.
+while `thin` runs or waits its turn can lose a linked build.
 
 ## What's checked at run time
-- A build is only removed if its folder has the same inode number as before, and its record isn't
-  cut off. That can miss a folder that was deleted and made again. It's only emptied if no folder in
-  it is a mount.
+- A build is only removed if its folder has the same inode number and the same record as the plan
+  was made for, both before and after it's renamed. It's only emptied if no folder in it is a mount.
 - The search for a spacing only estimates sizes, so each choice that it makes is measured before
   it's taken. The proof of the budget rests on that.
 - Indexes and arithmetic that aren't proved safe are guarded, and a failed guard ends the run. The

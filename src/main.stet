@@ -226,10 +226,10 @@ fn show_costs(path: Path, options: Options, trial: Trial) -> Ending {
 fn thin(path: Path, limit: Limit, options: Options) -> Ending {
   // Nothing is removed but by a safe plan for the builds that were found in that same folder,
   // with the numbers in its flaky.txt.
-  claim before removal.hide_unkept(folder, chosen, ids) {
+  claim before removal.hide_unkept(folder, chosen, found) {
     any survey.survey(surveyed) returned builds {
       identical(surveyed, folder)
-        and ids == builds.folder_ids
+        and identical(found, builds)
         and any flaky.in_folder(searched, usual) returned streaks {
           searched == path
             and usual == options.lasting
@@ -254,7 +254,7 @@ fn thin(path: Path, limit: Limit, options: Options) -> Ending {
 
   // The report comes last, since it may be going to a log on the disk that's full.
   var left = memory.before_removals(top, found, plan.kept)
-  var progress = removal.hide_unkept(top, plan, found.folder_ids)
+  var progress = removal.hide_unkept(top, plan, found)
   memory.once_hidden(top, found, progress.hidden, edit left)
   removal.finish(top, edit progress)
   problems = progress.problems + memory.after_removals(top, found, left)

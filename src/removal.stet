@@ -10,27 +10,55 @@ import ./contents
 import ./layout
 import ./mounts
 import ./plan { Plan }
-import ./record
+import ./record { Record }
 import ./space { FileId }
+import ./survey { Survey }
 import ./trees
 
 // `removed` counts the builds that are wholly gone, including any that an earlier run began on.
-// `hidden` are those of the plan's builds that this run hid.
-pub data Progress { removed: Int = 0, hidden: Set<Size> = Set(), problems: List<Text> = [] }
+// `hidden` are those of the plan's builds that this run hid. Those that are `spared` have a hidden
+// name only because they couldn't be given their own back.
+pub data Progress {
+  removed: Int = 0,
+  hidden: Set<Size> = Set(),
+  spared: Set<Text> = Set(),
+  problems: List<Text> = [],
+}
 
 fn Progress.note(edit self, build: Str, error: io.Error) {
   @problems.push_unique("couldn't remove {build}: {error.unquoted()}")
 }
 
-fn hide(top: io.Folder, name: Str, id: FileId) {
-  // The plan was about the folder that was measured, and not one that has taken its name since.
-  metadata = file_details.metadata_in(top, name) else fail top.error(name, :missing)
-  if contents.id_of(metadata) != id { fail top.error(name, :changed) }
+// What the plan was made for. An inode number may be used again, so it isn't enough alone.
+data Planned { id: FileId, record: Record }
 
-  // A record that's cut off once it's hidden would stop every later run.
+// Fails unless the folder is the one that was measured, and still has the same record.
+fn confirm(top: io.Folder, name: Str, planned: Planned) {
+  metadata = file_details.metadata_in(top, name) else fail top.error(name, :missing)
+  if contents.id_of(metadata) != planned.id { fail top.error(name, :changed) }
+
   record_path = "{name}/{record.file_name}"
-  if record.is_cut_off(top.read(record_path)) { fail top.error(record_path, :changed) }
-  top.rename_new(name, layout.hidden_name(name), durable: false)
+  if not record.says(top.read(record_path), planned.record) {
+    fail top.error(record_path, :changed)
+  }
+}
+
+fn hide(top: io.Folder, name: Str, planned: Planned, edit progress: Progress) {
+  confirm(top, name, planned)
+  hidden = layout.hidden_name(name)
+  top.rename_new(name, hidden, durable: false)
+
+  // It may have changed just before the rename. From here on, nobody can reach it by its name.
+  confirm(top, hidden, planned) catch e {
+    top.rename_new(hidden, name) catch failure {
+      progress.spared.add(name)
+      progress.problems.push(
+        "couldn't give {name} its name back, so do that before the next run: {failure.unquoted()}"
+      )
+    }
+
+    fail top.error(name, e.reason)
+  }
 }
 
 const owner_may_write = 0o200
@@ -160,7 +188,7 @@ fn erase_hidden(top: io.Folder, edit progress: Progress) {
   var emptied = List<Text>()
   for entry in top.list() {
     name = layout.hidden_build(entry.name) else continue
-    if entry.stat.kind is not :folder { continue }
+    if entry.stat.kind is not :folder or progress.spared.has(name) { continue }
     delete_all_but_record(top, name) catch e {
       progress.note(name, e)
       continue
@@ -181,31 +209,34 @@ fn erase_hidden(top: io.Folder, edit progress: Progress) {
 }
 
 // Hides the builds that the plan doesn't keep. One that can't be hidden doesn't stop the rest.
-// `ids` identify the builds' folders.
-pub fn hide_unkept(top: io.Folder, plan: Plan, ids: [FileId]) -> Progress {
+// `found` is what the plan was made from.
+pub fn hide_unkept(top: io.Folder, plan: Plan, found: Survey) -> Progress {
   claim never uses files except [files.read, io.Folder.rename_new, erase_hidden]
   claim before erase_hidden(folder, _) { identical(folder, top) }
 
   // Only a build that the plan doesn't keep is hidden.
-  claim before hide(_, name, _) {
+  claim before hide(_, name, _, _) {
     any at in 0..plan.builds.size { plan.builds[at].name == name and not plan.kept[at] }
   }
 
-  // The only other thing that's moved is a hidden build's record.
+  // Otherwise it only gives such a build its name back, or moves a hidden build's record.
   claim before io.Folder.rename_new(folder, from, to, _, into) {
     identical(folder, top)
       and into is none
-      and (hides_unkept_build(plan, from, to) or archives_record(from, to))
+      and (hides_unkept_build(plan, from, to)
+        or hides_unkept_build(plan, to, from)
+        or archives_record(from, to))
   }
 
   var progress = Progress {}
   for at, build in plan.builds {
     if plan.kept[at] { continue }
+    planned = Planned { id: found.folder_ids[at], record: found.history.record_of(build) }
     {
       // Erasing makes room for the new name, and frees it if an earlier run left a folder there.
-      hide(top, build.name, ids[at]) catch io.Error { reason: :full | :exists, .. } {
+      hide(top, build.name, planned, edit progress) catch io.Error { reason: :full | :exists, .. } {
         erase_hidden(top, edit progress)
-        hide(top, build.name, ids[at])
+        hide(top, build.name, planned, edit progress)
       }
 
       progress.hidden.add(at)

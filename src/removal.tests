@@ -22,7 +22,7 @@ fn remove_all(meanwhile: fn() fails io.Error) -> Progress {
   })
 
   meanwhile()
-  var progress = hide_unkept(top, plan, found.folder_ids)
+  var progress = hide_unkept(top, plan, found)
   finish(top, edit progress)
   progress
 }
@@ -48,6 +48,21 @@ test "a build whose record was cut off after the plan was made is left, and the 
 test "a rename that finds no room is tried again once room has been made" {
   progress = remove_all(() => { FileControl.rename_new_in.answer_next(:failed(:full)) })
   expect progress == Progress { removed: 3, hidden: Set.of([0, 1, 2]) }
+}
+
+test "a build that can't be confirmed once it's hidden isn't erased, even if it stays hidden" {
+  is_stuck = each(false, true)
+  progress = remove_all(() => {
+    io.save("n/b/file", "mine")
+    Fs.denied = ["n/.removing-b/build.json"]
+
+    // The first two changes hide a and b.
+    if is_stuck { Fs.failing_changes = [2] }
+  })
+
+  expect progress.removed == 2 and progress.hidden == Set.of([0, 2])
+  expect progress.problems[0].starts_with("couldn't give b its name back") == is_stuck
+  expect io.read_text(if is_stuck { "n/.removing-b/file" } else { "n/b/file" }) == "mine"
 }
 
 test "a build that has gone since the plan was made is reported, and the rest go" {
