@@ -2338,3 +2338,36 @@ test "whenever a record changes, its build is only removed by a plan for that sa
     }
   })
 }
+
+test "if the folder is moved or its link is switched during a run, nothing is removed"
+    with scenarios {
+  with_tool(() => {
+    add_nights("PPPPP")
+    link("b/bug-17", "n3")
+    is_link = each(false, true)
+    if is_link {
+      io.rename("b", "b-2026")
+      link("b", "b-2026")
+    }
+
+    // By this operation, the folder is open and its records are being read.
+    (result, _) = sim.pause_at_file_operation(
+      30,
+      1m,
+      () => run_command("thin b --budget 16K"),
+      _ => {
+        if is_link {
+          io.make_folders("b-2027")
+          io.remove("b")
+          link("b", "b-2027")
+        } else {
+          io.rename("b", "b-2026")
+          io.make_folders("b")
+        }
+      },
+    )
+
+    expect names_in("b-2026") == "bug-17 n1 n2 n3 n4 n5" and names_in("b") == ""
+    expect result.exit_code == 2 and result.stderr.starts_with("nightlies: b: ")
+  })
+}

@@ -91,6 +91,19 @@ echo "A run waits for whoever has locked the folder."
 expect_exit 124 flock n timeout 1 "$PROGRAM" thin n --budget 0B
 test -d n/b3
 
+echo "If the folder is replaced while a run waits its turn, nothing is removed."
+for night in 1 2 3 4 5; do add_build "moving/b$night" "$night"; done
+ln -s b3 moving/bug-17
+exec 9< moving
+flock 9
+"$PROGRAM" thin moving --budget 0B 9<&- &
+until ls -l "/proc/$!/fd" | grep -v ' 9 ->' | grep -q '/moving$'; do sleep 0.05; done
+mv moving moved
+mkdir moving
+exec 9<&-
+expect_exit 2 wait $!
+expect_names moved "b1 b2 b3 b4 b5 bug-17"
+
 echo "A record that's a pipe is an error, and not a hang."
 mkdir n/b9
 mkfifo n/b9/build.json
