@@ -2,6 +2,7 @@
 import file_details
 import json
 import sim
+import tasks
 import server/scenarios {
   CommandResult, check_concurrent, main_host, read_file, read_file_bytes, run_command,
   start_command, write_file,
@@ -2369,5 +2370,88 @@ test "if the folder is moved or its link is switched during a run, nothing is re
 
     expect names_in("b-2026") == "bug-17 n1 n2 n3 n4 n5" and names_in("b") == ""
     expect result.exit_code == 2 and result.stderr.starts_with("nightlies: b: ")
+  })
+}
+
+type Move = renamed | replaced | switched | parent_renamed
+
+// The builds are in srv/disk, which b links to. Making a move again undoes it.
+fn make_move(move: Move) {
+  match move {
+    :renamed => swap_names("srv/disk", "srv/elsewhere")
+    :replaced => swap_names("srv/disk", "srv/spare")
+    :switched => swap_names("b", "to-spare")
+    :parent_renamed => swap_names("srv", "elsewhere")
+  }
+}
+
+// Either of them may be missing.
+fn swap_names(one: Path, other: Path) {
+  between: Path = "between"
+  for (from, to) in [(one, between), (other, one), (between, other)] {
+    io.rename(from, to) catch io.Error { reason: :missing, .. } {}
+  }
+}
+
+type Hold = beside | absolute | out_and_in | from_a_build | from_the_site | links_folder | flaky
+
+// Makes n3 a build that has to stay, and returns the options that that takes.
+fn hold_n3(hold: Hold) -> Str {
+  match hold {
+    :beside => link("b/bug-17", "n3")
+    :absolute => link("b/bug-17", "/here/b/n3")
+    :out_and_in => link("b/bug-17", "../disk/n1/../n3")
+    :from_a_build => link("b/n1/next", "../n3")
+    :from_the_site => link("site/download", "../b/n3/io.so")
+    :links_folder => return "--links b/n3"
+    :flaky => {
+      add_night(2, 'F')
+      write_file("b/flaky.txt", "1 * io\n")
+    }
+  }
+
+  "--links site"
+}
+
+type OperationCount = Int where 1 <= it <= 60
+
+// Runs a command, and calls `act` after each of these numbers of file operations in turn.
+fn with_interruptions(arguments: Str, waits: [OperationCount], act: concurrent fn()) -> Int? {
+  process = start_command(arguments)
+  for wait in waits {
+    acted = tasks.Notify.new()
+    _ = sim.pause_at_file_operation(
+      wait,
+      1m,
+      () => acted.wait(1s),
+      _ => {
+        act()
+        acted.wake_all()
+      },
+    )
+  }
+
+  process.wait_for_exit(1m)
+}
+
+test "however often the folder moves during a run, no build is lost that had to stay" (
+  move: Move,
+  hold: Hold,
+  waits: List<OperationCount>,
+) with scenarios {
+  with_tool(() => {
+    for folder in ["site", "srv"] { io.make_folders(system.any_path(folder)) }
+    add_nights("PPPPPP")
+    io.rename("b", "srv/spare")
+    link("to-spare", "srv/spare")
+    add_nights("PPPPPP")
+    options = hold_n3(hold)
+    io.rename("b", "srv/disk")
+    link("b", "srv/disk")
+
+    builds = io.Folder.open_to_read("b")
+    exit_code = with_interruptions("thin b --budget 0B {options}", waits, () => make_move(move))
+    expect builds.exists("n3/io.so")
+    if exit_code == 2 { expect builds.exists("n5") } else { expect exit_code == 1 }
   })
 }
