@@ -28,7 +28,8 @@ removes less was taken.
 1. However often I thin, I never lose the build before or the build after a lasting change in a
    test that stayed listed and kept its number, however long it was skipped. A `latest` copy counts
    as a night in judging that.
-2. A build that a link names, or that holds a `--links` folder, is never removed.
+2. A build that a link names, or that holds a `--links` folder, is never removed, and moving the
+   builds' folder during a run doesn't change that.
 3. What's kept fits my budget. If the protected builds alone don't, they all stay, nothing else
    does, and I'm told by how much they're over.
 4. No build is removed that there was room for. The room goes first to the builds that `--recent`
@@ -137,7 +138,8 @@ removes less was taken.
   It doesn't protect one that it just goes into and back out of, like n2 in `b/n2/../n3/site`. Once
   n2 is gone, that spelling stops the run.
 - Links outside the builds are read just before the choice is made, and one that's made after that
-  is too late. A run holds an flock on the folder, so `flock builds ln -s …` is always safe.
+  is too late.
+- `plan` and `tests` stop with 2 if the builds' folder has moved, as `thin` does.
 
 **Space and gaps**
 - The budget covers the builds alone: not other files, mounts, or the records in `.removed` and

@@ -72,6 +72,9 @@ written, and otherwise with 0.
 ## Changes during a run
 A run holds an flock on the builds' folder, so `flock builds COMMAND` is the safe way to change
 anything. Without that:
+- **If the builds' folder moves,** or a link on the way to it is switched, the run stops with 2 and
+  removes nothing. That also goes for a run that was waiting its turn. If the folder is back by the
+  time the choice is made, or only moves after that, the run may carry on, and its links still count.
 - **If a build's record changes,** or the build is deleted and made again with another, it isn't
   removed. That's reported, with exit code 3. The other removals still go ahead by the old plan, so
   the builds beside a change that only the new record shows may be lost.
@@ -235,8 +238,7 @@ which are shared, and printing the report with its reasons, warnings and exit co
   deletes there is a build's `latest.json`. That the right records are remembered, and that the next
   run reads them back, are only tested.
 
-The proofs don't cover changes that are made during a run. Moving or replacing the builds' folder
-while `thin` runs or waits its turn can lose a linked build.
+The proofs don't cover changes that are made during a run.
 
 ## What's checked at run time
 - A build is only removed if its folder has the same inode number and the same record as the plan
@@ -262,6 +264,8 @@ while `thin` runs or waits its turn can lose a linked build.
   builds that are gone. Patterns are compared with a plain model too.
 - **Incomplete records,** cut off at each byte, and at drawn points in a history.
 - **Links,** at drawn places in the builds, beside them and in another folder, and behind mounts.
+- **Changes during a run.** The folder is moved back and forth at drawn file operations, and a record
+  is changed at each one.
 - **Interruptions.** After a kill, a power cut or a disk fault, each visible build is whole, what
   was remembered still counts, and the next run finishes. Two runs at once take turns. These, a full
   disk and mounts are tested on a simulated disk.

@@ -59,15 +59,21 @@ pub fn read(path: Path, usual: Streak) -> Streaks {
 }
 
 // Reads flaky.txt in a folder of builds, if it's there. A dangling link is there, so it fails.
-pub fn in_folder(folder: Path, usual: Streak) -> Streaks {
+// `top` is that folder, which may have moved since it was opened.
+pub fn in_folder(top: io.Folder, folder: Path, usual: Streak) -> Streaks {
   claim if succeeds {
     result.usual == usual
-      and ((result.lines.is_empty() and file_details.metadata(follow: false) returned none)
+      and ((result.lines.is_empty() and file_details.metadata_in returned none)
         or any read(_, _) returned streaks { identical(streaks, result) })
   }
 
+  own = file_details.metadata_in(top, "flaky.txt") else return Streaks { usual }
+
+  // It's read by its path, since it may be a link that leads out of the folder.
   path: Path = "{folder}/flaky.txt"
-  if file_details.metadata(path, follow: false) is none { return Streaks { usual } }
+  if not (file_details.metadata(path, follow: false) is some(named) and named.is_same_file(own)) {
+    fail io.error(folder, :changed)
+  }
 
   // A pipe would keep every run waiting.
   if io.stat(path) is some(target) and target.kind is not :file { fail io.error(path, :not_file) }

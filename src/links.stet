@@ -32,12 +32,88 @@ pub fn index(folder_ids: [FileId]) -> BuildIds {
 // Linux gives up on a path after this many links.
 const max_hops = 40
 
-// What a path passes through: builds, and further links, by the real paths of their folders.
-data Trail { builds: List<Size> = [], link_folders: List<Text> = [] }
+// What a name is, if it's anything.
+type Node = link(target: Text) | other(id: FileId)
+
+// A link may lead anywhere on its way back to a build. This only looks, and opens no file.
+fn look_up(real_path: Str) -> Node? {
+  path = system.any_path(real_path)
+  metadata = try file_details.metadata(path, follow: false)
+  if metadata.kind is not :link { return :other(contents.id_of(metadata)) }
+  :link(system.decode_file_name(file_details.link_target(path)))
+}
+
+// The builds' open folder, and the way to it as it was when the run began. Links are followed by
+// that way, so they name the same builds even while the folder is somewhere else.
+pub type Home {
+  pub readonly top: read io.Folder,
+  path: Path,
+  real_path: Text,
+  way: Map<Text, Node>,
+}
+
+// Fails unless `path` leads to `top`.
+pub fn Home.new(top: io.Folder, path: Path) -> Home {
+  claim if succeeds { identical(result.top, top) }
+
+  // A path such as /dev/fd/3 leads through /proc, where a link can be opened but not looked at.
+  var trail = Trail {}
+  follow(
+    "",
+    absolute(path),
+    name => look_up(name),
+    edit trail,
+  ) catch io.Error { reason: :denied, .. } {
+    follow("", io.real_path(path), name => look_up(name), edit trail)
+  }
+
+  real_path = trail.end else fail top.error("", :changed)
+  home = Home { top, path, real_path, way: Map.of_pairs(trail.steps) }
+  if home.look_up(real_path) != Node.other(contents.id_of(file_details.metadata_of(top))) {
+    fail top.error("", :changed)
+  }
+
+  home
+}
+
+// Fails if the folder has moved, since links may then have been made that go by its new place.
+pub fn Home.confirm(self) {
+  if Home.new(@top, @path).real_path != @real_path { fail @top.error("", :changed) }
+}
+
+fn Home.look_up(self, real_path: Str) -> Node? {
+  if @way.get(real_path) is some(node) { return node }
+  below = real_path.strip_prefix("{@real_path}/") else return look_up(real_path)
+  metadata =
+    try (file_details.metadata_in(@top, below) catch io.Error { reason: :not_folder, .. } { none })
+  if metadata.kind is not :link { return :other(contents.id_of(metadata)) }
+  :link(system.decode_file_name(file_details.link_target_in(@top, below)))
+}
+
+fn Home.follow(self, origin: Str, target: Str, edit trail: Trail) {
+  follow(origin, target, name => @look_up(name), edit trail)
+}
+
+fn absolute(path: Path) -> Text {
+  given = path.display()
+  if given.starts_with("/") { given } else { "{io.real_path(".")}/{given}" }
+}
+
+// What a path passes through and where it ends, if it does, by their real paths.
+data Trail { steps: List<(Text, Node)> = [], end: Text? = none }
+
+fn Trail.builds(self, builds: BuildIds) -> List<Size> {
+  var passed = List<Size>()
+  for (_, node) in @steps {
+    if node is :other(id) and builds.get(id) is some(build) { passed.push_unique(build) }
+  }
+
+  passed
+}
 
 // `origin` is the real path of the folder that has the link. Each thing goes into `trail` as it's
 // met, so those before a failure are there too.
-fn follow(origin: Str, target: Str, builds: BuildIds, edit trail: Trail) {
+fn follow(origin: Str, target: Str, find: fn(Str) -> Node? fails io.Error, edit trail: Trail) {
   var here = names_in(if target.starts_with("/") { "" } else { origin })
   var ahead = names_in(target).reversed(), hops = 1
   while ahead.pop() is some(name) {
@@ -46,21 +122,21 @@ fn follow(origin: Str, target: Str, builds: BuildIds, edit trail: Trail) {
       continue
     }
 
-    // A link may lead anywhere on its way back to a build. This only looks, and opens no file.
-    path = system.any_path(if here.is_empty() { "/{name}" } else { "/{here.join("/")}/{name}" })
-    metadata = file_details.metadata(path, follow: false) else return
-    if metadata.kind is :link {
+    path = if here.is_empty() { "/{name}" } else { "/{here.join("/")}/{name}" }
+    node = find(path) else return
+    if node is :link(next) {
       if hops == max_hops { return }
       hops += 1
-      trail.link_folders.push("/{here.join("/")}")
-      next = system.decode_file_name(file_details.link_target(path))
       if next.starts_with("/") { here.clear() }
       ahead.append(names_in(next).reversed())
     } else {
-      if builds.get(contents.id_of(metadata)) is some(build) { trail.builds.push_unique(build) }
       here.push(name)
     }
+
+    trail.steps.push((path, node))
   }
+
+  trail.end = "/{here.join("/")}"
 }
 
 fn names_in(path: Str) -> List<Text> {
@@ -71,21 +147,21 @@ fn names_in(path: Str) -> List<Text> {
 fn origin_of(link: Symlink, top: Str) -> Text { "{top}/{link.path}".cut_last('/').0 }
 
 // Builds often have stale links into the private folders of the machine that made them.
-fn follow_from_build(link: Symlink, top: Str, builds: BuildIds, edit trail: Trail) {
-  follow(origin_of(link, top), link.target, builds, edit trail) catch io.Error {
+fn follow_from_build(link: Symlink, top: Str, home: Home, edit trail: Trail) {
+  home.follow(origin_of(link, top), link.target, edit trail) catch io.Error {
     reason: :denied | :invalid | :missing,
     ..,
   } {}
 }
 
-// Returns the links in builds that name other builds. `top` is the real path of the builds' folder.
-pub fn between_builds(top: Str, inside: [Inside], builds: BuildIds) -> List<Pin> {
+// Returns the links in builds that name other builds.
+pub fn between_builds(home: Home, inside: [Inside], builds: BuildIds) -> List<Pin> {
   var pins = List<Pin>()
   for owner, Inside { links, .. } in inside {
     for link in links {
       var trail = Trail {}
-      follow_from_build(link, top, builds, edit trail)
-      for build in trail.builds {
+      follow_from_build(link, home.real_path, home, edit trail)
+      for build in trail.builds(builds) {
         if build != owner { pins.push(Pin { build, reason: :linked(link.path) }) }
       }
     }
@@ -96,25 +172,28 @@ pub fn between_builds(top: Str, inside: [Inside], builds: BuildIds) -> List<Pin>
 
 // Returns the links at any depth in a folder that name builds, apart from those in the builds and
 // in the `hidden` ones, which are being removed. An `incomplete` folder is a build but for its
-// record, so whatever a build may hold doesn't stop the search there either.
+// record, so whatever a build may hold doesn't stop the search there either. The folder is the
+// builds' own if `other` is none.
 pub fn in_folder(
-  path: Path,
+  other: Path?,
+  home: Home,
   builds: BuildIds,
   hidden: [FileId],
   incomplete: [FileId],
 ) -> List<Pin> {
-  folder = io.Folder.open_to_read(path)
-  top = io.real_path(path)
+  opened = if other is some(path) { some(io.Folder.open_to_read(path)) } else { none }
+  folder = if opened is some(elsewhere) { elsewhere } else { home.top }
+  top = if other is some(path) { io.real_path(path) } else { home.real_path }
   var pins = List<Pin>()
   for Located { link, is_in_build } in symlinks_below(folder, builds, hidden, incomplete) {
     var trail = Trail {}
     if is_in_build {
-      follow_from_build(link, top, builds, edit trail)
+      follow_from_build(link, top, home, edit trail)
     } else {
-      follow(origin_of(link, top), link.target, builds, edit trail)
+      home.follow(origin_of(link, top), link.target, edit trail)
     }
 
-    for build in trail.builds {
+    for build in trail.builds(builds) {
       pins.push(Pin { build, reason: :linked(folder.name_of(link.path)) })
     }
   }
@@ -123,18 +202,17 @@ pub fn in_folder(
 }
 
 // Returns the builds that are or contain a folder of links, or a link on the way to it.
-pub fn holders_of(folder: cli.File, builds: BuildIds) -> List<Pin> {
-  given = folder.text()
-  origin = if given.starts_with("/") { "" } else { io.real_path(".") }
+pub fn holders_of(folder: cli.File, home: Home, builds: BuildIds) -> List<Pin> {
   var way = Trail {}, holders = Trail {}
-  follow(origin, given, builds, edit way)
+  home.follow("", absolute(folder.path()), edit way)
 
   // A real path passes through just the builds that contain it.
-  for path in way.link_folders + [io.real_path(folder.path())] {
-    follow("", path, builds, edit holders)
+  for (path, node) in way.steps {
+    if node is :link(_) { home.follow("", path.cut_last('/').0, edit holders) }
   }
 
-  holders.builds.map(build => Pin { build, reason: :holds_links(given) })
+  home.follow("", way.end else fail io.error(folder.path(), :changed), edit holders)
+  holders.builds(builds).map(build => Pin { build, reason: :holds_links(folder.text()) })
 }
 
 fn is_closed_lost_and_found(name: Str, reason: FsError) -> Bool {

@@ -30,9 +30,12 @@ fn link(at: Str, target: Str) {
   file_details.make_symlink(system.any_path(target), system.any_path(at))
 }
 
-fn named_from(path: Path) -> List<Text> {
-  in_folder(path, build_ids(), [], []).map(pin => names[pin.build])
+fn pins_in(path: Path) -> List<Pin> {
+  top = io.Folder.open_to_read("n")
+  in_folder(path, Home.new(top, "n"), build_ids(), [], [])
 }
+
+fn named_from(path: Path) -> List<Text> { pins_in(path).map(pin => names[pin.build]) }
 
 test "a link names a build however its path is spelled" {
   link("alias", "n")
@@ -50,7 +53,7 @@ test "a link names a build however its path is spelled" {
       "tags/../b",
     ),
   )
-  expect in_folder("n", build_ids(), [], []) == [Pin { build: 1, reason: :linked("n/pin") }]
+  expect pins_in("n") == [Pin { build: 1, reason: :linked("n/pin") }]
 }
 
 test "links count at any depth, and in another folder" {
@@ -83,8 +86,9 @@ test "a build's links protect other builds, but not itself" {
   link("n/b/stale", "/here/private/file")
   file_details.chmod("private", 0)
   builds = names.map(name => histories.bare_build(name))
-  inside = contents.of_builds(io.Folder.open_to_read("n"), builds).inside
-  expect between_builds("/here/n", inside, build_ids())
+  top = io.Folder.open_to_read("n")
+  inside = contents.of_builds(top, builds).inside
+  expect between_builds(Home.new(top, "n"), inside, build_ids())
     == [Pin { build: 2, reason: :linked("a/lib/borrowed") }]
   expect named_from("n").is_empty()
 }

@@ -6,7 +6,7 @@ import ./contents { Contents }
 import ./costs
 import ./flaky { BadLine }
 import ./lasting { Streak }
-import ./links { Pin }
+import ./links { Home, Pin }
 import ./memory
 import ./plan { Plan }
 import ./recency { RecentCount }
@@ -66,10 +66,12 @@ claim never uses removal.erase_hidden except [thin]
 
 fn complain(message: Str) { io.print_error("nightlies: {system.unquoted_line(message)}") }
 
-// Whether these include the links in a folder that name any of the builds that were found.
-spec fn has_links_in(pins: [Pin], path: Path, found: Survey) -> Bool {
-  any links.in_folder(searched, ids, hidden, _) returned named {
-    searched == path
+// Whether these include the links in a folder that name any of the builds that were found. The
+// folder is the builds' own if `other` is none.
+spec fn has_links_in(pins: [Pin], other: Path?, top: io.Folder, found: Survey) -> Bool {
+  any links.in_folder(searched, home, ids, hidden, _) returned named {
+    searched == other
+      and identical(home.top, top)
       and links.is_index(ids, found.folder_ids)
       and hidden == found.hidden_ids
       and every pin in named { pins.has(pin) }
@@ -78,7 +80,7 @@ spec fn has_links_in(pins: [Pin], path: Path, found: Survey) -> Bool {
 
 // Whether these include the builds that were found to hold a folder of links.
 spec fn has_holders_of(pins: [Pin], folder: cli.File, found: Survey) -> Bool {
-  any links.holders_of(held, ids) returned holders {
+  any links.holders_of(held, _, ids) returned holders {
     identical(held, folder)
       and links.is_index(ids, found.folder_ids)
       and every pin in holders { pins.has(pin) }
@@ -88,19 +90,20 @@ spec fn has_holders_of(pins: [Pin], folder: cli.File, found: Survey) -> Bool {
 // Whether each place that may hold a link has been searched, and these include all that was found.
 spec fn has_all_links(
   pins: [Pin],
-  path: Path,
+  top: io.Folder,
   other_folders: [cli.File],
   found: Survey,
   measured: Contents,
 ) -> Bool {
-  (any links.between_builds(_, inside, ids) returned named {
-    inside == measured.inside
+  (any links.between_builds(home, inside, ids) returned named {
+    identical(home.top, top)
+      and inside == measured.inside
       and links.is_index(ids, found.folder_ids)
       and every pin in named { pins.has(pin) }
   })
-    and has_links_in(pins, path, found)
+    and has_links_in(pins, none, top, found)
     and every folder in other_folders {
-      has_links_in(pins, folder.path(), found) and has_holders_of(pins, folder, found)
+      has_links_in(pins, folder.path(), top, found) and has_holders_of(pins, folder, found)
     }
 }
 
@@ -114,7 +117,7 @@ spec fn respects(plan: Plan, measured: Contents) -> Bool {
 // Whether the plan is for these builds and options, and keeps all that it has to.
 spec fn is_safe(
   plan: Plan,
-  path: Path,
+  top: io.Folder,
   found: Survey,
   limit: Limit,
   options: Options,
@@ -128,36 +131,30 @@ spec fn is_safe(
     })
     and any contents.of_builds(_, builds) returned measured {
       builds == plan.builds and respects(plan, measured) and any pins: List<Pin> {
-        has_all_links(pins, path, options.links, found, measured)
+        has_all_links(pins, top, options.links, found, measured)
           and every pin in pins { pin.build < plan.kept.size and plan.kept[pin.build] }
       }
     }
 }
 
-fn make_plan(
-  top: io.Folder,
-  path: Path,
-  found: Survey,
-  limit: Limit,
-  options: Options,
-  streaks: Streaks,
-) -> Plan {
-  claim if succeeds { is_safe(result, path, found, limit, options, streaks) }
+fn make_plan(home: Home, found: Survey, limit: Limit, options: Options, streaks: Streaks) -> Plan {
+  claim if succeeds { is_safe(result, home.top, found, limit, options, streaks) }
 
-  measured = contents.of_builds(top, found.history.builds)
+  measured = contents.of_builds(home.top, found.history.builds)
   ids = links.index(found.folder_ids)
   incomplete_ids = found.incomplete.values()
-  var pins = links.between_builds(io.real_path(path), measured.inside, ids)
+  var pins = links.between_builds(home, measured.inside, ids)
 
   // People make these links, so they're read after the slow work, to be as fresh as they can be.
-  pins.append(links.in_folder(path, ids, found.hidden_ids, incomplete_ids))
+  pins.append(links.in_folder(none, home, ids, found.hidden_ids, incomplete_ids))
   for at, folder in options.links {
-    invariant has_all_links(pins, path, options.links[..at], found, measured)
+    invariant has_all_links(pins, home.top, options.links[..at], found, measured)
 
-    pins.append(links.in_folder(folder.path(), ids, found.hidden_ids, incomplete_ids))
-    pins.append(links.holders_of(folder, ids))
+    pins.append(links.in_folder(folder.path(), home, ids, found.hidden_ids, incomplete_ids))
+    pins.append(links.holders_of(folder, home, ids))
   }
 
+  home.confirm()
   Plan.new(found.history, measured, pins, limit.budget.bytes, streaks, limit.recent)
 }
 
@@ -190,8 +187,12 @@ fn warn_of_unmatched(streaks: Streaks, found: Survey) {
   }
 }
 
-fn Trial.streaks(self, path: Path, usual: Streak) -> Streaks {
-  if @flaky is some(file) { flaky.read(file.path(), usual) } else { flaky.in_folder(path, usual) }
+fn Trial.streaks(self, top: io.Folder, path: Path, usual: Streak) -> Streaks {
+  if @flaky is some(file) {
+    flaky.read(file.path(), usual)
+  } else {
+    flaky.in_folder(top, path, usual)
+  }
 }
 
 fn preview(path: Path, limit: Limit, options: Options, trial: Trial) -> Ending {
@@ -199,10 +200,11 @@ fn preview(path: Path, limit: Limit, options: Options, trial: Trial) -> Ending {
   claim never uses files except [files.read, io.Folder.lock]
 
   top = io.Folder.open_to_read(path)
+  home = Home.new(top, path)
   _lock = top.lock(shared: true)
-  streaks = trial.streaks(path, options.lasting)
+  streaks = trial.streaks(top, path, options.lasting)
   found = survey.survey(top)
-  plan = make_plan(top, path, found, limit, options, streaks)
+  plan = make_plan(home, found, limit, options, streaks)
   warn_of_unmatched(streaks, found)
   show(report.text(plan, found.other_folders, found.incomplete.keys()), plan)
 }
@@ -212,12 +214,13 @@ fn show_costs(path: Path, options: Options, trial: Trial) -> Ending {
   claim never uses files except [files.read, io.Folder.lock]
 
   top = io.Folder.open_to_read(path)
+  home = Home.new(top, path)
   _lock = top.lock(shared: true)
-  streaks = trial.streaks(path, options.lasting)
+  streaks = trial.streaks(top, path, options.lasting)
   found = survey.survey(top)
 
   // The same builds are protected whatever the budget.
-  plan = make_plan(top, path, found, Limit { budget: Budget { bytes: 0 } }, options, streaks)
+  plan = make_plan(home, found, Limit { budget: Budget { bytes: 0 } }, options, streaks)
   warn_of_unmatched(streaks, found)
   text = report.costs_text(plan, costs.of_tests(plan, found.history, streaks))
   if print_report(text) { :done } else { :unfinished }
@@ -230,27 +233,29 @@ fn thin(path: Path, limit: Limit, options: Options) -> Ending {
     any survey.survey(surveyed) returned builds {
       identical(surveyed, folder)
         and identical(found, builds)
-        and any flaky.in_folder(searched, usual) returned streaks {
-          searched == path
+        and any flaky.in_folder(opened, searched, usual) returned streaks {
+          identical(opened, folder)
+            and searched == path
             and usual == options.lasting
-            and is_safe(chosen, path, builds, limit, options, streaks)
+            and is_safe(chosen, folder, builds, limit, options, streaks)
         }
     }
   }
 
   // Nothing is erased or remembered either if that file can't be read or understood.
   claim before removal.erase_hidden(folder, _) {
-    flaky.in_folder(path, _) returned _
+    flaky.in_folder(folder: path) returned _
       and any survey.survey(surveyed) returned _ { identical(surveyed, folder) }
   }
 
-  claim before memory.apply(_, _, _) { flaky.in_folder(path, _) returned _ }
+  claim before memory.apply(_, _, _) { flaky.in_folder(folder: path) returned _ }
 
   top = io.Folder.open_to_edit(path)
+  home = Home.new(top, path)
   _lock = top.lock()
-  streaks = flaky.in_folder(path, options.lasting)
+  streaks = flaky.in_folder(top, path, options.lasting)
   found = survey.survey(top)
-  plan = make_plan(top, path, found, limit, options, streaks)
+  plan = make_plan(home, found, limit, options, streaks)
 
   // The report comes last, since it may be going to a log on the disk that's full.
   var left = memory.before_removals(top, found, plan.kept)

@@ -96,13 +96,20 @@ for night in 1 2 3 4 5; do add_build "moving/b$night" "$night"; done
 ln -s b3 moving/bug-17
 exec 9< moving
 flock 9
-"$PROGRAM" thin moving --budget 0B 9<&- &
-until ls -l "/proc/$!/fd" | grep -v ' 9 ->' | grep -q '/moving$'; do sleep 0.05; done
+(exec 9<&-; exec "$PROGRAM" thin moving --budget 0B) &
+for _ in $(seq 600); do
+  ls -l "/proc/$!/fd" | grep -v ' 9 ->' | grep -q '/moving$' && break
+  sleep 0.05
+done
 mv moving moved
 mkdir moving
 exec 9<&-
 expect_exit 2 wait $!
 expect_names moved "b1 b2 b3 b4 b5 bug-17"
+
+echo "A plan may be given its folder by a descriptor."
+expect_exit 1 "$PROGRAM" plan /dev/fd/3 --budget 0B 3< moved
+grep -q '^keep  *b3 ' out
 
 echo "A record that's a pipe is an error, and not a hang."
 mkdir n/b9
