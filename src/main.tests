@@ -2455,3 +2455,22 @@ test "however often the folder moves during a run, no build is lost that had to 
     if exit_code == 2 { expect builds.exists("n5") } else { expect exit_code == 1 }
   })
 }
+
+test "a link still protects if its folder is renamed while the site is searched" with scenarios {
+  with_tool(() => {
+    add_nights("PPPPP")
+    for page in 0..300 { write_file("site/docs/{page}/index.html", "") }
+    io.make_folders("site/rc")
+    link("site/rc/download", "../../b/n2")
+
+    // By this operation, site has been listed and site/docs is being searched.
+    (result, _) = sim.pause_at_file_operation(
+      500,
+      1m,
+      () => run_command("thin b --budget 24K --links site"),
+      _ => io.rename("site/rc", "site/v1"),
+    )
+
+    expect names_in("b") == ".remembered .removed n1 n2 n5" and result.exit_code == 0
+  })
+}
