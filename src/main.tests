@@ -2474,3 +2474,54 @@ test "a link still protects if its folder is renamed while the site is searched"
     expect names_in("b") == ".remembered .removed n1 n2 n5" and result.exit_code == 0
   })
 }
+
+// Folders in which a link may be, both early and late in each search.
+table Shelf  | path: Str {
+  old_build  | "b/n1"
+  new_build  | "b/n3"
+  beside     | "b/tags"
+  site_start | "site/a"
+  site_end   | "site/z"
+}
+
+test "wherever and whenever a link is moved during a run, its build stays" (
+  from: Shelf,
+  to: Shelf,
+  is_folder_moved: Bool,
+) with scenarios {
+  set_time_limit(120s)
+  with_tool(() => {
+    add_nights("PPP")
+    for shelf in Shelf.all { io.make_folders(system.any_path(shelf.path)) }
+    io.make_folders(system.any_path("{from.path}/rc"))
+    link(system.any_path("{from.path}/rc/download"), "/here/b/n2")
+    moved =
+      system.any_path(if is_folder_moved { "{from.path}/rc" } else { "{from.path}/rc/download" })
+    result = at_each_file_operation(300, "thin b --budget 0B --links site", _ => {
+      io.rename(moved, system.any_path("{to.path}/v1"))
+    })
+
+    expect io.exists("b/n2/io.so")
+
+    // It may stop if the link goes just as it's being read.
+    expect result.exit_code == 1
+      or (result.exit_code == 2 and result.stderr.ends_with(": no such file or folder\n"))
+  })
+}
+
+test "plain files that come and go in a busy site don't stop thinning" (waits: List<OperationCount>)
+    with scenarios {
+  with_tool(() => {
+    add_nights("PPPPP")
+    folders = ["site", "site/rc", "b"]
+    for folder in folders { write_file("{folder}/page-0", "") }
+    link("site/rc/download", "../../b/n2")
+    exit_code = with_interruptions("thin b --budget 24K --links site", waits, () => {
+      for folder in folders {
+        swap_names(system.any_path("{folder}/page-0"), system.any_path("{folder}/page-1"))
+      }
+    })
+
+    expect exit_code == 0 and not io.exists("b/n3") and io.exists("b/n2")
+  })
+}
