@@ -138,7 +138,7 @@ removes less was taken.
   It doesn't protect one that it just goes into and back out of, like n2 in `b/n2/../n3/site`. Once
   n2 is gone, that spelling stops the run.
 - Links outside the builds are read just before the choice is made, and one that's made after that
-  is too late.
+  is too late. One that's deleted or switched during a run may still protect its build in that run.
 - `plan` and `tests` stop with 2 if the builds' folder has moved, as `thin` does.
 
 **Space and gaps**

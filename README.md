@@ -75,6 +75,10 @@ anything. Without that:
 - **If the builds' folder moves,** or a link on the way to it is switched, the run stops with 2 and
   removes nothing. That also goes for a run that was waiting its turn. If the folder is back by the
   time the choice is made, or only moves after that, the run may carry on, and its links still count.
+- **If a link is renamed or moved,** or a folder above it is, it still counts. A run searches for
+  links twice, and goes by all that either search finds. So one move can't hide a link, but one that
+  moves during both searches can be missed. If it goes just as it's being read, the run may stop
+  with 2 and remove nothing. Plain files may come and go.
 - **If a build's record changes,** or the build is deleted and made again with another, it isn't
   removed. That's reported, with exit code 3. The other removals still go ahead by the old plan, so
   the builds beside a change that only the new record shows may be lost.
@@ -264,8 +268,8 @@ The proofs don't cover changes that are made during a run.
   builds that are gone. Patterns are compared with a plain model too.
 - **Incomplete records,** cut off at each byte, and at drawn points in a history.
 - **Links,** at drawn places in the builds, beside them and in another folder, and behind mounts.
-- **Changes during a run.** The folder is moved back and forth at drawn file operations, and a record
-  is changed at each one.
+- **Changes during a run.** The folder is moved back and forth at drawn file operations, and so are
+  plain files. A link is moved, or a record changed, at each one.
 - **Interruptions.** After a kill, a power cut or a disk fault, each visible build is whole, what
   was remembered still counts, and the next run finishes. Two runs at once take turns. These, a full
   disk and mounts are tested on a simulated disk.

@@ -37,13 +37,19 @@ fn count(edit meter: Meter, metadata: Metadata) {
   }
 }
 
-fn look_inside(top: io.Folder, name: Str, home: Mount, edit meter: Meter) -> Inside {
+fn look_inside(
+  top: io.Folder,
+  name: Str,
+  home: Mount,
+  with_files: Bool,
+  edit meter: Meter,
+) -> Inside {
   folder = top.subfolder(name)
   if mounts.of_folder(folder) != home { return Inside { mount_points: [name] } }
 
   var inside = Inside {}
   count(edit meter, file_details.metadata_of(folder))
-  trees.walk(folder, found => {
+  trees.walk(folder, with_files, found => {
     path = "{name}/{found.path}"
     if found.metadata.kind is :folder and mounts.of_entry(found.entry) != home {
       inside.mount_points.push(path)
@@ -63,7 +69,7 @@ fn is_out_of_reach(_name: Str, reason: FsError) -> Bool { reason is :denied | :m
 
 fn links_in_mount(top: io.Folder, mount_point: Str) -> List<Symlink> {
   var links = List<Symlink>()
-  trees.walk(top.subfolder(mount_point), excuses: is_out_of_reach, found => {
+  trees.walk(top.subfolder(mount_point), with_files: false, excuses: is_out_of_reach, found => {
     if found.metadata.kind is :link {
       links.push(Symlink.at(found.entry, "{mount_point}/{found.path}"))
     }
@@ -74,9 +80,9 @@ fn links_in_mount(top: io.Folder, mount_point: Str) -> List<Symlink> {
   links
 }
 
-fn search(top: io.Folder, name: Str, home: Mount, edit meter: Meter) -> Inside {
+fn search(top: io.Folder, name: Str, home: Mount, with_files: Bool, edit meter: Meter) -> Inside {
   meter.begin_build()
-  var found = look_inside(top, name, home, edit meter)
+  var found = look_inside(top, name, home, with_files, edit meter)
   for path in found.mount_points { found.links.append(links_in_mount(top, path)) }
   found
 }
@@ -84,12 +90,31 @@ fn search(top: io.Folder, name: Str, home: Mount, edit meter: Meter) -> Inside {
 // The links in a folder that's searched like a build, though it takes none of the budget.
 pub fn links_in(top: io.Folder, path: Str) -> List<Symlink> {
   var meter = Meter.new()
-  search(top, path, mounts.of_folder(top), edit meter).links
+  search(top, path, mounts.of_folder(top), with_files: false, edit meter).links
 }
 
 pub fn of_builds(top: io.Folder, builds: [Build]) -> Contents {
   home = mounts.of_folder(top)
   var meter = Meter.new(), inside = List<Inside>()
-  for build in builds { inside.push(search(top, build.name, home, edit meter)) }
+  for build in builds {
+    inside.push(search(top, build.name, home, with_files: true, edit meter))
+  }
+
   Contents { space: meter.finish(), inside }
+}
+
+// Searches the builds again, for any links that aren't where they were `before`. A build that has
+// been taken away since has none.
+pub fn moved_links(top: io.Folder, builds: [Build], before: [Inside]) -> List<Inside> {
+  List.filled_by(builds.size, at => {
+    known = Set.of(before[at].links)
+    links = links_in(top, builds[at].name) catch io.Error {
+      reason: :missing | :not_folder | :link,
+      ..,
+    } {
+      []
+    }
+
+    Inside { links: links.filter(link => not known.has(link)) }
+  })
 }

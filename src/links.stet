@@ -228,7 +228,7 @@ fn symlinks_below(
   incomplete: [FileId],
 ) -> List<Located> {
   var symlinks = List<Located>()
-  trees.walk(folder, excuses: is_closed_lost_and_found, found => {
+  trees.walk(folder, with_files: false, excuses: is_closed_lost_and_found, found => {
     if found.metadata.kind is :link {
       symlinks.push(Located { link: Symlink.at(found.entry, found.path) })
     }

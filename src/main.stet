@@ -87,7 +87,19 @@ spec fn has_holders_of(pins: [Pin], folder: cli.File, found: Survey) -> Bool {
   }
 }
 
-// Whether each place that may hold a link has been searched, and these include all that was found.
+// Whether each place outside the builds has been searched, and these include all that was found.
+spec fn has_outside_links(
+  pins: [Pin],
+  top: io.Folder,
+  other_folders: [cli.File],
+  found: Survey,
+) -> Bool {
+  has_links_in(pins, none, top, found) and every folder in other_folders {
+    has_links_in(pins, folder.path(), top, found) and has_holders_of(pins, folder, found)
+  }
+}
+
+// Whether the same goes for each place that may hold a link.
 spec fn has_all_links(
   pins: [Pin],
   top: io.Folder,
@@ -100,11 +112,7 @@ spec fn has_all_links(
       and inside == measured.inside
       and links.is_index(ids, found.folder_ids)
       and every pin in named { pins.has(pin) }
-  })
-    and has_links_in(pins, none, top, found)
-    and every folder in other_folders {
-      has_links_in(pins, folder.path(), top, found) and has_holders_of(pins, folder, found)
-    }
+  }) and has_outside_links(pins, top, other_folders, found)
 }
 
 // Whether the plan goes by the sizes that were measured, and keeps each build with a mount in it.
@@ -112,6 +120,10 @@ spec fn respects(plan: Plan, measured: Contents) -> Bool {
   plan.space == measured.space and every build in 0..min(plan.kept.size, measured.inside.size) {
     measured.inside[build].mount_points.is_empty() or plan.kept[build]
   }
+}
+
+spec fn keeps_all(plan: Plan, pins: [Pin]) -> Bool {
+  every pin in pins { pin.build < plan.kept.size and plan.kept[pin.build] }
 }
 
 // Whether the plan is for these builds and options, and keeps all that it has to.
@@ -131,28 +143,46 @@ spec fn is_safe(
     })
     and any contents.of_builds(_, builds) returned measured {
       builds == plan.builds and respects(plan, measured) and any pins: List<Pin> {
-        has_all_links(pins, top, options.links, found, measured)
-          and every pin in pins { pin.build < plan.kept.size and plan.kept[pin.build] }
+        has_all_links(pins, top, options.links, found, measured) and keeps_all(plan, pins)
       }
     }
+}
+
+fn outside_links(home: Home, other_folders: [cli.File], found: Survey) -> List<Pin> {
+  claim if succeeds { has_outside_links(result, home.top, other_folders, found) }
+
+  ids = links.index(found.folder_ids)
+  incomplete_ids = found.incomplete.values()
+  var pins = links.in_folder(none, home, ids, found.hidden_ids, incomplete_ids)
+  for at, folder in other_folders {
+    invariant has_outside_links(pins, home.top, other_folders[..at], found)
+
+    pins.append(links.in_folder(folder.path(), home, ids, found.hidden_ids, incomplete_ids))
+    pins.append(links.holders_of(folder, home, ids))
+  }
+
+  pins
 }
 
 fn make_plan(home: Home, found: Survey, limit: Limit, options: Options, streaks: Streaks) -> Plan {
   claim if succeeds { is_safe(result, home.top, found, limit, options, streaks) }
 
-  measured = contents.of_builds(home.top, found.history.builds)
-  ids = links.index(found.folder_ids)
-  incomplete_ids = found.incomplete.values()
-  var pins = links.between_builds(home, measured.inside, ids)
-
-  // People make these links, so they're read after the slow work, to be as fresh as they can be.
-  pins.append(links.in_folder(none, home, ids, found.hidden_ids, incomplete_ids))
-  for at, folder in options.links {
-    invariant has_all_links(pins, home.top, options.links[..at], found, measured)
-
-    pins.append(links.in_folder(folder.path(), home, ids, found.hidden_ids, incomplete_ids))
-    pins.append(links.holders_of(folder, home, ids))
+  // A link counts whichever search finds it.
+  claim if succeeds {
+    (every links.between_builds returned pins { keeps_all(result, pins) })
+      and every outside_links returned pins { keeps_all(result, pins) }
   }
+
+  // A search can miss a link that moves, so there are two, and one move can't spoil both. People
+  // make the links outside the builds, so those are read last, to be as fresh as they can be.
+  ids = links.index(found.folder_ids)
+  measured = contents.of_builds(home.top, found.history.builds)
+  var pins = links.between_builds(home, measured.inside, ids)
+  pins.append(outside_links(home, options.links, found))
+
+  moved = contents.moved_links(home.top, found.history.builds, measured.inside)
+  pins.append(links.between_builds(home, moved, ids))
+  pins.append(outside_links(home, options.links, found))
 
   home.confirm()
   Plan.new(found.history, measured, pins, limit.budget.bytes, streaks, limit.recent)

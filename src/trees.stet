@@ -11,12 +11,15 @@ pub fn excuses_nothing(_name: Str, _reason: FsError) -> Bool { false }
 
 // Calls `visit` for each thing below the folder, and follows no link. It stops at the first failure
 // that `excuses` doesn't pick by its file's name and its reason, and then names that file in full.
+// Without `with_files` it leaves out the plain files, which saves most of its time.
 pub fn walk(
   folder: io.Folder,
+  with_files: Bool = true,
   excuses: fn(Str, FsError) -> Bool = excuses_nothing,
   visit: fn(Found) -> WalkAction fails io.Error,
 ) {
   file_trees.walk_in(folder, entry => {
+    if not with_files and entry.event is :found(:file) { return :skip }
     step(entry, visit) catch e {
       if excuses(system.decode_file_name(entry.name), e.reason) { :skip } else { fail e }
     }
