@@ -2525,3 +2525,24 @@ test "plain files that come and go in a busy site don't stop thinning" (waits: L
     expect exit_code == 0 and not io.exists("b/n3") and io.exists("b/n2")
   })
 }
+
+// Runs a command whose standard output can't be written.
+fn run_unheard(arguments: Str) -> CommandResult {
+  process = start_command(arguments)
+  process.close_output()
+  exit_code = process.wait_for_exit(1m) else panic("it ends")
+  CommandResult { exit_code, stderr: process.stderr() }
+}
+
+test "the excess and the recent builds are still warned of if the report is lost" with scenarios {
+  with_tool(() => {
+    add_nights("PPPPP")
+    result = run_unheard("{each("plan", "thin")} b --budget 0B --recent 5")
+    lines = result.stderr.lines()
+    expect result.exit_code == 3 and lines[0].starts_with("nightlies: the report is incomplete: ")
+    expect lines[1..] == [
+      "nightlies: the budget has no room for 3 builds that --recent asks for",
+      "nightlies: the protected builds exceed the budget by 16.0 KiB, and all stay",
+    ]
+  })
+}
