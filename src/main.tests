@@ -2546,3 +2546,29 @@ test "the excess and the recent builds are still warned of if the report is lost
     ]
   })
 }
+
+test "a report that's lost costs no other message, and makes the exit code 3" (
+  room: Room,
+  recent: Room,
+  has_unmatched_line: Bool,
+  is_removal_blocked: Bool,
+) with scenarios {
+  with_tool(() => {
+    limit = "--budget {room * 8}K --recent {recent}"
+    for arguments in ["plan b {limit}", "thin b {limit}", "tests b"] {
+      var results = List<CommandResult>()
+      for is_lost in [false, true] {
+        io.remove_tree("b")
+        add_nights("PPPFFFF")
+        if has_unmatched_line { write_file("b/flaky.txt", "4 * zip\n") }
+        if is_removal_blocked { write_file("b/.removing-n2", "in the way") }
+        results.push(if is_lost { run_unheard(arguments) } else { run_command(arguments) })
+      }
+
+      complaint = "nightlies: the report is incomplete: "
+      lines = results[1].stderr.lines()
+      expect results[1].exit_code == 3 and lines.count(line => line.starts_with(complaint)) == 1
+      expect lines.filter(line => not line.starts_with(complaint)) == results[0].stderr.lines()
+    }
+  })
+}
