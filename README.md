@@ -66,8 +66,8 @@ it may be removed. If it then comes back with another result, the build before t
 
 It exits with 0 if the builds fit, 1 if the protected builds exceed the budget, 2 if it couldn't
 start and so removed nothing, and 3 if a removal failed, something couldn't be remembered or the
-report couldn't be written. `tests` exits with 2 if it couldn't start, 3 if its table couldn't be
-written, and otherwise with 0.
+report couldn't be written. Warnings go to standard error even then. `tests` exits with 2 if it
+couldn't start, 3 if its table couldn't be written, and otherwise with 0.
 
 ## Changes during a run
 A run holds an flock on the builds' folder, so `flock builds COMMAND` is the safe way to change

@@ -199,16 +199,19 @@ fn print_report(text: Str) -> Bool {
 }
 
 fn show(text: Str, plan: Plan) -> Ending {
-  if not print_report(text) { return :unfinished }
+  is_written = print_report(text)
   left_out = plan.recent_left_out()
   if left_out > 0 {
     builds = left_out.with_noun("build", "builds")
     complain("the budget has no room for {builds} that --recent asks for")
   }
 
-  excess = plan.excess() else return :done
-  complain("the protected builds exceed the budget by {report.size_text(excess)}, and all stay")
-  :over_budget
+  excess = plan.excess()
+  if excess is some(bytes) {
+    complain("the protected builds exceed the budget by {report.size_text(bytes)}, and all stay")
+  }
+
+  if not is_written { :unfinished } else if excess is none { :done } else { :over_budget }
 }
 
 fn warn_of_unmatched(streaks: Streaks, found: Survey) {

@@ -138,3 +138,4 @@ grep -q 'the report is incomplete' err
 echo "Builds are removed even if there's no room for the report."
 expect_exit 3 sh -c '"$PROGRAM" thin n --budget 0B > /dev/full'
 test ! -e n/b3
+grep -q 'exceed the budget by' err
