@@ -57,14 +57,8 @@ pub fn Home.new(top: io.Folder, path: Path) -> Home {
   claim if succeeds { identical(result.top, top) }
 
   // A path such as /dev/fd/3 leads through /proc, where a link can be opened but not looked at.
-  var trail = Trail {}
-  follow(
-    "",
-    absolute(path),
-    name => look_up(name),
-    edit trail,
-  ) catch io.Error { reason: :denied, .. } {
-    follow("", io.real_path(path), name => look_up(name), edit trail)
+  trail = trail_of(absolute(path)) catch io.Error { reason: :denied, .. } {
+    trail_of(io.real_path(path))
   }
 
   real_path = trail.end else fail top.error("", :changed)
@@ -101,6 +95,12 @@ fn absolute(path: Path) -> Text {
 
 // What a path passes through and where it ends, if it does, by their real paths.
 data Trail { steps: List<(Text, Node)> = [], end: Text? = none }
+
+fn trail_of(absolute_path: Str) -> Trail {
+  var trail = Trail {}
+  follow("", absolute_path, name => look_up(name), edit trail)
+  trail
+}
 
 fn Trail.builds(self, builds: BuildIds) -> List<Size> {
   var passed = List<Size>()
