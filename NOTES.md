@@ -64,8 +64,8 @@ removes less was taken.
   link.
 - A record that's cut off, damaged or deleted during a run counts as changed. A change is only
   reported if the build was to be removed.
-- A result is `pass`, `fail` or `skip`. Fields that README.md doesn't name are ignored. So they never
-  make two records differ, whereas a `skip` in place of a missing test does.
+- A result is `pass`, `fail` or `skip`. Fields that README.md doesn't name are ignored. So they
+  never make two records differ, whereas a `skip` in place of a missing test does.
 - Names that differ only in leading zeros are ordered as text, so `n09` comes before `n9`. Dates and
   file times are never used.
 - A build that arrives late takes its place by its changes and name. If it shows a change beside a
@@ -151,8 +151,8 @@ removes less was taken.
 **Removal**
 - A build is renamed to `.removing-NAME` first, and `thin` empties any folder with such a name.
 - Its record is compared with the plan's just before that rename and just after, and if it has
-  changed, the build gets its name back. If the run is killed right then, or reports that it couldn't
-  give the name back, the next run erases the build unless it's renamed by hand.
+  changed, the build gets its name back. If the run is killed right then, or reports that it
+  couldn't give the name back, the next run erases the build unless it's renamed by hand.
 - A build whose name is over 245 bytes has no room for that prefix, and so can't be removed.
 - Read-only folders in a build are made writable so that they can be removed.
 - A build that can't be removed is reported, and doesn't stop the rest. The gaps shown are the

@@ -78,7 +78,8 @@ anything. Without that:
 - **If a link is renamed or moved,** or a folder above it is, it still counts. A run searches for
   links twice, and goes by all that either search finds. So one move can't hide a link, but one that
   moves during both searches can be missed. If it goes just as it's being read, the run may stop
-  with 2 and remove nothing. Plain files may come and go.
+  with 2 and remove nothing. Plain files may come and go, except in a folder that has a tree over
+  about 64 folders deep below it, where they can stop the run in the same way.
 - **If a build's record changes,** or the build is deleted and made again with another, it isn't
   removed. That's reported, with exit code 3. The other removals still go ahead by the old plan, so
   the builds beside a change that only the new record shows may be lost.
@@ -215,7 +216,7 @@ which are shared, and printing the report with its reasons, warnings and exit co
   turn out to be before or after a lasting change in it, whatever results follow and however long
   it's skipped. This assumes that its number and its past results stay the same. If a build is
   replaced, renamed, corrected or added in the middle of the history, the builds beside a change may
-  be lost. So what a `latest` copy keeps over many nights is only tested.
+  be lost. A `latest` copy is replaced every night, so what's kept with one is only tested.
 - **Nights with no tests** make no difference to whether a test is listed, wherever they fall.
 - **The budget.** The kept builds fit it, with a shared file counted once, and no build goes that
   there was room for. If the protected builds alone don't fit, only they stay, and the excess is

@@ -1,4 +1,5 @@
 # Reviews
+Bugs 1 to 6 have since been fixed. The lists for the owner to decide still stand.
 
 ## 2027-01-08, of a3ccd8d
 I tried the built program on ext4. These showed no bug:
