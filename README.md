@@ -74,7 +74,7 @@ A run holds an flock on the builds' folder, so `flock builds COMMAND` is the saf
 anything. Without that:
 - **If the builds' folder moves,** or a link on the way to it is switched, the run stops with 2 and
   removes nothing. That also goes for a run that was waiting its turn. If the folder is back by the
-  time the choice is made, or only moves after that, the run may carry on, and its links still count.
+  time the choice is made, or only moves after that, the run may go on, and its links still count.
 - **If a link is renamed or moved,** or a folder above it is, it still counts. A run searches for
   links twice, and goes by all that either search finds. So one move can't hide a link, but one that
   moves during both searches can be missed. If it goes just as it's being read, the run may stop

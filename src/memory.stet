@@ -50,10 +50,9 @@ fn save(top: io.Folder, name: Str, built: Record) {
   if not take_back(top, name, built) { top.save(layout.remembered_path(name), json.encode(built)) }
 }
 
-fn forget(top: io.Folder, name: Str, built: Record) {
+fn forget(top: io.Folder, name: Str) {
   // Otherwise a power cut could give the build its name back, but not its copy.
   top.sync()
-  _ = take_back(top, name, built)
   top.remove(layout.remembered_path(name))
   _ = top.remove_folder_if_empty(layout.remembered_folder(name), durable: false)
 }
@@ -117,7 +116,11 @@ pub fn apply(top: io.Folder, found: Survey, step: Step) {
       name = found.history.builds[build].name
       built = record_at(found.history, build)
       if found.restored.has(name) { keep_if_corrected(top, name, built) }
-      if step is :save(_) { save(top, name, built) } else { forget(top, name, built) }
+      if step is :save(_) { return save(top, name, built) }
+
+      // If saving failed, a corrected copy may be left that would keep this record from counting.
+      if found.corrected.has(name) { _ = take_back(top, name, built) }
+      forget(top, name)
     }
     :set_aside(name, turn) => set_aside(top, name, turn)
   }
