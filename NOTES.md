@@ -89,6 +89,7 @@ removes less was taken.
   a new build with that name then looks like a correction.
 - A damaged latest copy is made again if its build is there. Any other damaged copy stops the run,
   and so does one that can't be read, if a build that's gone had its name.
+- A corrected build isn't removed while its old copy can't be replaced or deleted. That's reported.
 - A run that exits with 2 remembers nothing.
 
 **Changes in results**

@@ -262,7 +262,7 @@ fn show_costs(path: Path, options: Options, trial: Trial) -> Ending {
 fn thin(path: Path, limit: Limit, options: Options) -> Ending {
   // Nothing is removed but by a safe plan for the builds that were found in that same folder,
   // with the numbers in its flaky.txt.
-  claim before removal.hide_unkept(folder, chosen, found) {
+  claim before removal.hide_unkept(folder, chosen, found, _) {
     any survey.survey(surveyed) returned builds {
       identical(surveyed, folder)
         and identical(found, builds)
@@ -291,8 +291,8 @@ fn thin(path: Path, limit: Limit, options: Options) -> Ending {
   plan = make_plan(home, found, limit, options, streaks)
 
   // The report comes last, since it may be going to a log on the disk that's full.
-  var left = memory.before_removals(top, found, plan.kept)
-  var progress = removal.hide_unkept(top, plan, found)
+  var (left, stale) = memory.before_removals(top, found, plan.kept)
+  var progress = removal.hide_unkept(top, plan, found, stale)
   memory.once_hidden(top, found, progress.hidden, edit left)
   removal.finish(top, edit progress)
   problems = progress.problems + memory.after_removals(top, found, left)

@@ -1120,6 +1120,20 @@ test "a corrected record replaces the remembered one, even if its build then goe
   })
 }
 
+test "a corrected build isn't removed while its old copy can't be replaced or deleted"
+    with scenarios {
+  with_seen_builds(() => {
+    add_night(5, 'S')
+    file_details.chmod("b/.remembered/n5", 0o555)
+    result = run_command("thin b --budget 16K")
+    expect result.exit_code == 3 and names_in("b") == ".remembered .removed n1 n5 n9"
+    expect result.stderr.contains("couldn't remove n5: its remembered copy is out of date\n")
+
+    file_details.chmod("b/.remembered/n5", 0o755)
+    expect run_command("thin b --budget 16K").exit_code == 0 and not failure_has_lasted()
+  })
+}
+
 test "a build that was moved away and back counts once, and can be corrected" with scenarios {
   with_seen_builds(() => {
     io.rename("b/n5", "elsewhere")

@@ -136,9 +136,10 @@ fn has_copies(found: Survey, name: Str) -> Bool {
   found.remembered.has(name) or found.corrected.has(name)
 }
 
-// Returns the steps that are left for after the removals.
-pub fn before_removals(top: io.Folder, found: Survey, kept: [Bool]) -> List<Step> {
-  var left = List<Step>()
+// Returns the steps that are left for after the removals, and the builds that mustn't be removed
+// yet, since their copies are out of date and would then count.
+pub fn before_removals(top: io.Folder, found: Survey, kept: [Bool]) -> (List<Step>, Set<Size>) {
+  var left = List<Step>(), stale = Set<Size>()
   for name, turn in found.vanished {
     step = Step.set_aside(name, turn)
     apply(top, found, step) catch _ { left.push(step) }
@@ -159,12 +160,12 @@ pub fn before_removals(top: io.Folder, found: Survey, kept: [Bool]) -> List<Step
 
       // Once the build is hidden, nothing would show that this copy had been corrected.
       if not kept[at] {
-        apply(top, found, :forget(at)) catch _ {}
+        apply(top, found, :forget(at)) catch _ { stale.add(at) }
       }
     }
   }
 
-  left
+  (left, stale)
 }
 
 // `hidden` are the builds that this run began to remove. Their copies have to go before their

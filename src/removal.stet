@@ -209,8 +209,8 @@ fn erase_hidden(top: io.Folder, edit progress: Progress) {
 }
 
 // Hides the builds that the plan doesn't keep. One that can't be hidden doesn't stop the rest.
-// `found` is what the plan was made from.
-pub fn hide_unkept(top: io.Folder, plan: Plan, found: Survey) -> Progress {
+// `found` is what the plan was made from, and the `stale` builds have to wait for a later run.
+pub fn hide_unkept(top: io.Folder, plan: Plan, found: Survey, stale: Set<Size>) -> Progress {
   claim never uses files except [files.read, io.Folder.rename_new, erase_hidden]
   claim before erase_hidden(folder, _) { identical(folder, top) }
 
@@ -231,6 +231,11 @@ pub fn hide_unkept(top: io.Folder, plan: Plan, found: Survey) -> Progress {
   var progress = Progress {}
   for at, build in plan.builds {
     if plan.kept[at] { continue }
+    if stale.has(at) {
+      progress.problems.push("couldn't remove {build.name}: its remembered copy is out of date")
+      continue
+    }
+
     planned = Planned { id: found.folder_ids[at], record: found.history.record_of(build) }
     {
       // Erasing makes room for the new name, and frees it if an earlier run left a folder there.

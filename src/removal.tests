@@ -22,7 +22,7 @@ fn remove_all(meanwhile: fn() fails io.Error) -> Progress {
   })
 
   meanwhile()
-  var progress = hide_unkept(top, plan, found)
+  var progress = hide_unkept(top, plan, found, Set())
   finish(top, edit progress)
   progress
 }
