@@ -2205,6 +2205,7 @@ test "if thin never saw the old record back, the name has been reused, and both 
 
 // n5 has just been corrected, and is to be removed or not.
 test "whatever fails, a restored build's old results don't come back" with scenarios {
+  set_time_limit(120s)
   with_restored_builds(() => {
     look()
     add_night(5, 'F')
