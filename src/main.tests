@@ -12,25 +12,6 @@ import ./record { Outcome, Record }
 
 fn with_tool(scene: fn()) { scenarios.run(main, autostart: false, scene) }
 
-// Adds the build n/bN, which has 10 N source changes and one test, and takes 32 KiB in all.
-fn add_build(night: Int, letter: u8) {
-  outcome = if letter == 'P' { "pass" } else { "fail" }
-  write_file(
-    "n/b{night}/build.json",
-    `{"branch":"main","changes":`
-      + "{night * 10}"
-      + `,"platforms":{"x86":{"io":"`
-      + outcome
-      + `"}}}`,
-  )
-  write_file("n/b{night}/lib/io.so", List.filled(24_064, u8(1)))
-}
-
-// Each letter is one night's result: P for a pass, and F for a failure.
-fn add_builds(letters: Str) {
-  for night, letter in letters.bytes { add_build(night, letter) }
-}
-
 fn link(at: Path, target: Path) { file_details.make_symlink(target, at) }
 
 fn mount(path: Str) { main_host().edit_disk(disk => disk.mount(path)) }
@@ -46,68 +27,69 @@ fn kept_in(result: CommandResult) -> Text {
 
 test "a plan shows what stays and why, and the gaps, and changes nothing" with scenarios {
   with_tool(() => {
-    add_builds("PPPFFFFFFF")
-    link("n/bug-7", "b1")
-    write_file("n/docs/index.html", "")
-    write_file("n/.upload/build.json", "half a rec")
+    add_nights("PPPFFFFFFF")
+    link("b/bug-7", "n2")
+    write_file("b/docs/index.html", "")
+    write_file("b/.upload/build.json", "half a rec")
     before = all_files()
     report = """
-              build  branch  changes      size  why
-      keep    b0     main          0  32.0 KiB  oldest on x86
-      keep    b1     main         10  32.0 KiB  linked by n/bug-7
-      keep    b2     main         20  32.0 KiB  before io broke on x86
-      keep    b3     main         30  32.0 KiB  after io broke on x86
-      remove  b4     main         40  32.0 KiB
-      remove  b5     main         50  32.0 KiB
-      keep    b6     main         60  32.0 KiB  spacing
-      remove  b7     main         70  32.0 KiB
-      remove  b8     main         80  32.0 KiB
-      keep    b9     main         90  32.0 KiB  newest on x86
+              build  branch  changes     size  why
+      keep    n1     main         10  8.0 KiB  oldest on linux
+      keep    n2     main         20  8.0 KiB  linked by b/bug-7
+      keep    n3     main         30  8.0 KiB  before io broke on linux
+      keep    n4     main         40  8.0 KiB  after io broke on linux
+      remove  n5     main         50  8.0 KiB
+      remove  n6     main         60  8.0 KiB
+      keep    n7     main         70  8.0 KiB  spacing
+      remove  n8     main         80  8.0 KiB
+      remove  n9     main         90  8.0 KiB
+      keep    n10    main        100  8.0 KiB  newest on linux
 
-      main on x86: the largest gap is 30 changes (it was 10)
-        b0  ..  b1  10  #####
-        b1  ..  b2  10  #####
-        b2  ..  b3  10  #####
-        b3  ..  b6  30  ###############
-        b6  ..  b9  30  ###############
+      main on linux: the largest gap is 30 changes (it was 10)
+        n1  ..  n2   10  #####
+        n2  ..  n3   10  #####
+        n3  ..  n4   10  #####
+        n4  ..  n7   30  ###############
+        n7  ..  n10  30  ###############
 
-      To keep: 6 builds (5 protected), 192.0 KiB of the 200.0 KiB budget.
-      To remove: 4 builds, 128.0 KiB.
+      To keep: 6 builds (5 protected), 48.0 KiB of the 50.0 KiB budget.
+      To remove: 4 builds, 32.0 KiB.
       Left alone, with no build.json: docs
 
       """
-    expect run_command("plan n --budget 200K") == CommandResult { stdout: report }
+    expect run_command("plan b --budget 50K") == CommandResult { stdout: report }
     expect all_files() == before
   })
 }
 
 test "protected builds stay over the budget, and the excess is reported" with scenarios {
   with_tool(() => {
-    add_builds("PPPFFFF")
-    result = run_command("plan n --budget 100K")
-    expect kept_in(result) == "b0 b2 b3 b6" and result.exit_code == 1
+    add_nights("PPPFFFF")
+    result = run_command("plan b --budget 25K")
+    expect kept_in(result) == "n1 n3 n4 n7" and result.exit_code == 1
     expect result.stderr
-      == "nightlies: the protected builds exceed the budget by 28.0 KiB, and all stay\n"
-    expect run_command("plan n --budget 128K").exit_code == 0
+      == "nightlies: the protected builds exceed the budget by 7.0 KiB, and all stay\n"
+    expect run_command("plan b --budget 32K").exit_code == 0
   })
 }
 
 test "--lasting sets how long a change has to last, and --links adds links from elsewhere"
     with scenarios {
   with_tool(() => {
-    add_builds("PPPFFPPPP")
+    add_nights("PPPFFPPPP")
+    add_libs()
     write_file("site/index.html", "")
-    link("site/stable", "../n/b6/lib/io.so")
-    expect kept_in(run_command("plan n --budget 0B")) == "b0 b8"
-    expect kept_in(run_command("plan n --budget 0B --lasting 2")) == "b0 b2 b3 b4 b5 b8"
-    expect kept_in(run_command("plan n --budget 0B --links site")) == "b0 b6 b8"
+    link("site/stable", "../b/n7/lib/io.so")
+    expect kept_in(run_command("plan b --budget 0B")) == "n1 n9"
+    expect kept_in(run_command("plan b --budget 0B --lasting 2")) == "n1 n3 n4 n5 n6 n9"
+    expect kept_in(run_command("plan b --budget 0B --links site")) == "n1 n7 n9"
   })
 }
 
 test "a folder with no builds has nothing to thin" with scenarios {
   with_tool(() => {
-    write_file("n/README", "")
-    expect run_command("plan n --budget 1G") == CommandResult {
+    write_file("b/README", "")
+    expect run_command("plan b --budget 1G") == CommandResult {
       stdout: "To keep: 0 builds (0 protected), 0 B of the 1.0 GiB budget.\nTo remove: 0 builds, 0 B.\n",
     }
   })
@@ -115,29 +97,29 @@ test "a folder with no builds has nothing to thin" with scenarios {
 
 test "a name from a record can't put control characters on the terminal" with scenarios {
   with_tool(() => {
-    write_file("n/b/build.json", `{"branch":"a\u001b[2J","changes":1,"platforms":{"x\u001b":{}}}`)
-    result = run_command("plan n --budget 1G")
+    write_file("b/n1/build.json", `{"branch":"a\u001b[2J","changes":1,"platforms":{"x\u001b":{}}}`)
+    result = run_command("plan b --budget 1G")
     expect result.exit_code == 0 and not result.stdout.has(27)
   })
 }
 
 test "a damaged record, a missing folder or a bad option is an error" with scenarios {
   with_tool(() => {
-    add_builds("PPP")
+    add_nights("PPP")
     for (arguments, message) in [
       ("x --budget 1G", "x: no such file or folder"),
-      ("n --budget 1G --links x", "x: no such file or folder"),
-      ("n --budget 30", "--budget must be a size with a unit, such as 500M or 40G (see --help)"),
-      ("n --budget 1G --lasting 0", "--lasting: has to be at least 1 (see --help)"),
+      ("b --budget 1G --links x", "x: no such file or folder"),
+      ("b --budget 30", "--budget must be a size with a unit, such as 500M or 40G (see --help)"),
+      ("b --budget 1G --lasting 0", "--lasting: has to be at least 1 (see --help)"),
     ] {
       expect run_command("plan {arguments}")
         == CommandResult { exit_code: 2, stderr: "nightlies: {message}\n" }
     }
 
-    write_file("n/b1/build.json", `{"branch":"main","changes":-7,"platforms":{}}`)
-    expect run_command("plan n --budget 1G") == CommandResult {
+    write_file("b/n2/build.json", `{"branch":"main","changes":-7,"platforms":{}}`)
+    expect run_command("plan b --budget 1G") == CommandResult {
       exit_code: 2,
-      stderr: "nightlies: n/b1/build.json: \"changes\": can't be negative\n",
+      stderr: "nightlies: b/n2/build.json: \"changes\": can't be negative\n",
     }
   })
 }
@@ -146,27 +128,29 @@ fn names_in(path: Path) -> Text { io.list_names(path).join(" ") }
 
 test "thinning does what the plan says, and keeps only the removed builds' records" with scenarios {
   with_tool(() => {
-    add_builds("PPPPPPP")
-    write_file("n/docs/index.html", "docs")
+    add_nights("PPPPPPP")
+    add_libs()
+    write_file("b/docs/index.html", "docs")
     write_file("outside/file", "outside")
-    link("n/b1/out", "../../outside")
+    link("b/n2/out", "../../outside")
     var expected = all_files()
-    for name in ["b1", "b2", "b4", "b5"] {
-      _ = expected.swap_remove("n/{name}/lib/io.so")
-      expected["n/.removed/{name}.json"] = expected.swap_remove("n/{name}/build.json") else []
+    for name in ["n2", "n3", "n5", "n6"] {
+      for file in ["io.so", "lib/io.so"] { _ = expected.swap_remove("b/{name}/{file}") }
+      expected["b/.removed/{name}.json"] = expected.swap_remove("b/{name}/build.json") else []
     }
 
-    for name in ["b0", "b3", "b6"] {
-      expected["n/.remembered/{name}/latest.json"] = io.read("n/{name}/build.json")
+    for name in ["n1", "n4", "n7"] {
+      written = io.read("b/{name}/build.json")
+      expected["b/.remembered/{name}/latest.json"] = written.trim_end()
     }
 
-    records = "The records in .removed take 256 B, on top of the budget.\n"
-    planned = run_command("plan n --budget 100K")
-    expect run_command("thin n --budget 100K")
+    records = "The records in .removed take 332 B, on top of the budget.\n"
+    planned = run_command("plan b --budget 50K")
+    expect run_command("thin b --budget 50K")
       == CommandResult { stdout: planned.stdout + "Removed 4 builds.\n{records}" }
-    expect all_files() == expected and names_in("n") == ".remembered .removed b0 b3 b6 docs"
+    expect all_files() == expected and names_in("b") == ".remembered .removed docs n1 n4 n7"
 
-    expect run_command("thin n --budget 100K").stdout.ends_with("Removed 0 builds.\n{records}")
+    expect run_command("thin b --budget 50K").stdout.ends_with("Removed 0 builds.\n{records}")
     expect all_files() == expected
   })
 }
@@ -174,105 +158,109 @@ test "thinning does what the plan says, and keeps only the removed builds' recor
 test "a change is still known to have lasted after the builds that showed it are gone"
     with scenarios {
   with_tool(() => {
-    add_builds("PPPFFFPPP")
+    add_nights("PPPFFFPPP")
     for _ in 0..2 {
-      expect run_command("thin n --budget 0B").exit_code == 1
-      expect names_in("n") == ".remembered .removed b0 b2 b3 b5 b6 b8"
+      expect run_command("thin b --budget 0B").exit_code == 1
+      expect names_in("b") == ".remembered .removed n1 n3 n4 n6 n7 n9"
     }
   })
 }
 
 test "nothing is removed if a record is damaged" with scenarios {
   with_tool(() => {
-    add_builds("PPPPP")
+    add_nights("PPPPP")
     (path, contents) = each(
-      ("n/b3/build.json", `{"branch":"main"}`),
-      ("n/b3/build.json", `{"branch":ma`),
-      ("n/.removed/old.json", `{"branch":"ma`),
-      ("n/.removed/old.json", ""),
-      ("n/.removing-old/build.json", `{"branch":"ma`),
+      ("b/n4/build.json", `{"branch":"main"}`),
+      ("b/n4/build.json", `{"branch":ma`),
+      ("b/.removed/old.json", `{"branch":"ma`),
+      ("b/.removed/old.json", ""),
+      ("b/.removing-old/build.json", `{"branch":"ma`),
     )
     write_file(path, contents)
     before = all_files()
-    expect run_command("thin n --budget 0B").exit_code == 2
+    expect run_command("thin b --budget 0B").exit_code == 2
     expect all_files() == before
   })
 }
 
 test "a full disk and read-only folders don't stop it" with scenarios {
   with_tool(() => {
-    add_builds("PPP")
-    file_details.chmod("n/b1/lib", 0o555)
-    file_details.chmod("n/b1", 0o555)
+    add_nights("PPP")
+    add_libs()
+    file_details.chmod("b/n2/lib", 0o555)
+    file_details.chmod("b/n2", 0o555)
     main_host().edit_disk(disk => { disk.free_bytes = 0 })
-    expect run_command("thin n --budget 64K").exit_code == 0
-    expect names_in("n") == ".remembered .removed b0 b2"
+    expect run_command("thin b --budget 32K").exit_code == 0
+    expect names_in("b") == ".remembered .removed n1 n3"
   })
 }
 
 test "a build with a mount in it stays, and one that's half removed is left" with scenarios {
   with_tool(() => {
-    add_builds("PPPP")
-    write_file("n/.removing-old/lib/mine", "mine")
-    main_host()
-      .edit_disk(disk => for path in ["n/b1/lib", "n/.removing-old/lib"] { disk.mount(path) })
-    result = run_command("thin n --budget 80K")
-    expect result.stdout.contains("has a mount at b1/lib") and result.exit_code == 3
-    expect result.stderr.starts_with("nightlies: couldn't remove old: n/.removing-old/lib: ")
-    expect names_in("n") == ".remembered .removed .removing-old b0 b1 b3"
-    expect read_file("n/.removing-old/lib/mine") == "mine"
+    add_nights("PPPP")
+    add_libs()
+    write_file("b/.removing-old/lib/mine", "mine")
+    for path in ["b/n2/lib", "b/.removing-old/lib"] { mount(path) }
+    result = run_command("thin b --budget 40K")
+    expect result.stdout.contains("has a mount at n2/lib") and result.exit_code == 3
+    expect result.stderr.starts_with("nightlies: couldn't remove old: b/.removing-old/lib: ")
+    expect names_in("b") == ".remembered .removed .removing-old n1 n2 n4"
+    expect read_file("b/.removing-old/lib/mine") == "mine"
   })
 }
 
 test "a build that was restored beside its half-removed self can be removed again" with scenarios {
   with_tool(() => {
-    add_builds("PPP")
-    write_file("n/.removing-b1/lib/io.so", "")
-    expect run_command("thin n --budget 64K").exit_code == 0
-    expect names_in("n") == ".remembered .removed b0 b2"
+    add_nights("PPP")
+    write_file("b/.removing-n2/lib/io.so", "")
+    expect run_command("thin b --budget 16K").exit_code == 0
+    expect names_in("b") == ".remembered .removed n1 n3"
   })
 }
 
 test "the builds are removed even if nobody reads the report" with scenarios {
   with_tool(() => {
-    add_builds("PPP")
-    process = start_command("thin n --budget 64K")
+    add_nights("PPP")
+    process = start_command("thin b --budget 16K")
     process.close_output()
     expect process.wait_for_exit(1m) == 3
-    expect names_in("n") == ".remembered .removed b0 b2"
+    expect names_in("b") == ".remembered .removed n1 n3"
   })
 }
 
+// Whether a build has all that `add_night` and `add_libs` gave it.
 fn is_whole(name: Str) -> Bool {
-  read_file("n/{name}/build.json") is not none
-    and read_file_bytes("n/{name}/lib/io.so")?.size == 24_064
+  read_file("b/{name}/build.json") is not none
+    and read_file_bytes("b/{name}/io.so")?.size == library_bytes
+    and read_file_bytes("b/{name}/lib/io.so")?.size == inner_library_bytes
 }
 
-// b4 is all that shows that the failure lasted, so losing its record would lose b2 and b3 as well.
+// n5 is all that shows that the failure lasted, so losing its record would lose n3 and n4 as well.
 test "whatever fails, no build is left in part, and the next run finishes" with scenarios {
   with_tool(() => {
-    add_builds("PPPFFFPPP")
-    records = ["b1", "b4", "b7"].map(name => ("{name}.json", read_file("n/{name}/build.json")))
-    simulate(() => { _ = run_command("thin n --budget 192K") })
-    expect io.list_names("n").all(name => name.starts_with(".") or is_whole(name))
+    add_nights("PPPFFFPPP")
+    add_libs()
+    records = ["n2", "n5", "n8"].map(name => ("{name}.json", read_file("b/{name}/build.json")))
+    simulate(() => { _ = run_command("thin b --budget 96K") })
+    expect io.list_names("b").all(name => name.starts_with(".") or is_whole(name))
 
-    expect run_command("thin n --budget 192K").exit_code == 0
-    expect names_in("n") == ".remembered .removed b0 b2 b3 b5 b6 b8"
+    expect run_command("thin b --budget 96K").exit_code == 0
+    expect names_in("b") == ".remembered .removed n1 n3 n4 n6 n7 n9"
 
     // A power cut after a failed sync can leave a record in both places, and then it's saved twice.
-    var saved = io.list_names("n/.removed")
-      .map(name => (Text(name.trim_suffix(".2")), read_file("n/.removed/{name}")))
+    var saved = io.list_names("b/.removed")
+      .map(name => (Text(name.trim_suffix(".2")), read_file("b/.removed/{name}")))
     saved.dedup()
     expect saved == records
-    expect [0, 2, 3, 5, 6, 8].all(night => is_whole("b{night}"))
+    expect [1, 3, 4, 6, 7, 9].all(night => is_whole("n{night}"))
   })
 }
 
 table Concurrent | arguments: Str {
-  plan           | "plan n --budget 96K"
-  thin           | "thin n --budget 96K"
-  thin_more      | "thin n --budget 64K"
-  tests          | "tests n"
+  plan           | "plan b --budget 48K"
+  thin           | "thin b --budget 48K"
+  thin_more      | "thin b --budget 32K"
+  tests          | "tests b"
 }
 
 test "two commands at once act as if one ran after the other" (
@@ -280,7 +268,8 @@ test "two commands at once act as if one ran after the other" (
   second: Concurrent,
 ) with scenarios {
   with_tool(() => {
-    add_builds("PPPP")
+    add_nights("PPPP")
+    add_libs()
     check_concurrent(first.arguments, second.arguments)
   })
 }
@@ -297,24 +286,41 @@ fn at_each_file_operation(most: Int, arguments: Str, act: concurrent fn(Int)) ->
 
 test "a link that's made while the builds are being measured still protects" with scenarios {
   with_tool(() => {
-    add_builds("PPP")
+    add_nights("PPP")
+    add_libs()
     (result, _) = sim.pause_at_file_operation(
       each(1..40),
       1m,
-      () => run_command("thin n --budget 0B"),
-      _ => link("n/pin", "b1"),
+      () => run_command("thin b --budget 0B"),
+      _ => link("b/pin", "n2"),
     )
-    expect result.exit_code == 1 and is_whole("b1")
+    expect result.exit_code == 1 and is_whole("n2")
   })
 }
 
-// Adds the build b/nN, which has 10 N source changes and takes 8 KiB.
+// On the simulated disk, a folder takes 4 KiB and a short record takes 512 bytes.
+const library_bytes = 3584
+const inner_library_bytes = 4096
+
+// Adds a build of 8 KiB to the folder b.
+fn add_build(name: Str, record: Str) {
+  write_file("b/{name}/build.json", record)
+  write_file("b/{name}/io.so", List.filled(library_bytes, u8(1)))
+}
+
+// Gives each build a subfolder with a file in it, after which it takes 16 KiB.
+fn add_libs() {
+  for name in io.list_names("b") {
+    write_file("b/{name}/lib/io.so", List.filled(inner_library_bytes, u8(1)))
+  }
+}
+
+// Adds the build b/nN, which has 10 N source changes.
 fn add_record(night: Int, tests: Str) {
-  write_file(
-    "b/n{night}/build.json",
+  add_build(
+    "n{night}",
     `{"branch":"main","changes":` + "{night * 10}" + `,"platforms":{"linux":{` + tests + "}}}\n",
   )
-  write_file("b/n{night}/io.so", List.filled(3584, u8(1)))
 }
 
 // `parser` passes, and the letter is for `io`: P for a pass, F for a failure, S for a skip, and M
@@ -585,23 +591,22 @@ test "on any history, the gaps shown are those left on the disk, and no record o
   room: Room,
 ) with scenarios {
   with_tool(() => {
-    if numbers.flaky_text() != "" { write_file("n/flaky.txt", numbers.flaky_text()) }
+    if numbers.flaky_text() != "" { write_file("b/flaky.txt", numbers.flaky_text()) }
     records = histories.records_of(stretches)
     var is_present = List<Bool>()
     for night, built in records {
-      write_file("n/{histories.name_of(night)}/build.json", json.encode(built))
-      write_file("n/{histories.name_of(night)}/io.so", List.filled(3584, u8(1)))
+      add_build(histories.name_of(night), json.encode(built))
       is_present.push(true)
       if (night + 1) % period != 0 { continue }
 
       so_far = records[..night + 1]
       was_present = copy is_present
-      costs = run_command("tests n --lasting {numbers.usual}")
-      result = run_command("thin n --budget {room * 8}K --lasting {numbers.usual}")
+      costs = run_command("tests b --lasting {numbers.usual}")
+      result = run_command("thin b --budget {room * 8}K --lasting {numbers.usual}")
       for earlier, expected in so_far {
         name = histories.name_of(earlier)
-        is_present[earlier] = io.exists("n/{name}")
-        path = if is_present[earlier] { "n/{name}/build.json" } else { "n/.removed/{name}.json" }
+        is_present[earlier] = io.exists("b/{name}")
+        path = if is_present[earlier] { "b/{name}/build.json" } else { "b/.removed/{name}.json" }
         expect read_file(path) == json.encode(expected)
       }
 
@@ -623,31 +628,31 @@ test "on any history, the gaps shown are those left on the disk, and no record o
 
 test "a build with many reasons shows the first two, and counts the rest" with scenarios {
   with_tool(() => {
-    add_builds("PF")
-    link("n/latest", "b1")
-    link("n/pin", "b1")
-    expect run_command("plan n --budget 1G").stdout
-      .contains("32.0 KiB  linked by n/pin; linked by n/latest; and 2 more\n")
+    add_nights("PF")
+    link("b/latest", "n2")
+    link("b/pin", "n2")
+    expect run_command("plan b --budget 1G").stdout
+      .contains("8.0 KiB  linked by b/pin; linked by b/latest; and 2 more\n")
   })
 }
 
 test "a link protects even where a name is one that the builds' folder reserves" with scenarios {
   with_tool(() => {
-    add_builds("PPPPPP")
-    for folder in ["site/.removed", "site/lost+found", "n/tags"] {
+    add_nights("PPPPPP")
+    for folder in ["site/.removed", "site/lost+found", "b/tags"] {
       io.make_folders(system.any_path(folder))
     }
 
-    link("site/.removed/old", "../../n/b1")
-    link("site/lost+found/old", "../../n/b2")
-    link("n/tags/.removing-soon", "../b3")
-    expect kept_in(run_command("thin n --budget 0B --links site")) == "b0 b1 b2 b3 b5"
+    link("site/.removed/old", "../../b/n2")
+    link("site/lost+found/old", "../../b/n3")
+    link("b/tags/.removing-soon", "../n4")
+    expect kept_in(run_command("thin b --budget 0B --links site")) == "n1 n2 n3 n4 n6"
   })
 }
 
 table Area | path: Str {
-  builds   | "n"
-  a_build  | "n/b0"
+  builds   | "b"
+  a_build  | "b/n1"
   site     | "site"
 }
 
@@ -668,7 +673,8 @@ test "a link protects wherever it is, unless that's in a build that's already be
   mounted: [Bool; 4],
 ) with scenarios {
   with_tool(() => {
-    add_builds("PPPP")
+    add_nights("PPPP")
+    add_libs()
     io.make_folders("site")
     var folder = Text(area.path)
     if mounted[0] { mount(folder) }
@@ -678,53 +684,54 @@ test "a link protects wherever it is, unless that's in a build that's already be
       if mounted[depth + 1] { mount(folder) }
     }
 
-    link(system.any_path("{folder}/{name.spelling}"), "/here/n/b1")
-    result = run_command("thin n --budget 0B --links site")
+    link(system.any_path("{folder}/{name.spelling}"), "/here/b/n2")
+    result = run_command("thin b --budget 0B --links site")
     if area is :builds and folders.is_empty() and name is :archive {
       // The link has taken the place of the removed builds' records.
-      expect result.exit_code == 2 and is_whole("b1")
+      expect result.exit_code == 2 and is_whole("n2")
     } else {
       // A mount keeps a record from moving to the archive, or a hidden build from being emptied.
       is_being_removed = area is :builds and folders.first() == Name.removing
       is_removal_blocked = is_being_removed and mounted[1..folders.size + 1].has(true)
       is_archive_mounted = area is :builds and folders.first() == Name.archive and mounted[1]
       expect result.exit_code == if is_archive_mounted or is_removal_blocked { 3 } else { 1 }
-      expect io.exists("n/.removing-b2/build.json") == is_archive_mounted and not is_whole("b2")
-      expect is_whole("b1") == not is_being_removed
+      expect io.exists("b/.removing-n3/build.json") == is_archive_mounted and not is_whole("n3")
+      expect is_whole("n2") == not is_being_removed
     }
   })
 }
 
 test "a link in a mounted folder of one build protects another" with scenarios {
   with_tool(() => {
-    add_builds("PPPP")
-    mount(each("n/b0", "n/b0/lib"))
-    link("n/b0/lib/borrowed", "../../b1/lib/io.so")
-    expect kept_in(run_command("thin n --budget 0B")) == "b0 b1 b3"
+    add_nights("PPPP")
+    add_libs()
+    mount(each("b/n1", "b/n1/lib"))
+    link("b/n1/lib/borrowed", "../../n2/lib/io.so")
+    expect kept_in(run_command("thin b --budget 0B")) == "n1 n2 n4"
   })
 }
 
-// b4 is all that shows that the failure lasted.
+// n5 is all that shows that the failure lasted.
 test "a new build with a removed one's name doesn't make a lasting change look flaky"
     with scenarios {
   with_tool(() => {
-    add_builds("PPPFFFPPP")
-    _ = run_command("thin n --budget 0B")
-    add_build(9, 'P')
-    io.rename("n/b9", "n/b4")
-    expect kept_in(run_command("thin n --budget 0B")) == "b0 b2 b3 b5 b6 b4"
+    add_nights("PPPFFFPPP")
+    _ = run_command("thin b --budget 0B")
+    add_night(10, 'P')
+    io.rename("b/n10", "b/n5")
+    expect kept_in(run_command("thin b --budget 0B")) == "n1 n3 n4 n6 n7 n5"
   })
 }
 
 test "a build that was restored with a hard link to its old record can be removed again"
     with scenarios {
   with_tool(() => {
-    add_builds("PPP")
-    _ = run_command("thin n --budget 64K")
-    io.make_folders("n/b1")
-    file_details.make_hard_link("n/.removed/b1.json", "n/b1/build.json")
-    expect run_command("thin n --budget 64K").exit_code == 0
-    expect names_in("n") == ".remembered .removed b0 b2"
+    add_nights("PPP")
+    _ = run_command("thin b --budget 16K")
+    io.make_folders("b/n2")
+    file_details.make_hard_link("b/.removed/n2.json", "b/n2/build.json")
+    expect run_command("thin b --budget 16K").exit_code == 0
+    expect names_in("b") == ".remembered .removed n1 n3"
   })
 }
 
@@ -740,13 +747,12 @@ test "however names are reused, no record or side of a lasting change is lost" (
       step: max(stretch.step, 1),
     }))
 
-    io.make_folders("n")
+    io.make_folders("b")
     for built in records {
       var number = 0
-      while io.exists("n/b{number}") { number += 1 }
-      write_file("n/b{number}/build.json", json.encode(built))
-      write_file("n/b{number}/io.so", List.filled(3584, u8(1)))
-      expect run_command("thin n --budget {room * 8}K --lasting {streak}").exit_code <= 1
+      while io.exists("b/n{number}") { number += 1 }
+      add_build("n{number}", json.encode(built))
+      expect run_command("thin b --budget {room * 8}K --lasting {streak}").exit_code <= 1
     }
 
     files = all_files()
@@ -754,10 +760,10 @@ test "however names are reused, no record or side of a lasting change is lost" (
     for built in records {
       text = json.encode(built)
       paths = files
-        .filter((path, bytes) => bytes == text.bytes and not path.starts_with("n/.remembered/"))
+        .filter((path, bytes) => bytes == text.bytes and not path.starts_with("b/.remembered/"))
         .keys()
       expect paths.size == 1
-      is_present.push(not paths[0].starts_with("n/.removed/"))
+      is_present.push(not paths[0].starts_with("b/.removed/"))
     }
 
     expect histories.lost_sides(records, is_present, Numbers { usual: streak }) == []
@@ -926,15 +932,15 @@ test "a build that holds a --links folder stays" with scenarios {
   })
 }
 
-// Ways to spell the path of n/b2.
+// Ways to spell the path of b/n3.
 table Route    | path: Str {
-  plain        | "n/b2"
-  absolute     | "/here/n/b2"
-  dotted       | "./n//b2/."
-  aliased      | "alias/b2"
+  plain        | "b/n3"
+  absolute     | "/here/b/n3"
+  dotted       | "./b//n3/."
+  aliased      | "alias/n3"
   shortcut     | "shortcut"
   from_below   | "deep/.."
-  past_a_build | "n/b1/../b2"
+  past_a_build | "b/n2/../n3"
 }
 
 // `out` is a link in the build, to a folder that isn't in it.
@@ -952,22 +958,23 @@ test "a --links folder is still there for the next run, however its path is spel
   is_first: Bool,
 ) with scenarios {
   with_tool(() => {
-    add_builds("PPPPP")
-    io.make_folders("n/b2/lib/site")
+    add_nights("PPPPP")
+    add_libs()
+    io.make_folders("b/n3/lib/site")
     io.make_folders("www")
-    link("alias", "n")
-    link("shortcut", "alias/b2")
-    link("deep", "n/b2/lib")
-    link("n/b2/lib/out", "/here/www")
+    link("alias", "b")
+    link("shortcut", "alias/n3")
+    link("deep", "b/n3/lib")
+    link("b/n3/lib/out", "/here/www")
     path = "{route.path}{place.path}"
     options = if is_first { "--links {path} --links www" } else { "--links www --links {path}" }
-    result = run_command("thin n --budget 0B {options}")
-    expect kept_in(result) == "b0 b2 b4"
+    result = run_command("thin b --budget 0B {options}")
+    expect kept_in(result) == "n1 n3 n5"
     expect result.stdout.contains("KiB  holds the links folder {path}\n")
 
     // A path that only goes into a build and back out has to be spelled without it from now on.
     expected = if route is :past_a_build { 2 } else { 1 }
-    expect run_command("thin n --budget 0B {options}").exit_code == expected
+    expect run_command("thin b --budget 0B {options}").exit_code == expected
   })
 }
 
@@ -1029,20 +1036,19 @@ test "whatever is done by hand, each build's last seen record counts, and no sid
     var taken_away = List<Int>(), has_corrected = false
     for night in 0..records.size {
       var number = 0
-      while taken_names.has("b{number}") { number += 1 }
-      names.push("b{number}")
-      write_file("n/{names[night]}/build.json", json.encode(records[night]))
-      write_file("n/{names[night]}/io.so", List.filled(3584, u8(1)))
+      while taken_names.has("n{number}") { number += 1 }
+      names.push("n{number}")
+      add_build(names[night], json.encode(records[night]))
       is_present.push(true)
 
       reasons =
         histories.reasons_to_stay(records[..night + 1], is_present, Numbers { usual: streak })
       protected = Set.of(reasons.map(why => why.0))
       count = is_present.count(is_there => is_there)
-      result = run_command("thin n --budget {room * 8}K --lasting {streak}")
+      result = run_command("thin b --budget {room * 8}K --lasting {streak}")
       expect result.exit_code == if protected.size > room { 1 } else { 0 }
 
-      taken_names = io.list_names("n")
+      taken_names = io.list_names("b")
       var left = List<Int>()
       for earlier, name in names {
         is_present[earlier] = is_present[earlier] and taken_names.has(name)
@@ -1056,7 +1062,7 @@ test "whatever is done by hand, each build's last seen record counts, and no sid
 
       Visit { chore, pick } = visits[night]
       chosen = left[pick % left.size]
-      folder: Path = "n/{names[chosen]}"
+      folder: Path = "b/{names[chosen]}"
       match chore {
         :rest => {}
         :delete => io.remove_tree(folder)
@@ -1066,11 +1072,11 @@ test "whatever is done by hand, each build's last seen record counts, and no sid
         }
         :cut_off => {
           whole = json.encode(records[chosen])
-          write_file("n/{names[chosen]}/build.json", whole[..pick % whole.size])
+          write_file("b/{names[chosen]}/build.json", whole[..pick % whole.size])
         }
         :correct => {
           records[chosen] = with_results_flipped(records[chosen])
-          write_file("n/{names[chosen]}/build.json", json.encode(records[chosen]))
+          write_file("b/{names[chosen]}/build.json", json.encode(records[chosen]))
           has_corrected = true
         }
       }
@@ -1360,17 +1366,18 @@ test "wherever a record is cut off, its folder isn't touched and the rest are th
 test "what a build may hold without stopping a run doesn't stop one once its record is cut off"
     with scenarios {
   with_tool(() => {
-    add_builds("PPPP")
+    add_nights("PPPP")
+    add_libs()
     write_file("private/file", "")
-    link("n/b1/stale", "/here/private/file")
-    write_file("n/b1/lib/closed/file", "")
-    mount("n/b1/lib")
-    link("n/b1/lib/borrowed", "../../b2")
+    link("b/n2/stale", "/here/private/file")
+    write_file("b/n2/lib/closed/file", "")
+    mount("b/n2/lib")
+    link("b/n2/lib/borrowed", "../../n3")
     file_details.chmod("private", 0)
-    file_details.chmod("n/b1/lib/closed", 0)
-    expect kept_in(run_command("plan n --budget 0B")) == "b0 b1 b2 b3"
-    write_file("n/b1/build.json", "")
-    expect kept_in(run_command("thin n --budget 0B")) == "b0 b2 b3"
+    file_details.chmod("b/n2/lib/closed", 0)
+    expect kept_in(run_command("plan b --budget 0B")) == "n1 n2 n3 n4"
+    write_file("b/n2/build.json", "")
+    expect kept_in(run_command("thin b --budget 0B")) == "n1 n3 n4"
   })
 }
 
@@ -1629,8 +1636,8 @@ test "tests has a row for each platform, with the number that's in force there" 
     for at in 0..12 {
       linux = network_tests(at, "PPFFFPPPPPPP", "PPPPPPFFFPPP", "PPPPPPPPPPFF")
       windows = network_tests(at, "PPFFFPPPPPPP", "PPPFPFFFFFFF", "PPPPPPPPPPPP")
-      write_file(
-        "b/n{at + 1}/build.json",
+      add_build(
+        "n{at + 1}",
         `{"branch":"main","changes":`
           + "{at * 10 + 10}"
           + `,"platforms":{"linux":`
@@ -1639,7 +1646,6 @@ test "tests has a row for each platform, with the number that's in force there" 
           + windows
           + "}}",
       )
-      write_file("b/n{at + 1}/io.so", List.filled(3584, u8(1)))
     }
 
     write_file("b/flaky.txt", "6 * net/*\r\n\n  3\tlinux  net/dns lookup \n1 win* i\n")
@@ -1818,11 +1824,10 @@ test "a protected build counts as a recent one, and shows only its own reasons" 
   })
 }
 
-// Adds the build b/NAME, which has no tests and takes 8 KiB.
+// Adds a build that has no tests.
 fn add_untested(name: Str, branch: Str, changes: Size, platforms: [Str] = ["linux"]) {
   no_tests = Map.of(platforms, platform => (Text(platform), Map<Text, Outcome>()))
-  write_file("b/{name}/build.json", json.encode(Record { branch, changes, platforms: no_tests }))
-  write_file("b/{name}/io.so", List.filled(3584, u8(1)))
+  add_build(name, json.encode(Record { branch, changes, platforms: no_tests }))
 }
 
 test "each branch has its own recent builds, by changes and then name" with scenarios {
