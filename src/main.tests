@@ -16,6 +16,10 @@ fn link(at: Path, target: Path) { file_details.make_symlink(target, at) }
 
 fn mount(path: Str) { main_host().edit_disk(disk => disk.mount(path)) }
 
+fn set_free_space(bytes: Int) {
+  main_host().edit_disk(disk => { disk.free_bytes = bytes })
+}
+
 fn all_files() -> Map<Text, List<u8>> { main_host().edit_disk(disk => copy disk.files) }
 
 fn kept_in(result: CommandResult) -> Text {
@@ -183,13 +187,13 @@ test "nothing is removed if a record is damaged" with scenarios {
   })
 }
 
-test "a full disk and read-only folders don't stop it" with scenarios {
+test "a full disk and read-only folders don't stop thinning" with scenarios {
   with_tool(() => {
     add_nights("PPP")
     add_libs()
     file_details.chmod("b/n2/lib", 0o555)
     file_details.chmod("b/n2", 0o555)
-    main_host().edit_disk(disk => { disk.free_bytes = 0 })
+    set_free_space(0)
     expect run_command("thin b --budget 32K").exit_code == 0
     expect names_in("b") == ".remembered .removed n1 n3"
   })
@@ -221,9 +225,7 @@ test "a build that was restored beside its half-removed self can be removed agai
 test "the builds are removed even if nobody reads the report" with scenarios {
   with_tool(() => {
     add_nights("PPP")
-    process = start_command("thin b --budget 16K")
-    process.close_output()
-    expect process.wait_for_exit(1m) == 3
+    expect run_unheard("thin b --budget 16K").exit_code == 3
     expect names_in("b") == ".remembered .removed n1 n3"
   })
 }
@@ -350,6 +352,13 @@ test "thinning every night keeps the build before a change that came while the t
 
 fn add_nights(letters: Str, first: Int = 1) {
   for at, letter in letters.bytes { add_night(first + at, letter) }
+}
+
+// Leaves the folder as if `thin` had removed this build.
+fn archive_build(name: Str) {
+  io.make_folders("b/.removed")
+  io.rename("b/{name}/build.json", "b/.removed/{name}.json")
+  io.remove_tree("b/{name}")
 }
 
 fn over_budget(stdout: Str, excess: Str) -> CommandResult {
@@ -525,9 +534,7 @@ test "if the last build to run a test is gone, the newest remaining one that ran
     with scenarios {
   with_tool(() => {
     add_nights("PPPSSSS")
-    io.make_folders("b/.removed")
-    io.rename("b/n3/build.json", "b/.removed/n3.json")
-    io.remove_tree("b/n3")
+    archive_build("n3")
     report = """
               build  branch  changes     size  why
       keep    n1     main         10  8.0 KiB  oldest on linux
@@ -1098,13 +1105,13 @@ test "whatever is done by hand, each build's last seen record counts, and no sid
 fn with_seen_builds(scene: fn()) {
   with_tool(() => {
     add_nights("PPPFFFPPP")
-    look()
+    thin_with_room_for_all()
     scene()
   })
 }
 
-// Thins with room for all.
-fn look() { expect run_command("thin b --budget 1G").exit_code == 0 }
+// Has `thin` see the builds, and remove none.
+fn thin_with_room_for_all() { expect run_command("thin b --budget 1G").exit_code == 0 }
 
 fn failure_has_lasted() -> Bool {
   result = run_command("plan b --budget 1G")
@@ -1117,9 +1124,7 @@ test "a corrected record replaces the remembered one, even if its build then goe
     add_night(5, 'S')
     expect not failure_has_lasted()
     is_full = each(false, true)
-    if is_full {
-      main_host().edit_disk(disk => { disk.free_bytes = 0 })
-    }
+    if is_full { set_free_space(0) }
 
     expect kept_in(run_command("thin b --budget 0B")) == "n1 n9"
     expect names_in("b/.remembered") == "n1 n9" and not failure_has_lasted()
@@ -1143,10 +1148,10 @@ test "a corrected build isn't removed while its old copy can't be replaced or de
 test "a build that was moved away and back counts once, and can be corrected" with scenarios {
   with_seen_builds(() => {
     io.rename("b/n5", "elsewhere")
-    look()
+    thin_with_room_for_all()
     io.rename("elsewhere", "b/n5")
     if each(false, true) { rewrite_record(5, "fail") }
-    look()
+    thin_with_room_for_all()
     expect not run_command("plan b --budget 1G --lasting 4").stdout.contains("io broke")
     add_night(5, 'S')
     expect not failure_has_lasted()
@@ -1168,10 +1173,10 @@ test "builds of one name and source count in their turns, whoever removed each" 
     // The failure has only lasted if the n4 that failed comes after the one that passed.
     for turn, letter in "PF".bytes {
       add_night(4, letter)
-      look()
+      thin_with_room_for_all()
       if by_hand[turn] {
         io.remove_tree("b/n4")
-        look()
+        thin_with_room_for_all()
       } else {
         expect run_command("thin b --budget 0B --lasting 4").exit_code == 1
         expect not io.exists("b/n4")
@@ -1185,7 +1190,7 @@ test "builds of one name and source count in their turns, whoever removed each" 
 test "a bogus build is forgotten once its remembered folder is deleted too" with scenarios {
   with_seen_builds(() => {
     io.remove_tree("b/n5")
-    if each(false, true) { look() }
+    if each(false, true) { thin_with_room_for_all() }
     io.remove_tree("b/.remembered/n5")
     expect not failure_has_lasted()
   })
@@ -1194,7 +1199,7 @@ test "a bogus build is forgotten once its remembered folder is deleted too" with
 test "a damaged copy is made again, and only stops a run if its build is gone" with scenarios {
   with_seen_builds(() => {
     write_file("b/.remembered/n5/latest.json", "")
-    look()
+    thin_with_room_for_all()
     io.remove_tree("b/n5")
     expect failure_has_lasted()
     write_file("b/.remembered/n5/latest.json", "")
@@ -1206,7 +1211,7 @@ test "on a full disk, the builds are remembered once there's room" with scenario
   with_tool(() => {
     add_nights("PPPFFFPPP")
     room = each(0, 200)
-    main_host().edit_disk(disk => { disk.free_bytes = room })
+    set_free_space(room)
     expect run_command("thin b --budget 48K").exit_code == 0
     io.remove_tree("b/n6")
     expect failure_has_lasted()
@@ -1239,7 +1244,7 @@ test "whatever fails, what was remembered still counts, and what was corrected d
     with scenarios {
   with_seen_builds(() => {
     add_record(8, `"io":"pass","parser":"fail"`)
-    look()
+    thin_with_room_for_all()
     add_night(8, 'P')
     io.remove_tree("b/n4")
     simulate(() => { _ = run_command("thin b --budget 0B") })
@@ -1348,7 +1353,7 @@ test "wherever a record is cut off, its folder isn't touched and the rest are th
     with scenarios {
   with_seen_builds(() => {
     write_file("b/n5/build.json", ornate_record)
-    look()
+    thin_with_room_for_all()
     write_file("b/n5/build.json", ornate_record.bytes[..each(0..ornate_record.size)])
     write_file("b/docs/index.html", "")
     link("b/n5/borrowed", "../n2/io.so")
@@ -1494,7 +1499,7 @@ test "a bad line in flaky.txt stops the run before it changes anything" with sce
 
 type Obstacle = dangling | through_a_file | looping | denied | folder
 
-test "so does a flaky.txt that can't be read" with scenarios {
+test "a flaky.txt that can't be read stops the run before it changes anything" with scenarios {
   with_tool(() => {
     add_nights("PPP")
     match each(Obstacle.all) {
@@ -1703,9 +1708,7 @@ test "tests exits with 2 if it can't start, and with 3 if it can't write its tab
       expect run_command("tests {arguments}").exit_code == 2
     }
 
-    process = start_command("tests b")
-    process.close_output()
-    expect process.wait_for_exit(1m) == 3
+    expect run_unheard("tests b").exit_code == 3
   })
 }
 
@@ -1868,9 +1871,7 @@ test "a build with no platforms counts as recent, and one that's gone or incompl
     with scenarios {
   with_tool(() => {
     add_nights("PPPPPPPP")
-    io.make_folders("b/.removed")
-    io.rename("b/n5/build.json", "b/.removed/n5.json")
-    io.remove_tree("b/n5")
+    archive_build("n5")
     add_untested("n6", "main", 60, [])
     write_file("b/n7/build.json", `{"branch":"main","chan`)
     report = """
@@ -2112,19 +2113,17 @@ type Fate = stays | removed | deleted | deleted_and_missed
 test "correcting a build that thin has seen back replaces its old results, for good"
     with scenarios {
   with_restored_builds(() => {
-    look()
+    thin_with_room_for_all()
     add_night(5, 'F')
     fate = each(Fate.all)
     if fate is :removed {
-      if each(false, true) {
-        main_host().edit_disk(disk => { disk.free_bytes = 0 })
-      }
+      if each(false, true) { set_free_space(0) }
     } else {
-      look()
+      thin_with_room_for_all()
     }
 
     if fate is :deleted | :deleted_and_missed { io.remove_tree("b/n5") }
-    if fate is :deleted_and_missed { look() }
+    if fate is :deleted_and_missed { thin_with_room_for_all() }
     for _ in 0..2 {
       result =
         run_command(if fate is :stays { "thin b --budget 1G" } else { "thin b --budget 48K" })
@@ -2135,7 +2134,7 @@ test "correcting a build that thin has seen back replaces its old results, for g
   })
 }
 
-test "so does correcting one that an earlier version saw back" with scenarios {
+test "correcting a build that an earlier version saw back replaces its old results" with scenarios {
   with_restored_builds(() => {
     for night in 1..=9 {
       write_file("b/.remembered/n{night}/latest.json", io.read("b/n{night}/build.json"))
@@ -2178,12 +2177,10 @@ test "so does correcting one that an earlier version saw back" with scenarios {
   })
 }
 
-test "if thin never saw the old record back, the name has been reused, and both count"
-    with scenarios {
+test "if a removed build's name comes back with another record, both records count" with scenarios {
   with_tool(() => {
     add_nights("PPPFPFPPP")
-    io.make_folders("b/.removed")
-    io.rename("b/n5/build.json", "b/.removed/n5.json")
+    archive_build("n5")
     add_night(5, 'F')
     report = """
               build  branch  changes     size  why
@@ -2212,7 +2209,7 @@ test "if thin never saw the old record back, the name has been reused, and both 
 test "whatever fails, a restored build's old results don't come back" with scenarios {
   set_time_limit(120s)
   with_restored_builds(() => {
-    look()
+    thin_with_room_for_all()
     add_night(5, 'F')
     budget = each("48K", "1G")
     simulate(() => { _ = run_command("thin b --budget {budget}") })
@@ -2227,13 +2224,13 @@ test "wherever a removal is cut short, a new build with that name isn't taken fo
   with_tool(() => {
     for night in [1, 3] { add_night(night, 'M') }
     do_by_hand(:put(0))
-    look()
+    thin_with_room_for_all()
     _ = at_each_file_operation(300, "thin b --budget 16K", caller => sim.kill(caller))
     expected: List<Int> = if io.exists("b/n2") { [1] } else { [0, 1] }
     do_by_hand(:put(1))
     for _ in 0..2 {
       expect counted_versions() == expected
-      look()
+      thin_with_room_for_all()
     }
   })
 }
@@ -2283,17 +2280,14 @@ test "whatever happens under a name, each build that had it counts once, by its 
       if thinning is :skipped { continue }
 
       is_full = thinning is :on_a_full_disk and work is :put(_) | :put_reversed(_)
-      main_host().edit_disk(disk => {
-        disk.free_bytes = if is_full { 0 } else { 1_000_000 }
-      })
-
+      set_free_space(if is_full { 0 } else { 1_000_000 })
       budget = if thinning is :with_room { "1G" } else { "16K" }
       expect run_command("thin b --budget {budget}").exit_code == 0
       expect counted_versions() == expected
 
       seen = if io.exists("b/n2") { latest } else { none }
       gone = Set.of(expected.filter(version => version != seen))
-      main_host().edit_disk(disk => { disk.free_bytes = 1_000_000 })
+      set_free_space(1_000_000)
     }
   })
 }

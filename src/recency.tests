@@ -39,7 +39,7 @@ test "recent builds stay while there's room, the newest first" {
   expect staying([2, 2, 2, 2], 2) == "#..."
 }
 
-test "one that's too large doesn't keep an older one out" {
+test "a recent build that's too large doesn't keep an older one out" {
   expect staying([1, 1, 9, 1], 4) == "##.#"
 }
 

@@ -21,7 +21,10 @@ test "no other choice within the limit is cheaper" (world: World, limit: Limit) 
   expect_cheapest(world, limit)
 }
 
-test "nor is one when only the ends are protected" (world: World, limit: Limit) {
+test "when only the ends have to stay, no other choice within the limit is cheaper" (
+  world: World,
+  limit: Limit,
+) {
   expect_cheapest(world.map(nightly => Nightly { ..nightly, is_protected: false }), limit)
 }
 

@@ -33,7 +33,10 @@ test "no affordable choice has a smaller largest gap" (world: World, budget: Bud
   expect_best(world, budget)
 }
 
-test "nor has one when only the ends are protected" (world: World, budget: Budget) {
+test "when only the ends have to stay, no affordable choice has a smaller largest gap" (
+  world: World,
+  budget: Budget,
+) {
   expect_best(world.map(nightly => Nightly { ..nightly, is_protected: false }), budget)
 }
 
@@ -55,7 +58,7 @@ test "a large gap that nothing can close doesn't spoil the spacing elsewhere" {
   expect marks(choose_in(alike([0, 1, 1, 1, 1, 1, 1, 12]), 5)) == "#.#.#.##"
 }
 
-test "nor does one with a rebuild of the same source at either end" {
+test "a large gap with a rebuild at either end doesn't spoil the spacing elsewhere" {
   expect marks(choose_in(alike([0, 1, 1, 1, 1, 1, 1, 12, 0]), 4)) == "#..#..#.#"
   expect marks(choose_in(alike([0, 0, 12, 1, 1, 1, 1, 1, 1]), 4)) == "#.#..#..#"
 }

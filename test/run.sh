@@ -117,7 +117,7 @@ mkfifo n/b9/build.json
 expect_exit 2 timeout 20 "$PROGRAM" thin n --budget 0B
 rm -r n/b9
 
-echo "So is a flaky.txt that's a pipe or a dangling link. A link to a file elsewhere is followed."
+echo "A flaky.txt that's a pipe or a dangling link is an error. A link to a file is followed."
 mkfifo n/flaky.txt
 expect_exit 2 timeout 20 "$PROGRAM" thin n --budget 0B
 ln -sf "$PWD/outside/numbers" n/flaky.txt
