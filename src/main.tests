@@ -4,30 +4,18 @@ import json
 import sim
 import tasks
 import server/scenarios {
-  CommandResult, check_concurrent, main_host, read_file, read_file_bytes, run_command,
-  start_command, write_file,
+  CommandResult, check_concurrent, read_file, run_command, start_command, write_file,
 }
 import ./histories { Length, Numbers, Series, Stretch }
 import ./record { Outcome, Record }
-
-fn with_tool(scene: fn()) { scenarios.run(main, autostart: false, scene) }
-
-fn link(at: Path, target: Path) { file_details.make_symlink(target, at) }
-
-fn mount(path: Str) { main_host().edit_disk(disk => disk.mount(path)) }
-
-fn set_free_space(bytes: Int) {
-  main_host().edit_disk(disk => { disk.free_bytes = bytes })
+import ./scenes/helpers {
+  FewStretches, Room, add_build, add_flaky_nights, add_libs, add_night, add_nights, add_record,
+  all_files, archive_build, at_each_file_operation, is_whole, kept_in, link, mount, names_in,
+  outcome_text, over_budget, rewrite_record, run_unheard, set_free_space, thin_with_room_for_all,
+  with_seen_builds,
 }
 
-fn all_files() -> Map<Text, List<u8>> { main_host().edit_disk(disk => copy disk.files) }
-
-fn kept_in(result: CommandResult) -> Text {
-  result.stdout.lines()
-    .filter(line => line.starts_with("keep"))
-    .filter_map(line => line.words().get(1))
-    .join(" ")
-}
+pub fn with_tool(scene: fn()) { scenarios.run(main, autostart: false, scene) }
 
 test "a plan shows what stays and why, and the gaps, and changes nothing" with scenarios {
   with_tool(() => {
@@ -127,8 +115,6 @@ test "a damaged record, a missing folder or a bad option is an error" with scena
     }
   })
 }
-
-fn names_in(path: Path) -> Text { io.list_names(path).join(" ") }
 
 test "thinning does what the plan says, and keeps only the removed builds' records" with scenarios {
   with_tool(() => {
@@ -230,13 +216,6 @@ test "the builds are removed even if nobody reads the report" with scenarios {
   })
 }
 
-// Whether a build has all that `add_night` and `add_libs` gave it.
-fn is_whole(name: Str) -> Bool {
-  read_file("b/{name}/build.json") is not none
-    and read_file_bytes("b/{name}/io.so")?.size == library_bytes
-    and read_file_bytes("b/{name}/lib/io.so")?.size == inner_library_bytes
-}
-
 // n5 is all that shows that the failure lasted, so losing its record would lose n3 and n4 as well.
 test "whatever fails, no build is left in part, and the next run finishes" with scenarios {
   with_tool(() => {
@@ -276,16 +255,6 @@ test "two commands at once act as if one ran after the other" (
   })
 }
 
-// Runs the test once for each of a command's file operations, with `act` just before that one, and
-// then with no `act` at all. `most` has to be more than there are.
-fn at_each_file_operation(most: Int, arguments: Str, act: concurrent fn(Int)) -> CommandResult {
-  operation = each(1..=most)
-  (result, acted) =
-    sim.pause_at_file_operation(operation, 1m, () => run_command(arguments), caller => act(caller))
-  if operation == most { expect acted is none }
-  result
-}
-
 test "a link that's made while the builds are being measured still protects" with scenarios {
   with_tool(() => {
     add_nights("PPP")
@@ -300,44 +269,6 @@ test "a link that's made while the builds are being measured still protects" wit
   })
 }
 
-// On the simulated disk, a folder takes 4 KiB and a short record takes 512 bytes.
-const library_bytes = 3584
-const inner_library_bytes = 4096
-
-// Adds a build of 8 KiB to the folder b.
-fn add_build(name: Str, record: Str) {
-  write_file("b/{name}/build.json", record)
-  write_file("b/{name}/io.so", List.filled(library_bytes, u8(1)))
-}
-
-// Gives each build a subfolder with a file in it, after which it takes 16 KiB.
-fn add_libs() {
-  for name in io.list_names("b") {
-    write_file("b/{name}/lib/io.so", List.filled(inner_library_bytes, u8(1)))
-  }
-}
-
-// Adds the build b/nN, which has 10 N source changes.
-fn add_record(night: Int, tests: Str) {
-  add_build(
-    "n{night}",
-    `{"branch":"main","changes":` + "{night * 10}" + `,"platforms":{"linux":{` + tests + "}}}\n",
-  )
-}
-
-// `parser` passes, and the letter is for `io`: P for a pass, F for a failure, S for a skip, and M
-// if it's missing.
-fn add_night(night: Int, letter: u8) {
-  io_entry = match letter {
-    'P' => `,"io":"pass"`
-    'F' => `,"io":"fail"`
-    'S' => `,"io":"skip"`
-    else => ""
-  }
-
-  add_record(night, `"parser":"pass"` + io_entry)
-}
-
 test "thinning every night keeps the build before a change that came while the test was skipped"
     with scenarios {
   with_tool(() => {
@@ -348,22 +279,6 @@ test "thinning every night keeps the build before a change that came while the t
 
     expect names_in("b") == ".remembered .removed n1 n3 n7 n9"
   })
-}
-
-fn add_nights(letters: Str, first: Int = 1) {
-  for at, letter in letters.bytes { add_night(first + at, letter) }
-}
-
-// Leaves the folder as if `thin` had removed this build.
-fn archive_build(name: Str) {
-  io.make_folders("b/.removed")
-  io.rename("b/{name}/build.json", "b/.removed/{name}.json")
-  io.remove_tree("b/{name}")
-}
-
-fn over_budget(stdout: Str, excess: Str) -> CommandResult {
-  stderr = "nightlies: the protected builds exceed the budget by {excess}, and all stay\n"
-  CommandResult { exit_code: 1, stdout, stderr }
 }
 
 test "the last build to run a skipped test stays, and becomes the one before it broke"
@@ -586,9 +501,6 @@ fn gaps_in(result: CommandResult) -> List<Text> {
     .filter(line => line.contains(" .. ") or line.starts_with("main") or line.starts_with("stable"))
     .map(line => line.words().filter(word => not word.starts_with("#")).join(" "))
 }
-
-type FewStretches = List<Stretch> where it.size <= 8
-type Room = Int where 0 <= it <= 12
 
 // Each build takes 8 KiB, and the folder is thinned after every `period` nights.
 test "on any history, the gaps shown are those left on the disk, and no record or side is lost" (
@@ -1101,18 +1013,6 @@ test "whatever is done by hand, each build's last seen record counts, and no sid
   })
 }
 
-// n5 is all that shows that the failure lasted.
-fn with_seen_builds(scene: fn()) {
-  with_tool(() => {
-    add_nights("PPPFFFPPP")
-    thin_with_room_for_all()
-    scene()
-  })
-}
-
-// Has `thin` see the builds, and remove none.
-fn thin_with_room_for_all() { expect run_command("thin b --budget 1G").exit_code == 0 }
-
 fn failure_has_lasted() -> Bool {
   result = run_command("plan b --budget 1G")
   expect result.exit_code == 0
@@ -1384,18 +1284,6 @@ test "what a build may hold without stopping a run doesn't stop one once its rec
     write_file("b/n2/build.json", "")
     expect kept_in(run_command("thin b --budget 0B")) == "n1 n3 n4"
   })
-}
-
-fn outcome_text(letter: u8) -> Str {
-  if letter == 'P' { `"pass"` } else { `"fail"` }
-}
-
-// `io` fails for three nights before it breaks for good, and `parser` fails for three others.
-fn add_flaky_nights() {
-  for at, letter in "PPPPFFFPPPPFFFF".bytes {
-    parser = "PPPPPPPFFFPPPPP"[at]
-    add_record(at + 1, `"io":` + outcome_text(letter) + `,"parser":` + outcome_text(parser))
-  }
 }
 
 // The plan for those nights, if `io` has the number 4.
@@ -1935,17 +1823,6 @@ test "if the protected builds exceed the budget, --recent keeps no others" with 
     expect run_command("plan b --budget 24K --recent 2")
       == CommandResult { ..without, stderr: warning + without.stderr }
   })
-}
-
-// The same record as `add_night` writes, with its keys in another order and other white space.
-fn rewrite_record(night: Int, outcome: Str) {
-  write_file(
-    "b/n{night}/build.json",
-    `{"platforms": {"linux": {"io": "`
-      + outcome
-      + `", "parser": "pass"}}, "branch": "main", "changes": `
-      + "{night * 10}}",
-  )
 }
 
 // If n5 counted twice, the passes would have lasted, and n3 and n4 would go.
@@ -2538,14 +2415,6 @@ test "plain files that come and go in a busy site don't stop thinning" (waits: L
 
     expect exit_code == 0 and not io.exists("b/n3") and io.exists("b/n2")
   })
-}
-
-// Runs a command whose standard output can't be written.
-fn run_unheard(arguments: Str) -> CommandResult {
-  process = start_command(arguments)
-  process.close_output()
-  exit_code = process.wait_for_exit(1m) else panic("it ends")
-  CommandResult { exit_code, stderr: process.stderr() }
 }
 
 test "the excess and the recent builds are still warned of if the report is lost" with scenarios {
