@@ -125,7 +125,8 @@ pub fn run_unheard(arguments: Str) -> CommandResult {
 // Has `thin` see the builds, and remove none.
 pub fn thin_with_room_for_all() { expect run_command("thin b --budget 1G").exit_code == 0 }
 
-// n5 is all that shows that the failure lasted.
+// Starts with nine builds that `thin` has seen. `io` fails in n4 to n6, so n5 is all that shows
+// that the failure lasted.
 pub fn with_seen_builds(scene: fn()) {
   with_tool(() => {
     add_nights("PPPFFFPPP")
