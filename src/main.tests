@@ -1,7 +1,11 @@
 // These scenes run the real main on a simulated machine, and try its options, its report and its
 // exit codes. The others are in scenes/, with a file for each subject.
+import json
 import server/scenarios { CommandResult, run_command, write_file }
-import ./scenes/helpers { Room, add_libs, add_nights, all_files, kept_in, link, run_unheard }
+import ./record { Outcome }
+import ./scenes/helpers {
+  Room, add_build, add_libs, add_nights, all_files, kept_in, link, run_unheard,
+}
 
 pub fn with_tool(scene: fn()) { scenarios.run(main, autostart: false, scene) }
 
@@ -39,6 +43,51 @@ test "a plan shows what stays and why, and the gaps, and changes nothing" with s
       """
     expect run_command("plan b --budget 50K") == CommandResult { stdout: report }
     expect all_files() == before
+  })
+}
+
+test "each platform has its own ends and its own gaps" with scenarios {
+  with_tool(() => {
+    add_nights("PPPPPPP")
+    for night in [1, 2, 3, 5] {
+      var built = record.parse(io.read("b/n{night}/build.json"))
+      built.platforms["mac"] = Map.of_pairs([("io", Outcome.passed)])
+      if night == 1 {
+        built.platforms["arm"] = Map.of_pairs([("io", Outcome.passed)])
+      }
+
+      add_build("n{night}", json.encode(built))
+    }
+
+    write_file("b/docs/index.html", "docs")
+    write_file("b/.upload/build.json", "not a record")
+    report = """
+              build  branch  changes     size  why
+      keep    n1     main         10  8.0 KiB  oldest on arm; newest on arm; and 2 more
+      remove  n2     main         20  8.0 KiB
+      keep    n3     main         30  8.0 KiB  spacing
+      remove  n4     main         40  8.0 KiB
+      keep    n5     main         50  8.0 KiB  newest on mac
+      remove  n6     main         60  8.0 KiB
+      keep    n7     main         70  8.0 KiB  newest on linux
+
+      main on arm: one build, so no gaps
+
+      main on linux: the largest gap is 20 changes (it was 10)
+        n1  ..  n3  20  ####################
+        n3  ..  n5  20  ####################
+        n5  ..  n7  20  ####################
+
+      main on mac: the largest gap is 20 changes (it was 20)
+        n1  ..  n3  20  ####################
+        n3  ..  n5  20  ####################
+
+      To keep: 4 builds (3 protected), 32.0 KiB of the 32.0 KiB budget.
+      To remove: 3 builds, 24.0 KiB.
+      Left alone, with no build.json: docs
+
+      """
+    expect run_command("plan b --budget 32K") == CommandResult { stdout: report }
   })
 }
 
@@ -101,6 +150,19 @@ test "a damaged record, a missing folder or a bad option is an error" with scena
       exit_code: 2,
       stderr: "nightlies: b/n2/build.json: \"changes\": can't be negative\n",
     }
+  })
+}
+
+test "thin refuses a budget with no unit, and changes nothing" with scenarios {
+  with_tool(() => {
+    add_nights("PPPP")
+    before = all_files()
+    expect run_command("thin b --budget 30") == CommandResult {
+      exit_code: 2,
+      stderr: "nightlies: --budget must be a size with a unit, such as 500M or 40G (see --help)\n",
+    }
+
+    expect all_files() == before
   })
 }
 

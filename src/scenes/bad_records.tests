@@ -3,7 +3,7 @@ import file_details
 import server/scenarios { CommandResult, run_command, write_file }
 import ../main { with_tool }
 import ./helpers {
-  add_libs, add_night, add_nights, all_files, kept_in, link, mount, names_in,
+  add_libs, add_night, add_nights, add_record, all_files, kept_in, link, mount, names_in,
   thin_with_room_for_all, with_seen_builds,
 }
 
@@ -23,6 +23,17 @@ test "nothing is removed if a record is damaged" {
     before = all_files()
     expect run_command("thin b --budget 0B").exit_code == 2
     expect all_files() == before
+  })
+}
+
+test "a result that isn't pass, fail or skip stops the run before it changes anything" {
+  with_tool(() => {
+    add_nights("PPPP")
+    add_record(3, `"parser":"pass","io":"error"`)
+    before = all_files()
+    result = run_command("thin b --budget 0B")
+    expect result.exit_code == 2 and result.stdout == "" and all_files() == before
+    expect result.stderr.starts_with("nightlies: b/n3/build.json: ")
   })
 }
 

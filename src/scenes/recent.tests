@@ -1,4 +1,5 @@
 // The builds that `--recent` asks for.
+import io
 import json
 import server/scenarios { CommandResult, run_command, write_file }
 import ../main { with_tool }
@@ -216,6 +217,46 @@ test "recent builds never exceed the budget, and it says how many had no room" {
     expect result.stdout.contains("7 builds (4 protected), 56.0 KiB of the 56.0 KiB budget")
     expect result.stderr
       == "nightlies: the budget has no room for 2 builds that --recent asks for\n"
+  })
+}
+
+test "when room is short, the branches take turns to keep their recent builds" {
+  with_tool(() => {
+    add_nights("PPPPPP")
+    for night in 1..=4 {
+      add_build("r{night}", io.read_text("b/n{night}/build.json").replace("main", "rel"))
+    }
+
+    report = """
+              build  branch  changes     size  why
+      keep    n1     main         10  8.0 KiB  oldest on linux
+      remove  n2     main         20  8.0 KiB
+      remove  n3     main         30  8.0 KiB
+      keep    n4     main         40  8.0 KiB  recent
+      keep    n5     main         50  8.0 KiB  recent
+      keep    n6     main         60  8.0 KiB  newest on linux
+      keep    r1     rel          10  8.0 KiB  oldest on linux
+      remove  r2     rel          20  8.0 KiB
+      keep    r3     rel          30  8.0 KiB  recent
+      keep    r4     rel          40  8.0 KiB  newest on linux
+
+      main on linux: the largest gap is 30 changes (it was 10)
+        n1  ..  n4  30  ###############
+        n4  ..  n5  10  #####
+        n5  ..  n6  10  #####
+
+      rel on linux: the largest gap is 20 changes (it was 10)
+        r1  ..  r3  20  ##########
+        r3  ..  r4  10  #####
+
+      To keep: 7 builds (4 protected), 56.0 KiB of the 56.0 KiB budget.
+      To remove: 3 builds, 24.0 KiB.
+
+      """
+    expect run_command("plan b --budget 56K --recent 4") == CommandResult {
+      stdout: report,
+      stderr: "nightlies: the budget has no room for 2 builds that --recent asks for\n",
+    }
   })
 }
 

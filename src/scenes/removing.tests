@@ -53,6 +53,40 @@ test "a change is still known to have lasted after the builds that showed it are
   })
 }
 
+test "a removal that an earlier run began is finished, and its record counts" {
+  with_tool(() => {
+    add_nights("PPPFFFPPP")
+    half_removed = read_file("b/n5/build.json")
+    io.rename("b/n5", "b/.removing-n5")
+    report = """
+              build  branch  changes     size  why
+      keep    n1     main         10  8.0 KiB  oldest on linux
+      remove  n2     main         20  8.0 KiB
+      keep    n3     main         30  8.0 KiB  before io broke on linux
+      keep    n4     main         40  8.0 KiB  after io broke on linux
+      keep    n6     main         60  8.0 KiB  before io was fixed on linux
+      keep    n7     main         70  8.0 KiB  after io was fixed on linux
+      remove  n8     main         80  8.0 KiB
+      keep    n9     main         90  8.0 KiB  newest on linux
+
+      main on linux: the largest gap is 20 changes (it was 20)
+        n1  ..  n3  20  ####################
+        n3  ..  n4  10  ##########
+        n4  ..  n6  20  ####################
+        n6  ..  n7  10  ##########
+        n7  ..  n9  20  ####################
+
+      To keep: 6 builds (6 protected), 48.0 KiB of the 48.0 KiB budget.
+      To remove: 2 builds, 16.0 KiB.
+      Removed 3 builds.
+      The records in .removed take 249 B, on top of the budget.
+
+      """
+    expect run_command("thin b --budget 48K") == CommandResult { stdout: report }
+    expect not io.exists("b/.removing-n5") and read_file("b/.removed/n5.json") == half_removed
+  })
+}
+
 test "a full disk and read-only folders don't stop thinning" {
   with_tool(() => {
     add_nights("PPP")

@@ -279,3 +279,36 @@ test "a night with no tests doesn't keep a test from being dropped by the others
     expect run_command("plan b --budget 16K") == CommandResult { stdout: report }
   })
 }
+
+test "both the first flip and the last of a change that wavers stay" {
+  with_tool(() => {
+    add_nights("PPPFPPFPFFFF")
+    report = """
+              build  branch  changes     size  why
+      keep    n1     main         10  8.0 KiB  oldest on linux
+      remove  n2     main         20  8.0 KiB
+      keep    n3     main         30  8.0 KiB  before io broke on linux
+      keep    n4     main         40  8.0 KiB  after io broke on linux
+      remove  n5     main         50  8.0 KiB
+      remove  n6     main         60  8.0 KiB
+      remove  n7     main         70  8.0 KiB
+      keep    n8     main         80  8.0 KiB  before io broke on linux
+      keep    n9     main         90  8.0 KiB  after io broke on linux
+      remove  n10    main        100  8.0 KiB
+      remove  n11    main        110  8.0 KiB
+      keep    n12    main        120  8.0 KiB  newest on linux
+
+      main on linux: the largest gap is 40 changes (it was 10)
+        n1  ..  n3   20  ##########
+        n3  ..  n4   10  #####
+        n4  ..  n8   40  ####################
+        n8  ..  n9   10  #####
+        n9  ..  n12  30  ###############
+
+      To keep: 6 builds (6 protected), 48.0 KiB of the 48.0 KiB budget.
+      To remove: 6 builds, 48.0 KiB.
+
+      """
+    expect run_command("plan b --budget 48K") == CommandResult { stdout: report }
+  })
+}

@@ -25,6 +25,39 @@ test "a new build with a removed one's name doesn't make a lasting change look f
   })
 }
 
+test "a copy that was set aside still counts once a new build has its name" {
+  with_tool(() => {
+    add_nights("PPPFFFPPPP")
+    write_file("b/.remembered/n5/gone-1.json", io.read("b/n5/build.json"))
+    io.remove_tree("b/n5")
+    io.rename("b/n10", "b/n5")
+    report = """
+              build  branch  changes     size  why
+      keep    n1     main         10  8.0 KiB  oldest on linux
+      remove  n2     main         20  8.0 KiB
+      keep    n3     main         30  8.0 KiB  before io broke on linux
+      keep    n4     main         40  8.0 KiB  after io broke on linux
+      keep    n6     main         60  8.0 KiB  before io was fixed on linux
+      keep    n7     main         70  8.0 KiB  after io was fixed on linux
+      remove  n8     main         80  8.0 KiB
+      remove  n9     main         90  8.0 KiB
+      keep    n5     main        100  8.0 KiB  newest on linux
+
+      main on linux: the largest gap is 30 changes (it was 20)
+        n1  ..  n3  20  ##########
+        n3  ..  n4  10  #####
+        n4  ..  n6  20  ##########
+        n6  ..  n7  10  #####
+        n7  ..  n5  30  ###############
+
+      To keep: 6 builds (6 protected), 48.0 KiB of the 48.0 KiB budget.
+      To remove: 3 builds, 24.0 KiB.
+
+      """
+    expect run_command("plan b --budget 48K") == CommandResult { stdout: report }
+  })
+}
+
 test "a rebuild with a removed build's name and changes comes after it, and hides no result" {
   with_tool(() => {
     add_nights("PPPFFFPPP")
@@ -217,6 +250,25 @@ test "correcting a build that an earlier version saw back replaces its old resul
       """
     expect run_command("plan b --budget 48K") == CommandResult { stdout: report }
 
+    costs = """
+      test  platform  lasting  flips  lasted  holds  alone      size
+      io    linux           3      2       2      4      4  32.0 KiB
+
+      Protected: 6 builds, 48.0 KiB.
+
+      """
+    expect run_command("tests b") == CommandResult { stdout: costs }
+  })
+}
+
+test "a record in the archive doesn't count if there's a corrected copy of it" {
+  with_tool(() => {
+    add_nights("PPPFPFPPP")
+    write_file("b/.remembered/n5/corrected-1.json", io.read("b/n5/build.json"))
+    archive_build("n5")
+    add_night(5, 'F')
+    io.rename("b/n5/build.json", "b/.removed/n5.json.2")
+    io.remove_tree("b/n5")
     costs = """
       test  platform  lasting  flips  lasted  holds  alone      size
       io    linux           3      2       2      4      4  32.0 KiB
