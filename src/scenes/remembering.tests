@@ -42,6 +42,41 @@ test "deleting or moving a build by hand loses no other" {
   })
 }
 
+// The names of n2's copies, or none if it has no folder for them.
+fn copies_after_thinning(budget: Str) -> Text? {
+  expect run_command("thin b --budget {budget}").exit_code == 0
+  if io.exists("b/.remembered/n2") { names_in("b/.remembered/n2") } else { none }
+}
+
+test "a copy is set aside, taken back, corrected and deleted as its build comes and goes" {
+  with_tool(() => {
+    add_nights("PPP")
+    expect copies_after_thinning("1G") == "latest.json"
+    io.remove_tree("b/n2")
+    expect copies_after_thinning("1G") == "gone-1.json"
+    add_night(2, 'P')
+    expect copies_after_thinning("1G") == "latest.json"
+    expect copies_after_thinning("16K") is none
+
+    // The build is restored and corrected, and then removed, restored and corrected again.
+    add_night(2, 'P')
+    expect copies_after_thinning("1G") == "latest.json"
+    add_night(2, 'S')
+    expect copies_after_thinning("1G") == "corrected-1.json latest.json"
+    expect copies_after_thinning("16K") == "corrected-1.json"
+    add_night(2, 'S')
+    expect copies_after_thinning("1G") == "corrected-1.json latest.json"
+    add_night(2, 'M')
+    expect copies_after_thinning("1G") == "corrected-1.json corrected-2.json latest.json"
+
+    // The first correction is undone, and the build is deleted. Two records are in the archive.
+    add_night(2, 'P')
+    expect copies_after_thinning("1G") == "corrected-2.json latest.json"
+    io.remove_tree("b/n2")
+    expect copies_after_thinning("1G") == "corrected-2.json gone-3.json"
+  })
+}
+
 test "a build that was moved away and back counts once, and can be corrected" {
   with_seen_builds(() => {
     io.rename("b/n5", "elsewhere")
