@@ -1,6 +1,6 @@
 import system { FakeDisk }
 import ./space { Selection }
-import ./histories
+import ./support/samples
 
 fn two_builds() -> FakeDisk {
   var disk = FakeDisk.new()
@@ -12,7 +12,7 @@ fn two_builds() -> FakeDisk {
 with Fs, Disk, FileInfo, FileControl = two_builds()
 
 fn look() -> Contents {
-  builds = ["a", "b"].map(name => histories.bare_build(name))
+  builds = ["a", "b"].map(name => samples.bare_build(name))
   of_builds(io.Folder.open_to_read("n"), builds)
 }
 

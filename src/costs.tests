@@ -1,9 +1,10 @@
 import ./contents { Contents, Inside }
-import ./histories { Numbers, Stretches }
 import ./history { Collector }
 import ./links { Pin }
 import ./record { Record }
 import ./space { FileId, Meter }
+import ./support/model
+import ./support/samples { Numbers, Stretches }
 
 type File = Int where 0 <= it < 8
 
@@ -15,7 +16,7 @@ fn size_of(file: File) -> Size { 100 << file }
 fn costs_for(records: [Record], folders: [Folder], streaks: Streaks) -> List<Cost> {
   var collector = Collector.new()
   for night, record in records {
-    name = histories.name_of(night)
+    name = samples.name_of(night)
     if folders[night].is_gone {
       collector.add_removed(name, record)
     } else {
@@ -26,7 +27,7 @@ fn costs_for(records: [Record], folders: [Folder], streaks: Streaks) -> List<Cos
   history = collector.finish()
   var meter = Meter.new(), pins = List<Pin>()
   for at, build in history.builds {
-    Folder { is_linked, shared_file, .. } = folders[histories.night_of(build.name)]
+    Folder { is_linked, shared_file, .. } = folders[samples.night_of(build.name)]
     meter.begin_build()
     meter.add(1)
     meter.add_shared(FileId { device: 1, inode: shared_file }, size_of(shared_file))
@@ -44,13 +45,13 @@ fn plain_usage(folders: [Folder], nights: Set<Int>) -> Int {
 
 fn plain_costs(records: [Record], folders: [Folder], numbers: Numbers) -> List<Cost> {
   is_present = folders.map(folder => not folder.is_gone)
-  var reasons = histories.reasons_to_stay(records, is_present, numbers)
+  var reasons = model.reasons_to_stay(records, is_present, numbers)
   for night in 0..records.size {
     if is_present[night] and folders[night].is_linked { reasons.push((night, :linked("pin"))) }
   }
 
   var costs = List<Cost>()
-  for check, branches in histories.all_series(records).group_by(series => series.check) {
+  for check, branches in model.all_series(records).group_by(series => series.check) {
     held = Set.of(reasons.filter(why => why.1.check() == check).map(why => why.0))
     others = Set.of(reasons.filter(why => why.1.check() != check).map(why => why.0))
     if held.is_empty() { continue }
@@ -62,7 +63,7 @@ fn plain_costs(records: [Record], folders: [Folder], numbers: Numbers) -> List<C
       var turns = series.outcomes.filter(outcome => outcome is some(:passed | :failed))
       turns.dedup()
       changes.flips += max(turns.size - 1, 0)
-      changes.lasted += histories.sides_of_changes(series.outcomes, streak).size / 2
+      changes.lasted += model.sides_of_changes(series.outcomes, streak).size / 2
     }
 
     bytes = plain_usage(folders, held.union(others)) - plain_usage(folders, others)
@@ -83,6 +84,6 @@ test "with builds that are gone, linked or share files, each cost is what a plai
   numbers: Numbers,
   folders: [Folder; 64],
 ) {
-  records = histories.records_of(stretches)
+  records = samples.records_of(stretches)
   expect costs_for(records, folders, numbers.streaks()) == plain_costs(records, folders, numbers)
 }

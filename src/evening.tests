@@ -1,4 +1,4 @@
-import ./worlds { Nightly, World }
+import ./support/worlds { Nightly, World }
 
 type Spare = Int where 0 <= it <= 9
 

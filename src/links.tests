@@ -1,5 +1,5 @@
 import system { FakeDisk }
-import ./histories
+import ./support/samples
 
 const names: List<Text> = ["a", "b", "c"]
 
@@ -85,7 +85,7 @@ test "a build's links protect other builds, but not itself" {
   link("n/a/lib/borrowed", "../../c/lib/file")
   link("n/b/stale", "/here/private/file")
   file_details.chmod("private", 0)
-  builds = names.map(name => histories.bare_build(name))
+  builds = names.map(name => samples.bare_build(name))
   top = io.Folder.open_to_read("n")
   inside = contents.of_builds(top, builds).inside
   expect between_builds(Home.new(top, "n"), inside, build_ids())

@@ -1,8 +1,9 @@
-import ./histories { Numbers, Stretch, Stretches, sides_of_changes, stays_listed }
 import ./history { Collector }
 import ./lasting { Streak }
 import ./record { Outcome, Record }
 import ./space { Meter }
+import ./support/model { sides_of_changes, stays_listed }
+import ./support/samples { Numbers, Stretch, Stretches }
 
 // Night n has n source changes, and one test on one platform. Its outcome is none if the record
 // lists another in its place. Each build takes one byte.
@@ -158,9 +159,9 @@ fn plan_for_records(
   // A folder isn't listed in the order of its builds, so these are given newest first.
   for night, record in reverse records {
     if is_present[night] {
-      collector.add(histories.name_of(night), record)
+      collector.add(samples.name_of(night), record)
     } else {
-      collector.add_removed(histories.name_of(night), record)
+      collector.add_removed(samples.name_of(night), record)
     }
   }
 
@@ -182,16 +183,16 @@ test "with several tests, platforms and branches, each thinning keeps what a pla
   period: Length,
   budget: Room,
 ) {
-  records = histories.records_of(stretches)
+  records = samples.records_of(stretches)
   var is_present = List<Bool>()
   for night in 0..records.size {
     is_present.push(true)
     if (night + 1) % period != 0 { continue }
     so_far = records[..night + 1]
     plan = plan_for_records(so_far, is_present, budget, numbers)
-    expected = histories.reasons_to_stay(so_far, is_present, numbers)
+    expected = model.reasons_to_stay(so_far, is_present, numbers)
     for at, build in plan.builds {
-      built_on = histories.night_of(build.name)
+      built_on = samples.night_of(build.name)
       reasons = expected.filter(each_one => each_one.0 == built_on).map(each_one => each_one.1)
       expect Set.of(plan.reasons[at]) == Set.of(reasons)
       is_present[built_on] = plan.kept[at]
@@ -202,7 +203,7 @@ test "with several tests, platforms and branches, each thinning keeps what a pla
     expect plan.kept.count(is_kept => is_kept) == max(protected.size, min(budget, plan.builds.size))
   }
 
-  expect histories.lost_sides(records, is_present, numbers) == []
+  expect model.lost_sides(records, is_present, numbers) == []
 }
 
 // The copy counts as a night, so a test is dropped a night sooner, and a change that wavers may
@@ -214,23 +215,21 @@ test "a copy that's replaced each night loses neither that night's build, nor a 
   is_copy_first: Bool,
 ) {
   copy_name = if is_copy_first { "-latest" } else { "latest" }
-  records = histories.records_of(stretches.map(stretch => Stretch {
-    ..stretch,
-    step: max(stretch.step, 1),
-  }))
+  records =
+    samples.records_of(stretches.map(stretch => Stretch { ..stretch, step: max(stretch.step, 1) }))
 
   var is_present = List<Bool>()
   for night, record in records {
     is_present.push(true)
     plan = plan_for_records(records[..night + 1], is_present, budget, numbers, copy_name: copy_name)
     for at, build in plan.builds {
-      if build.name != copy_name { is_present[histories.night_of(build.name)] = plan.kept[at] }
+      if build.name != copy_name { is_present[samples.night_of(build.name)] = plan.kept[at] }
     }
 
     expect is_present[night] or record.platforms.is_empty()
   }
 
-  for series in histories.all_series(records) {
+  for series in model.all_series(records) {
     streak = numbers.for_check(series.check)
     for sides in sides_of_changes(series.outcomes, streak).chunks(2) {
       (before, after) = sides[1]
@@ -251,7 +250,7 @@ test "each thinning keeps the recent builds that a plain model has room for, and
   budget: Room,
   recent_count: FewRecent,
 ) {
-  records = histories.records_of(stretches)
+  records = samples.records_of(stretches)
   var is_present = List<Bool>()
   for night in 0..records.size {
     is_present.push(true)
@@ -260,13 +259,13 @@ test "each thinning keeps the recent builds that a plain model has room for, and
     plan = plan_for_records(so_far, is_present, budget, numbers, recent_count)
     expect plan.reasons == plan_for_records(so_far, is_present, budget, numbers).reasons
 
-    recent = histories.recent_nights(so_far, is_present, recent_count)
-    var staying = Set.of(histories.reasons_to_stay(so_far, is_present, numbers).map(why => why.0))
+    recent = model.recent_nights(so_far, is_present, recent_count)
+    var staying = Set.of(model.reasons_to_stay(so_far, is_present, numbers).map(why => why.0))
     for wanted in recent {
       if staying.size < budget { staying.add(wanted) }
     }
 
-    nights = plan.builds.map(build => histories.night_of(build.name))
+    nights = plan.builds.map(build => samples.night_of(build.name))
     for at, built_on in nights { is_present[built_on] = plan.kept[at] }
     expect plan.recent.map(build => nights[build]) == recent
     expect staying.all(each_one => is_present[each_one])
@@ -274,7 +273,7 @@ test "each thinning keeps the recent builds that a plain model has room for, and
     expect plan.kept.count(is_kept => is_kept) == max(staying.size, min(budget, plan.builds.size))
   }
 
-  expect histories.lost_sides(records, is_present, numbers) == []
+  expect model.lost_sides(records, is_present, numbers) == []
 }
 
 test "each test protects what it would with --lasting set to its own number" (
@@ -282,9 +281,9 @@ test "each test protects what it would with --lasting set to its own number" (
   numbers: Numbers,
   is_present: [Bool; 64],
 ) {
-  records = histories.records_of(stretches)
+  records = samples.records_of(stretches)
   mixed = plan_for_records(records, is_present, 0, numbers)
-  for series in histories.all_series(records) {
+  for series in model.all_series(records) {
     alike =
       plan_for_records(records, is_present, 0, Numbers { usual: numbers.for_check(series.check) })
     for at, reasons in mixed.reasons {

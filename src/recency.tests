@@ -1,9 +1,9 @@
-import ./histories
 import ./space { FileId, Meter }
+import ./support/samples
 
 // Each letter is one build's branch.
 fn builds_on(branches: Str) -> List<Build> {
-  List.filled_by(branches.size, at => histories.bare_build("{at}", branches[at..at + 1], at))
+  List.filled_by(branches.size, at => samples.bare_build("{at}", branches[at..at + 1], at))
 }
 
 test "the branches take turns, newest first, and one with too few gives all that it has" {

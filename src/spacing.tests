@@ -1,5 +1,5 @@
 import random
-import ./worlds { Nightly, World }
+import ./support/worlds { Nightly, World }
 
 type Limit = Int where 0 <= it <= 40
 

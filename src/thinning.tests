@@ -1,5 +1,5 @@
 import ./space { FileId, Meter }
-import ./worlds { Nightly, World }
+import ./support/worlds { Nightly, World }
 
 type Budget = Int where 0 <= it <= 50
 

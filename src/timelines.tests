@@ -1,7 +1,7 @@
-import ./histories
+import ./support/samples
 
 fn build(branch: Str, changes: ChangeCount, platforms: [Str]) -> Build {
-  histories.bare_build("{branch}-{changes}", branch, changes, platforms)
+  samples.bare_build("{branch}-{changes}", branch, changes, platforms)
 }
 
 test "each platform of each branch has its own gaps" {

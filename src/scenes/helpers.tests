@@ -5,8 +5,8 @@ import sim
 import server/scenarios {
   CommandResult, main_host, read_file, read_file_bytes, run_command, start_command, write_file,
 }
-import ../histories { Stretch }
 import ../main { with_tool }
+import ../support/samples { Stretch }
 
 // On the simulated disk, a folder takes 4 KiB and a short record takes 512 bytes.
 const library_bytes = 3584

@@ -4,9 +4,10 @@ import io
 import json
 import system
 import server/scenarios { run_command, write_file }
-import ../histories { Length, Numbers, Stretch }
 import ../main { with_tool }
 import ../record { Record }
+import ../support/model
+import ../support/samples { Length, Numbers, Stretch }
 import ./helpers {
   FewStretches, Room, add_build, add_night, add_nights, add_record, all_files, kept_in, link,
   names_in, rewrite_record, set_free_space, thin_with_room_for_all, with_seen_builds,
@@ -240,7 +241,7 @@ test "whatever is done by hand, each build's last seen record counts, and no sid
 ) {
   set_time_limit(120s)
   with_tool(() => {
-    var records = histories.records_of(stretches.map(stretch => Stretch {
+    var records = samples.records_of(stretches.map(stretch => Stretch {
       ..stretch,
       step: max(stretch.step, 1),
     }))
@@ -254,8 +255,7 @@ test "whatever is done by hand, each build's last seen record counts, and no sid
       add_build(names[night], json.encode(records[night]))
       is_present.push(true)
 
-      reasons =
-        histories.reasons_to_stay(records[..night + 1], is_present, Numbers { usual: streak })
+      reasons = model.reasons_to_stay(records[..night + 1], is_present, Numbers { usual: streak })
       protected = Set.of(reasons.map(why => why.0))
       count = is_present.count(is_there => is_there)
       result = run_command("thin b --budget {room * 8}K --lasting {streak}")
@@ -302,7 +302,7 @@ test "whatever is done by hand, each build's last seen record counts, and no sid
 
     // A correction may show a change beside a build that has already gone.
     expect has_corrected
-      or histories.lost_sides(records, is_present, Numbers { usual: streak })
+      or model.lost_sides(records, is_present, Numbers { usual: streak })
         .all(night => taken_away.has(night))
   })
 }

@@ -3,10 +3,11 @@ import file_details
 import io
 import json
 import server/scenarios { CommandResult, read_file, run_command, write_file }
-import ../histories { Length, Numbers, Series }
 import ../main { with_tool }
 import ../record { Record }
 import ../report
+import ../support/model { Series }
+import ../support/samples { Length, Numbers }
 import ./helpers {
   FewStretches, Room, add_build, add_libs, add_nights, all_files, is_whole, link, mount, names_in,
   run_unheard, set_free_space,
@@ -145,11 +146,11 @@ test "whatever fails, no build is left in part, and the next run finishes" {
 // What the report should show of the gaps, a line for each and without the bars.
 fn plain_gaps(records: [Record], was_present: [Bool], is_present: [Bool]) -> List<Text> {
   var lines = List<Text>()
-  for Series { check, nights, .. } in histories.all_series(records) {
+  for Series { check, nights, .. } in model.all_series(records) {
     if check.test_name != "io" or nights.is_empty() { continue }
     title = "{records[nights[0]].branch} on {check.platform}:"
-    gaps = histories.gaps_between(records, nights.filter(night => is_present[night]))
-    earlier = histories.gaps_between(records, nights.filter(night => was_present[night]))
+    gaps = model.gaps_between(records, nights.filter(night => is_present[night]))
+    earlier = model.gaps_between(records, nights.filter(night => was_present[night]))
     if gaps.map(gap => gap.2).max() is some(largest) {
       before = earlier.map(gap => gap.2).max() else panic("no build is added by thinning")
       lines.push(
@@ -160,7 +161,7 @@ fn plain_gaps(records: [Record], was_present: [Bool], is_present: [Bool]) -> Lis
     }
 
     for (from, to, changes) in gaps {
-      lines.push("{histories.name_of(from)} .. {histories.name_of(to)} {changes}")
+      lines.push("{samples.name_of(from)} .. {samples.name_of(to)} {changes}")
     }
   }
 
@@ -182,10 +183,10 @@ test "on any history, the gaps shown are those left on the disk, and no record o
 ) {
   with_tool(() => {
     if numbers.flaky_text() != "" { write_file("b/flaky.txt", numbers.flaky_text()) }
-    records = histories.records_of(stretches)
+    records = samples.records_of(stretches)
     var is_present = List<Bool>()
     for night, built in records {
-      add_build(histories.name_of(night), json.encode(built))
+      add_build(samples.name_of(night), json.encode(built))
       is_present.push(true)
       if (night + 1) % period != 0 { continue }
 
@@ -194,13 +195,13 @@ test "on any history, the gaps shown are those left on the disk, and no record o
       costs = run_command("tests b --lasting {numbers.usual}")
       result = run_command("thin b --budget {room * 8}K --lasting {numbers.usual}")
       for earlier, expected in so_far {
-        name = histories.name_of(earlier)
+        name = samples.name_of(earlier)
         is_present[earlier] = io.exists("b/{name}")
         path = if is_present[earlier] { "b/{name}/build.json" } else { "b/.removed/{name}.json" }
         expect read_file(path) == json.encode(expected)
       }
 
-      protected = Set.of(histories.reasons_to_stay(so_far, was_present, numbers).map(why => why.0))
+      protected = Set.of(model.reasons_to_stay(so_far, was_present, numbers).map(why => why.0))
       expect protected.all(each_one => is_present[each_one])
       expect is_present.count(is_there => is_there)
         == max(protected.size, min(room, was_present.count(is_there => is_there)))
@@ -212,6 +213,6 @@ test "on any history, the gaps shown are those left on the disk, and no record o
       expect gaps_in(result) == plain_gaps(so_far, was_present, is_present)
     }
 
-    expect histories.lost_sides(records, is_present, numbers) == []
+    expect model.lost_sides(records, is_present, numbers) == []
   })
 }

@@ -4,9 +4,10 @@ import io
 import json
 import sim
 import server/scenarios { CommandResult, run_command, write_file }
-import ../histories { Length, Numbers, Stretch }
 import ../main { with_tool }
 import ../survey
+import ../support/model
+import ../support/samples { Length, Numbers, Stretch }
 import ./helpers {
   FewStretches, Room, add_build, add_night, add_nights, add_record, all_files, archive_build,
   at_each_file_operation, kept_in, names_in, rewrite_record, set_free_space, thin_with_room_for_all,
@@ -122,7 +123,7 @@ test "however names are reused, no record or side of a lasting change is lost" (
   room: Room,
 ) {
   with_tool(() => {
-    records = histories.records_of(stretches.map(stretch => Stretch {
+    records = samples.records_of(stretches.map(stretch => Stretch {
       ..stretch,
       step: max(stretch.step, 1),
     }))
@@ -146,7 +147,7 @@ test "however names are reused, no record or side of a lasting change is lost" (
       is_present.push(not paths[0].starts_with("b/.removed/"))
     }
 
-    expect histories.lost_sides(records, is_present, Numbers { usual: streak }) == []
+    expect model.lost_sides(records, is_present, Numbers { usual: streak }) == []
   })
 }
 

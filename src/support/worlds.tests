@@ -1,5 +1,5 @@
 // Small sets of builds, for tests that compare a choice with every possible one.
-import ./timelines { Stop, Timeline }
+import ../timelines { Stop, Timeline }
 
 type Step = Int where 0 <= it <= 12
 type Weight = Int where 1 <= it <= 9
