@@ -1,5 +1,4 @@
 import ./contents { Contents, Inside }
-import ./history { Collector }
 import ./links { Pin }
 import ./record { Record }
 import ./space { FileId, Meter }
@@ -14,17 +13,7 @@ data Folder { is_gone: Bool, is_linked: Bool, shared_file: File }
 fn size_of(file: File) -> Size { 100 << file }
 
 fn costs_for(records: [Record], folders: [Folder], streaks: Streaks) -> List<Cost> {
-  var collector = Collector.new()
-  for night, record in records {
-    name = samples.name_of(night)
-    if folders[night].is_gone {
-      collector.add_removed(name, record)
-    } else {
-      collector.add(name, record)
-    }
-  }
-
-  history = collector.finish()
+  history = samples.history_of(records, folders.map(folder => not folder.is_gone))
   var meter = Meter.new(), pins = List<Pin>()
   for at, build in history.builds {
     Folder { is_linked, shared_file, .. } = folders[samples.night_of(build.name)]

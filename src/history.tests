@@ -1,4 +1,5 @@
 import json
+import ./support/samples { DrawnRecord }
 
 fn record_at(branch: Str, changes: ChangeCount) -> Record {
   Record { branch, changes, platforms: Map() }
@@ -100,46 +101,20 @@ test "a build's record reads back as the same build" (built: Record, other: Reco
   expect collector.finish().removed.map(build => build.name) == ["other"]
 }
 
-// One of few enough records that drawn ones are often the same, or differ in just one thing. Its
-// platforms and its tests may each be listed in either order.
-data Filed {
-  is_stable: Bool,
-  is_later: Bool,
-  platforms: [[Outcome?; 2]?; 2],
-  is_reversed: [Bool; 2],
-}
-
-fn Filed.record(self) -> Record {
-  var platforms = List<(Text, Map<Text, Outcome>)>()
-  for platform, built in @platforms {
-    outcomes = built else continue
-    var tests = [0, 1].filter_map(at => some(("{at}", try outcomes[at])))
-    if @is_reversed[0] { tests.reverse() }
-    platforms.push(("{platform}", Map.of_pairs(tests)))
-  }
-
-  if @is_reversed[1] { platforms.reverse() }
-  Record {
-    branch: if @is_stable { "stable" } else { "main" },
-    changes: if @is_later { 2 } else { 1 },
-    platforms: Map.of_pairs(platforms),
-  }
-}
-
 // A build that's gone: which of the records it had, in what order, and under which of two names.
 data Copied { pick: u8, is_reversed: [Bool; 2], is_renamed: Bool }
 
 // Records are compared here by `==`, which ignores the order of a Map.
 test "under each name, a record counts once however it's ordered, and every other one counts" (
-  filed: [Filed; 3],
+  drawn: [DrawnRecord; 3],
   gone: List<Copied>,
 ) {
   var collector = Collector.new()
-  var expected: List<(Text, Record)> = [("a", filed[0].record())]
-  collector.add("a", filed[0].record())
+  var expected: List<(Text, Record)> = [("a", drawn[0].record())]
+  collector.add("a", drawn[0].record())
   for Copied { pick, is_reversed, is_renamed } in gone {
     name = if is_renamed { "b" } else { "a" }
-    built = Filed { ..filed[pick % 3], is_reversed }.record()
+    built = DrawnRecord { ..drawn[pick % 3], is_reversed }.record()
     collector.add_removed(name, built)
     expected.push_unique((name, built))
   }

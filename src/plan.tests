@@ -1,42 +1,45 @@
-import ./history { Collector }
 import ./lasting { Streak }
 import ./record { Outcome, Record }
 import ./space { Meter }
 import ./support/model { sides_of_changes, stays_listed }
-import ./support/samples { Numbers, Stretch, Stretches }
+import ./support/samples { Numbers, Stretch, Stretches, history_of }
 
-// Night n has n source changes, and one test on one platform. Its outcome is none if the record
-// lists another in its place. Each build takes one byte.
+// Each build takes one byte.
 fn plan_for(
-  outcomes: [Outcome?],
-  is_present: [Bool],
-  pins: [Pin],
+  history: History,
   budget: Size,
-  streak: Streak = 3,
+  streaks: Streaks = Streaks { usual: 3 },
+  recent_count: RecentCount = 0,
+  pins: [Pin] = [],
 ) -> Plan {
-  var collector = Collector.new(), meter = Meter.new(), inside = List<Inside>()
-  for night, outcome in outcomes {
-    var tests = Map<Text, Outcome>()
-    if outcome is some(listed) { tests["t"] = listed } else { tests["other"] = :skipped }
-    platforms = Map.of_pairs([(Text("x86"), tests)])
-    record = Record { branch: "main", changes: night, platforms }
-    if is_present[night] {
-      collector.add("{night}", record)
-      meter.begin_build()
-      meter.add(1)
-      inside.push(Inside {})
-    } else {
-      collector.add_removed("{night}", record)
-    }
+  var meter = Meter.new()
+  for _ in history.builds {
+    meter.begin_build()
+    meter.add(1)
   }
 
-  measured = Contents { space: meter.finish(), inside }
-  Plan.new(collector.finish(), measured, pins, budget, Streaks { usual: streak })
+  measured = Contents { space: meter.finish(), inside: history.builds.map(_ => Inside {}) }
+  Plan.new(history, measured, pins, budget, streaks, recent_count)
+}
+
+// A record for each night, with one test on one platform. Night n has n source changes, and its
+// outcome is none if the record lists another test in its place.
+fn records_with(outcomes: [Outcome?]) -> List<Record> {
+  List.filled_by(outcomes.size, night => {
+    var tests = Map<Text, Outcome>()
+    if outcomes[night] is some(listed) { tests["t"] = listed } else { tests["other"] = :skipped }
+    Record { branch: "main", changes: night, platforms: Map.of_pairs([(Text("x86"), tests)]) }
+  })
+}
+
+// A history in which every build passes, and is still on the disk.
+fn steady(nights: Size) -> History {
+  history_of(records_with(List.filled(nights, some(Outcome.passed))), List.filled(nights, true))
 }
 
 test "a linked build is kept, and the others are spaced around it" {
   pin = Pin { build: 1, reason: :linked("pin") }
-  plan = plan_for([some(Outcome.passed); 8], [true; 8], [pin], 4)
+  plan = plan_for(steady(8), 4, pins: [pin])
   expect plan.kept == [true, true, false, false, true, false, false, true]
   expect plan.reasons[1] == [Reason.linked("pin")]
 }
@@ -52,11 +55,12 @@ fn thin_regularly(
   streak: Streak = 3,
   period: Length = 1,
 ) -> List<Bool> {
+  records = records_with(outcomes)
   var is_present = List<Bool>()
   for night in 0..outcomes.size {
     is_present.push(true)
     if (night + 1) % period != 0 { continue }
-    plan = plan_for(outcomes[..night + 1], is_present, [], budget, streak)
+    plan = plan_for(history_of(records[..night + 1], is_present), budget, Streaks { usual: streak })
     for at, build in plan.builds { is_present[build.changes] = plan.kept[at] }
   }
 
@@ -92,7 +96,7 @@ test "thinning every night never loses a side of a lasting change" (
   }
 
   // Nor does the folder depend on how often it's thinned, for what has to stay.
-  at_once = plan_for(results, List.filled(results.size, true), [], 0)
+  at_once = plan_for(history_of(records_with(results), List.filled(results.size, true)), 0)
   for night, is_protected in at_once.kept { expect is_present[night] or not is_protected }
 }
 
@@ -143,38 +147,6 @@ test "a test that has settled and been dropped holds no build for being its last
   expect not thin_regularly(outcomes, 0, streak)[last_to_run]
 }
 
-// Plans for the nights so far, in which each build takes one byte. `copy_name` is that of a copy of
-// the last night's.
-fn plan_for_records(
-  records: [Record],
-  is_present: [Bool],
-  budget: Size,
-  numbers: Numbers,
-  recent_count: RecentCount = 0,
-  copy_name: Str? = none,
-) -> Plan {
-  var collector = Collector.new(), meter = Meter.new()
-  if copy_name is some(name) { collector.add(name, records[records.size - 1]) }
-
-  // A folder isn't listed in the order of its builds, so these are given newest first.
-  for night, record in reverse records {
-    if is_present[night] {
-      collector.add(samples.name_of(night), record)
-    } else {
-      collector.add_removed(samples.name_of(night), record)
-    }
-  }
-
-  history = collector.finish()
-  for _ in history.builds {
-    meter.begin_build()
-    meter.add(1)
-  }
-
-  measured = Contents { space: meter.finish(), inside: history.builds.map(_ => Inside {}) }
-  Plan.new(history, measured, [], budget, numbers.streaks(), recent_count)
-}
-
 type Room = Int where 0 <= it <= 24
 
 test "with several tests, platforms and branches, each thinning keeps what a plain model says" (
@@ -189,7 +161,7 @@ test "with several tests, platforms and branches, each thinning keeps what a pla
     is_present.push(true)
     if (night + 1) % period != 0 { continue }
     so_far = records[..night + 1]
-    plan = plan_for_records(so_far, is_present, budget, numbers)
+    plan = plan_for(history_of(so_far, is_present), budget, numbers.streaks())
     expected = model.reasons_to_stay(so_far, is_present, numbers)
     for at, build in plan.builds {
       built_on = samples.night_of(build.name)
@@ -221,7 +193,8 @@ test "a copy that's replaced each night loses neither that night's build, nor a 
   var is_present = List<Bool>()
   for night, record in records {
     is_present.push(true)
-    plan = plan_for_records(records[..night + 1], is_present, budget, numbers, copy_name: copy_name)
+    history = history_of(records[..night + 1], is_present, copy_name)
+    plan = plan_for(history, budget, numbers.streaks())
     for at, build in plan.builds {
       if build.name != copy_name { is_present[samples.night_of(build.name)] = plan.kept[at] }
     }
@@ -256,8 +229,9 @@ test "each thinning keeps the recent builds that a plain model has room for, and
     is_present.push(true)
     if (night + 1) % period != 0 { continue }
     so_far = records[..night + 1]
-    plan = plan_for_records(so_far, is_present, budget, numbers, recent_count)
-    expect plan.reasons == plan_for_records(so_far, is_present, budget, numbers).reasons
+    history = history_of(so_far, is_present)
+    plan = plan_for(history, budget, numbers.streaks(), recent_count)
+    expect plan.reasons == plan_for(history, budget, numbers.streaks()).reasons
 
     recent = model.recent_nights(so_far, is_present, recent_count)
     var staying = Set.of(model.reasons_to_stay(so_far, is_present, numbers).map(why => why.0))
@@ -282,10 +256,10 @@ test "each test protects what it would with --lasting set to its own number" (
   is_present: [Bool; 64],
 ) {
   records = samples.records_of(stretches)
-  mixed = plan_for_records(records, is_present, 0, numbers)
+  history = history_of(records, is_present)
+  mixed = plan_for(history, 0, numbers.streaks())
   for series in model.all_series(records) {
-    alike =
-      plan_for_records(records, is_present, 0, Numbers { usual: numbers.for_check(series.check) })
+    alike = plan_for(history, 0, Streaks { usual: numbers.for_check(series.check) })
     for at, reasons in mixed.reasons {
       expect reasons.filter(reason => reason.check() == series.check)
         == alike.reasons[at].filter(reason => reason.check() == series.check)
@@ -296,5 +270,5 @@ test "each test protects what it would with --lasting set to its own number" (
 // A tree that's made by `cp -rs` has a link for each file.
 test "a build may be named by a great many links" {
   pins = List.filled(400_000, Pin { build: 1, reason: :linked("pin") })
-  expect plan_for([some(Outcome.passed); 4], [true; 4], pins, 0).kept == [true, true, false, true]
+  expect plan_for(steady(4), 0, pins: pins).kept == [true, true, false, true]
 }

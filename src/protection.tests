@@ -1,11 +1,15 @@
-import ./history { Collector }
 import ./record { Outcome, Record }
+import ./support/samples { DrawnRecord }
+
+fn reasons_in(history: History, streak: Streak) -> List<List<Reason>> {
+  from_records(history, timelines.of_builds(history.builds), Streaks { usual: streak })
+}
 
 // Each timeline is a branch, a platform and a letter for each night: P for a pass, F for a failure,
 // S for a skip, M if the test is missing but another is listed, E if there are no tests, and a dash
 // if the platform wasn't built. Lower case marks a removed build.
 fn reasons_for(rows: [(Str, Str, Str)], streak: Streak = 3) -> List<List<Reason>> {
-  var collector = Collector.new()
+  var records = List<Record>(), is_present = List<Bool>()
   for _, of_branch in rows.group_by(row => Text(row.0)) {
     (branch, _, first_letters) = of_branch[0]
     for night, first_letter in first_letters.bytes {
@@ -24,16 +28,12 @@ fn reasons_for(rows: [(Str, Str, Str)], streak: Streak = 3) -> List<List<Reason>
         record.platforms[platform] = tests
       }
 
-      if first_letter is 'a'..='z' {
-        collector.add_removed("{branch}{night}", record)
-      } else {
-        collector.add("{branch}{night}", record)
-      }
+      records.push(record)
+      is_present.push(first_letter is not 'a'..='z')
     }
   }
 
-  history = collector.finish()
-  from_records(history, timelines.of_builds(history.builds), Streaks { usual: streak })
+  reasons_in(samples.history_of(records, is_present), streak)
 }
 
 // Returns a mark for each build on the disk: # if it's protected, and a dot if it isn't.
@@ -115,41 +115,23 @@ test "platforms and branches are judged separately" {
   expect marks([("main", "x86", "PPMMM"), ("stable", "x86", "PPSSS")]) == "#...###..#"
 }
 
-// What a build says of two tests on each of two platforms. None is for one that it leaves out.
-data Drawn { platforms: [[Outcome?; 2]?; 2], is_removed: Bool }
-type DrawnBuilds = List<Drawn> where it.size <= 12
+type DrawnRecords = List<DrawnRecord> where it.size <= 12
 type ShortStreak = Int where 1 <= it <= 4
 
-fn history_of(drawn: [Drawn]) -> History {
-  var collector = Collector.new()
-  for night, build in drawn {
-    var record = Record { branch: "main", changes: night, platforms: Map() }
-    for platform, built in build.platforms {
-      outcomes = built else continue
-      edit tests = record.platforms.get_or_insert("{platform}", Map())
-      for at, outcome in outcomes {
-        if outcome is some(listed) { tests["{at}"] = listed }
-      }
-    }
-
-    if build.is_removed {
-      collector.add_removed("{night}", record)
-    } else {
-      collector.add("{night}", record)
-    }
-  }
-
-  collector.finish()
-}
-
 // A plain model, which returns the night that should stay as the last to run one test.
-fn night_to_hold(drawn: [Drawn], platform: Int, test_at: Int, streak: Streak) -> Int? {
+fn night_to_hold(
+  drawn: [DrawnRecord],
+  is_present: [Bool],
+  platform: Int,
+  test_at: Int,
+  streak: Streak,
+) -> Int? {
   var outcomes = List<Outcome?>(), is_named = List<Bool>(), newest_left: Int? = none
   for night, build in drawn {
     built = build.platforms[platform] else continue
     outcomes.push(built[test_at])
     if built.any(outcome => outcome is not none) { is_named.push(built[test_at] is not none) }
-    if built[test_at] is some(:passed | :failed) and not build.is_removed { newest_left = night }
+    if built[test_at] is some(:passed | :failed) and is_present[night] { newest_left = night }
   }
 
   if not is_named.last_items(streak).has(true) { return none }
@@ -157,14 +139,21 @@ fn night_to_hold(drawn: [Drawn], platform: Int, test_at: Int, streak: Streak) ->
 }
 
 test "each test on each platform holds the build that a plain model says, and no other" (
-  drawn: DrawnBuilds,
+  drawn: DrawnRecords,
+  is_present: [Bool; 12],
   streak: ShortStreak,
 ) {
-  history = history_of(drawn)
-  reasons = from_records(history, timelines.of_builds(history.builds), Streaks { usual: streak })
+  records = List.filled_by(drawn.size, night => Record {
+    ..drawn[night].record(),
+    branch: "main",
+    changes: night,
+  })
+
+  history = samples.history_of(records, is_present)
+  reasons = reasons_in(history, streak)
   for (platform, test_at) in [(0, 0), (0, 1), (1, 0), (1, 1)] {
     reason = Reason.last_to_run(Check { test_name: "{test_at}", platform: "{platform}" })
-    held = night_to_hold(drawn, platform, test_at, streak)
+    held = night_to_hold(drawn, is_present, platform, test_at, streak)
     for at, build in history.builds { expect reasons[at].has(reason) == (held == build.changes) }
   }
 }

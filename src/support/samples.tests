@@ -1,6 +1,6 @@
 // Inputs for the tests, chiefly drawn histories of nightly builds, with two tests on two platforms
 // of two branches.
-import ../history { Build, Collector }
+import ../history { Build, Collector, History }
 import ../protection { Check }
 import ../record { ChangeCount, Outcome, Record }
 import ../streaks { Line, Pattern, Streaks }
@@ -101,3 +101,48 @@ pub fn bare_build(
 pub fn name_of(night: Int) -> Text { night.zero_pad(2) }
 
 pub fn night_of(name: Str) -> Int { name.to_int() else panic("a build is named by its night") }
+
+// Each record's build is named by its night, and is gone unless it `is_present`. `copy_name` is
+// that of one more build, a copy of the last night's.
+pub fn history_of(records: [Record], is_present: [Bool], copy_name: Str? = none) -> History {
+  var collector = Collector.new()
+  if copy_name is some(name) { collector.add(name, records[records.size - 1]) }
+
+  // A folder isn't listed in the order of its builds, so these are given newest first.
+  for night, record in reverse records {
+    if is_present[night] {
+      collector.add(name_of(night), record)
+    } else {
+      collector.add_removed(name_of(night), record)
+    }
+  }
+
+  collector.finish()
+}
+
+// One of few enough records that drawn ones are often the same, or differ in just one thing. It has
+// two tests on each of two platforms, all named "0" or "1", and none is for one that it leaves out.
+// Its tests and its platforms may each be listed in either order.
+pub data DrawnRecord {
+  is_stable: Bool,
+  is_later: Bool,
+  platforms: [[Outcome?; 2]?; 2],
+  is_reversed: [Bool; 2],
+}
+
+pub fn DrawnRecord.record(self) -> Record {
+  var runs = List<(Text, Map<Text, Outcome>)>()
+  for platform, built in @platforms {
+    outcomes = built else continue
+    var tests = [0, 1].filter_map(at => some(("{at}", try outcomes[at])))
+    if @is_reversed[0] { tests.reverse() }
+    runs.push(("{platform}", Map.of_pairs(tests)))
+  }
+
+  if @is_reversed[1] { runs.reverse() }
+  Record {
+    branch: if @is_stable { "stable" } else { "main" },
+    changes: if @is_later { 2 } else { 1 },
+    platforms: Map.of_pairs(runs),
+  }
+}
