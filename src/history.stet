@@ -102,8 +102,8 @@ pub spec fn are_in_order(builds: [Build]) -> Bool {
 }
 
 pub type History {
-  pub readonly builds: List<Build>,   // the builds on the disk
-  pub readonly removed: List<Build>,  // the builds that are gone, whoever removed them
+  pub readonly builds: List<Build>,  // the builds on the disk
+  pub readonly gone: List<Build>,    // the others, whether `thin` removed them or someone else did
   pub readonly test_names: List<Text>,
 }
   claim are_in_order(@builds)
@@ -124,7 +124,7 @@ pub fn History.record_of(self, build: Build) -> Record {
 // For each platform, the tests that any record lists on it, even as skipped.
 pub fn History.tests_by_platform(self) -> Map<Text, Set<TestId>> {
   var by_platform = Map<Text, Set<TestId>>()
-  for builds in [@builds[..], @removed[..]] {
+  for builds in [@builds[..], @gone[..]] {
     for build in builds {
       for run in build.runs {
         edit ids = by_platform.get_or_insert(run.platform, Set())
@@ -141,7 +141,7 @@ pub fn History.tests_by_platform(self) -> Map<Text, Set<TestId>> {
 // Gathers records, in any order, into a History.
 pub type Collector {
   builds: List<Build> = [],
-  removed: Set<Build> = Set(),
+  gone: Set<Build> = Set(),
   test_ids: Map<Text, TestId> = Map(),
 }
   claim are_positions(@test_ids)
@@ -156,24 +156,24 @@ pub fn Collector.add(edit self, name: Str, record: Record) {
   claim @builds.last() is some(build)
     and @builds == old @builds + [build]
     and build.says(name, record, @test_ids.keys())
-  claim (old @test_ids).keys().is_prefix_of(@test_ids.keys()) and identical(@removed, old @removed)
+  claim (old @test_ids).keys().is_prefix_of(@test_ids.keys()) and identical(@gone, old @gone)
 
   build = @compact(name, record)
   @builds.push(build)
 }
 
 // Builds of the same name have to be added oldest first. A copy of a record only counts once.
-pub fn Collector.add_removed(edit self, name: Str, record: Record) {
+pub fn Collector.add_gone(edit self, name: Str, record: Record) {
   claim any build: Build {
     build.says(name, record, @test_ids.keys()) and every other: Build {
-      @removed.has(other) == (other == build or (old @removed).has(other))
+      @gone.has(other) == (other == build or (old @gone).has(other))
     }
   }
 
   claim (old @test_ids).keys().is_prefix_of(@test_ids.keys()) and @builds == old @builds
 
   build = @compact(name, record)
-  @removed.add(build)
+  @gone.add(build)
 }
 
 fn Collector.compact(edit self, name: Str, record: Record) -> Build {
@@ -229,20 +229,20 @@ pub fn Collector.finish(take self) -> History {
   claim is_permutation(result.builds, (old self).builds)
     and result.test_names == (old self).test_ids.keys()
 
-  // A removed build's record is only left out if that same build counts already.
-  claim every build in (old self).removed {
-    result.removed.has(build) or build.is_among(result.removed) or build.is_among(result.builds)
+  // The record of a build that's gone is only left out if that same build counts already.
+  claim every build in (old self).gone {
+    result.gone.has(build) or build.is_among(result.gone) or build.is_among(result.builds)
   }
 
   // A build that was restored from a backup mustn't count twice. Few names are ever used again, so
   // looking them up first saves a search for each build.
   @builds.sort_by(build => build.order())
-  var names = Set.of(@builds.map(build => build.name)), removed = List<Build>()
-  for build in @removed {
-    if names.has(build.name) and (build.is_among(@builds) or build.is_among(removed)) { continue }
+  var names = Set.of(@builds.map(build => build.name)), gone = List<Build>()
+  for build in @gone {
+    if names.has(build.name) and (build.is_among(@builds) or build.is_among(gone)) { continue }
     names.add(build.name)
-    removed.push(build)
+    gone.push(build)
   }
 
-  History { builds: @builds, removed, test_names: @test_ids.keys() }
+  History { builds: @builds, gone, test_names: @test_ids.keys() }
 }

@@ -16,10 +16,10 @@ test "builds are ordered by branch, then by source changes, and only then by nam
 
 test "a restored build takes the place of its old record" {
   var collector = Collector.new()
-  collector.add_removed("a", record_at("main", 1))
-  collector.add_removed("b", record_at("main", 2))
+  collector.add_gone("a", record_at("main", 1))
+  collector.add_gone("b", record_at("main", 2))
   collector.add("a", record_at("main", 1))
-  expect collector.finish().removed.map(build => build.name) == ["b"]
+  expect collector.finish().gone.map(build => build.name) == ["b"]
 }
 
 test "a test has the same id in every build, and a skipped one has no result" {
@@ -90,15 +90,15 @@ test "names whose numbers have the same values go by their text" {
 
 test "a build's record reads back as the same build" (built: Record, other: Record) {
   var collector = Collector.new()
-  collector.add_removed("other", other)
+  collector.add_gone("other", other)
   collector.add("a", built)
   history = (copy collector).finish()
   copied = record.parse(json.encode(history.record_of(history.builds[0])))
   expect copied == built
 
   // Otherwise it would count twice.
-  collector.add_removed("a", copied)
-  expect collector.finish().removed.map(build => build.name) == ["other"]
+  collector.add_gone("a", copied)
+  expect collector.finish().gone.map(build => build.name) == ["other"]
 }
 
 // A build that's gone: which of the records it had, in what order, and under which of two names.
@@ -115,11 +115,11 @@ test "under each name, a record counts once however it's ordered, and every othe
   for Copied { pick, is_reversed, is_renamed } in gone {
     name = if is_renamed { "b" } else { "a" }
     built = DrawnRecord { ..drawn[pick % 3], is_reversed }.record()
-    collector.add_removed(name, built)
+    collector.add_gone(name, built)
     expected.push_unique((name, built))
   }
 
   history = collector.finish()
-  expect (history.builds + history.removed).map(build => (build.name, history.record_of(build)))
+  expect (history.builds + history.gone).map(build => (build.name, history.record_of(build)))
     == expected
 }

@@ -1,4 +1,5 @@
-// The names in a folder of builds.
+// The names in a folder of builds. A build is gone once it's off the disk, however it left, and it
+// was removed only if `thin` did that.
 
 // Holds the record of each removed build.
 pub const archive = ".removed"
@@ -11,7 +12,7 @@ pub const memory = ".remembered"
 // The copy for the build that had the name when `thin` last looked.
 pub const latest_copy = "latest.json"
 
-const vanished_prefix = "gone-"
+const gone_prefix = "gone-"
 const corrected_prefix = "corrected-"
 
 // A build's folder has this before its name while it's being removed.
@@ -67,22 +68,22 @@ pub fn archived_build(name: Str) -> Str? {
 
 pub fn remembered_folder(build: Str) -> Text { "{memory}/{build}" }
 
-pub fn remembered_path(build: Str) -> Text { "{remembered_folder(build)}/{latest_copy}" }
+pub fn latest_copy_path(build: Str) -> Text { "{remembered_folder(build)}/{latest_copy}" }
 
 // The copy for a build that someone else took away. `turn` counts the builds that have had its
 // name, including those in the archive.
-pub fn vanished_path(build: Str, turn: Int) -> Text {
-  "{remembered_folder(build)}/{vanished_prefix}{turn}.json"
+pub fn gone_copy_path(build: Str, turn: Int) -> Text {
+  "{remembered_folder(build)}/{gone_prefix}{turn}.json"
 }
 
-pub fn vanished_turn(file_name: Str) -> Int? {
-  number = try (try file_name.strip_prefix(vanished_prefix)).strip_suffix(".json")
+pub fn gone_copy_turn(file_name: Str) -> Int? {
+  number = try (try file_name.strip_prefix(gone_prefix)).strip_suffix(".json")
   number.parse_digits(10)
 }
 
 // The copy of a record that was corrected once its build had been restored. That record is still in
 // the archive, and this keeps it from counting. `number` only tells such copies apart.
-pub fn corrected_path(build: Str, number: Int) -> Text {
+pub fn corrected_copy_path(build: Str, number: Int) -> Text {
   "{remembered_folder(build)}/{corrected_prefix}{number}.json"
 }
 

@@ -12,32 +12,32 @@ import ./survey { Survey }
 pub type Step =
   | save(build: Size)                 // copy its record, in place of any earlier one
   | forget(build: Size)               // delete that copy
-  | set_aside(name: Text, turn: Int)  // keep a vanished build's copy from being replaced
+  | set_aside(name: Text, turn: Int)  // keep the copy of one that's gone from being replaced
 
 fn record_at(history: History, build: Size) -> Record { history.record_of(history.builds[build]) }
 
 // A restored build's latest copy is all that ties it to its old record in the archive. So if the
 // build has been corrected, that copy has to be kept. Renaming it needs no free space.
 fn keep_if_corrected(top: io.Folder, name: Str, built: Record) {
-  latest = layout.remembered_path(name)
+  latest = layout.latest_copy_path(name)
   if not top.exists(latest) or record.says(top.read(latest), built) { return }
 
   var free = 1
-  while top.exists(layout.corrected_path(name, free)) { free += 1 }
-  top.rename_new(latest, layout.corrected_path(name, free))
+  while top.exists(layout.corrected_copy_path(name, free)) { free += 1 }
+  top.rename_new(latest, layout.corrected_copy_path(name, free))
 }
 
-// If a record had vanished or been corrected and is back, its copy is the latest again. Returns
-// whether there was one.
+// If a record was set aside or corrected and is back, its copy is the latest again. Returns whether
+// there was one.
 fn take_back(top: io.Folder, name: Str, built: Record) -> Bool {
   folder = layout.remembered_folder(name)
   file_names = top.list_names(folder) catch io.Error { reason: :missing, .. } { return false }
   var is_back = false
   for file_name in file_names {
     path = "{folder}/{file_name}"
-    is_earlier = layout.vanished_turn(file_name) is not none or layout.is_corrected_copy(file_name)
+    is_earlier = layout.gone_copy_turn(file_name) is not none or layout.is_corrected_copy(file_name)
     if is_earlier and record.says(top.read(path), built) {
-      top.rename(path, layout.remembered_path(name))
+      top.rename(path, layout.latest_copy_path(name))
       is_back = true
     }
   }
@@ -47,20 +47,20 @@ fn take_back(top: io.Folder, name: Str, built: Record) -> Bool {
 
 fn save(top: io.Folder, name: Str, built: Record) {
   top.make_folders(layout.remembered_folder(name))
-  if not take_back(top, name, built) { top.save(layout.remembered_path(name), json.encode(built)) }
+  if not take_back(top, name, built) { top.save(layout.latest_copy_path(name), json.encode(built)) }
 }
 
 fn forget(top: io.Folder, name: Str) {
   // Otherwise a power cut could give the build its name back, but not its copy.
   top.sync()
-  top.remove(layout.remembered_path(name))
+  top.remove(layout.latest_copy_path(name))
   _ = top.remove_folder_if_empty(layout.remembered_folder(name), durable: false)
 }
 
 fn set_aside(top: io.Folder, name: Str, turn: Int) {
   var free = turn
-  while top.exists(layout.vanished_path(name, free)) { free += 1 }
-  top.rename_new(layout.remembered_path(name), layout.vanished_path(name, free))
+  while top.exists(layout.gone_copy_path(name, free)) { free += 1 }
+  top.rename_new(layout.latest_copy_path(name), layout.gone_copy_path(name, free))
 }
 
 // The rules spell out the names, so that they don't share a slip with layout.
@@ -128,7 +128,7 @@ pub fn apply(top: io.Folder, found: Survey, step: Step) {
 
 fn is_up_to_date(top: io.Folder, history: History, build: Size) -> Bool {
   // A copy that can't be read is made again.
-  saved = top.read(layout.remembered_path(history.builds[build].name)) catch _ { return false }
+  saved = top.read(layout.latest_copy_path(history.builds[build].name)) catch _ { return false }
   saved == json.encode(record_at(history, build)).bytes
 }
 
@@ -140,7 +140,7 @@ fn has_copies(found: Survey, name: Str) -> Bool {
 // yet, since their copies are out of date and would then count.
 pub fn before_removals(top: io.Folder, found: Survey, kept: [Bool]) -> (List<Step>, Set<Size>) {
   var left = List<Step>(), stale = Set<Size>()
-  for name, turn in found.vanished {
+  for name, turn in found.to_set_aside {
     step = Step.set_aside(name, turn)
     apply(top, found, step) catch _ { left.push(step) }
   }

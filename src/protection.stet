@@ -40,7 +40,7 @@ fn newest_remaining(sightings: [Sighting]) -> Size? {
 }
 
 // Returns the builds on either side of the flip between sightings `at - 1` and `at`. If one was
-// removed before anyone could know of the change, the nearest that's left stands in for it.
+// gone before anyone could know of the change, the nearest that's left stands in for it.
 fn builds_around(sightings: [Sighting], at: Size) -> (Size?, Size?) {
   require 0 < at < sightings.size
   claim if sightings[at - 1].build is not none { result.0 == sightings[at - 1].build }

@@ -7,7 +7,7 @@ fn reasons_in(history: History, streak: Streak) -> List<List<Reason>> {
 
 // Each timeline is a branch, a platform and a letter for each night: P for a pass, F for a failure,
 // S for a skip, M if the test is missing but another is listed, E if there are no tests, and a dash
-// if the platform wasn't built. Lower case marks a removed build.
+// if the platform wasn't built. Lower case marks a build that's gone.
 fn reasons_for(rows: [(Str, Str, Str)], streak: Streak = 3) -> List<List<Reason>> {
   var records = List<Record>(), is_present = List<Bool>()
   for _, of_branch in rows.group_by(row => Text(row.0)) {
@@ -99,7 +99,7 @@ test "under the largest --lasting, a test is never dropped" {
   expect reasons_for([("main", "x86", "PPMMMM")], Int.max_value())[1] == [Reason.last_to_run(check)]
 }
 
-test "removed builds still count toward whether a change lasted" {
+test "builds that are gone still count toward whether a change lasted" {
   expect marks_for("PpPFfFPpPP") == "#####.#"
   expect marks_for("PpPFpFpFpppPP") == "#.....#"
 }

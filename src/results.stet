@@ -3,7 +3,7 @@ import ./history { Build, History, Run, TestId }
 import ./lasting { Streak }
 import ./timelines { Timeline }
 
-// One build's run on a timeline. `build` is none for one that has been removed.
+// One build's run on a timeline. `build` is none for one that's gone.
 pub data Night { source: read Build, run: read Run, build: Size? }
 
 // One result of one test. `night` counts the builds on the timeline.
@@ -25,10 +25,10 @@ spec fn nights_among(builds: [Build], are_on_disk: Bool, branch: Str, platform: 
   earlier + [Night { source: builds[last], run: builds[last].runs[at], build }]
 }
 
-// Every record of this branch and platform, removed or not, in the order of the source's history.
-// A rebuild that took a removed build's name comes after it.
+// Every record of this branch and platform, gone or not, in the order of the source's history.
+// A rebuild that took the name of one that's gone comes after it.
 pub spec fn nights_in(history: History, branch: Str, platform: Str) -> [Night] {
-  nights = nights_among(history.removed, false, branch, platform)
+  nights = nights_among(history.gone, false, branch, platform)
     + nights_among(history.builds, true, branch, platform)
 
   // Only a list that fits in memory can be sorted, and no run gets this far with one that doesn't.
@@ -36,7 +36,7 @@ pub spec fn nights_in(history: History, branch: Str, platform: Str) -> [Night] {
   nights.sorted_by(night => night.source.order())
 }
 
-// Removed builds are included. Without them, a change that lasted would look like a flaky night
+// Builds that are gone count. Without them, a change that lasted would look like a flaky night
 // once the builds that confirmed it were gone.
 pub fn nights_on(timeline: Timeline, history: History) -> List<Night> {
   proved require timeline.is_of(history.builds)
@@ -44,8 +44,8 @@ pub fn nights_on(timeline: Timeline, history: History) -> List<Night> {
 
   Timeline { branch, platform, stops } = timeline
   var nights = List<Night>()
-  for at, source in history.removed {
-    invariant nights == nights_among(history.removed[..at], false, branch, platform)
+  for at, source in history.gone {
+    invariant nights == nights_among(history.gone[..at], false, branch, platform)
 
     if source.branch == branch and source.run_on(platform) is some(run) {
       nights.push(Night { source, run, build: none })
@@ -56,7 +56,7 @@ pub fn nights_on(timeline: Timeline, history: History) -> List<Night> {
   for at, stop in stops {
     invariant done == if at == 0 { 0 } else { stops[at - 1].build + 1 }
     invariant nights
-      == nights_among(history.removed, false, branch, platform)
+      == nights_among(history.gone, false, branch, platform)
         + nights_among(history.builds[..done], true, branch, platform)
 
     proof nothing_between(history.builds, done, stop.build, branch, platform)
@@ -222,7 +222,7 @@ pub proof fn nights_follow_builds(history: History, branch: Str, platform: Str) 
 
   claim keep_builds_in_order(nights)
 
-  unsorted = nights_among(history.removed, false, branch, platform)
+  unsorted = nights_among(history.gone, false, branch, platform)
     + nights_among(history.builds, true, branch, platform)
   on_disk_follows_builds(history.builds, branch, platform)
   if unsorted.size <= Size.max_items() {

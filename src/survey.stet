@@ -12,7 +12,7 @@ pub data Survey {
   other_folders: List<Text>,      // folders that have no record
   incomplete: Map<Text, FileId>,  // folders whose record is cut off
   remembered: Set<Text>,          // the names that have a latest copy
-  vanished: Map<Text, Int>,       // those of them that no folder has any more, each with its turn
+  to_set_aside: Map<Text, Int>,   // those of them that no folder has any more, each with its turn
   restored: Set<Text>,            // those of them whose build had gone, and was then seen back
   corrected: Set<Text>,           // the names that have a copy of a corrected record
 }
@@ -67,10 +67,10 @@ fn find_remembered(folder: io.Folder, edit gone: GonePaths) -> Copies {
       copies.corrected.get_or_insert(entry.name, []).push("{place}/{file_name}")
     }
 
-    for turn in file_names.filter_map(name => layout.vanished_turn(name)).sorted() {
+    for turn in file_names.filter_map(name => layout.gone_copy_turn(name)).sorted() {
       // The user may have deleted the records of earlier turns.
       edit paths = gone.get_or_insert(entry.name, [])
-      paths.insert((turn - 1).clamp(0, paths.size), layout.vanished_path(entry.name, turn))
+      paths.insert((turn - 1).clamp(0, paths.size), layout.gone_copy_path(entry.name, turn))
     }
   }
 
@@ -79,7 +79,7 @@ fn find_remembered(folder: io.Folder, edit gone: GonePaths) -> Copies {
 
 // The record that `thin` last saw of a build that's on the disk. A damaged copy is made again.
 fn last_seen(folder: io.Folder, name: Str) -> Record? {
-  read_record(folder, layout.remembered_path(name)) catch BadRecord(_) { none }
+  read_record(folder, layout.latest_copy_path(name)) catch BadRecord(_) { none }
 }
 
 // The total size of the removed builds' records.
@@ -117,14 +117,14 @@ pub fn survey(folder: io.Folder) -> Survey {
   }
 
   copies = find_remembered(folder, edit gone)
-  var vanished = Map<Text, Int>()
+  var to_set_aside = Map<Text, Int>()
   for name in copies.latest {
     if ids.has(name) { continue }
     edit paths = gone.get_or_insert(name, [])
-    paths.push(layout.remembered_path(name))
+    paths.push(layout.latest_copy_path(name))
 
     // While the folder is there, its record may yet be mended.
-    if not (other_folders.has(name) or incomplete.has(name)) { vanished[name] = paths.size }
+    if not (other_folders.has(name) or incomplete.has(name)) { to_set_aside[name] = paths.size }
   }
 
   var restored = Set<Text>()
@@ -139,7 +139,7 @@ pub fn survey(folder: io.Folder) -> Survey {
         // That's the build on the disk, whatever its record says now.
         restored.add(name)
       } else if not corrected.has(found) {
-        collector.add_removed(name, found)
+        collector.add_gone(name, found)
       }
     }
   }
@@ -153,7 +153,7 @@ pub fn survey(folder: io.Folder) -> Survey {
     other_folders,
     incomplete,
     remembered: copies.latest,
-    vanished,
+    to_set_aside,
     restored,
     corrected: Set.of(copies.corrected.keys()),
   }

@@ -315,7 +315,7 @@ fn do_by_hand(work: Handiwork) {
 // The versions of n2's record that a run would count, with any that counts twice listed twice.
 fn counted_versions() -> List<Int> {
   history = survey.survey(io.Folder.open_to_read("b")).history
-  (history.builds + history.removed)
+  (history.builds + history.gone)
     .filter(build => build.name == "n2")
     .filter_map(
       build => build.runs[0].skipped.filter_map(id => history.test_names[id].to_int()).min()

@@ -113,7 +113,7 @@ pub fn history_of(records: [Record], is_present: [Bool], copy_name: Str? = none)
     if is_present[night] {
       collector.add(name_of(night), record)
     } else {
-      collector.add_removed(name_of(night), record)
+      collector.add_gone(name_of(night), record)
     }
   }
 
