@@ -1,6 +1,7 @@
 import cli
 import io
 import system
+import ./archive
 import ./budget { Budget }
 import ./contents { Contents }
 import ./costs
@@ -10,11 +11,12 @@ import ./links { Home, Pin }
 import ./memory
 import ./plan { Plan }
 import ./recency { RecentCount }
+import ./record { BadRecord }
 import ./removal
 import ./report
 import ./rules
 import ./streaks { Streaks }
-import ./survey { BadRecord, Survey }
+import ./survey { Survey }
 
 // Thins a folder of nightly builds to a budget. It keeps both sides of each lasting change in test
 // results and each build that a link names, and spaces the rest by source changes.
@@ -73,7 +75,7 @@ spec fn has_links_in(pins: [Pin], other: Path?, top: io.Folder, found: Survey) -
     searched == other
       and identical(home.top, top)
       and links.is_index(ids, found.folder_ids)
-      and hidden == found.hidden_ids
+      and hidden == found.folders.hidden.values()
       and every pin in named { pins.has(pin) }
   }
 }
@@ -152,12 +154,13 @@ fn outside_links(home: Home, other_folders: [cli.File], found: Survey) -> List<P
   claim if succeeds { has_outside_links(result, home.top, other_folders, found) }
 
   ids = links.index(found.folder_ids)
-  incomplete_ids = found.incomplete.values()
-  var pins = links.in_folder(none, home, ids, found.hidden_ids, incomplete_ids)
+  hidden_ids = found.folders.hidden.values()
+  incomplete_ids = found.folders.incomplete.values()
+  var pins = links.in_folder(none, home, ids, hidden_ids, incomplete_ids)
   for at, folder in other_folders {
     invariant has_outside_links(pins, home.top, other_folders[..at], found)
 
-    pins.append(links.in_folder(folder.path(), home, ids, found.hidden_ids, incomplete_ids))
+    pins.append(links.in_folder(folder.path(), home, ids, hidden_ids, incomplete_ids))
     pins.append(links.holders_of(folder, home, ids))
   }
 
@@ -239,7 +242,7 @@ fn preview(path: Path, limit: Limit, options: Options, trial: Trial) -> Ending {
   found = survey.survey(top)
   plan = make_plan(home, found, limit, options, streaks)
   warn_of_unmatched(streaks, found)
-  show(report.text(plan, found.other_folders, found.incomplete.keys()), plan)
+  show(report.text(plan, found.folders), plan)
 }
 
 fn show_costs(path: Path, options: Options, trial: Trial) -> Ending {
@@ -296,14 +299,14 @@ fn thin(path: Path, limit: Limit, options: Options) -> Ending {
   memory.once_hidden(top, found, progress.hidden, edit left)
   removal.finish(top, edit progress)
   problems = progress.problems + memory.after_removals(top, found, left)
-  archived_bytes = some(survey.archived_bytes(top)) catch e {
+  archived_bytes = some(archive.total_bytes(top)) catch e {
     complain("couldn't measure the records: {e.unquoted()}")
     none
   }
 
   warn_of_unmatched(streaks, found)
   outcome = report.outcome(progress.removed, archived_bytes)
-  ending = show(report.text(plan, found.other_folders, found.incomplete.keys()) + outcome, plan)
+  ending = show(report.text(plan, found.folders) + outcome, plan)
   for problem in problems { complain(problem) }
   if problems.is_empty() { ending } else { :unfinished }
 }

@@ -1,4 +1,5 @@
 // The record that each build folder holds, in which the build describes itself.
+import io
 import json { Json }
 
 pub const file_name = "build.json"
@@ -23,6 +24,16 @@ pub Outcome is Json {
 pub Record is Json { is_saved = true }
 
 pub fn parse(contents: [u8]) -> Record { json.decode<Record>(contents) }
+
+pub data BadRecord { path: Text, problem: Text, is_cut_off: Bool }
+
+// Returns none if there's no such file.
+pub fn read(folder: io.Folder, path: Str) -> Record? {
+  contents = folder.read(path) catch io.Error { reason: :missing, .. } { return none }
+  parse(contents) catch e {
+    fail BadRecord { path: folder.name_of(path), problem: "{e}", is_cut_off: is_cut_off(contents) }
+  }
+}
 
 // Whether these contents are that record, however they're ordered or laid out.
 pub fn says(contents: [u8], expected: Record) -> Bool {

@@ -3,6 +3,7 @@ import printf
 import unicode
 import ./costs { Cost }
 import ./layout
+import ./listing { Listing }
 import ./plan { Plan }
 import ./protection { Reason }
 import ./space { Selection }
@@ -112,8 +113,7 @@ fn left_alone(folders: [Text], having: Str) -> Text {
   "Left alone, with {having} build.json: {printf.replace_control_chars(folders.join(", "))}\n"
 }
 
-// `other_folders` have no record, and those that are `incomplete` have one that's cut off.
-pub fn text(plan: Plan, other_folders: [Text], incomplete: [Text]) -> Text {
+pub fn text(plan: Plan, folders: Listing) -> Text {
   var sections = List<Text>()
   if not plan.builds.is_empty() { sections.push(builds_table(plan)) }
 
@@ -121,7 +121,9 @@ pub fn text(plan: Plan, other_folders: [Text], incomplete: [Text]) -> Text {
   for timeline in plan.timelines { sections.push(gaps_table(plan, timeline, full_bar)) }
 
   sections.push(
-    totals(plan) + left_alone(other_folders, "no") + left_alone(incomplete, "an incomplete")
+    totals(plan)
+      + left_alone(folders.others, "no")
+      + left_alone(folders.incomplete.keys(), "an incomplete")
   )
   sections.join("\n")
 }
