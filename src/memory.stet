@@ -1,8 +1,9 @@
-// Keeps a copy of each build's record, so that its results still count if someone else takes it
-// away. The copies are made before the removals, in case those are cut short. What fails then is
-// tried again after them, when there may be room.
+// Brings the copies of the builds' records up to date. copies.stet tells the life of a copy.
+// The copies are made before the removals, in case those are cut short. What fails then is tried
+// again after them, when there may be room.
 import io
 import json
+import ./copies { Copies }
 import ./history { History }
 import ./layout
 import ./record { Record }
@@ -115,11 +116,12 @@ pub fn apply(top: io.Folder, found: Survey, step: Step) {
     :save(build) | :forget(build) => {
       name = found.history.builds[build].name
       built = record_at(found.history, build)
-      if found.restored.has(name) { keep_if_corrected(top, name, built) }
+      had = found.remembered.get(name) else Copies {}
+      if had.latest is :restored { keep_if_corrected(top, name, built) }
       if step is :save(_) { return save(top, name, built) }
 
       // If saving failed, a corrected copy may be left that would keep this record from counting.
-      if found.corrected.has(name) { _ = take_back(top, name, built) }
+      if not had.corrected_paths.is_empty() { _ = take_back(top, name, built) }
       forget(top, name)
     }
     :set_aside(name, turn) => set_aside(top, name, turn)
@@ -132,21 +134,18 @@ fn is_up_to_date(top: io.Folder, history: History, build: Size) -> Bool {
   saved == json.encode(record_at(history, build)).bytes
 }
 
-fn has_copies(found: Survey, name: Str) -> Bool {
-  found.remembered.has(name) or found.corrected.has(name)
-}
-
 // Returns the steps that are left for after the removals, and the builds that mustn't be removed
 // yet, since their copies are out of date and would then count.
 pub fn before_removals(top: io.Folder, found: Survey, kept: [Bool]) -> (List<Step>, Set<Size>) {
   var left = List<Step>(), stale = Set<Size>()
-  for name, turn in found.to_set_aside {
+  for name, had in found.remembered {
+    :gone(turn) = had.latest else continue
     step = Step.set_aside(name, turn)
     apply(top, found, step) catch _ { left.push(step) }
   }
 
   for at, build in found.history.builds {
-    has_copy = has_copies(found, build.name)
+    has_copy = found.remembered.has(build.name)
     if has_copy and is_up_to_date(top, found.history, at) { continue }
 
     // A build that's about to leave its record in the archive needs no first copy.
@@ -173,7 +172,7 @@ pub fn before_removals(top: io.Folder, found: Survey, kept: [Bool]) -> (List<Ste
 pub fn once_hidden(top: io.Folder, found: Survey, hidden: Set<Size>, edit left: List<Step>) {
   left.retain(step => not (step is :save(build) and hidden.has(build)))
   for build in hidden {
-    if not has_copies(found, found.history.builds[build].name) { continue }
+    if not found.remembered.has(found.history.builds[build].name) { continue }
     apply(top, found, :forget(build)) catch _ { left.push(:forget(build)) }
   }
 }
