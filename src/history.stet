@@ -79,7 +79,8 @@ fn Run.has_results_of(self, other: Run) -> Bool {
     and @skipped.sorted() == other.skipped.sorted()
 }
 
-// Unlike `==`, this ignores the builds' names, and the order of their platforms and tests.
+// Whether two builds of one history have records that are `==`, without making those records again.
+// The builds' own `==` won't do, since it goes by their names and the order of their tests too.
 pub fn Build.has_record_of(self, other: Build) -> Bool {
   @changes == other.changes
     and @branch == other.branch

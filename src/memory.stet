@@ -4,7 +4,7 @@
 import io
 import json
 import ./copies { Copies }
-import ./history { History }
+import ./history { Build, History }
 import ./layout
 import ./record { Record }
 import ./survey { Survey }
@@ -15,7 +15,14 @@ pub type Step =
   | forget(build: Size)               // delete that copy
   | set_aside(name: Text, turn: Int)  // keep the copy of one that's gone from being replaced
 
-fn record_at(history: History, build: Size) -> Record { history.record_of(history.builds[build]) }
+// A build that's on the disk, with its record and the copies that it had when the run began.
+data Subject { name: Text, built: Record, had: Copies }
+
+fn subject_at(found: Survey, at: Size) -> Subject {
+  build = found.history.builds[at]
+  had = found.remembered.get(build.name) else Copies {}
+  Subject { name: build.name, built: found.history.record_of(build), had }
+}
 
 // A restored build's latest copy is all that ties it to its old record in the archive. So if the
 // build has been corrected, that copy has to be kept. Renaming it needs no free space.
@@ -46,12 +53,20 @@ fn take_back(top: io.Folder, name: Str, built: Record) -> Bool {
   is_back
 }
 
-fn save(top: io.Folder, name: Str, built: Record) {
+fn save(top: io.Folder, subject: Subject) {
+  Subject { name, built, had } = subject
+  if had.latest is :restored { keep_if_corrected(top, name, built) }
   top.make_folders(layout.remembered_folder(name))
   if not take_back(top, name, built) { top.save(layout.latest_copy_path(name), json.encode(built)) }
 }
 
-fn forget(top: io.Folder, name: Str) {
+fn forget(top: io.Folder, subject: Subject) {
+  Subject { name, built, had } = subject
+  if had.latest is :restored { keep_if_corrected(top, name, built) }
+
+  // If saving failed, a corrected copy may be left that would keep this record from counting.
+  if not had.corrected_paths.is_empty() { _ = take_back(top, name, built) }
+
   // Otherwise a power cut could give the build its name back, but not its copy.
   top.sync()
   top.remove(layout.latest_copy_path(name))
@@ -113,25 +128,18 @@ pub fn apply(top: io.Folder, found: Survey, step: Step) {
   }
 
   match step {
-    :save(build) | :forget(build) => {
-      name = found.history.builds[build].name
-      built = record_at(found.history, build)
-      had = found.remembered.get(name) else Copies {}
-      if had.latest is :restored { keep_if_corrected(top, name, built) }
-      if step is :save(_) { return save(top, name, built) }
-
-      // If saving failed, a corrected copy may be left that would keep this record from counting.
-      if not had.corrected_paths.is_empty() { _ = take_back(top, name, built) }
-      forget(top, name)
-    }
+    :save(build) => save(top, subject_at(found, build))
+    :forget(build) => forget(top, subject_at(found, build))
     :set_aside(name, turn) => set_aside(top, name, turn)
   }
 }
 
-fn is_up_to_date(top: io.Folder, history: History, build: Size) -> Bool {
+// Whether the copy is just what `save` would write. This compares bytes, and not records, so that a
+// run needn't parse every build's copy. The same record in another order is simply saved again.
+fn is_up_to_date(top: io.Folder, history: History, build: Build) -> Bool {
   // A copy that can't be read is made again.
-  saved = top.read(layout.latest_copy_path(history.builds[build].name)) catch _ { return false }
-  saved == json.encode(record_at(history, build)).bytes
+  saved = top.read(layout.latest_copy_path(build.name)) catch _ { return false }
+  saved == json.encode(history.record_of(build)).bytes
 }
 
 // Returns the steps that are left for after the removals, and the builds that mustn't be removed
@@ -146,7 +154,7 @@ pub fn before_removals(top: io.Folder, found: Survey, kept: [Bool]) -> (List<Ste
 
   for at, build in found.history.builds {
     has_copy = found.remembered.has(build.name)
-    if has_copy and is_up_to_date(top, found.history, at) { continue }
+    if has_copy and is_up_to_date(top, found.history, build) { continue }
 
     // A build that's about to leave its record in the archive needs no first copy.
     if not has_copy and not kept[at] {

@@ -9,6 +9,8 @@ pub type ChangeCount = Int where it >= 0, "can't be negative"
 
 pub type Outcome = passed | failed | skipped
 
+// Two records are the same if they're `==`, which ignores the order of a Map. `says` asks that of a
+// file, and `Build.has_record_of` asks it of the compact form that a history holds.
 pub data Record {
   branch: Text,
   changes: ChangeCount,
@@ -35,7 +37,7 @@ pub fn read(folder: io.Folder, path: Str) -> Record? {
   }
 }
 
-// Whether these contents are that record, however they're ordered or laid out.
+// Whether these contents are that record, however they're ordered or laid out. Damaged ones aren't.
 pub fn says(contents: [u8], expected: Record) -> Bool {
   found = parse(contents) catch _ { return false }
   found == expected
