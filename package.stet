@@ -6,4 +6,4 @@ limits src/main.stet
   may read anything
   may edit $1
   only src/main, src/memory, src/removal may use files except files.read
-  only src/links may use system.any_path
+  only src/trails may use system.any_path

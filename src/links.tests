@@ -1,3 +1,4 @@
+import file_details
 import system { FakeDisk }
 import ./support/samples
 

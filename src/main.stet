@@ -7,7 +7,7 @@ import ./contents { Contents }
 import ./costs
 import ./flaky { BadLine }
 import ./lasting { Streak }
-import ./links { Home, Pin }
+import ./links { Pin }
 import ./memory
 import ./plan { Plan }
 import ./recency { RecentCount }
@@ -17,6 +17,7 @@ import ./report
 import ./rules
 import ./streaks { Streaks }
 import ./survey { Survey }
+import ./trails { Home }
 
 // Thins a folder of nightly builds to a budget. It keeps both sides of each lasting change in test
 // results and each build that a link names, and spaces the rest by source changes.
