@@ -5,6 +5,7 @@ import io
 import system { FsError }
 import ./contents { Inside, Symlink }
 import ./layout
+import ./listing { Listing }
 import ./protection { Reason }
 import ./space { FileId }
 import ./trails { Home, Trail }
@@ -69,28 +70,15 @@ pub fn between_builds(home: Home, inside: [Inside], builds: BuildIds) -> List<Pi
   pins
 }
 
-// Returns the links at any depth in a folder that name builds, apart from those in the builds and
-// in the `hidden` ones, which are being removed. An `incomplete` folder is a build but for its
-// record, so whatever a build may hold doesn't stop the search there either. The folder is the
-// builds' own if `other` is none.
-pub fn in_folder(
-  other: Path?,
-  home: Home,
-  builds: BuildIds,
-  hidden: [FileId],
-  incomplete: [FileId],
-) -> List<Pin> {
-  opened = if other is some(path) { some(io.Folder.open_to_read(path)) } else { none }
-  folder = if opened is some(elsewhere) { elsewhere } else { home.top }
-  real_folder = if other is some(path) { io.real_path(path) } else { home.real_path }
-  var pins = List<Pin>()
-  for Located { link, is_in_build } in symlinks_below(folder, builds, hidden, incomplete) {
-    for build in named_by(link, real_folder, home, builds, is_in_build) {
-      pins.push(Pin { build, reason: :linked(folder.name_of(link.path)) })
-    }
-  }
+// Returns the links in the builds' own folder that name builds, apart from those inside a build.
+pub fn beside_builds(home: Home, builds: BuildIds, folders: Listing) -> List<Pin> {
+  pins_below(home.top, home.real_path, home, builds, folders)
+}
 
-  pins
+// Returns the links in a `--links` folder that name builds, apart from those inside a build.
+pub fn in_folder(path: Path, home: Home, builds: BuildIds, folders: Listing) -> List<Pin> {
+  folder = io.Folder.open_to_read(path)
+  pins_below(folder, io.real_path(path), home, builds, folders)
 }
 
 // Returns the builds that are or contain a folder of links, or a link on the way to it.
@@ -99,18 +87,35 @@ pub fn holders_of(folder: cli.File, home: Home, builds: BuildIds) -> List<Pin> {
     .map(build => Pin { build, reason: :holds_links(folder.text()) })
 }
 
+fn pins_below(
+  folder: io.Folder,
+  real_folder: Str,
+  home: Home,
+  builds: BuildIds,
+  folders: Listing,
+) -> List<Pin> {
+  var pins = List<Pin>()
+  for Located { link, is_in_build } in symlinks_below(folder, builds, folders) {
+    for build in named_by(link, real_folder, home, builds, is_in_build) {
+      pins.push(Pin { build, reason: :linked(folder.name_of(link.path)) })
+    }
+  }
+
+  pins
+}
+
 fn is_closed_lost_and_found(name: Str, reason: FsError) -> Bool {
   name == layout.lost_and_found and reason is :denied
 }
 
 data Located { link: Symlink, is_in_build: Bool = false }
 
-fn symlinks_below(
-  folder: io.Folder,
-  builds: BuildIds,
-  hidden: [FileId],
-  incomplete: [FileId],
-) -> List<Located> {
+// Returns the links at any depth, apart from those in the builds and in the hidden ones, which are
+// being removed. An incomplete folder is a build but for its record, so whatever a build may hold
+// doesn't stop the search there either.
+fn symlinks_below(folder: io.Folder, builds: BuildIds, folders: Listing) -> List<Located> {
+  hidden = folders.hidden.values()
+  incomplete = folders.incomplete.values()
   var symlinks = List<Located>()
   trees.walk(folder, with_files: false, excuses: is_closed_lost_and_found, found => {
     if found.metadata.kind is :link {

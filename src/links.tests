@@ -33,7 +33,7 @@ fn link(at: Str, target: Str) {
 
 fn pins_in(path: Path) -> List<Pin> {
   top = io.Folder.open_to_read("n")
-  in_folder(path, Home.new(top, "n"), build_ids(), [], [])
+  in_folder(path, Home.new(top, "n"), build_ids(), Listing {})
 }
 
 fn named_from(path: Path) -> List<Text> { pins_in(path).map(pin => names[pin.build]) }

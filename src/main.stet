@@ -69,14 +69,23 @@ claim never uses removal.erase_hidden except [thin]
 
 fn complain(message: Str) { io.print_error("nightlies: {system.unquoted_line(message)}") }
 
-// Whether these include the links in a folder that name any of the builds that were found. The
-// folder is the builds' own if `other` is none.
-spec fn has_links_in(pins: [Pin], other: Path?, top: io.Folder, found: Survey) -> Bool {
-  any links.in_folder(searched, home, ids, hidden, _) returned named {
+// Whether these include the links beside the builds that name any of those that were found.
+spec fn has_links_beside(pins: [Pin], top: io.Folder, found: Survey) -> Bool {
+  any links.beside_builds(home, ids, folders) returned named {
+    identical(home.top, top)
+      and links.is_index(ids, found.folder_ids)
+      and identical(folders, found.folders)
+      and every pin in named { pins.has(pin) }
+  }
+}
+
+// Whether the same goes for the links in another folder.
+spec fn has_links_in(pins: [Pin], other: Path, top: io.Folder, found: Survey) -> Bool {
+  any links.in_folder(searched, home, ids, folders) returned named {
     searched == other
       and identical(home.top, top)
       and links.is_index(ids, found.folder_ids)
-      and hidden == found.folders.hidden.values()
+      and identical(folders, found.folders)
       and every pin in named { pins.has(pin) }
   }
 }
@@ -97,7 +106,7 @@ spec fn has_outside_links(
   other_folders: [cli.File],
   found: Survey,
 ) -> Bool {
-  has_links_in(pins, none, top, found) and every folder in other_folders {
+  has_links_beside(pins, top, found) and every folder in other_folders {
     has_links_in(pins, folder.path(), top, found) and has_holders_of(pins, folder, found)
   }
 }
@@ -155,13 +164,11 @@ fn outside_links(home: Home, other_folders: [cli.File], found: Survey) -> List<P
   claim if succeeds { has_outside_links(result, home.top, other_folders, found) }
 
   ids = links.index(found.folder_ids)
-  hidden_ids = found.folders.hidden.values()
-  incomplete_ids = found.folders.incomplete.values()
-  var pins = links.in_folder(none, home, ids, hidden_ids, incomplete_ids)
+  var pins = links.beside_builds(home, ids, found.folders)
   for at, folder in other_folders {
     invariant has_outside_links(pins, home.top, other_folders[..at], found)
 
-    pins.append(links.in_folder(folder.path(), home, ids, hidden_ids, incomplete_ids))
+    pins.append(links.in_folder(folder.path(), home, ids, found.folders))
     pins.append(links.holders_of(folder, home, ids))
   }
 
