@@ -37,27 +37,28 @@ fn count(edit meter: Meter, metadata: Metadata) {
   }
 }
 
+// Calls `measure` for the build's folder and for each thing in it that's on the builds' own mount.
 fn look_inside(
   top: io.Folder,
   name: Str,
-  home: Mount,
+  own_mount: Mount,
   with_files: Bool,
-  edit meter: Meter,
+  measure: fn(Metadata),
 ) -> Inside {
   folder = top.subfolder(name)
-  if mounts.of_folder(folder) != home { return Inside { mount_points: [name] } }
+  if mounts.of_folder(folder) != own_mount { return Inside { mount_points: [name] } }
 
   var inside = Inside {}
-  count(edit meter, file_details.metadata_of(folder))
+  measure(file_details.metadata_of(folder))
   trees.walk(folder, with_files, found => {
     path = "{name}/{found.path}"
-    if found.metadata.kind is :folder and mounts.of_entry(found.entry) != home {
+    if found.metadata.kind is :folder and mounts.of_entry(found.entry) != own_mount {
       inside.mount_points.push(path)
       return :skip
     }
 
     if found.metadata.kind is :link { inside.links.push(Symlink.at(found.entry, path)) }
-    count(edit meter, found.metadata)
+    measure(found.metadata)
     :enter
   })
 
@@ -80,24 +81,31 @@ fn links_in_mount(top: io.Folder, mount_point: Str) -> List<Symlink> {
   links
 }
 
-fn search(top: io.Folder, name: Str, home: Mount, with_files: Bool, edit meter: Meter) -> Inside {
-  meter.begin_build()
-  var found = look_inside(top, name, home, with_files, edit meter)
+fn search(
+  top: io.Folder,
+  name: Str,
+  own_mount: Mount,
+  with_files: Bool,
+  measure: fn(Metadata),
+) -> Inside {
+  var found = look_inside(top, name, own_mount, with_files, measure)
   for path in found.mount_points { found.links.append(links_in_mount(top, path)) }
   found
 }
 
 // The links in a folder that's searched like a build, though it takes none of the budget.
 pub fn links_in(top: io.Folder, path: Str) -> List<Symlink> {
-  var meter = Meter.new()
-  search(top, path, mounts.of_folder(top), with_files: false, edit meter).links
+  search(top, path, mounts.of_folder(top), with_files: false, _ => {}).links
 }
 
 pub fn of_builds(top: io.Folder, builds: [Build]) -> Contents {
-  home = mounts.of_folder(top)
+  own_mount = mounts.of_folder(top)
   var meter = Meter.new(), inside = List<Inside>()
   for build in builds {
-    inside.push(search(top, build.name, home, with_files: true, edit meter))
+    meter.begin_build()
+    inside.push(
+      search(top, build.name, own_mount, with_files: true, file => count(edit meter, file))
+    )
   }
 
   Contents { space: meter.finish(), inside }

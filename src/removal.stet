@@ -66,13 +66,13 @@ const owner_may_write = 0o200
 // Fails before it changes anything if there's a mount in the build.
 fn delete_all_but_record(top: io.Folder, name: Str) {
   folder = top.subfolder(layout.hidden_name(name))
-  home = mounts.of_folder(top)
-  if mounts.of_folder(folder) != home { fail folder.error("", :cross_device) }
+  own_mount = mounts.of_folder(top)
+  if mounts.of_folder(folder) != own_mount { fail folder.error("", :cross_device) }
 
   var folder_modes: List<(Text, Int)> = [("", file_details.metadata_of(folder).mode)]
   trees.walk(folder, found => {
     if found.metadata.kind is :folder {
-      if mounts.of_entry(found.entry) != home {
+      if mounts.of_entry(found.entry) != own_mount {
         fail file_trees.error_at(found.entry, :cross_device)
       }
 
