@@ -3,18 +3,19 @@ import io
 import system
 import ./archive
 import ./budget { Budget }
-import ./contents { Contents }
+import ./contents
 import ./costs
 import ./flaky { BadLine }
 import ./lasting { Streak }
-import ./links { Pin }
+import ./link_search
+import ./links
 import ./memory
 import ./plan { Plan }
 import ./recency { RecentCount }
 import ./record { BadRecord }
 import ./removal
 import ./report
-import ./rules
+import ./safety
 import ./streaks { Streaks }
 import ./survey { Survey }
 import ./trails { Home }
@@ -69,132 +70,21 @@ claim never uses removal.erase_hidden except [thin]
 
 fn complain(message: Str) { io.print_error("nightlies: {system.unquoted_line(message)}") }
 
-// Whether these include the links beside the builds that name any of those that were found.
-spec fn has_links_beside(pins: [Pin], top: io.Folder, found: Survey) -> Bool {
-  any links.beside_builds(home, ids, folders) returned named {
-    identical(home.top, top)
-      and links.is_index(ids, found.folder_ids)
-      and identical(folders, found.folders)
-      and every pin in named { pins.has(pin) }
-  }
-}
-
-// Whether the same goes for the links in another folder.
-spec fn has_links_in(pins: [Pin], other: Path, top: io.Folder, found: Survey) -> Bool {
-  any links.in_folder(searched, home, ids, folders) returned named {
-    searched == other
-      and identical(home.top, top)
-      and links.is_index(ids, found.folder_ids)
-      and identical(folders, found.folders)
-      and every pin in named { pins.has(pin) }
-  }
-}
-
-// Whether these include the builds that were found to hold a folder of links.
-spec fn has_holders_of(pins: [Pin], folder: cli.File, found: Survey) -> Bool {
-  any links.holders_of(held, _, ids) returned holders {
-    identical(held, folder)
-      and links.is_index(ids, found.folder_ids)
-      and every pin in holders { pins.has(pin) }
-  }
-}
-
-// Whether each place outside the builds has been searched, and these include all that was found.
-spec fn has_outside_links(
-  pins: [Pin],
-  top: io.Folder,
-  other_folders: [cli.File],
-  found: Survey,
-) -> Bool {
-  has_links_beside(pins, top, found) and every folder in other_folders {
-    has_links_in(pins, folder.path(), top, found) and has_holders_of(pins, folder, found)
-  }
-}
-
-// Whether the same goes for each place that may hold a link.
-spec fn has_all_links(
-  pins: [Pin],
-  top: io.Folder,
-  other_folders: [cli.File],
-  found: Survey,
-  measured: Contents,
-) -> Bool {
-  (any links.between_builds(home, inside, ids) returned named {
-    identical(home.top, top)
-      and inside == measured.inside
-      and links.is_index(ids, found.folder_ids)
-      and every pin in named { pins.has(pin) }
-  }) and has_outside_links(pins, top, other_folders, found)
-}
-
-// Whether the plan goes by the sizes that were measured, and keeps each build with a mount in it.
-spec fn respects(plan: Plan, measured: Contents) -> Bool {
-  plan.space == measured.space and every build in 0..min(plan.kept.size, measured.inside.size) {
-    measured.inside[build].mount_points.is_empty() or plan.kept[build]
-  }
-}
-
-spec fn keeps_all(plan: Plan, pins: [Pin]) -> Bool {
-  every pin in pins { pin.build < plan.kept.size and plan.kept[pin.build] }
-}
-
-// Whether the plan is for these builds and options, and keeps all that it has to.
-spec fn is_safe(
-  plan: Plan,
-  top: io.Folder,
-  found: Survey,
-  limit: Limit,
-  options: Options,
-  streaks: Streaks,
-) -> Bool {
-  plan.builds == found.history.builds
-    and plan.budget == limit.budget.bytes
-    and rules.are_recent(plan.recent, plan.builds, limit.recent)
-    and (every build in 0..plan.kept.size {
-      if rules.must_stay(found.history, streaks, build) { plan.kept[build] }
-    })
-    and any contents.of_builds(_, builds) returned measured {
-      builds == plan.builds and respects(plan, measured) and any pins: List<Pin> {
-        has_all_links(pins, top, options.links, found, measured) and keeps_all(plan, pins)
-      }
-    }
-}
-
-fn outside_links(home: Home, other_folders: [cli.File], found: Survey) -> List<Pin> {
-  claim if succeeds { has_outside_links(result, home.top, other_folders, found) }
-
-  ids = links.index(found.folder_ids)
-  var pins = links.beside_builds(home, ids, found.folders)
-  for at, folder in other_folders {
-    invariant has_outside_links(pins, home.top, other_folders[..at], found)
-
-    pins.append(links.in_folder(folder.path(), home, ids, found.folders))
-    pins.append(links.holders_of(folder, home, ids))
-  }
-
-  pins
-}
-
 fn make_plan(home: Home, found: Survey, limit: Limit, options: Options, streaks: Streaks) -> Plan {
-  claim if succeeds { is_safe(result, home.top, found, limit, options, streaks) }
+  claim if succeeds {
+    safety.is_safe(
+      result, home.top, found, limit.budget.bytes, limit.recent, options.links, streaks,
+    )
+  }
 
   // A link counts whichever search finds it.
   claim if succeeds {
-    (every links.between_builds returned pins { keeps_all(result, pins) })
-      and every outside_links returned pins { keeps_all(result, pins) }
+    (every links.between_builds returned pins { safety.keeps_all(result, pins) })
+      and every link_search.outside_links returned pins { safety.keeps_all(result, pins) }
   }
 
-  // A search can miss a link that moves, so there are two, and one move can't spoil both. People
-  // make the links outside the builds, so those are read last, to be as fresh as they can be.
-  ids = links.index(found.folder_ids)
   measured = contents.of_builds(home.top, found.history.builds)
-  var pins = links.between_builds(home, measured.inside, ids)
-  pins.append(outside_links(home, options.links, found))
-
-  moved = contents.moved_links(home.top, found.history.builds, measured.inside)
-  pins.append(links.between_builds(home, moved, ids))
-  pins.append(outside_links(home, options.links, found))
-
+  pins = link_search.find_all(home, found, measured.inside, options.links)
   home.confirm()
   Plan.new(found.history, measured, pins, limit.budget.bytes, streaks, limit.recent)
 }
@@ -281,7 +171,9 @@ fn thin(path: Path, limit: Limit, options: Options) -> Ending {
           identical(opened, folder)
             and searched == path
             and usual == options.lasting
-            and is_safe(chosen, folder, builds, limit, options, streaks)
+            and safety.is_safe(
+              chosen, folder, builds, limit.budget.bytes, limit.recent, options.links, streaks,
+            )
         }
     }
   }
