@@ -5,6 +5,7 @@ import ./archive
 import ./budget { Budget }
 import ./contents
 import ./costs
+import ./execution { Tally }
 import ./flaky { BadLine }
 import ./lasting { Streak }
 import ./link_search
@@ -194,18 +195,14 @@ fn thin(path: Path, limit: Limit, options: Options) -> Ending {
   plan = make_plan(home, found, limit, options, streaks)
 
   // The report comes last, since it may be going to a log on the disk that's full.
-  var (left, stale) = memory.before_removals(top, found, plan.kept)
-  var progress = removal.hide_unkept(top, plan, found, stale)
-  memory.once_hidden(top, found, progress.hidden, edit left)
-  removal.finish(top, edit progress)
-  problems = progress.problems + memory.after_removals(top, found, left)
+  Tally { removed, problems } = execution.carry_out(top, plan, found)
   archived_bytes = some(archive.total_bytes(top)) catch e {
     complain("couldn't measure the records: {e.unquoted()}")
     none
   }
 
   warn_of_unmatched(streaks, found)
-  outcome = report.outcome(progress.removed, archived_bytes)
+  outcome = report.outcome(removed, archived_bytes)
   ending = show(report.text(plan, found.folders) + outcome, plan)
   for problem in problems { complain(problem) }
   if problems.is_empty() { ending } else { :unfinished }

@@ -1,6 +1,5 @@
-// Brings the copies of the builds' records up to date. copies.stet tells the life of a copy.
-// The copies are made before the removals, in case those are cut short. What fails then is tried
-// again after them, when there may be room.
+// Brings the copies of the builds' records up to date. copies.stet tells the life of a copy, and
+// execution.stet says why each of the last three functions here is called when it is.
 import io
 import json
 import ./copies { Copies }
@@ -10,7 +9,7 @@ import ./record { Record }
 import ./survey { Survey }
 
 // A build is given by its position in the history.
-pub type Step =
+type Step =
   | save(build: Size)                 // copy its record, in place of any earlier one
   | forget(build: Size)               // delete that copy
   | set_aside(name: Text, turn: Int)  // keep the copy of one that's gone from being replaced
@@ -86,7 +85,7 @@ spec fn is_copy_of(path: Str, history: History, build: Size) -> Bool {
   build < history.builds.size and path == ".remembered/{history.builds[build].name}/latest.json"
 }
 
-pub fn apply(top: io.Folder, found: Survey, step: Step) {
+fn apply(top: io.Folder, found: Survey, step: Step) {
   claim never uses files except [
     files.read,
     io.Folder.sync,
@@ -142,9 +141,12 @@ fn is_up_to_date(top: io.Folder, history: History, build: Build) -> Bool {
   saved == json.encode(history.record_of(build)).bytes
 }
 
-// Returns the steps that are left for after the removals, and the builds that mustn't be removed
-// yet, since their copies are out of date and would then count.
-pub fn before_removals(top: io.Folder, found: Survey, kept: [Bool]) -> (List<Step>, Set<Size>) {
+// `steps` are left for after the removals. The `stale` builds were to be removed, but have a copy
+// that's out of date and could be neither replaced nor deleted.
+pub type Backlog { steps: List<Step>, pub readonly stale: Set<Size> }
+
+// Sets aside the copies of the builds that are gone, and saves those that are new or have changed.
+pub fn update(top: io.Folder, found: Survey, kept: [Bool]) -> Backlog {
   var left = List<Step>(), stale = Set<Size>()
   for name, had in found.remembered {
     :gone(turn) = had.latest else continue
@@ -172,23 +174,22 @@ pub fn before_removals(top: io.Folder, found: Survey, kept: [Bool]) -> (List<Ste
     }
   }
 
-  (left, stale)
+  Backlog { steps: left, stale }
 }
 
-// `hidden` are the builds that this run began to remove. Their copies have to go before their
-// records reach the archive, since a record in both places is how a restored build is known.
-pub fn once_hidden(top: io.Folder, found: Survey, hidden: Set<Size>, edit left: List<Step>) {
-  left.retain(step => not (step is :save(build) and hidden.has(build)))
+// Deletes the latest copies of the builds that this run began to remove.
+pub fn forget_hidden(top: io.Folder, found: Survey, hidden: Set<Size>, edit backlog: Backlog) {
+  backlog.steps.retain(step => not (step is :save(build) and hidden.has(build)))
   for build in hidden {
     if not found.remembered.has(found.history.builds[build].name) { continue }
-    apply(top, found, :forget(build)) catch _ { left.push(:forget(build)) }
+    apply(top, found, :forget(build)) catch _ { backlog.steps.push(:forget(build)) }
   }
 }
 
-// Returns what couldn't be done.
-pub fn after_removals(top: io.Folder, found: Survey, left: [Step]) -> List<Text> {
+// Takes the steps that were left, and returns what still couldn't be done.
+pub fn retry(top: io.Folder, found: Survey, backlog: Backlog) -> List<Text> {
   var problems = List<Text>()
-  for step in left {
+  for step in backlog.steps {
     apply(top, found, step) catch e {
       task = match step {
         :save(build) => "remember {found.history.builds[build].name}"
