@@ -69,8 +69,6 @@ claim never uses files except [
 claim never uses removal.hide_unkept except [thin]
 claim never uses removal.erase_hidden except [thin]
 
-fn complain(message: Str) { io.print_error("nightlies: {system.unquoted_line(message)}") }
-
 fn make_plan(home: Home, found: Survey, limit: Limit, options: Options, streaks: Streaks) -> Plan {
   claim if succeeds {
     safety.is_safe(
@@ -89,6 +87,37 @@ fn make_plan(home: Home, found: Survey, limit: Limit, options: Options, streaks:
   home.confirm()
   Plan.new(found.history, measured, pins, limit.budget.bytes, streaks, limit.recent)
 }
+
+fn Trial.streaks(self, top: io.Folder, path: Path, usual: Streak) -> Streaks {
+  if @flaky is some(file) {
+    flaky.read(file.path(), usual)
+  } else {
+    flaky.in_folder(top, path, usual)
+  }
+}
+
+// A plan, and what it was made from. The folder stays locked until this is dropped.
+data Decision { lock: io.Lock, streaks: Streaks, found: Survey, plan: Plan }
+
+// How every command begins. `top` is the folder at `path`, and those that only read it share the
+// lock.
+fn decide(
+  top: io.Folder,
+  path: Path,
+  limit: Limit,
+  options: Options,
+  trial: Trial,
+  is_shared: Bool,
+) -> Decision {
+  home = Home.new(top, path)
+  lock = top.lock(shared: is_shared)
+  streaks = trial.streaks(top, path, options.lasting)
+  found = survey.survey(top)
+  plan = make_plan(home, found, limit, options, streaks)
+  Decision { lock, streaks, found, plan }
+}
+
+fn complain(message: Str) { io.print_error("nightlies: {system.unquoted_line(message)}") }
 
 // Returns whether all of it was written.
 fn print_report(text: Str) -> Bool {
@@ -116,17 +145,9 @@ fn show(text: Str, plan: Plan) -> Ending {
   if not is_written { :unfinished } else if excess is none { :done } else { :over_budget }
 }
 
-fn warn_of_unmatched(streaks: Streaks, found: Survey) {
-  for place in streaks.unmatched(found.history) {
+fn Decision.warn_of_unmatched(self) {
+  for place in @streaks.unmatched(@found.history) {
     complain("{place} matches no test in any record")
-  }
-}
-
-fn Trial.streaks(self, top: io.Folder, path: Path, usual: Streak) -> Streaks {
-  if @flaky is some(file) {
-    flaky.read(file.path(), usual)
-  } else {
-    flaky.in_folder(top, path, usual)
   }
 }
 
@@ -135,30 +156,22 @@ fn preview(path: Path, limit: Limit, options: Options, trial: Trial) -> Ending {
   claim never uses files except [files.read, io.Folder.lock]
 
   top = io.Folder.open_to_read(path)
-  home = Home.new(top, path)
-  _lock = top.lock(shared: true)
-  streaks = trial.streaks(top, path, options.lasting)
-  found = survey.survey(top)
-  plan = make_plan(home, found, limit, options, streaks)
-  warn_of_unmatched(streaks, found)
-  show(report.text(plan, found.folders), plan)
+  decided = decide(top, path, limit, options, trial, is_shared: true)
+  decided.warn_of_unmatched()
+  show(report.text(decided.plan, decided.found.folders), decided.plan)
 }
 
 fn show_costs(path: Path, options: Options, trial: Trial) -> Ending {
   // This changes nothing either.
   claim never uses files except [files.read, io.Folder.lock]
 
-  top = io.Folder.open_to_read(path)
-  home = Home.new(top, path)
-  _lock = top.lock(shared: true)
-  streaks = trial.streaks(top, path, options.lasting)
-  found = survey.survey(top)
-
   // The same builds are protected whatever the budget.
-  plan = make_plan(home, found, Limit { budget: Budget { bytes: 0 } }, options, streaks)
-  warn_of_unmatched(streaks, found)
-  text = report.costs_text(plan, costs.of_tests(plan, found.history, streaks))
-  if print_report(text) { :done } else { :unfinished }
+  no_room = Limit { budget: Budget { bytes: 0 } }
+  top = io.Folder.open_to_read(path)
+  decided = decide(top, path, no_room, options, trial, is_shared: true)
+  decided.warn_of_unmatched()
+  by_test = costs.of_tests(decided.plan, decided.found.history, decided.streaks)
+  if print_report(report.costs_text(decided.plan, by_test)) { :done } else { :unfinished }
 }
 
 fn thin(path: Path, limit: Limit, options: Options) -> Ending {
@@ -188,22 +201,18 @@ fn thin(path: Path, limit: Limit, options: Options) -> Ending {
   claim before memory.apply(_, _, _) { flaky.in_folder(folder: path) returned _ }
 
   top = io.Folder.open_to_edit(path)
-  home = Home.new(top, path)
-  _lock = top.lock()
-  streaks = flaky.in_folder(top, path, options.lasting)
-  found = survey.survey(top)
-  plan = make_plan(home, found, limit, options, streaks)
+  decided = decide(top, path, limit, options, Trial { flaky: none }, is_shared: false)
 
   // The report comes last, since it may be going to a log on the disk that's full.
-  Tally { removed, problems } = execution.carry_out(top, plan, found)
+  Tally { removed, problems } = execution.carry_out(top, decided.plan, decided.found)
   archived_bytes = some(archive.total_bytes(top)) catch e {
     complain("couldn't measure the records: {e.unquoted()}")
     none
   }
 
-  warn_of_unmatched(streaks, found)
+  decided.warn_of_unmatched()
   outcome = report.outcome(removed, archived_bytes)
-  ending = show(report.text(plan, found.folders) + outcome, plan)
+  ending = show(report.text(decided.plan, decided.found.folders) + outcome, decided.plan)
   for problem in problems { complain(problem) }
   if problems.is_empty() { ending } else { :unfinished }
 }
