@@ -59,12 +59,12 @@ fn replacement(
 pub fn even_out(
   edit kept: [Bool],
   timelines: [Timeline],
-  protected: [Bool],
+  required: [Bool],
   costs: [Int],
   spare_bytes: Int,
 ) {
-  claim every build in 0..min(kept.size, protected.size) {
-    if protected[build] and (old kept)[build] { kept[build] }
+  claim every build in 0..min(kept.size, required.size) {
+    if required[build] and (old kept)[build] { kept[build] }
   }
 
   var places = List.filled(kept.size, List<Place>())
@@ -76,7 +76,7 @@ pub fn even_out(
   while has_moved {
     has_moved = false
     for build in 0..kept.size {
-      if protected[build] or not kept[build] { continue }
+      if required[build] or not kept[build] { continue }
       better =
         replacement(build, timelines, places, kept, costs, costs[build] + spare) else continue
       (kept[build], kept[better]) = (false, true)

@@ -6,9 +6,9 @@ test "evening out widens no platform's largest gap, and stays within the spare r
   world: World,
   spare: Spare,
 ) {
-  // Only the ends are protected here. The builds that are marked are the ones kept at the start.
-  ends = worlds.protected_in(world.map(nightly => Nightly { ..nightly, is_protected: false }))
-  before = worlds.protected_in(world)
+  // Only the ends are required here. The builds that are marked are the ones kept at the start.
+  ends = worlds.required_in(world.map(nightly => Nightly { ..nightly, is_required: false }))
+  before = worlds.required_in(world)
   timelines = worlds.timelines_of(world)
   var after = copy before
   even_out(edit after, timelines, ends, world.map(nightly => Int(nightly.size)), spare)
@@ -31,9 +31,9 @@ test "the same swaps are made when the counts of changes are scaled up as far as
   drawn: World,
 ) {
   world = drawn.map(nightly => Nightly { ..nightly, platforms: [true; 3] })
-  ends = worlds.protected_in(world.map(nightly => Nightly { ..nightly, is_protected: false }))
+  ends = worlds.required_in(world.map(nightly => Nightly { ..nightly, is_required: false }))
   costs = world.map(_ => 1)
-  var timelines = worlds.timelines_of(world), expected = worlds.protected_in(world)
+  var timelines = worlds.timelines_of(world), expected = worlds.required_in(world)
   even_out(edit expected, timelines, ends, costs, 0)
 
   scale = Int.max_value() / max(world.sum(nightly => nightly.step), 1)
@@ -41,7 +41,7 @@ test "the same swaps are made when the counts of changes are scaled up as far as
     for edit stop in timeline.stops { stop.changes *= scale }
   }
 
-  var kept = worlds.protected_in(world)
+  var kept = worlds.required_in(world)
   even_out(edit kept, timelines, ends, costs, 0)
   expect kept == expected
 }

@@ -13,8 +13,8 @@ const routes_per_build = 24
 // `due` has, for each timeline, the latest build that can be the next one kept on it.
 data Route { cost: Int, due: List<Size>, last: Size? }
 
-// The routes share the builds that they've kept, as chains that lead back to the start.
-data Link { build: Size, previous: Size? }
+// A build that a route keeps, and its pick before that. The routes share these chains of picks.
+data Pick { build: Size, previous: Size? }
 
 // Keeping a build puts off the next one that's due on a timeline.
 data Renewal { timeline: Size, due: Size }
@@ -68,7 +68,7 @@ fn keeping(
   build: Size,
   cost: Int,
   renewed: [Renewal],
-  edit links: List<Link>,
+  edit picks: List<Pick>,
 ) -> List<Route> {
   var extended = List<Route>(), due = List<Size>()
   for route in routes {
@@ -77,8 +77,8 @@ fn keeping(
     for renewal in renewed { due[renewal.timeline] = renewal.due }
     if extended.any(cheaper => is_no_sooner(cheaper.due, due)) { continue }
 
-    extended.push(Route { cost: route.cost + cost, due, last: links.size })
-    links.push(Link { build, previous: route.last })
+    extended.push(Route { cost: route.cost + cost, due, last: picks.size })
+    picks.push(Pick { build, previous: route.last })
     if extended.size == routes_per_build { break }
   }
 
@@ -86,12 +86,12 @@ fn keeping(
 }
 
 fn keep_cheapest_route(edit kept: [Bool], cluster: [Timeline], costs: [Int], limit: Int) {
-  var links = List<Link>()
+  var picks = List<Pick>()
   var routes: List<Route> = [
     Route { cost: 0, due: cluster.map(timeline => timeline.stops[0].build), last: none },
   ]
   for (build, renewed) in renewals(cluster, limit, kept.size) {
-    extended = keeping(routes, build, costs[build], renewed, edit links)
+    extended = keeping(routes, build, costs[build], renewed, edit picks)
 
     // The routes that are left are those that can skip this build, and aren't beaten by keeping it.
     routes.retain(
@@ -108,8 +108,8 @@ fn keep_cheapest_route(edit kept: [Bool], cluster: [Timeline], costs: [Int], lim
 
   var next = routes[0].last
   while next is some(at) {
-    kept[links[at].build] = true
-    next = links[at].previous
+    kept[picks[at].build] = true
+    next = picks[at].previous
   }
 }
 

@@ -4,30 +4,30 @@ import ./space { Selection, Space }
 import ./spacing
 import ./timelines { Timeline }
 
-spec fn includes(kept: [Bool], protected: [Bool]) -> Bool {
-  kept.size == protected.size and every build in 0..kept.size {
-    if protected[build] { kept[build] }
+spec fn includes(kept: [Bool], required: [Bool]) -> Bool {
+  kept.size == required.size and every build in 0..kept.size {
+    if required[build] { kept[build] }
   }
 }
 
-// What each build adds to the protected ones. A total of these is only an estimate if unprotected
+// What each build adds to the required ones. A total of these is only an estimate if the other
 // builds share files, so a choice that's made with them has to be measured afterward.
-fn estimated_costs(protected: Selection) -> List<Int> {
-  List.filled_by(protected.kept.size, build => protected.cost_of(build))
+fn estimated_costs(required: Selection) -> List<Int> {
+  List.filled_by(required.kept.size, build => required.cost_of(build))
 }
 
 // Searches for the lowest limit on gaps that the budget can pay for.
-fn tightest_spacing(protected: Selection, timelines: [Timeline], budget: Int) -> List<Bool> {
-  require protected.bytes <= budget
-  claim includes(result, protected.kept) and protected.space.usage(result) <= budget
+fn tightest_spacing(required: Selection, timelines: [Timeline], budget: Int) -> List<Bool> {
+  require required.bytes <= budget
+  claim includes(result, required.kept) and required.space.usage(result) <= budget
 
-  costs = estimated_costs(protected)
-  var best = copy protected.kept
+  costs = estimated_costs(required)
+  var best = copy required.kept
   var low = 0, high = timelines.map(timeline => timeline.largest_gap(best)).max() else 0
   while low < high {
     limit = low + (high - low) / 2
-    kept = spacing.cheapest_within(limit, timelines, protected.kept, costs)
-    if Selection.of(protected.space, kept).bytes <= budget {
+    kept = spacing.cheapest_within(limit, timelines, required.kept, costs)
+    if Selection.of(required.space, kept).bytes <= budget {
       (best, high) = (kept, limit)
     } else {
       low = limit + 1
@@ -97,42 +97,42 @@ fn filled(space: Space, kept: [Bool], timelines: [Timeline], budget: Int) -> Lis
   selection.kept
 }
 
-fn evened(protected: Selection, kept: [Bool], timelines: [Timeline], budget: Int) -> List<Bool> {
-  claim if includes(kept, protected.kept) { includes(result, protected.kept) }
-  claim if protected.space.usage(kept) <= budget { protected.space.usage(result) <= budget }
+fn evened(required: Selection, kept: [Bool], timelines: [Timeline], budget: Int) -> List<Bool> {
+  claim if includes(kept, required.kept) { includes(result, required.kept) }
+  claim if required.space.usage(kept) <= budget { required.space.usage(result) <= budget }
 
   var moved = copy kept
-  spare_bytes = budget - Selection.of(protected.space, kept).bytes
-  evening.even_out(edit moved, timelines, protected.kept, estimated_costs(protected), spare_bytes)
-  if Selection.of(protected.space, moved).bytes <= budget { moved } else { kept }
+  spare_bytes = budget - Selection.of(required.space, kept).bytes
+  evening.even_out(edit moved, timelines, required.kept, estimated_costs(required), spare_bytes)
+  if Selection.of(required.space, moved).bytes <= budget { moved } else { kept }
 }
 
-// Returns whether to keep each build. `protected` has to include the ends of each timeline. In this
-// module, it also includes the recent builds that have been given room.
-pub fn choose(space: Space, timelines: [Timeline], protected: [Bool], budget: Size) -> List<Bool> {
-  require protected.size == space.pieces_of.size
+// Returns whether to keep each build. The `required` ones are those that are protected, which have
+// to include the ends of each timeline, and the recent ones that have been given room.
+pub fn choose(space: Space, timelines: [Timeline], required: [Bool], budget: Size) -> List<Bool> {
+  require required.size == space.pieces_of.size
 
-  // Every protected build stays.
-  claim includes(result, protected)
+  // Every required build stays.
+  claim includes(result, required)
 
-  // What stays fits the budget, unless the protected builds alone don't. Then nothing else stays.
-  claim if space.usage(protected) <= budget {
+  // What stays fits the budget, unless the required builds alone don't. Then nothing else stays.
+  claim if space.usage(required) <= budget {
     space.usage(result) <= budget
   } else {
-    result == protected
+    result == required
   }
 
   // No build goes that there was room for.
-  claim if space.usage(protected) <= budget { is_full(space, result, budget) }
+  claim if space.usage(required) <= budget { is_full(space, result, budget) }
 
-  required = Selection.of(space, protected)
-  if required.bytes > budget { return protected }
+  base = Selection.of(space, required)
+  if base.bytes > budget { return required }
 
-  everything = List.filled(protected.size, true)
+  everything = List.filled(required.size, true)
   if Selection.of(space, everything).bytes <= budget { return everything }
 
-  spaced = filled(space, tightest_spacing(required, timelines, budget), timelines, budget)
+  spaced = filled(space, tightest_spacing(base, timelines, budget), timelines, budget)
 
   // Evening out may swap in smaller builds, and so make room again.
-  filled(space, evened(required, spaced, timelines, budget), timelines, budget)
+  filled(space, evened(base, spaced, timelines, budget), timelines, budget)
 }

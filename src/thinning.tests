@@ -12,16 +12,16 @@ fn choose_in(world: [Nightly], budget: Size, shared_bytes: Size = 0) -> List<Boo
     meter.add_shared(FileId { device: 1, inode: 1 }, shared_bytes)
   }
 
-  choose(meter.finish(), worlds.timelines_of(world), worlds.protected_in(world), budget)
+  choose(meter.finish(), worlds.timelines_of(world), worlds.required_in(world), budget)
 }
 
 fn expect_best(world: [Nightly], budget: Size) {
-  protected = worlds.protected_in(world)
+  required = worlds.required_in(world)
   kept = choose_in(world, budget)
   affordable =
-    worlds.all_choices(protected).filter(choice => worlds.size_of(world, choice) <= budget)
+    worlds.all_choices(required).filter(choice => worlds.size_of(world, choice) <= budget)
   if affordable.is_empty() {
-    expect kept == protected
+    expect kept == required
   } else {
     expect affordable.has(kept)
     expect affordable.map(choice => worlds.largest_new_gap(world, choice)).min()
@@ -37,12 +37,12 @@ test "when only the ends have to stay, no affordable choice has a smaller larges
   world: World,
   budget: Budget,
 ) {
-  expect_best(world.map(nightly => Nightly { ..nightly, is_protected: false }), budget)
+  expect_best(world.map(nightly => Nightly { ..nightly, is_required: false }), budget)
 }
 
 // Builds of one size for one platform, with these numbers of changes between them.
 fn alike(steps: [Int]) -> List<Nightly> {
-  steps.map(step => Nightly { step, size: 1, platforms: [true, false, false], is_protected: false })
+  steps.map(step => Nightly { step, size: 1, platforms: [true, false, false], is_required: false })
 }
 
 fn marks(kept: [Bool]) -> Text {
@@ -75,7 +75,7 @@ test "spare room goes to the middle of the largest gap, and last to a rebuild" {
 
 test "a short stretch is cut in the middle, though a longer one sets the largest gap" {
   var world = alike([1; 21])
-  world[12].is_protected = true
+  world[12].is_required = true
   expect marks(choose_in(world, 5)) == "#.....#.....#...#...#"
 }
 
@@ -107,11 +107,11 @@ test "builds that share files with only some others fill the budget, and don't e
     }
   }
 
-  world = builds.map(build => Nightly { ..build.0, is_protected: false })
-  protected = worlds.protected_in(world)
-  kept = choose(meter.finish(), worlds.timelines_of(world), protected, budget)
-  if size_with_shared(builds, protected) > budget {
-    expect kept == protected
+  world = builds.map(build => Nightly { ..build.0, is_required: false })
+  required = worlds.required_in(world)
+  kept = choose(meter.finish(), worlds.timelines_of(world), required, budget)
+  if size_with_shared(builds, required) > budget {
+    expect kept == required
   } else {
     affordable = worlds.all_choices(kept).filter(more => size_with_shared(builds, more) <= budget)
     expect affordable == [kept]

@@ -5,7 +5,7 @@ type Step = Int where 0 <= it <= 12
 type Weight = Int where 1 <= it <= 9
 
 // `step` is the number of source changes since the build before.
-pub data Nightly { step: Step, size: Weight, platforms: [Bool; 3], is_protected: Bool }
+pub data Nightly { step: Step, size: Weight, platforms: [Bool; 3], is_required: Bool }
 
 pub type World = List<Nightly> where it.size <= 9
 
@@ -26,23 +26,23 @@ pub fn timelines_of(world: [Nightly]) -> List<Timeline> {
   timelines
 }
 
-// The builds that are marked as protected, and each timeline's ends.
-pub fn protected_in(world: [Nightly]) -> List<Bool> {
-  var protected = world.map(nightly => nightly.is_protected)
+// The builds that are marked as required, and each timeline's ends.
+pub fn required_in(world: [Nightly]) -> List<Bool> {
+  var required = world.map(nightly => nightly.is_required)
   for Timeline { stops, .. } in timelines_of(world) {
-    protected[stops[0].build] = true
-    protected[stops[stops.size - 1].build] = true
+    required[stops[0].build] = true
+    required[stops[stops.size - 1].build] = true
   }
 
-  protected
+  required
 }
 
-// Every way to keep the protected builds and some others.
-pub fn all_choices(protected: [Bool]) -> List<List<Bool>> {
+// Every way to keep the required builds and some others.
+pub fn all_choices(required: [Bool]) -> List<List<Bool>> {
   var choices: List<List<Bool>> = [[]]
-  for is_protected in protected {
+  for is_required in required {
     with_it = choices.map(choice => choice + [true])
-    choices = if is_protected { with_it } else { with_it + choices.map(choice => choice + [false]) }
+    choices = if is_required { with_it } else { with_it + choices.map(choice => choice + [false]) }
   }
 
   choices
