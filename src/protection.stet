@@ -43,6 +43,8 @@ fn newest_remaining(sightings: [Sighting]) -> Size? {
 // gone before anyone could know of the change, the nearest that's left stands in for it.
 fn builds_around(sightings: [Sighting], at: Size) -> (Size?, Size?) {
   require 0 < at < sightings.size
+
+  // These say which side is which. The last claim would still hold if the two were swapped.
   claim if sightings[at - 1].build is not none { result.0 == sightings[at - 1].build }
   claim if sightings[at].build is not none { result.1 == sightings[at].build }
   claim every build: Size {
@@ -59,42 +61,21 @@ pub spec fn has_reason(reasons: [List<Reason>], build: Int) -> Bool {
   0 <= build < reasons.size and not reasons[build].is_empty()
 }
 
-spec fn is_protected(reasons: [List<Reason>], sightings: [Sighting], at: Int) -> Bool {
-  0 <= at < sightings.size
-    and if sightings[at].build is some(build) {
-      build < reasons.size and not reasons[build].is_empty()
-    } else {
-      true
-    }
-}
-
-spec fn is_flanked(reasons: [List<Reason>], sightings: [Sighting], change: lasting.Change) -> Bool {
-  is_protected(reasons, sightings, change.began - 1)
-    and is_protected(reasons, sightings, change.began)
-    and is_protected(reasons, sightings, change.arrived - 1)
-    and is_protected(reasons, sightings, change.arrived)
-}
-
 fn protect_changes(
   edit reasons: [List<Reason>],
   sightings: [Sighting],
   streak: Streak,
   check: Check,
 ) {
-  // Both builds around each change are protected, if they're still on the disk.
-  claim every change in lasting.changes(sightings.map(sighting => sighting.passed), streak) {
-    is_flanked(reasons, sightings, change)
-  }
-
-  claim every build in 0..reasons.size {
+  // The builds around each change are protected, and no others are added.
+  claim every build: Size {
     has_reason(reasons, build)
       == (has_reason(old reasons, build) or rules.is_beside_change(sightings, streak, build))
   }
 
   changes = lasting.changes(sightings.map(sighting => sighting.passed), streak)
   for at, change in changes {
-    invariant every done in 0..at { is_flanked(reasons, sightings, changes[done]) }
-    invariant every build in 0..reasons.size {
+    invariant every build: Size {
       has_reason(reasons, build)
         == (has_reason(old reasons, build) or any done in 0..at {
           rules.is_beside(sightings, changes[done].began, build)
@@ -118,7 +99,7 @@ fn protect_changes(
 }
 
 fn protect_pair(edit reasons: [List<Reason>], pair: (Size?, Size?), before: Reason, after: Reason) {
-  claim every build in 0..reasons.size {
+  claim every build: Size {
     has_reason(reasons, build)
       == (has_reason(old reasons, build) or pair.0 == build or pair.1 == build)
   }
