@@ -32,7 +32,7 @@
   a build's mounted folder, which may be a /proc.
 - A record is incomplete if it's the start of some JSON, apart from a last newline, whatever it says
   so far. One that's padded with zero bytes is damaged, and so is an incomplete one in `.removed` or
-  `.removing-NAME`.
+  `.removing-NAME`. Any file in `.removed` that's named like a record is read as one.
 - A folder with an incomplete record is searched for links by the same rules as a build.
 - A result is `pass`, `fail` or `skip`. Fields that README.md doesn't name are ignored. So they
   never make two records differ, whereas a `skip` in place of a missing test does.
@@ -72,7 +72,7 @@
 - A test's first result counts as one that has lasted.
 - If a test wavers on its way to a new result, both the first flip and the last are kept.
 - If a side of a change is already gone, as when a build arrives late or a dropped test comes back
-  changed, the nearest remaining build that ran the test is kept instead.
+  changed, the nearest remaining build that ran the test is kept instead, and is shown as that side.
 - A test that's dropped while it's unsettled stays unsettled, and its builds stay protected. Until
   it's dropped, the last build to run it is shown with both reasons.
 - A dropped test is listed again as soon as a build names it, even with `skip`.
@@ -113,15 +113,14 @@
 - The budget covers the builds alone, and not other files or mounts.
 - A gap is the difference between two kept builds' counts of changes. One that no build would
   narrow can't be helped, so it doesn't loosen the spacing elsewhere. A rebuild of the source at
-  either end doesn't narrow it.
+  either end doesn't narrow it. One that only costs too much to narrow can loosen the spacing on
+  other platforms.
 - An abandoned branch keeps its oldest and newest builds until someone deletes them.
 
 **Removal**
-- A build is renamed to `.removing-NAME` first, and `thin` empties any folder with such a name. A
-  name of over 245 bytes has no room for that prefix, so its build can't be removed.
-- Its record is compared with the plan's just before that rename and just after, and if it has
-  changed, the build gets its name back. If the run is killed right then, or reports that it
-  couldn't give the name back, the next run erases the build unless it's renamed by hand.
+- A build whose name is over 245 bytes has no room for `.removing-` before it, and so can't be
+  removed.
+- A build goes with all that's in it, even another build that's inside it.
 - A record that's cut off, damaged or deleted during a run counts as changed. A change is only
   reported if the build was to be removed.
 - Read-only folders in a build are made writable so that they can be removed.
